@@ -1,0 +1,26 @@
+// All that the robot can hear. It knows a few dozen words, and nothing about what they mean.
+import json { Json }
+
+pub table Cue | label: Str    | words: Str {
+  good_news   | "good news"   | "wonderful won lucky luckily thrilled proud happy good inherited promoted engaged married born congratulations hooray"
+  loss        | "a loss"      | "died dead funeral lost gone sank burned collapsed closed eaten melted buried destroyed fired sad"
+  warning     | "a “but”"     | "but however unfortunately until although suddenly"
+  joke        | "a joke"      | "ha haha joke joked funny hilarious laugh laughed laughing"
+  pause       | "a pause"     | "…"
+  complaint   | "a complaint" | "stole stolen cheats cheated unfair rude awful horrible hate dreadful blames blamed"
+}
+
+pub Cue is Json
+
+// Capitals, and the punctuation around a word, make no difference. Dots by themselves are a pause.
+pub fn recognize(word: Str) -> Cue? {
+  if word == "…" or word == "..." { return :pause }
+  letters = word.lower_ascii().bytes
+  first = try letters.find_where(is_letter)
+  last = try letters.find_last_where(is_letter)
+  Cue.all.first_where(
+    cue => cue.words.words().any(known => known.bytes == letters[first..last + 1])
+  )
+}
+
+fn is_letter(byte: u8) -> Bool { byte is 'a'..='z' }
