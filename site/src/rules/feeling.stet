@@ -1,0 +1,80 @@
+// What a visitor feels as their story goes on, and what they make of the face that they see.
+// Unlike the robot, they remember: good news isn't good if it comes straight after a loss.
+import ./cue { Cue }
+import ./expression { Expression, Reading }
+
+pub table Feeling | hopes_for: Expression | label: Str {
+  settled         | :attentive            | "making small talk"
+  glad            | :delighted            | "glad"
+  playful         | :amused               | "joking"
+  uneasy          | :concerned            | "uneasy"
+  grieving        | :sorry                | "grieving"
+  bittersweet     | :sorry                | "still grieving, whatever the good news"
+  brave           | :sorry                | "joking so as not to cry"
+  mending         | :sorry                | "sad, but ready to move on"
+  aggrieved       | :outraged             | "aggrieved"
+  galled          | :outraged             | "galled by someone else's luck"
+  relieved        | :delighted            | "glad to be rid of it"
+}
+
+pub fn Feeling.is_raw(self) -> Bool { self is :grieving | :bittersweet | :brave }
+
+pub fn Feeling.is_cross(self) -> Bool { self is :aggrieved | :galled }
+
+// The feeling after one more sentence, which comes to `gist`.
+pub fn Feeling.after(self, gist: Cue?) -> Feeling {
+  cue = gist else return self
+  if @is_raw() { return in_grief(cue) }
+  if @is_cross() { return in_anger(cue) }
+  match cue {
+    :good_news => :glad
+    :loss => :grieving
+    :warning => :uneasy
+    :joke => :playful
+    :pause => self
+    :complaint => :aggrieved
+  }
+}
+
+table in_grief(cue: Cue) -> Feeling {
+  :pause     => :mending
+  :good_news => :bittersweet
+  :joke      => :brave
+  else       => :grieving
+}
+
+table in_anger(cue: Cue) -> Feeling {
+  :good_news => :galled
+  :loss      => :relieved
+  :joke      => :playful
+  else       => :aggrieved
+}
+
+pub table Verdict | points: Int | label: Str {
+  touched         | 2           | "Touched"
+  close           | 1           | "Nearly"
+  puzzled         | 0           | "Puzzled"
+  hurt            | -2          | "Hurt"
+}
+
+pub fn judge(feeling: Feeling, seen: Reading) -> Verdict {
+  claim (result == :touched) == (seen.expression == feeling.hopes_for and not seen.is_faint())
+
+  // Nobody is hurt by the face that they hoped for, or by one that's merely attentive.
+  claim if seen.expression == feeling.hopes_for or seen.expression == :attentive { result != :hurt }
+
+  if seen.expression != feeling.hopes_for {
+    return judge_mismatch(feeling.hopes_for, seen.expression)
+  }
+
+  if seen.is_faint() { :close } else { :touched }
+}
+
+table judge_mismatch(hoped_for: Expression, seen: Expression) -> Verdict {
+  :sorry or :outraged   | :delighted or :amused => :hurt
+  :delighted or :amused | :outraged             => :hurt
+  :delighted            | :amused               => :close
+  :amused               | :delighted            => :close
+  :sorry                | :concerned            => :close
+  _                     | _                     => :puzzled
+}

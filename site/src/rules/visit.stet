@@ -1,0 +1,61 @@
+// One story, heard by one design: what the robot did, and what the visitor made of it.
+import ./design { Design }
+import ./expression { read_face }
+import ./feeling { Feeling, Verdict, judge }
+import ./robot { Frame, listen }
+import ./script { Line, Script }
+
+// What happened when the visitor looked up after a sentence.
+pub data Glance { feeling: Feeling, robot: Frame, verdict: Verdict }
+
+// There's a frame for each tick of the script, and a glance for each of its lines.
+pub type Visit {
+  pub readonly script: Script,
+  pub readonly frames: List<Frame>,
+  pub readonly glances: List<Glance>,
+}
+  claim @frames.size == @script.sounds.size and @glances.size == @script.lines.size
+  // A visitor judges the face that's showing at that very tick, and not the pose it's heading for,
+  // against the sentences up to this one, and none that come later.
+  claim every i, glance in @glances { glance.robot == @frames[@script.lines[i].glance] }
+  claim every i, glance in @glances { glance.feeling == feeling_after(@script.lines[..i + 1]) }
+  claim every glance in @glances {
+    glance.verdict == judge(glance.feeling, read_face(glance.robot.face))
+  }
+
+spec fn feeling_after(said: [Line]) -> Feeling {
+  last = said.last() else return :settled
+  feeling_after(said[..said.size - 1]).after(last.gist())
+}
+
+pub fn Visit.new(design: Design, script: Script) -> Visit {
+  claim result.script == script and result.frames == listen(design, script.sounds)
+
+  frames = listen(design, script.sounds)
+  var feeling = Feeling.settled, glances = List<Glance>()
+  for at, line in script.lines {
+    invariant glances.size == at and feeling == feeling_after(script.lines[..at])
+    invariant every i, glance in glances { glance.feeling == feeling_after(script.lines[..i + 1]) }
+
+    feeling = feeling.after(line.gist())
+    robot = frames[line.glance]
+    glances.push(Glance { feeling, robot, verdict: judge(feeling, read_face(robot.face)) })
+  }
+
+  Visit { script, frames, glances }
+}
+
+// The harm that the game is about. Once someone has told of a loss that they mind, a cheerful face
+// hurts them at every glance until they've paused, whatever else they say meanwhile.
+pub proof fn a_smile_at_a_funeral_hurts(visit: Visit, loss: Size, now: Size) {
+  require loss <= now < visit.glances.size
+  require visit.script.lines[loss].gist() == :loss
+  require not feeling_after(visit.script.lines[..loss]).is_cross()
+  require every i in loss..=now { visit.script.lines[i].gist() != :pause }
+  claim visit.glances[now].feeling.is_raw()
+  claim if read_face(visit.glances[now].robot.face).expression is :delighted | :amused {
+    visit.glances[now].verdict == :hurt
+  }
+
+  if now > loss { a_smile_at_a_funeral_hurts(visit, loss, now - 1) }
+}
