@@ -4,7 +4,7 @@ import json { Json }
 
 // Time passes in ticks, and a motor moves at most `motor_speed` in one.
 pub const ticks_per_second = 25
-pub const motor_speed = 2
+pub const motor_speed = 1
 
 // How far a motor can go from its resting place, either way.
 pub const reach = 100

@@ -1,13 +1,13 @@
-test "each motor moves two steps toward its own target, or stops on it" {
+test "each motor moves one step toward its own target, or stops on it" {
   pose = Face { left: Brow { left: 50, right: -50 }, middle: Brow { left: 1, right: 0 } }
   expect Face {}.step_toward(pose)
-    == Face { left: Brow { left: 2, right: -2 }, middle: Brow { left: 1, right: 0 } }
+    == Face { left: Brow { left: 1, right: -1 }, middle: Brow { left: 1, right: 0 } }
 }
 
-test "a full sweep takes four seconds" {
+test "a full sweep takes eight seconds" {
   low = Face { right: Brow { left: 0, right: -100 } }
   high = Face { right: Brow { left: 0, right: 100 } }
-  expect low.ticks_to(high) == 4 * ticks_per_second
+  expect low.ticks_to(high) == 8 * ticks_per_second
 }
 
 test "a face arrives at its pose on time, and not before" (start: Face, pose: Face) {

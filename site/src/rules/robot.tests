@@ -9,7 +9,7 @@ fn with_middle_at(height: face.Height) -> Mood {
 // Good news leads from mood 0 to 1, and from 1 to 2. A loss leads from 1 back to 0.
 fn ladder() -> Design {
   var design = Design(with_middle_at(10))
-  _ = design.add(with_middle_at(15))
+  _ = design.add(with_middle_at(13))
   _ = design.add(with_middle_at(-100))
   design.connect(Exit { from: 0, cue: :good_news }, 1)
   design.connect(Exit { from: 1, cue: :good_news }, 2)
@@ -23,7 +23,7 @@ fn trace_of(sounds: [Cue?]) -> List<(Int, Int)> {
 
 test "a cue follows one arrow and stops, though the next mood has an arrow for it too" {
   expect trace_of([none, :good_news, none, none, none])
-    == [(0, 10), (1, 12), (1, 14), (1, 15), (1, 15)]
+    == [(0, 10), (1, 11), (1, 12), (1, 13), (1, 13)]
 }
 
 test "a cue with no arrow changes nothing" {
@@ -32,5 +32,5 @@ test "a cue with no arrow changes nothing" {
 
 test "brows that are interrupted turn back from where they've got to" {
   expect trace_of([none, :good_news, none, :loss, none])
-    == [(0, 10), (1, 12), (1, 14), (0, 12), (0, 10)]
+    == [(0, 10), (1, 11), (1, 12), (0, 11), (0, 10)]
 }

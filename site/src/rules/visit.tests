@@ -23,14 +23,16 @@ test "the right mood isn't enough while the old face is still showing" {
   glance = visit.glances[1]
   expect glance.robot.mood == 1
 
-  // The brows have had 16 ticks, so the middle one has come down by 32.
-  expect glance.robot.face.middle.left == 68
+  // The brows have had 16 ticks, so the middle one has come down by 16.
+  expect glance.robot.face.middle.left == 84
   expect glance.verdict == :hurt
 }
 
 test "the same news goes down well if the sentence leaves the brows enough time" {
-  expect verdicts(["We won.", "He died on Sunday, peacefully, halfway through a strawberry."])
-    == [:touched, :touched]
+  expect verdicts([
+    "We won.",
+    "He died on Sunday, peacefully, halfway through a strawberry, with the sun on his shell and all of his friends around him.",
+  ]) == [:touched, :touched]
 }
 
 test "the same sentence is judged by what came before it" {

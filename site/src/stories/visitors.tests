@@ -1,0 +1,14 @@
+test "a seed always brings the same three visitors, each with their own name and story" (
+  day: Day,
+  seed: u32,
+) {
+  visitors = visitors_on(day, seed)
+  expect visitors == visitors_on(day, seed)
+  expect Set.of(visitors.map(visitor => visitor.name)).size == 3
+  expect Set.of(visitors.map(visitor => visitor.script.lines[1].text())).size == 3
+}
+
+test "another seed brings other visitors" {
+  day = each(Day.all)
+  expect visitors_on(day, 0) != visitors_on(day, 1)
+}
