@@ -1,0 +1,4 @@
+// The design that the player is working on.
+import ../rules/starter { starter_design }
+
+pub live design = starter_design()

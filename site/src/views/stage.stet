@@ -1,0 +1,72 @@
+// The robot and its visitor, as they are at the playhead.
+import ../art/backdrop { Backdrop }
+import ../art/head { Head }
+import ../art/person { Person }
+import ../rules/expression { read_face }
+import ../rules/feeling { Feeling }
+import ../rules/script { Line }
+import ../state/theater
+import ../state/workshop
+import ../stories/remarks { remark }
+import ./cues { CueIcon }
+
+pub view Stage() {
+  live line = theater.line_index.map(i => theater.visit.script.lines[i])
+  live glance = theater.line_index.map(i => theater.visit.glances[i])
+  live has_looked_up = @line is some(current) and theater.tick >= current.glance
+  live is_talking = theater.is_playing and not @has_looked_up and @line?.gist() != :pause
+  live feeling = @glance?.feeling else Feeling.settled
+  live look = read_face(theater.frame.face).label()
+
+  <div class="scene">
+    <svg viewBox="0 0 600 330" role="img" aria-label="The robot looks {@look}">
+      <Backdrop day={theater.day}/>
+      <Robot/>
+      <g transform="translate(468 182)">
+        <Person
+          looks={theater.visitor.looks}
+          feels={@feeling.hopes_for}
+          is_talking={@is_talking}
+          verdict={if @has_looked_up { @glance?.verdict } else { none }}
+        />
+      </g>
+    </svg>
+    if @has_looked_up and @glance is some(latest) and theater.line_index is some(i) {
+      <p class="remark" data-verdict={latest.verdict}>{remark(latest, i)}</p>
+    }
+  </div>
+  <p class="caption">
+    if @line is some(current) {
+      <Caption line={current}/>
+    } else {
+      <span class="waiting">"{theater.visitor.name} has something to tell the robot."</span>
+    }
+  </p>
+}
+
+// The lamp and the chest show the mood, which the visitor takes no notice of.
+view Robot() {
+  live mood = workshop.design.mood(theater.frame.mood)
+
+  <g class="robot" transform="translate(172 160)" data-tone={read_face(@mood.pose).expression}>
+    <path class="metal" d="M 0 -90 V -124"/>
+    <circle class="lamp" cy="-130" r="12"/>
+    <rect class="neck" x="-30" y="96" width="60" height="30"/>
+    <rect class="body" x="-112" y="116" width="224" height="90" rx="28"/>
+    <rect class="lamp" x="-78" y="130" width="156" height="30" rx="8"/>
+    <text class="mood-name" y="151">{@mood.name}</text>
+    <g transform="scale(0.8)"><Head shown={theater.frame.face} gaze={9}/></g>
+  </g>
+}
+
+// Words that are still to come take up their room, so that the others don't move as they appear.
+view Caption(line: Line) {
+  <span>
+    for i, word in line.words key i {
+      <span class="word" class.unsaid={theater.tick < word.ends}>
+        if word.cue is some(cue) { <b><CueIcon cue={cue}/>" {word.text}"</b> } else { {word.text} }
+      </span>
+      " "
+    }
+  </span>
+}
