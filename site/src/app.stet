@@ -1,16 +1,18 @@
-import ./state/theater
+import widgets/tooltips
 import ./views/stage { Stage }
+import ./views/timeline { Transport }
+import ./views/transcript { Transcript }
 
 view Page() {
-  <main class="flow narrow">
-    <h1>"Three Eyebrows of Sympathy"</h1>
-    <section class="panel" aria-label="The stage">
-      <Stage/>
-      if theater.is_playing {
-        <button on.click={theater.pause()}>"Pause"</button>
-      } else {
-        <button on.click={theater.play()}>"Play"</button>
-      }
-    </section>
-  </main>
+  <div class="page">
+    <header class="masthead"><h1>"Three Eyebrows of Sympathy"</h1></header>
+    <main>
+      <section class="panel theater" aria-label="The stage">
+        <Stage/>
+        <Transport/>
+      </section>
+      <div class="replay"><Transcript/></div>
+    </main>
+    <tooltips.Tooltips/>
+  </div>
 }

@@ -10,6 +10,9 @@ pub var turn = 0
 pub var tick = 0
 pub var is_playing = false
 
+// The replay gives nothing away beyond this tick.
+pub var heard_until = 0
+
 pub live visitors = visitors_on(@day, first_seed)
 pub live visitor = @visitors[@turn]
 pub live visit = Visit(workshop.design, @visitor.script)
@@ -25,15 +28,23 @@ task run_clock {
 
   while @tick < @last_tick {
     await sleep(1s / ticks_per_second)
-    @tick += 1
+    move_to(@tick + 1)
   }
 
   @is_playing = false
 }
 
-pub fn play() {
-  if @tick == @last_tick { @tick = 0 }
-  @is_playing = true
+fn move_to(wanted: Int) {
+  @tick = wanted.clamp(0, @last_tick)
+  @heard_until = max(@heard_until, @tick)
 }
 
-pub fn pause() { @is_playing = false }
+pub fn play_or_pause() {
+  if @tick == @last_tick { @tick = 0 }
+  @is_playing = not @is_playing
+}
+
+pub fn seek(wanted: Int) {
+  @is_playing = false
+  move_to(wanted)
+}

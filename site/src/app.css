@@ -1,0 +1,21 @@
+.page { max-width: 96rem; margin: 0 auto; padding: 0.75rem 1.25rem 2rem }
+
+.masthead { display: flex; flex-wrap: wrap; align-items: center; gap: 0.5rem 1.5rem; margin-bottom: 0.75rem }
+h1 { margin: 0; font-size: 1.6rem; line-height: 1.1 }
+
+main {
+  display: grid;
+  grid-template:
+    "theater workshop" auto
+    "replay workshop" 1fr / minmax(0, 2fr) minmax(0, 3fr);
+  align-items: start;
+  gap: 0.9rem;
+}
+
+.theater { grid-area: theater }
+.replay { grid-area: replay }
+
+@media (max-width: 1020px) {
+  .page { padding-inline: 0.6rem }
+  main { grid-template: "theater" "replay" "workshop" / minmax(0, 1fr); max-width: 50rem; margin: 0 auto }
+}

@@ -1,0 +1,70 @@
+// What the replay shows about a visit: how the face changed, and why a glance went badly.
+import ./cue { Cue }
+import ./design { Design, Exit }
+import ./expression { Expression, read_face }
+import ./feeling { judge }
+import ./visit { Glance, Visit }
+
+// A stretch of ticks, from `from` up to but not including `to`, with one look throughout.
+pub data Span { from: Size, to: Size, expression: Expression, is_faint: Bool = false }
+
+// The looks that were really on the robot's face.
+pub fn looks_shown(visit: Visit) -> List<Span> {
+  var spans = List<Span>()
+  for tick, frame in visit.frames {
+    reading = read_face(frame.face)
+    (expression, is_faint) = (reading.expression, reading.is_faint())
+    if edit spans.last() is some(last)
+        and last.expression == expression
+        and last.is_faint == is_faint {
+      last.to = tick + 1
+    } else {
+      spans.push(Span { from: tick, to: tick + 1, expression, is_faint })
+    }
+  }
+
+  spans
+}
+
+// The look that the visitor hoped for during each sentence.
+pub fn looks_hoped_for(visit: Visit) -> List<Span> {
+  lines = visit.script.lines
+  List.filled_by(lines.size, i => Span {
+    from: lines[i].starts,
+    to: lines.get(i + 1)?.starts else visit.frames.size,
+    expression: visit.glances[i].feeling.hopes_for,
+  })
+}
+
+pub type Fault = late(ticks: Int) | faint_pose | no_arrow(Cue) | wrong_mood
+
+// What kept the visitor from being touched at a line's glance, or none if nothing did.
+pub fn fault_at(design: Design, visit: Visit, line_index: Size) -> Fault? {
+  (line, glance) = (visit.script.lines[line_index], visit.glances[line_index])
+  if glance.verdict == :touched { return none }
+
+  mood = glance.robot.mood
+  intended = read_face(design.mood(mood).pose)
+  if intended.expression == glance.feeling.hopes_for {
+    return if intended.is_faint() { :faint_pose } else { :late(ticks_short(design, glance)) }
+  }
+
+  has_stayed = visit.frames[line.starts].mood == mood
+  if has_stayed and line.gist() is some(cue) and not design.arrows.has(Exit { from: mood, cue }) {
+    return :no_arrow(cue)
+  }
+
+  :wrong_mood
+}
+
+// How much longer the brows would have needed to satisfy the visitor.
+fn ticks_short(design: Design, glance: Glance) -> Int {
+  pose = design.mood(glance.robot.mood).pose
+  var face = glance.robot.face, ticks = 0
+  while face != pose and judge(glance.feeling, read_face(face)) != :touched {
+    face = face.step_toward(pose)
+    ticks += 1
+  }
+
+  ticks
+}

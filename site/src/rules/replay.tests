@@ -1,0 +1,49 @@
+import ./design { Mood, Spot }
+import ./face { Brow, Face, Height }
+import ./script { Script }
+
+fn raised_to(height: Height) -> Mood {
+  brow = Brow { left: height, right: height }
+  Mood {
+    name: "Mood",
+    pose: Face { left: brow, middle: brow, right: brow },
+    spot: Spot { x: 0, y: 0 },
+  }
+}
+
+// It starts at rest, and raises its brows at good news or a joke.
+fn riser(height: Height) -> Design {
+  var design = Design(raised_to(0))
+  _ = design.add(raised_to(height))
+  design.connect(Exit { from: 0, cue: :good_news }, 1)
+  design.connect(Exit { from: 0, cue: :joke }, 1)
+  design
+}
+
+fn last_fault(design: Design, sentences: [Text]) -> Fault? {
+  fault_at(design, Visit(design, Script(sentences)), sentences.size - 1)
+}
+
+test "the spans change at the ticks when the brows pass 20 and 60" {
+  // "Won" is heard at tick 6, and the brows take their first step then.
+  visit = Visit(riser(100), Script(["Won", "He died."]))
+  expect looks_shown(visit) == [
+    Span { from: 0, to: 25, expression: :attentive },
+    Span { from: 25, to: 65, expression: :delighted, is_faint: true },
+    Span { from: 65, to: 130, expression: :delighted },
+  ]
+  expect looks_hoped_for(visit) == [
+    Span { from: 1, to: 62, expression: :delighted },
+    Span { from: 62, to: 130, expression: :sorry },
+  ]
+}
+
+test "each kind of fault is told from the others" {
+  // The glance comes after 16 steps, of the 60 that it takes to be convincing.
+  expect last_fault(riser(100), ["Won"]) == :late(44)
+  expect last_fault(riser(59), ["Won", "Yes."]) == :faint_pose
+  expect last_fault(riser(60), ["Won", "Yes."]) is none
+  expect last_fault(riser(60), ["Won", "He died."]) == :no_arrow(:loss)
+  expect last_fault(riser(60), ["Won", "He died.", "Yes."]) == :wrong_mood
+  expect last_fault(riser(60), ["Ha!"]) == :wrong_mood
+}

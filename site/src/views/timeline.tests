@@ -1,0 +1,29 @@
+import test_tabs { BrowserTab, css, open_tab, wait }
+
+with test_tabs
+
+fn band(tab: BrowserTab, name: Str) -> List<Text> {
+  List.filled_by(tab.count(css(".{name} .span")), i => {
+    span = css(".{name} .span:nth-child({i + 1})")
+    ["data-tone", "x", "width"].map(field => tab.attribute(span, field) else "?").join(" ")
+  })
+}
+
+test "the bands show what was hoped for, and what was showing" {
+  tab = open_tab("/")
+  tab.click("Skip to the end")
+  expect band(tab, "hoped-for")
+    == ["delighted 1 134", "delighted 135 131", "sorry 266 163", "sorry 429 133"]
+  expect band(tab, "showing") == ["attentive 0 31", "delighted 31 40", "delighted 71 491"]
+  expect tab.attribute(css(".unheard"), "width") == "0"
+}
+
+test "a story stops at its end, and can be played again" {
+  tab = open_tab("/")
+  tab.click("Play")
+  wait(30s)
+  expect tab.value("Time in the story") == "561"
+  tab.click("Again")
+  wait(1s)
+  expect tab.value("Time in the story") == "25"
+}

@@ -1,0 +1,86 @@
+// The replay: each sentence beside the face that the visitor saw when they looked up.
+import ../art/head { Badge }
+import ../rules/expression { read_face }
+import ../rules/face { ticks_per_second }
+import ../rules/replay { Fault, fault_at }
+import ../rules/script { Word }
+import ../rules/visit { Glance }
+import ../state/theater
+import ../state/workshop
+import ./cues { CueIcon }
+
+pub view Transcript() {
+  live judged = theater.visit.script.lines.count(line => line.glance <= theater.heard_until)
+
+  <section class="panel" aria-label="The replay">
+    <header>
+      <h2>"The replay"</h2>
+      <p>"Each word is underlined in the color of the look that it met."</p>
+    </header>
+    if @judged == 0 {
+      <p class="nothing-yet">
+        "Press Play. After each sentence {theater.visitor.name} will look up, and judge whatever "
+        "the eyebrows happen to be doing."
+      </p>
+    }
+    <ol>
+      for index in 0..@judged { <Row index={index}/> }
+    </ol>
+  </section>
+}
+
+view Row(index: Size) {
+  line = theater.visit.script.lines.get(index) else return
+  glance = theater.visit.glances[index]
+  seen = read_face(glance.robot.face).label()
+
+  <li class="moment" class.current={theater.line_index == index} data-verdict={glance.verdict}>
+    <button
+      class="plain"
+      aria-label="Go to sentence {index + 1}"
+      on.click={
+        theater.seek(line.glance)
+        workshop.select(glance.robot.mood)
+      }
+    >
+      <svg viewBox="-165 -130 330 268" aria-hidden="true"><Badge shown={glance.robot.face}/></svg>
+      <span class="verdict">{glance.verdict.label}</span>
+    </button>
+    <div>
+      <p class="sentence">
+        for i, word in line.words key i { <SpokenWord word={word}/> }
+      </p>
+      <p class="reading">"Was {glance.feeling.label}. Saw: " <b>{seen}</b>"."</p>
+      if fault_at(workshop.design, theater.visit, index) is some(fault) {
+        <p class="advice">{explain(fault, glance)}</p>
+      }
+    </div>
+  </li>
+}
+
+view SpokenWord(word: Word) {
+  frame = theater.visit.frames.get(word.ends) else return
+  reading = read_face(frame.face)
+
+  <span class="spoken" class.faint={reading.is_faint()} data-tone={reading.expression}>
+    if word.cue is some(cue) { <b><CueIcon cue={cue}/>" {word.text}"</b> } else { {word.text} }
+    " "
+  </span>
+}
+
+fn explain(fault: Fault, glance: Glance) -> Text {
+  mood = workshop.design.mood(glance.robot.mood)
+  hoped_for = glance.feeling.hopes_for.name
+  match fault {
+    :late(ticks) => "“{mood.name}” was the right mood, but the brows were {seconds(ticks)} late."
+    :faint_pose => "The pose for “{mood.name}” is too faint to convince."
+    :no_arrow(cue) => "It should look {hoped_for}, but “{mood.name}” has no arrow for {cue.label}."
+    :wrong_mood => "It should look {hoped_for}, but its mood was “{mood.name}”."
+  }
+}
+
+// This rounds up, so that a near miss isn't said to be 0.0 seconds late.
+fn seconds(ticks: Int) -> Text {
+  tenths = (ticks * 10).ceil_div(ticks_per_second)
+  "{tenths / 10}.{tenths % 10} seconds"
+}
