@@ -13,6 +13,7 @@
 }
 
 html, body { background: var(--paper) }
+h2 { font-family: var(--font-heading) }
 
 /* Each expression has a color, which it shares with the cue that usually calls for it. */
 [data-tone=attentive], [data-tone=pause] { --tone: #c9cfd2 }

@@ -14,8 +14,10 @@ main {
 
 .theater { grid-area: theater }
 .replay { grid-area: replay }
+.workshop { grid-area: workshop; position: sticky; top: 0.5rem }
 
 @media (max-width: 1020px) {
+  .workshop { position: static }
   .page { padding-inline: 0.6rem }
   main { grid-template: "theater" "replay" "workshop" / minmax(0, 1fr); max-width: 50rem; margin: 0 auto }
 }

@@ -2,6 +2,7 @@ import widgets/tooltips
 import ./views/stage { Stage }
 import ./views/timeline { Transport }
 import ./views/transcript { Transcript }
+import ./views/workbench { Workbench }
 
 view Page() {
   <div class="page">
@@ -12,6 +13,7 @@ view Page() {
         <Transport/>
       </section>
       <div class="replay"><Transcript/></div>
+      <div class="workshop"><Workbench/></div>
     </main>
     <tooltips.Tooltips/>
   </div>

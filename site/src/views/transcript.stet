@@ -50,7 +50,9 @@ view Row(index: Size) {
       <p class="sentence">
         for i, word in line.words key i { <SpokenWord word={word}/> }
       </p>
-      <p class="reading">"Was {glance.feeling.label}. Saw: " <b>{seen}</b>"."</p>
+      <p class="reading">
+        "{theater.visitor.name} was {glance.feeling.label}, and the robot looked " <b>{seen}</b>"."
+      </p>
       if fault_at(workshop.design, theater.visit, index) is some(fault) {
         <p class="advice">{explain(fault, glance)}</p>
       }

@@ -19,8 +19,10 @@ test "the replay gives each sentence's feeling, look, verdict and fault" {
   tab.click("Skip to the end")
   expect tab.texts(css(".verdict")) == ["Touched", "Touched", "Hurt", "Hurt"]
   expect tab.texts(css(".reading")) == [
-    "Was glad. Saw: delighted.", "Was glad. Saw: delighted.",
-    "Was grieving. Saw: delighted.", "Was grieving. Saw: delighted.",
+    "Noor was glad, and the robot looked delighted.",
+    "Noor was glad, and the robot looked delighted.",
+    "Noor was grieving, and the robot looked delighted.",
+    "Noor was grieving, and the robot looked delighted.",
   ]
   expect tab.texts(css(".advice"))
     == List.filled(2, Text("It should look sorry, but “Delighted” has no arrow for a loss."))

@@ -1,0 +1,106 @@
+// Where things go on the diagram's board.
+import ./cue { Cue }
+import ./design { Design, Exit, MoodId, Spot, board_height, board_width }
+
+// A mood is drawn as a card, centered on its spot.
+pub const card_half_width = 52.0
+pub const card_half_height = 45.0
+
+// A mood is kept this far inside the board, which leaves room for the cues under its card.
+const side_margin = 96
+const top_margin = 66
+const bottom_margin = 84
+
+const arrow_gap = 5.0
+const arrow_bend = 46.0
+
+pub data Point { x: F64, y: F64 }
+
+pub fn point_at(spot: Spot) -> Point { Point { x: F64(spot.x), y: F64(spot.y) } }
+
+pub fn Point.shifted(self, dx: F64, dy: F64) -> Point { Point { x: @x + dx, y: @y + dy } }
+
+pub fn Point.distance_to(self, other: Point) -> F64 { (other.x - @x).hypot(other.y - @y) }
+
+pub fn Point.is_on_board(self) -> Bool {
+  0.0 <= @x <= F64(board_width) and 0.0 <= @y <= F64(board_height)
+}
+
+pub fn Point.nearest_spot(self) -> Spot {
+  Spot {
+    x: @x.round().to_int_clamped(side_margin, board_width - side_margin),
+    y: @y.round().to_int_clamped(top_margin, board_height - bottom_margin),
+  }
+}
+
+// Where cards overlap, this is the one that's drawn on top.
+pub fn mood_under(design: Design, point: Point) -> MoodId? {
+  design.moods.keys().last_where(id => {
+    center = point_at(design.mood(id).spot)
+    (point.x - center.x).abs() <= card_half_width and (point.y - center.y).abs() <= card_half_height
+  })
+}
+
+// The places that new moods go, in a ring so that arrows between them miss the others.
+const ring = [
+  (660, 210), (560, 350), (330, 350), (560, 70), (130, 350), (200, 70), (130, 210), (390, 90),
+]
+
+pub fn free_spot(design: Design) -> Spot {
+  spots = ring.map(((x, y)) => Spot { x, y })
+  elbow_room =
+    spots.map(spot => design.moods.values().map(mood => gap(mood.spot, spot)).min() else 0)
+  best = elbow_room.find_where(room => room >= 130) else elbow_room.find(elbow_room.max() else 0)
+  spots[best else 0]
+}
+
+fn gap(a: Spot, b: Spot) -> Int { max((a.x - b.x).abs(), (a.y - b.y).abs()) }
+
+// A quadratic curve.
+pub data Curve { from: Point, control: Point, to: Point }
+
+// An arrow runs from the edge of one card to the edge of another. It bends to its own left, so
+// that an arrow coming back doesn't lie on top of it.
+pub fn curve_between(from: Point, to: Point) -> Curve {
+  bend = arrow_bend / max(1.0, from.distance_to(to))
+  middle = Point { x: (from.x + to.x) / 2.0, y: (from.y + to.y) / 2.0 }
+  control = middle.shifted((to.y - from.y) * bend, (from.x - to.x) * bend)
+  Curve { from: card_edge(from, control), control, to: card_edge(to, control) }
+}
+
+// Where a line from a card's center toward a point leaves the card.
+pub fn card_edge(center: Point, toward: Point) -> Point {
+  (dx, dy) = (toward.x - center.x, toward.y - center.y)
+  across = dx.abs() / (card_half_width + arrow_gap)
+  down = dy.abs() / (card_half_height + arrow_gap)
+  reach = max(1.0, max(across, down))
+  center.shifted(dx / reach, dy / reach)
+}
+
+// The point that's `offset` along the curve from its middle, near enough.
+pub fn Curve.beside_middle(self, offset: F64) -> Point {
+  t = 0.5 + offset / max(60.0, @from.distance_to(@to))
+  (a, b, c) = ((1.0 - t) * (1.0 - t), 2.0 * t * (1.0 - t), t * t)
+  Point { x: a * @from.x + b * @control.x + c * @to.x, y: a * @from.y + b * @control.y + c * @to.y }
+}
+
+pub fn Curve.final_degrees(self) -> F64 {
+  (@to.y - @control.y).atan2(@to.x - @control.x).to_degrees()
+}
+
+// All the cues that lead from one mood to another share a line.
+pub data Link { from: MoodId, to: MoodId, cues: List<Cue>, curve: Curve }
+
+pub fn links_in(design: Design) -> List<Link> {
+  var links = List<Link>()
+  for from, source in design.moods {
+    for to, target in design.moods {
+      cues = Cue.all.filter(cue => design.arrows.get(Exit { from, cue }) == to)
+      if cues.is_empty() { continue }
+      curve = curve_between(point_at(source.spot), point_at(target.spot))
+      links.push(Link { from, to, cues, curve })
+    }
+  }
+
+  links
+}

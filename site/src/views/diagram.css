@@ -1,0 +1,32 @@
+/* On a phone the board scrolls sideways, since its cues would be too small to touch if it shrank. */
+.scroller { overflow-x: auto; border-block: 1px solid var(--rule) }
+
+.board {
+  display: block;
+  width: 100%;
+  min-width: 36rem;
+  background: radial-gradient(var(--rule) 1.2px, transparent 1.4px) center / 20px 20px;
+  user-select: none;
+}
+
+text { text-anchor: middle }
+
+.mood { outline: none; cursor: grab; touch-action: none }
+.mood-card { fill: var(--sheet); stroke: var(--input); stroke-width: 1.5 }
+[aria-pressed=true] .mood-card { stroke: var(--foreground); stroke-width: 3 }
+.mood:focus-visible .mood-card { stroke: var(--ring); stroke-width: 4 }
+.glow { fill: none; stroke: #ff9f43; stroke-width: 18; opacity: 0; transition: opacity 0.15s }
+.active .glow { opacity: 0.5 }
+.name { fill: var(--foreground); font-size: 14px; font-weight: bold }
+.name.long { font-size: 11.5px }
+.start rect { fill: var(--foreground) }
+.start text { fill: var(--sheet); font-size: 10.5px; font-weight: bold; letter-spacing: 0.06em }
+
+.link { color: color-mix(in srgb, var(--foreground) 35%, var(--sheet)) }
+.link.outgoing { color: var(--foreground) }
+.shaft { fill: none; stroke: currentColor; stroke-width: 2.2 }
+.tip { fill: currentColor }
+
+.token { color: var(--ink); cursor: grab; touch-action: none }
+.token circle { fill: var(--tone); stroke: var(--ink); stroke-width: 1.5 }
+.token :global(svg) { width: 24px; height: 24px }

@@ -1,0 +1,18 @@
+import test_tabs { css, open_tab, wait }
+
+with test_tabs
+
+test "the diagram shows the starter's moods, and its one arrow" {
+  tab = open_tab("/")
+  expect tab.texts(css(".mood text")) == ["Listening", "START", "Delighted"]
+  expect tab.count(css(".link")) == 1
+  expect tab.count(css(".token[data-from='0'][data-tone=good_news]")) == 1
+}
+
+test "exactly one mood is lit, and it's the one on the robot's chest" {
+  tab = open_tab("/")
+  expect tab.texts(css(".active .name")) == ["Listening"]
+  tab.click("Play")
+  always(() => tab.texts(css(".active .name")) == tab.texts(css(".mood-name")), () => wait(2s))
+  expect tab.texts(css(".active .name")) == ["Delighted"]
+}
