@@ -10,6 +10,8 @@ pub table Expression | how: Str {
   outraged           | "Slope the outer two into a V."
 }
 
+pub fn Expression.title(self) -> Text { "{@name[..1].upper_ascii()}{@name[1..]}" }
+
 pub type Strength = Int where 0 <= it <= 100
 
 // A weaker expression than this goes unnoticed, and the face just looks attentive.

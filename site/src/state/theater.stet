@@ -34,6 +34,14 @@ task run_clock {
   @is_playing = false
 }
 
+// A change of design rewrites the whole visit, so the story stops instead of carrying on from a
+// face that the motors never reached.
+task stop_for_changes {
+  restart on workshop.design
+
+  @is_playing = false
+}
+
 fn move_to(wanted: Int) {
   @tick = wanted.clamp(0, @last_tick)
   @heard_until = max(@heard_until, @tick)

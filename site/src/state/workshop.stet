@@ -1,10 +1,88 @@
-// The design that the player is working on.
-import ../rules/design { MoodId }
+// The design that the player is working on, which is saved in the browser at every change.
+import storage
+import unicode
+import extra/undo
+import ../rules/design { Design, Exit, Mood, MoodId, Name, Spot, max_moods }
+import ../rules/expression { Expression }
+import ../rules/face { Face }
+import ../rules/layout { free_spot }
+import ../rules/names { name_after_posing, name_for_new_mood }
 import ../rules/starter { starter_design }
 
+// Changes that come in bursts. A whole burst is undone as one step.
+type Burst = renaming(MoodId) | posing(MoodId) | moving(MoodId)
+
+// Undoing after another tab has saved would erase that tab's work.
+live store = storage.slot("design", starter_design(), on.outside_change: @history.clear())
+var history = undo.History<Design>.new()
+var burst: Burst? = none
 var chosen: MoodId = 1
 
-pub live design = starter_design()
+pub live design = @store.value
 pub live selected = if @design.moods.has(@chosen) { @chosen } else { @design.start }
+pub live is_full = @design.moods.size == max_moods
+pub live can_undo = @history.can_undo()
+pub live can_redo = @history.can_redo()
 
 pub fn select(id: MoodId) { @chosen = id }
+
+fn change(make_change: fn(edit Design), part_of: Burst? = none) {
+  var changed = copy @design
+  make_change(edit changed)
+  if changed == @design { return }
+  if part_of is none or part_of != @burst or not @can_undo { @history.record(@design) }
+  @burst = part_of
+  @store.set(changed)
+}
+
+pub fn end_burst() { @burst = none }
+
+pub fn step_back() { travel((edit steps, edit shown) => steps.undo(edit shown)) }
+
+pub fn step_forward() { travel((edit steps, edit shown) => steps.redo(edit shown)) }
+
+fn travel(step: fn(edit undo.History<Design>, edit Design) -> Bool) {
+  var shown = copy @design
+  if step(edit @history, edit shown) { @store.set(shown) }
+  end_burst()
+}
+
+// Adds a mood at a spot of its own, or else a free one, and aims an arrow at it if one is given.
+pub fn add_mood(spot: Spot? = none, arrow: Exit? = none) {
+  mood = Mood {
+    name: name_for_new_mood(@design),
+    pose: Face {},
+    spot: spot else free_spot(@design),
+  }
+
+  change(it => {
+    id = it.add(mood) else return
+    if arrow is some(exit) { it.connect(exit, id) }
+    select(id)
+  })
+}
+
+fn revise(id: MoodId, make_change: fn(edit Mood), part_of: Burst? = none) {
+  var mood = copy (@design.moods.get(id) else return)
+  make_change(edit mood)
+  change(it => it.revise(id, mood), part_of: part_of)
+}
+
+// A mood has to have a name, so a blank one is ignored.
+pub fn rename(id: MoodId, typed: Str) {
+  name = Name.of(unicode.trim(typed)) else return
+  revise(id, mood => mood.name = name, part_of: :renaming(id))
+}
+
+pub fn use_stock_pose(id: MoodId, expression: Expression) {
+  revise(id, mood => {
+    mood.pose = expression.stock_pose()
+    mood.name = name_after_posing(@design, mood.name, expression)
+  })
+}
+
+pub fn remove_mood(id: MoodId) { change(it => it.remove(id)) }
+
+pub fn connect(exit: Exit, to: MoodId) { change(it => it.connect(exit, to)) }
+
+pub fn start_in(id: MoodId) { change(it => it.start_in(id)) }

@@ -1,0 +1,103 @@
+import test_tabs { css, open_tab, wait }
+import ../helpers { mood_names, teach_sorrow }
+
+with test_tabs
+
+test "a new arrow changes the replay, which then shows how late the brows are" {
+  tab = open_tab("/")
+  tab.click("Skip to the end")
+  teach_sorrow(tab)
+
+  // From "died" to the glance is 111 steps, and the outer ends need 140 to slope by 60.
+  expect tab.texts(css(".moment .verdict")) == ["Touched", "Touched", "Nearly", "Touched"]
+  expect tab.texts(css(".advice"))
+    == ["“Sorry” was the right mood, but the brows were 1.2 seconds late."]
+}
+
+test "the meters show each expression in the pose" {
+  tab = open_tab("/")
+  tab.click("Pose as sorry")
+  expect tab.texts(css(".strength")) == ["0", "80", "40", "0", "0"]
+  expect tab.is_visible("Visitors read this pose as sorry.")
+}
+
+test "choosing another mood for a cue moves its arrow, and choosing to stay removes it" {
+  tab = open_tab("/")
+  teach_sorrow(tab)
+  tab.type("On a loss", "→ Listening")
+  expect tab.count(css(".link")) == 2
+  tab.type("On a loss", "stay")
+  expect tab.count(css(".link")) == 1
+}
+
+test "a new mood is named after its first stock pose, and no two get the same name" {
+  tab = open_tab("/")
+  for _ in 0..3 { tab.click("Add a mood") }
+  tab.click("Pose as delighted")
+  tab.click("Pose as amused")
+  expect mood_names(tab) == ["Listening", "Delighted", "New mood", "New mood 2", "Delighted 2"]
+}
+
+test "the robot has room for eight moods" {
+  tab = open_tab("/")
+  for _ in 0..6 { tab.click("Add a mood") }
+  expect tab.is_visible("8 of 8 moods") and tab.is_disabled("Add a mood")
+}
+
+test "a name is kept as it's typed, is undone in one step, and can't be left blank" {
+  tab = open_tab("/")
+  tab.type("Name of the mood", " Over the moon")
+  tab.click("Mood Listening")
+  expect mood_names(tab) == ["Listening", "Over the moon"]
+
+  tab.type("Name of the mood", "  ")
+  tab.click("Undo")
+  expect tab.value("Name of the mood") == "Listening"
+  expect mood_names(tab) == ["Listening", "Delighted"] and tab.is_disabled("Undo")
+}
+
+test "the starting mood can be deleted only after another takes its place" {
+  tab = open_tab("/")
+  tab.click("Start here")
+  expect tab.is_disabled("Delete") and tab.texts(css(".mood-name")) == ["Delighted"]
+  tab.click("Mood Listening")
+  tab.click("Delete")
+  expect mood_names(tab) == ["Delighted"] and tab.count(css(".link")) == 0
+}
+
+test "deleting the mood that the robot is in stops the story, and can be undone and redone" {
+  tab = open_tab("/")
+  tab.click("Play")
+  wait(2s)
+  tab.click("Delete")
+  wait(2s)
+  expect tab.value("Time in the story") == "50" and tab.texts(css(".mood-name")) == ["Listening"]
+
+  tab.click("Undo")
+  expect tab.texts(css(".mood-name")) == ["Delighted"] and tab.count(css(".link")) == 1
+  tab.click("Redo")
+  expect mood_names(tab) == ["Listening"]
+}
+
+test "the design outlasts a reload" {
+  tab = open_tab("/")
+  teach_sorrow(tab)
+  tab.reload()
+  expect mood_names(tab) == ["Listening", "Delighted", "Sorry"] and tab.count(css(".link")) == 2
+}
+
+test "two tabs share the design, and neither can undo the other's work" {
+  (first, second) = (open_tab("/"), open_tab("/"))
+  first.click("Add a mood")
+  second.click("Pose as amused")
+  second.click("Add a mood")
+  expect mood_names(first) == ["Listening", "Delighted", "New mood", "New mood 2"]
+  expect first.is_disabled("Undo") and second.is_enabled("Undo")
+}
+
+test "a damaged save gives way to the starter" {
+  tab = open_tab("/")
+  tab.store(:local, "design", `{"moods":[],"arrows":[],"start":3}`)
+  tab.reload()
+  expect mood_names(tab) == ["Listening", "Delighted"]
+}
