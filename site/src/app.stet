@@ -1,11 +1,13 @@
+import widgets/toasts
 import widgets/tooltips
+import ./state/keys
 import ./views/stage { Stage }
 import ./views/timeline { Transport }
 import ./views/transcript { Transcript }
 import ./views/workbench { Workbench }
 
 view Page() {
-  <div class="page">
+  <div class="page" on.keydown={keys.press(event)}>
     <header class="masthead"><h1>"Three Eyebrows of Sympathy"</h1></header>
     <main>
       <section class="panel theater" aria-label="The stage">
@@ -15,6 +17,7 @@ view Page() {
       <div class="replay"><Transcript/></div>
       <div class="workshop"><Workbench/></div>
     </main>
+    <toasts.ToastList/>
     <tooltips.Tooltips/>
   </div>
 }

@@ -41,6 +41,28 @@ pub fn mood_under(design: Design, point: Point) -> MoodId? {
   })
 }
 
+pub const token_spacing = 28.0
+const tray_drop = card_half_height + 20.0
+
+// A mood's cues that have no arrow wait in a tray under its card, each in a place of its own.
+pub fn tray_place(spot: Spot, cue: Cue) -> Point {
+  point_at(spot).shifted(offset_in_row(Int(cue), Cue.all.size), tray_drop)
+}
+
+pub fn is_in_tray(spot: Spot, point: Point) -> Bool {
+  Cue.all.any(cue => tray_place(spot, cue).distance_to(point) < token_spacing)
+}
+
+// How far one token is from the middle of a row of them.
+pub fn offset_in_row(index: Int, count: Int) -> F64 {
+  (F64(index) - F64(count - 1) / 2.0) * token_spacing
+}
+
+// Whether a card could go at a spot without covering another.
+pub fn has_room(design: Design, spot: Spot) -> Bool {
+  design.moods.all((_, mood) => F64(gap(mood.spot, spot)) > card_half_width * 2.0)
+}
+
 // The places that new moods go, in a ring so that arrows between them miss the others.
 const ring = [
   (660, 210), (560, 350), (330, 350), (560, 70), (130, 350), (200, 70), (130, 210), (390, 90),
@@ -48,10 +70,7 @@ const ring = [
 
 pub fn free_spot(design: Design) -> Spot {
   spots = ring.map(((x, y)) => Spot { x, y })
-  elbow_room =
-    spots.map(spot => design.moods.values().map(mood => gap(mood.spot, spot)).min() else 0)
-  best = elbow_room.find_where(room => room >= 130) else elbow_room.find(elbow_room.max() else 0)
-  spots[best else 0]
+  spots.first_where(spot => has_room(design, spot)) else spots[0]
 }
 
 fn gap(a: Spot, b: Spot) -> Int { max((a.x - b.x).abs(), (a.y - b.y).abs()) }

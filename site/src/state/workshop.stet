@@ -5,7 +5,7 @@ import extra/undo
 import ../rules/design { Design, Exit, Mood, MoodId, Name, Spot, max_moods }
 import ../rules/expression { Expression }
 import ../rules/face { Face }
-import ../rules/layout { free_spot }
+import ../rules/layout { free_spot, point_at }
 import ../rules/names { name_after_posing, name_for_new_mood }
 import ../rules/starter { starter_design }
 
@@ -79,6 +79,16 @@ pub fn use_stock_pose(id: MoodId, expression: Expression) {
     mood.pose = expression.stock_pose()
     mood.name = name_after_posing(@design, mood.name, expression)
   })
+}
+
+pub fn move_mood(id: MoodId, spot: Spot) { revise(id, mood => mood.spot = spot) }
+
+pub fn nudge_mood(id: MoodId, dx: F64, dy: F64) {
+  revise(
+    id,
+    mood => mood.spot = point_at(mood.spot).shifted(dx, dy).nearest_spot(),
+    part_of: :moving(id),
+  )
 }
 
 pub fn remove_mood(id: MoodId) { change(it => it.remove(id)) }

@@ -1,20 +1,23 @@
 /* On a phone the board scrolls sideways, since its cues would be too small to touch if it shrank. */
-.scroller { overflow-x: auto; border-block: 1px solid var(--rule) }
+.scroller { overflow-x: auto; border-top: 1px solid var(--rule) }
 
 .board {
   display: block;
   width: 100%;
   min-width: 36rem;
   background: radial-gradient(var(--rule) 1.2px, transparent 1.4px) center / 20px 20px;
+  outline: none;
   user-select: none;
 }
 
 text { text-anchor: middle }
 
-.mood { outline: none; cursor: grab; touch-action: none }
+.mood { outline: none; cursor: grab }
 .mood-card { fill: var(--sheet); stroke: var(--input); stroke-width: 1.5 }
 [aria-pressed=true] .mood-card { stroke: var(--foreground); stroke-width: 3 }
 .mood:focus-visible .mood-card { stroke: var(--ring); stroke-width: 4 }
+.target .mood-card { stroke: var(--ring); stroke-width: 4 }
+.ghost-card { fill: none; stroke: var(--ring); stroke-width: 2; stroke-dasharray: 6 5 }
 .glow { fill: none; stroke: #ff9f43; stroke-width: 18; opacity: 0; transition: opacity 0.15s }
 .active .glow { opacity: 0.5 }
 .name { fill: var(--foreground); font-size: 14px; font-weight: bold }
@@ -27,6 +30,13 @@ text { text-anchor: middle }
 .shaft { fill: none; stroke: currentColor; stroke-width: 2.2 }
 .tip { fill: currentColor }
 
-.token { color: var(--ink); cursor: grab; touch-action: none }
-.token circle { fill: var(--tone); stroke: var(--ink); stroke-width: 1.5 }
-.token :global(svg) { width: 24px; height: 24px }
+.carried { color: var(--ring); pointer-events: none }
+.holding, .holding * { cursor: grabbing }
+
+.tray { fill: var(--sheet); stroke: var(--rule); stroke-width: 1.5; pointer-events: none }
+.socket { fill: var(--rule); pointer-events: none }
+.token { cursor: grab }
+.lifted { opacity: 0.3 }
+.disc { color: var(--ink) }
+.disc circle { fill: var(--tone); stroke: var(--ink); stroke-width: 1.5 }
+.disc :global(svg) { width: 24px; height: 24px }

@@ -1,62 +1,97 @@
-// The diagram of moods and arrows.
+// The diagram of moods and arrows. Each mood has one token for each cue, which is either in its
+// tray or on an arrow.
 import icons { Icon }
 import ../art/head { Badge }
+import ../rules/cue { Cue }
 import ../rules/design { Exit, Mood, MoodId, board_height, board_width }
-import ../rules/layout { Curve, Link, Point, card_half_height, card_half_width }
+import ../rules/layout { Curve, Link, Point, card_half_height, card_half_width, point_at }
+import ../state/dragging { Grip }
 import ../state/theater
 import ../state/workshop
 import ./cues { icon_of }
 
-const token_spacing = 28.0
+const nudge = 10.0
+const card_outline = rounded_box(card_half_width, card_half_height)
 
-live links = layout.links_in(workshop.design)
+fn rounded_box(half_width: F64, half_height: F64) -> Text {
+  (x, y) = (half_width - 14.0, half_height - 14.0)
+  "M {-x} {-half_height} H {x} q 14 0 14 14 V {y} q 0 14 -14 14 H {-x} q -14 0 -14 -14 V {-y} q 0 -14 14 -14"
+}
 
+live links = layout.links_in(dragging.preview)
+
+// A press on a card or a token leaves its grip here, and then bubbles up to the board.
+var pressed: Grip? = none
+
+fn on_board(event: PointerEvent) -> Point {
+  scale = F64(board_width) / max(1.0, event.width)
+  Point { x: event.x * scale, y: event.y * scale }
+}
+
+fn press(event: PointerEvent) {
+  grip = replace(edit @pressed, none) else return
+  if event.button == 0 { dragging.grab(grip, event.id, on_board(event)) }
+}
+
+// A finger on the bare board scrolls the page, and one that holds something is kept from doing so.
 pub view Diagram() {
   <div class="scroller">
     <svg
       class="board"
+      class.holding={dragging.carried is not none}
       viewBox="0 0 {board_width} {board_height}"
       role="group"
       aria-label="Moods and arrows"
+      tabindex="-1"
+      on.pointerdown={press(event)}
+      on.pointermove={dragging.move(event.id, on_board(event))}
+      on.pointerup={dragging.release(event.id)}
+      on.pointercancel={dragging.cancel()}
+      on.touchstart={if dragging.is_holding { event.prevent_default() }}
     >
       for link in @links key (link.from, link.to) {
         <g class="link" class.outgoing={link.from == workshop.selected}>
           <Arrow curve={link.curve}/>
         </g>
       }
-      for id, mood in workshop.design.moods key id { <Card id={id} mood={mood}/> }
+      for id, mood in dragging.preview.moods key id { <Card id={id} mood={mood}/> }
       for link in @links key (link.from, link.to) { <LinkTokens link={link}/> }
+      <Tray id={workshop.selected}/>
+      if dragging.carried is some((exit, at)) { <Carried exit={exit} at={at}/> }
     </svg>
   </div>
+}
+
+fn use_key(id: MoodId, event: KeyEvent) {
+  match event.key {
+    "ArrowLeft" => workshop.nudge_mood(id, -nudge, 0.0)
+    "ArrowRight" => workshop.nudge_mood(id, nudge, 0.0)
+    "ArrowUp" => workshop.nudge_mood(id, 0.0, -nudge)
+    "ArrowDown" => workshop.nudge_mood(id, 0.0, nudge)
+    "Enter" | " " => workshop.select(id)
+    "Delete" | "Backspace" if workshop.selected == id => workshop.remove_mood(id)
+    else => return
+  }
+
+  event.prevent_default()
 }
 
 view Card(id: MoodId, mood: Mood) {
   <g
     class="mood"
     class.active={theater.frame.mood == id}
+    class.target={dragging.landing == :on_mood(id)}
     transform="translate({mood.spot.x} {mood.spot.y})"
     role="button"
     tabindex="0"
     aria-label="Mood {mood.name}"
     aria-pressed={workshop.selected == id}
-    on.focus={workshop.select(id)}
+    on.pointerdown={@pressed = :mood(id)}
+    on.click={workshop.select(id)}
+    on.keydown={use_key(id, event)}
   >
-    <rect
-      class="glow"
-      x={-card_half_width}
-      y={-card_half_height}
-      width={card_half_width * 2.0}
-      height={card_half_height * 2.0}
-      rx="14"
-    />
-    <rect
-      class="mood-card"
-      x={-card_half_width}
-      y={-card_half_height}
-      width={card_half_width * 2.0}
-      height={card_half_height * 2.0}
-      rx="14"
-    />
+    <path class="glow" d={card_outline}/>
+    <path class="mood-card" d={card_outline}/>
     <g transform="translate(0 -11) scale(0.215)"><Badge shown={mood.pose}/></g>
     <text class="name" class.long={mood.name.char_count() > 10} y="35">{mood.name}</text>
     if workshop.design.start == id {
@@ -81,20 +116,55 @@ view Arrow(curve: Curve) {
 
 view LinkTokens(link: Link) {
   for i, cue in link.cues key cue {
-    offset = (F64(i) - F64(link.cues.size - 1) / 2.0) * token_spacing
-    <Token exit={Exit { from: link.from, cue }} at={link.curve.beside_middle(offset)}/>
+    at = link.curve.beside_middle(layout.offset_in_row(i, link.cues.size))
+    <Token exit={Exit { from: link.from, cue }} at={at}/>
+  }
+}
+
+view Tray(id: MoodId) {
+  mood = dragging.preview.moods.get(id) else return
+  first = layout.tray_place(mood.spot, Cue.all[0])
+  width = layout.token_spacing * F64(Cue.all.size) + 4.0
+
+  <rect class="tray" x={first.x - 16.0} y={first.y - 16.0} width={width} height="32" rx="16"/>
+  for cue in Cue.all {
+    (exit, at) = (Exit { from: id, cue }, layout.tray_place(mood.spot, cue))
+    <circle class="socket" cx={at.x} cy={at.y} r="6"/>
+    if not workshop.design.arrows.has(exit) { <Token exit={exit} at={at}/> }
   }
 }
 
 view Token(exit: Exit, at: Point) {
   <g
     class="token"
+    class.lifted={dragging.carried?.0 == exit}
     data-from={exit.from}
     data-tone={exit.cue}
-    data-tip="On {exit.cue.label}"
-    transform="translate({at.x} {at.y})"
+    data-tip={if dragging.carried is none { "On {exit.cue.label}" } else { none }}
+    on.pointerdown={@pressed = :token(exit)}
   >
+    <Disc cue={exit.cue} at={at}/>
+  </g>
+}
+
+view Disc(cue: Cue, at: Point) {
+  <g class="disc" data-tone={cue} transform="translate({at.x} {at.y})">
     <circle r="13"/>
-    <g transform="scale(0.72) translate(-12 -12)"><Icon name={icon_of(exit.cue)}/></g>
+    <g transform="scale(0.72) translate(-12 -12)"><Icon name={icon_of(cue)}/></g>
+  </g>
+}
+
+view Carried(exit: Exit, at: Point) {
+  source = workshop.design.moods.get(exit.from) else return
+  from = layout.card_edge(point_at(source.spot), at)
+
+  <g class="carried">
+    if dragging.landing is some(:new_mood(spot)) and not workshop.is_full {
+      <g transform="translate({spot.x} {spot.y})">
+        <path class="ghost-card" d={card_outline}/>
+      </g>
+    }
+    <path class="shaft" d="M {from.x} {from.y} L {at.x} {at.y}"/>
+    <Disc cue={exit.cue} at={at}/>
   </g>
 }

@@ -1,6 +1,7 @@
 // The panel in which the robot is designed.
 import icons { Icon }
 import ../rules/design { max_moods }
+import ../state/dragging
 import ../state/workshop
 import ./diagram { Diagram }
 import ./inspector { Inspector }
@@ -33,6 +34,19 @@ pub view Workbench() {
       </button>
     </header>
     <Diagram/>
+    <p class="hint">{hint()}</p>
     <Inspector key={workshop.selected} id={workshop.selected}/>
   </section>
+}
+
+// Says how to draw an arrow, or what letting go of the cue that's being carried would do.
+fn hint() -> Text {
+  (exit, _) = dragging.carried
+    else return "Drag a cue from under a mood to draw an arrow: to another mood, or to a free space for a new one."
+  match dragging.landing else :nowhere {
+    :on_mood(id) if id == exit.from => "Let go to have no arrow for {exit.cue.label}."
+    :on_mood(id) => "Let go, and {exit.cue.label} will lead to “{workshop.design.mood(id).name}”."
+    :new_mood(_) if not workshop.is_full => "Let go, and {exit.cue.label} will lead to a new mood."
+    else => "Carry {exit.cue.label} to the mood that it should lead to."
+  }
 }
