@@ -74,6 +74,10 @@ pub fn rename(id: MoodId, typed: Str) {
   revise(id, mood => mood.name = name, part_of: :renaming(id))
 }
 
+pub fn set_pose(id: MoodId, pose: Face) {
+  revise(id, mood => mood.pose = pose, part_of: :posing(id))
+}
+
 pub fn use_stock_pose(id: MoodId, expression: Expression) {
   revise(id, mood => {
     mood.pose = expression.stock_pose()

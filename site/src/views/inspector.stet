@@ -5,12 +5,14 @@ import ../rules/design { Exit, Mood, MoodId, max_name_length }
 import ../rules/expression { Expression, convincing, read_face, strength_of }
 import ../state/workshop
 import ./cues { CueIcon }
+import ./poser { Poser }
 
 pub view Inspector(id: MoodId) {
   mood = workshop.design.moods.get(id) else return
 
   <div class="inspector">
     <div class="heading"><Heading id={id} mood={mood}/></div>
+    <Poser id={id} pose={mood.pose}/>
     <Looks id={id} mood={mood}/>
     <Arrows id={id}/>
   </div>

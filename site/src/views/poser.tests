@@ -1,0 +1,52 @@
+import test_tabs { BrowserTab, css, open_tab, wait }
+
+with test_tabs
+
+fn heights(tab: BrowserTab) -> Text {
+  ["left", "middle", "right"]
+    .flat_map(place => ["left", "right"].map(end => "The {place} brow's {end} end"))
+    .map(handle => tab.attribute(handle, "aria-valuenow") else "?")
+    .join(" ")
+}
+
+fn drag(tab: BrowserTab, x: F64, from_y: F64, to_y: F64) {
+  tab.point_at(css(".poser svg"), x, from_y)
+  tab.pointer_down()
+  tab.point_at(css(".poser svg"), x, (from_y + to_y) / 2.0)
+  tab.point_at(css(".poser svg"), x, to_y)
+  tab.pointer_up()
+}
+
+test "the keys move one end of a brow, with its mirror image unless that's turned off" {
+  tab = open_tab("/")
+  tab.click("Mood Listening")
+  tab.press_in("The left brow's right end", "pageup")
+  expect heights(tab) == "0 25 0 0 25 0"
+  tab.click("Mirror")
+  tab.press_in("The middle brow's left end", "down")
+  expect heights(tab) == "0 25 -5 0 25 0"
+}
+
+test "a drag moves an end or a whole brow as far as its limit, and each drag is one Undo" {
+  tab = open_tab("/")
+  tab.click("Mood Listening")
+  drag(tab, -128.0, -46.0, 100.0)
+  expect heights(tab) == "-100 0 0 0 0 -100"
+  drag(tab, 0.0, -52.0, -120.0)
+  expect heights(tab) == "-100 0 100 100 0 -100"
+
+  tab.click("Undo")
+  expect heights(tab) == "-100 0 0 0 0 -100"
+}
+
+test "the real brows follow the handles at the motors' speed" {
+  tab = open_tab("/")
+  tab.click("Pose as attentive")
+  expect heights(tab) == "0 0 0 0 0 0"
+  middle = css(".poser .brow[data-place=middle]")
+  expect tab.attribute(middle, "d") == "M -34 -90.00 Q 0 -103.00 34 -90.00"
+  wait(2s)
+  expect tab.attribute(middle, "d") == "M -34 -68.00 Q 0 -81.00 34 -68.00"
+  wait(10s)
+  expect tab.attribute(middle, "d") == "M -34 -46.00 Q 0 -59.00 34 -46.00"
+}
