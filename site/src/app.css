@@ -1,9 +1,11 @@
 .page { max-width: 96rem; margin: 0 auto; padding: 0.75rem 1.25rem 2rem }
 
 .masthead { display: flex; flex-wrap: wrap; align-items: center; gap: 0.5rem 1.5rem; margin-bottom: 0.75rem }
-h1 { margin: 0; font-size: 1.6rem; line-height: 1.1 }
+h1 { flex: 1; margin: 0; font-size: 1.6rem; line-height: 1.1 }
 
-main {
+.bare { margin: 0; padding: 0 }
+
+.desk {
   display: grid;
   grid-template:
     "theater workshop" auto
@@ -14,10 +16,10 @@ main {
 
 .theater { grid-area: theater }
 .replay { grid-area: replay }
-.workshop { grid-area: workshop; position: sticky; top: 0.5rem }
+.workshop { grid-area: workshop; position: sticky; top: min(0.5rem, 100vh - 50rem) }
 
 @media (max-width: 1020px) {
   .workshop { position: static }
   .page { padding-inline: 0.6rem }
-  main { grid-template: "theater" "replay" "workshop" / minmax(0, 1fr); max-width: 50rem; margin: 0 auto }
+  .desk { grid-template: "theater" "replay" "workshop" / minmax(0, 1fr); max-width: 50rem; margin: 0 auto }
 }

@@ -1,6 +1,9 @@
+import widgets/tabs
 import widgets/toasts
 import widgets/tooltips
 import ./state/keys
+import ./views/calendar { Briefing, Days }
+import ./views/queue { Queue }
 import ./views/stage { Stage }
 import ./views/timeline { Transport }
 import ./views/transcript { Transcript }
@@ -8,14 +11,22 @@ import ./views/workbench { Workbench }
 
 view Page() {
   <div class="page" on.keydown={keys.press(event)}>
-    <header class="masthead"><h1>"Three Eyebrows of Sympathy"</h1></header>
+    <header class="masthead">
+      <h1>"Three Eyebrows of Sympathy"</h1>
+      <Days/>
+    </header>
     <main>
-      <section class="panel theater" aria-label="The stage">
-        <Stage/>
-        <Transport/>
-      </section>
-      <div class="replay"><Transcript/></div>
-      <div class="workshop"><Workbench/></div>
+      <tabs.Panel id="days" class="bare">
+        <Briefing/>
+        <div class="desk">
+          <section class="panel theater" aria-label="The stage">
+            <Queue/>
+            <tabs.Panel id="visitors" class="bare"><Stage/><Transport/></tabs.Panel>
+          </section>
+          <div class="replay"><Transcript/></div>
+          <div class="workshop"><Workbench/></div>
+        </div>
+      </tabs.Panel>
     </main>
     <toasts.ToastList/>
     <tooltips.Tooltips/>

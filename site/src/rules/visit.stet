@@ -45,6 +45,8 @@ pub fn Visit.new(design: Design, script: Script) -> Visit {
   Visit { script, frames, glances }
 }
 
+pub fn Visit.verdicts(self) -> List<Verdict> { @glances.map(glance => glance.verdict) }
+
 // The harm that the game is about. Once someone has told of a loss that they mind, a cheerful face
 // hurts them at every glance until they've paused, whatever else they say meanwhile.
 pub proof fn a_smile_at_a_funeral_hurts(visit: Visit, loss: Size, now: Size) {

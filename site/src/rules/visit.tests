@@ -14,9 +14,7 @@ fn optimist() -> Design {
   design
 }
 
-fn verdicts(sentences: [Text]) -> List<Verdict> {
-  Visit(optimist(), Script(sentences)).glances.map(glance => glance.verdict)
-}
+fn verdicts(sentences: [Text]) -> List<Verdict> { Visit(optimist(), Script(sentences)).verdicts() }
 
 test "the right mood isn't enough while the old face is still showing" {
   visit = Visit(optimist(), Script(["We won.", "Then he died."]))

@@ -1,23 +1,30 @@
 // Whose story is on the stage, and how far into it the playhead is.
 import ../rules/face { ticks_per_second }
 import ../rules/visit { Visit }
-import ../stories/visitors { first_seed, visitors_on }
 import ../stories/week { Day }
+import ./diary
 import ./workshop
 
-pub var day = Day.monday
-pub var turn = 0
-pub var tick = 0
+// Someone who comes back picks up where they left off.
+pub var day = Day.all.first_where(it => diary.first_waiting(it) is not none) else Day.monday
+pub var turn = diary.first_waiting(@day) else 0
 pub var is_playing = false
+var playhead = 0
+var furthest = 0
 
-// The replay gives nothing away beyond this tick.
-pub var heard_until = 0
-
-pub live visitors = visitors_on(@day, first_seed)
+pub live visitors = diary.crowd(@day)
 pub live visitor = @visitors[@turn]
 pub live visit = Visit(workshop.design, @visitor.script)
 pub live last_tick = @visit.frames.size - 1
+pub live tick = min(@playhead, @last_tick)
 pub live frame = @visit.frames[@tick]
+
+// The replay gives nothing away beyond this tick.
+pub live heard_until = if diary.has_heard(@day, @turn) {
+  @last_tick
+} else {
+  min(@furthest, @last_tick)
+}
 
 // The sentence that's being said or reacted to, which is none before the story begins.
 pub live line_index = @visit.script.lines.find_last_where(line => line.starts <= @tick)
@@ -42,17 +49,44 @@ task stop_for_changes {
   @is_playing = false
 }
 
+// Other visitors may be invited in from another tab, too.
+task rewind_for_new_visitors {
+  restart on @visitors
+
+  rewind()
+}
+
+fn rewind() { (@playhead, @furthest, @is_playing) = (0, 0, false) }
+
 fn move_to(wanted: Int) {
-  @tick = wanted.clamp(0, @last_tick)
-  @heard_until = max(@heard_until, @tick)
+  @playhead = wanted.clamp(0, @last_tick)
+  @furthest = max(@furthest, @playhead)
+  if @playhead == @last_tick { diary.mark_heard(@day, @turn) }
 }
 
 pub fn play_or_pause() {
-  if @tick == @last_tick { @tick = 0 }
+  if @tick == @last_tick { @playhead = 0 }
   @is_playing = not @is_playing
 }
 
 pub fn seek(wanted: Int) {
   @is_playing = false
   move_to(wanted)
+}
+
+pub fn call_visitor(wanted: Int) {
+  if wanted == @turn { return }
+  @turn = wanted
+  rewind()
+}
+
+pub fn go_to_day(wanted: Day) {
+  if wanted == @day { return }
+  (@day, @turn) = (wanted, diary.first_waiting(wanted) else 0)
+  rewind()
+}
+
+pub fn invite_others() {
+  diary.invite_others(@day)
+  @turn = 0
 }

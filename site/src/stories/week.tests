@@ -82,8 +82,7 @@ fn trained(poses: [Face], days: [Day]) -> Design {
 }
 
 fn verdicts(design: Design, day: Day, seed: u32) -> List<Verdict> {
-  visitors_on(day, seed)
-    .flat_map(visitor => Visit(design, visitor.script).glances.map(glance => glance.verdict))
+  visitors_on(day, seed).flat_map(visitor => Visit(design, visitor.script).verdicts())
 }
 
 test "one design can earn three stars on every day" {

@@ -23,8 +23,9 @@ legend { margin: 0 0 0.3rem; padding: 0; color: var(--muted-foreground); font-si
 .fill { display: block; height: 100%; border-radius: inherit; background: var(--tone) }
 .mark { position: absolute; top: -3px; width: 2px; height: 16px; background: var(--muted-foreground) }
 
-.exit { grid-template-columns: 6.5rem minmax(0, 1fr); font-size: 0.85rem; font-weight: normal; white-space: nowrap }
-.exit select { width: 100%; min-height: 0; height: 1.7rem; padding-block: 0; font-size: 0.85rem }
+.exit > span { flex: 0 0 6.3rem }
+.exit { display: flex; flex-flow: row nowrap; font-size: 0.85rem; font-weight: normal; white-space: nowrap }
+.exit select { flex: 1; width: 0; margin: 0; min-height: 0; height: 1.7rem; padding-block: 0; font-size: 0.85rem }
 .unused select { color: var(--muted-foreground); border-color: var(--rule) }
 
 @media (pointer: coarse) {

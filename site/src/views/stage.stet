@@ -9,6 +9,7 @@ import ../state/theater
 import ../state/workshop
 import ../stories/remarks { remark }
 import ./cues { CueIcon }
+import ./queue { Farewell }
 
 pub view Stage() {
   live line = theater.line_index.map(i => theater.visit.script.lines[i])
@@ -36,7 +37,9 @@ pub view Stage() {
     }
   </div>
   <p class="caption">
-    if @line is some(current) {
+    if theater.tick == theater.last_tick {
+      <Farewell/>
+    } else if @line is some(current) {
       <Caption line={current}/>
     } else {
       <span class="waiting">"{theater.visitor.name} has something to tell the robot."</span>

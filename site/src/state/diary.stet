@@ -1,0 +1,60 @@
+// Which visitors each day brings and which have been heard, and how the design rates with them.
+// Stars aren't saved. They're worked out afresh, so a change for Friday's sake can cost Monday one.
+import json { Json }
+import storage
+import ../rules/feeling { Verdict }
+import ../rules/rating { Percent, Stars, stars, sympathy }
+import ../rules/visit { Visit }
+import ../stories/visitors { Visitor, first_seed, visitors_on }
+import ../stories/week { Day }
+import ./workshop
+
+data Shift is Json { seed: u32 = first_seed, heard: Set<Int> = Set() }
+data Diary is Json { shifts: Map<Day, Shift> = Map() }
+
+pub data Report { sympathy: Percent, stars: Stars, hurts: Size }
+
+live store = storage.slot("diary", Diary {})
+live seeds = Day.all.map(day => @store.value.shifts.get(day)?.seed else first_seed)
+live crowds = Day.all.map(day => visitors_on(day, @seeds[Int(day)]))
+live reports = Day.all.map(report_on)
+
+pub live total_stars = @reports.sum(report => report?.stars else 0)
+
+pub fn crowd(day: Day) -> List<Visitor> { @crowds[Int(day)] }
+
+// This is none until all of the day's visitors have been heard.
+pub fn report(day: Day) -> Report? { @reports[Int(day)] }
+
+pub fn has_heard(day: Day, turn: Int) -> Bool {
+  @store.value.shifts.get(day)?.heard.has(turn) else false
+}
+
+// The first of a day's visitors who is still waiting.
+pub fn first_waiting(day: Day) -> Int? {
+  List.filled_by(@crowds[Int(day)].size, turn => turn).first_where(turn => not has_heard(day, turn))
+}
+
+pub fn verdicts_of(visitor: Visitor) -> List<Verdict> {
+  Visit(workshop.design, visitor.script).verdicts()
+}
+
+fn report_on(day: Day) -> Report? {
+  if first_waiting(day) is not none { return none }
+  verdicts = crowd(day).flat_map(verdicts_of)
+  Report {
+    sympathy: sympathy(verdicts),
+    stars: stars(verdicts),
+    hurts: verdicts.count(it => it == :hurt),
+  }
+}
+
+pub fn mark_heard(day: Day, turn: Int) {
+  if has_heard(day, turn) { return }
+  @store.change(it => { _ = it.shifts.get_or_insert(day, Shift {}).heard.add(turn) })
+}
+
+pub fn invite_others(day: Day) {
+  seed = u32(Random.below(1_000_000_000))
+  @store.change(it => it.shifts[day] = Shift { seed })
+}

@@ -1,0 +1,94 @@
+import test_tabs { BrowserTab, css, open_tab, wait }
+import ../helpers { teach_sorrow }
+
+with test_tabs
+
+fn hear_everyone(tab: BrowserTab) {
+  for turn in 1..=3 {
+    tab.click(css(".queue [role=tab]:nth-child({turn})"))
+    tab.click("Skip to the end")
+  }
+}
+
+fn rating_shown(tab: BrowserTab) -> List<Text> { tab.texts(css(".report b, .report small")) }
+
+fn stars_on(tab: BrowserTab, day: Int) -> Text? {
+  tab.attribute(css(".days [role=tab]:nth-child({day}) .stars"), "aria-label")
+}
+
+test "a day is rated once everyone has been heard, and the rating follows the design" {
+  tab = open_tab("/")
+  expect rating_shown(tab) == ["Not rated yet", "Hear all three visitors out."]
+  hear_everyone(tab)
+
+  // Six glances are touched and five are hurt, and Lev's engagement leaves the brows only 54 steps.
+  // That's 3 points out of 24.
+  expect tab.texts(css(".standing")) == ["0%", "0%", "37%"]
+  expect rating_shown(tab) == ["12% sympathy", "The next star is at 50%."]
+  expect stars_on(tab, 1) == "0 stars" and stars_on(tab, 2) == "not rated yet"
+
+  // Now each visitor's loss is met a little late, which costs a point each.
+  teach_sorrow(tab)
+  expect tab.texts(css(".standing")) == ["87%", "87%", "75%"]
+  expect rating_shown(tab) == ["83% sympathy", "The next star is at 90%."]
+  expect stars_on(tab, 1) == "2 stars" and tab.count(css(".report .earned")) == 2
+}
+
+test "a sorry pose that's nearer to delight earns Monday's third star" {
+  tab = open_tab("/")
+  hear_everyone(tab)
+  teach_sorrow(tab)
+  tab.click("Mood Sorry")
+  for _ in 0..2 { tab.press_in("The left brow's right end", "pageup") }
+  expect rating_shown(tab) == ["91% sympathy", "Full marks. Keep them all week!"]
+}
+
+test "a finished story leads to the next visitor, and the last to the next day" {
+  tab = open_tab("/")
+  tab.click("Skip to the end")
+  expect tab.is_visible("Noor leaves, and won't be back.")
+  tab.click("Next: Bea")
+  wait(3s)
+  expect tab.texts(css(".sentence")) == ["What a lot of eyebrows you have."]
+
+  tab.click("Skip to the end")
+  tab.click("Next: Lev")
+  tab.click("Skip to the end")
+  tab.click("On to Tuesday")
+  expect tab.has_text(css(".brief"), "Tuesday: The bus stop.")
+  expect tab.texts(css(".standing")) == ["waiting", "waiting", "waiting"]
+  expect tab.count(css(".moment")) == 0 and tab.is_visible("Play")
+}
+
+test "a visitor who is cut off partway hasn't been heard" {
+  tab = open_tab("/")
+  tab.click("Play")
+  wait(10s)
+  tab.click(css(".who", text: "Bea"))
+  wait(60s)
+  expect tab.value("Time in the story") == "0"
+  expect tab.texts(css(".standing")) == ["waiting", "waiting", "waiting"]
+}
+
+test "a reload goes on with the first visitor who is still waiting" {
+  tab = open_tab("/")
+  hear_everyone(tab)
+  tab.click("On to Tuesday")
+  tab.click("Skip to the end")
+  second = tab.texts(css(".who"))[1]
+  tab.reload()
+  expect stars_on(tab, 1) == "0 stars"
+  expect tab.texts(css(".caption")) == ["{second} has something to tell the robot."]
+}
+
+test "new visitors have to be heard afresh, even in a tab that was partway through a story" {
+  (first, second) = (open_tab("/"), open_tab("/"))
+  hear_everyone(first)
+  second.type("Time in the story", "550")
+  first.click("New visitors")
+  for tab in [first, second] {
+    expect tab.texts(css(".who")) != ["Noor", "Bea", "Lev"]
+    expect tab.value("Time in the story") == "0" and tab.count(css(".moment")) == 0
+    expect rating_shown(tab)[0] == "Not rated yet"
+  }
+}

@@ -1,0 +1,63 @@
+// The days of the week, and how the robot is doing on the one that's chosen.
+import icons { Icon }
+import widgets/tabs
+import ../rules/rating { Stars, star_marks }
+import ../state/diary { Report }
+import ../state/theater
+import ../stories/week { Day }
+
+pub view Days() {
+  <tabs.Tabs
+    id="days"
+    class="days"
+    aria-label="Days"
+    items={Day.all}
+    selected={theater.day}
+    on.select={theater.go_to_day(value)}
+  >
+    view label(day) {
+      <span class="day">{day.label[..3]} <StarRow earned={diary.report(day)?.stars}/></span>
+    }
+  </tabs.Tabs>
+}
+
+view StarRow(earned: Stars?) {
+  live filled = earned else 0
+
+  <span
+    class="stars"
+    class.unrated={earned is none}
+    role="img"
+    aria-label={earned?.with_noun("star", "stars") else "not rated yet"}
+  >
+    for place in 0..star_marks.size { <span class.earned={place < @filled}>"★"</span> }
+  </span>
+}
+
+pub view Briefing() {
+  <div class="briefing">
+    <p class="brief"><b>"{theater.day.label}: {theater.day.place}. "</b>{theater.day.briefing()}</p>
+    <div class="report" role="status">
+      if diary.report(theater.day) is some(report) {
+        <StarRow earned={report.stars}/>
+        <p><b>"{report.sympathy}% sympathy"</b><small>{next_goal(report)}</small></p>
+      } else {
+        <StarRow earned={none}/>
+        <p><b>"Not rated yet"</b><small>"Hear all three visitors out."</small></p>
+      }
+    </div>
+    <button class="ghost" on.click={theater.invite_others()}>
+      <Icon name={icons.dices}/>"New visitors"
+    </button>
+  </div>
+}
+
+fn next_goal(report: Report) -> Text {
+  if diary.total_stars == star_marks.size * Day.all.size {
+    return "A perfect week. It really seems to care."
+  }
+
+  mark = star_marks.get(report.stars) else return "Full marks. Keep them all week!"
+  if report.stars > 0 and report.hurts > 0 { return "For another star, hurt nobody." }
+  "The next star is at {mark}%."
+}
