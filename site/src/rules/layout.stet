@@ -1,6 +1,6 @@
 // Where things go on the diagram's board.
 import ./cue { Cue }
-import ./design { Design, Exit, MoodId, Spot, board_height, board_width }
+import ./design { Design, MoodId, Spot, board_height, board_width }
 
 // A mood is drawn as a card, centered on its spot.
 pub const card_half_width = 52.0
@@ -105,21 +105,4 @@ pub fn Curve.beside_middle(self, offset: F64) -> Point {
 
 pub fn Curve.final_degrees(self) -> F64 {
   (@to.y - @control.y).atan2(@to.x - @control.x).to_degrees()
-}
-
-// All the cues that lead from one mood to another share a line.
-pub data Link { from: MoodId, to: MoodId, cues: List<Cue>, curve: Curve }
-
-pub fn links_in(design: Design) -> List<Link> {
-  var links = List<Link>()
-  for from, source in design.moods {
-    for to, target in design.moods {
-      cues = Cue.all.filter(cue => design.arrows.get(Exit { from, cue }) == to)
-      if cues.is_empty() { continue }
-      curve = curve_between(point_at(source.spot), point_at(target.spot))
-      links.push(Link { from, to, cues, curve })
-    }
-  }
-
-  links
 }

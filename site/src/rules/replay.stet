@@ -1,6 +1,6 @@
 // What the replay shows about a visit: how the face changed, and why a glance went badly.
 import ./cue { Cue }
-import ./design { Design, Exit }
+import ./design { Design, Exit, MoodId }
 import ./expression { Expression, read_face }
 import ./feeling { judge }
 import ./visit { Glance, Visit }
@@ -34,6 +34,13 @@ pub fn looks_hoped_for(visit: Visit) -> List<Span> {
     to: lines.get(i + 1)?.starts else visit.frames.size,
     expression: visit.glances[i].feeling.hopes_for,
   })
+}
+
+// The last change of mood in the `within` ticks up to `now`, as the moods before and after it.
+pub fn latest_move(visit: Visit, now: Size, within: Size) -> (MoodId, MoodId)? {
+  mood = visit.frames[now].mood
+  before = try visit.frames[max(0, now - within)..now].last_where(frame => frame.mood != mood)
+  (before.mood, mood)
 }
 
 pub type Fault = late(ticks: Int) | faint_pose | no_arrow(Cue) | wrong_mood

@@ -1,5 +1,6 @@
 // Whose story is on the stage, and how far into it the playhead is.
 import ../rules/face { ticks_per_second }
+import ../rules/replay
 import ../rules/visit { Visit }
 import ../stories/week { Day }
 import ./diary
@@ -28,6 +29,9 @@ pub live heard_until = if diary.has_heard(@day, @turn) {
 
 // The sentence that's being said or reacted to, which is none before the story begins.
 pub live line_index = @visit.script.lines.find_last_where(line => line.starts <= @tick)
+
+// The moods that the robot went from and to, if it has changed its mood in the last second.
+pub live latest_move = replay.latest_move(@visit, @tick, ticks_per_second)
 
 // A late timer slows the story down and never skips a tick, so the brows can't seem to jump.
 task run_clock {

@@ -27,6 +27,8 @@ text { text-anchor: middle }
 
 .link { color: color-mix(in srgb, var(--foreground) 35%, var(--sheet)) }
 .link.outgoing { color: var(--foreground) }
+.link.taken { color: #f0802a }
+.taken .shaft { stroke-width: 5 }
 .shaft { fill: none; stroke: currentColor; stroke-width: 2.2 }
 .tip { fill: currentColor }
 

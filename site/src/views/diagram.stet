@@ -4,7 +4,8 @@ import icons { Icon }
 import ../art/head { Badge }
 import ../rules/cue { Cue }
 import ../rules/design { Exit, Mood, MoodId, board_height, board_width }
-import ../rules/layout { Curve, Link, Point, card_half_height, card_half_width, point_at }
+import ../rules/layout { Curve, Point, card_half_height, card_half_width, point_at }
+import ../rules/links { links_in }
 import ../state/dragging { Grip }
 import ../state/theater
 import ../state/workshop
@@ -18,7 +19,7 @@ fn rounded_box(half_width: F64, half_height: F64) -> Text {
   "M {-x} {-half_height} H {x} q 14 0 14 14 V {y} q 0 14 -14 14 H {-x} q -14 0 -14 -14 V {-y} q 0 -14 14 -14"
 }
 
-live links = layout.links_in(dragging.preview)
+live drawn = links_in(dragging.preview)
 
 // A press on a card or a token leaves its grip here, and then bubbles up to the board.
 var pressed: Grip? = none
@@ -49,13 +50,21 @@ pub view Diagram() {
       on.pointercancel={dragging.cancel()}
       on.touchstart={if dragging.is_holding { event.prevent_default() }}
     >
-      for link in @links key (link.from, link.to) {
-        <g class="link" class.outgoing={link.from == workshop.selected}>
+      for link in @drawn key (link.from, link.to) {
+        <g
+          class="link"
+          class.taken={theater.latest_move == (link.from, link.to)}
+          class.outgoing={link.from == workshop.selected}
+        >
           <Arrow curve={link.curve}/>
         </g>
       }
       for id, mood in dragging.preview.moods key id { <Card id={id} mood={mood}/> }
-      for link in @links key (link.from, link.to) { <LinkTokens link={link}/> }
+      for link in @drawn key (link.from, link.to) {
+        for token in link.tokens {
+          <Token exit={Exit { from: link.from, cue: token.cue }} at={token.at}/>
+        }
+      }
       <Tray id={workshop.selected}/>
       if dragging.carried is some((exit, at)) { <Carried exit={exit} at={at}/> }
     </svg>
@@ -112,13 +121,6 @@ view Arrow(curve: Curve) {
     d="M 1 0 l -13 -6 v 12 Z"
     transform="translate({to.x} {to.y}) rotate({curve.final_degrees()})"
   />
-}
-
-view LinkTokens(link: Link) {
-  for i, cue in link.cues key cue {
-    at = link.curve.beside_middle(layout.offset_in_row(i, link.cues.size))
-    <Token exit={Exit { from: link.from, cue }} at={at}/>
-  }
 }
 
 view Tray(id: MoodId) {

@@ -16,3 +16,11 @@ test "exactly one mood is lit, and it's the one on the robot's chest" {
   always(() => tab.texts(css(".active .name")) == tab.texts(css(".mood-name")), () => wait(2s))
   expect tab.texts(css(".active .name")) == ["Delighted"]
 }
+
+test "an arrow is lit for a second after it's followed" {
+  tab = open_tab("/")
+  for (tick, lit) in [(11, 0), (12, 1), (36, 1), (37, 0)] {
+    tab.type("Time in the story", "{tick}")
+    expect tab.count(css(".link.taken")) == lit
+  }
+}
