@@ -2,7 +2,9 @@ import widgets/tabs
 import widgets/toasts
 import widgets/tooltips
 import ./state/keys
+import ./state/theater
 import ./views/calendar { Briefing, Days }
+import ./views/notebook { Notebook }
 import ./views/queue { Queue }
 import ./views/stage { Stage }
 import ./views/timeline { Transport }
@@ -23,7 +25,10 @@ view Page() {
             <Queue/>
             <tabs.Panel id="visitors" class="bare"><Stage/><Transport/></tabs.Panel>
           </section>
-          <div class="replay"><Transcript/></div>
+          <div class="replay">
+            if theater.day == :sunday { <Notebook/> }
+            <Transcript/>
+          </div>
           <div class="workshop"><Workbench/></div>
         </div>
       </tabs.Panel>

@@ -9,6 +9,7 @@ pub view Backdrop(day: Day) {
     :thursday => <WaitingRoom/>
     :friday => <ComplaintsDesk/>
     :saturday => <NightTrain/>
+    :sunday => <Home/>
   }
 }
 
@@ -114,6 +115,20 @@ view NightTrain() {
   <path
     d="M 330 56 h 0 M 450 60 h 0 M 520 84 h 0 M 545 52 h 0 M 355 135 h 0 M 540 150 h 0 M 56 56 h 0"
     stroke="#fbeab0"
+    stroke-width="4"
+    stroke-linecap="round"
+  />
+}
+
+view Home() {
+  <Wall top="#f3dcd2" bottom="#e0b9aa"/>
+  <path d="M 0 122 H 600" stroke="#eed1c5" stroke-width="245" stroke-dasharray="24 30"/>
+  <rect x="8" y="226" width="584" height="130" rx="44" fill="#7fa3a8"/>
+  <rect x="335" y="44" width="84" height="66" fill="#fffdf6" stroke="#a8794f" stroke-width="7"/>
+  <path
+    d="M 348 82 q 8 -12 16 -4 M 369 72 q 8 -8 16 0 M 390 78 q 8 -8 16 4"
+    fill="none"
+    stroke="#8b7f86"
     stroke-width="4"
     stroke-linecap="round"
   />

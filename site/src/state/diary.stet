@@ -5,8 +5,8 @@ import storage
 import ../rules/feeling { Verdict }
 import ../rules/rating { Percent, Stars, stars, sympathy }
 import ../rules/visit { Visit }
-import ../stories/visitors { Visitor, first_seed, visitors_on }
-import ../stories/week { Day }
+import ../stories/visitors { Visitor, first_seed, sample_story, stand_in, visitors_on }
+import ../stories/week { Day, workdays }
 import ./workshop
 
 data Shift is Json { seed: u32 = first_seed, heard: Set<Int> = Set() }
@@ -15,24 +15,27 @@ data Diary is Json { shifts: Map<Day, Shift> = Map() }
 pub data Report { sympathy: Percent, stars: Stars, hurts: Size }
 
 live store = storage.slot("diary", Diary {})
-live seeds = Day.all.map(day => @store.value.shifts.get(day)?.seed else first_seed)
-live crowds = Day.all.map(day => visitors_on(day, @seeds[Int(day)]))
-live reports = Day.all.map(report_on)
+live notebook = storage.slot("story", Text(sample_story))
+live seeds = workdays.map(day => @store.value.shifts.get(day)?.seed else first_seed)
+live crowds = workdays.map(day => visitors_on(day, @seeds[Int(day)]))
+live reports = workdays.map(report_on)
 
+pub live own_story = @notebook.value
 pub live total_stars = @reports.sum(report => report?.stars else 0)
 
-pub fn crowd(day: Day) -> List<Visitor> { @crowds[Int(day)] }
+pub fn crowd(day: Day) -> List<Visitor> { @crowds.get(Int(day)) else [stand_in(@own_story)] }
 
-// This is none until all of the day's visitors have been heard.
-pub fn report(day: Day) -> Report? { @reports[Int(day)] }
+// This is none until all of the day's visitors have been heard, and always on Sunday.
+pub fn report(day: Day) -> Report? { try @reports.get(Int(day)) }
 
+// The player's own story holds no surprises, so it counts as heard.
 pub fn has_heard(day: Day, turn: Int) -> Bool {
-  @store.value.shifts.get(day)?.heard.has(turn) else false
+  day == :sunday or (@store.value.shifts.get(day)?.heard.has(turn) else false)
 }
 
 // The first of a day's visitors who is still waiting.
 pub fn first_waiting(day: Day) -> Int? {
-  List.filled_by(@crowds[Int(day)].size, turn => turn).first_where(turn => not has_heard(day, turn))
+  List.filled_by(crowd(day).size, turn => turn).first_where(turn => not has_heard(day, turn))
 }
 
 pub fn verdicts_of(visitor: Visitor) -> List<Verdict> {
@@ -53,6 +56,8 @@ pub fn mark_heard(day: Day, turn: Int) {
   if has_heard(day, turn) { return }
   @store.change(it => { _ = it.shifts.get_or_insert(day, Shift {}).heard.add(turn) })
 }
+
+pub fn write_story(story: Str) { @notebook.set(story) }
 
 pub fn invite_others(day: Day) {
   seed = u32(Random.below(1_000_000_000))

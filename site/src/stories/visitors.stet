@@ -33,6 +33,21 @@ pub fn visitors_on(day: Day, seed: u32) -> List<Visitor> {
   visitors
 }
 
+pub const sample_story = """
+  I won a cruise in a raffle, for two, with a balcony.
+  But the captain kept asking us which way was north.
+  So we sank.
+  ...
+  Ha! They've offered me another cruise to make up for it.
+  """
+
+// Someone to tell the player's own story, which has a sentence on each line.
+pub fn stand_in(story: Str) -> Visitor {
+  sentences = story.lines().filter(line => not line.is_blank()).map(line => Text(line))
+  looks = Looks { hair: :curls, skin: 2, hair_color: 1, coat: 0, has_glasses: true }
+  Visitor { name: "Your stand-in", looks, script: Script(sentences) }
+}
+
 fn any_looks(edit rng: Rng) -> Looks {
   Looks {
     hair: Hair.all[rng.below(Hair.all.size)],

@@ -1,7 +1,7 @@
 test "a seed always brings the same three visitors, each with their own name and story" (
-  day: Day,
   seed: u32,
 ) {
+  day = each(week.workdays)
   visitors = visitors_on(day, seed)
   expect visitors == visitors_on(day, seed)
   expect Set.of(visitors.map(visitor => visitor.name)).size == 3
@@ -9,6 +9,11 @@ test "a seed always brings the same three visitors, each with their own name and
 }
 
 test "another seed brings other visitors" {
-  day = each(Day.all)
+  day = each(week.workdays)
   expect visitors_on(day, 0) != visitors_on(day, 1)
+}
+
+test "a stand-in says every word of any story, in order" (story: Text) {
+  said = stand_in(story).script.lines.flat_map(line => line.words.map(word => word.text))
+  expect said == story.words().list().map(word => Text(word))
 }

@@ -9,17 +9,22 @@ pub table Day | label: Str  | place: Str {
   thursday    | "Thursday"  | "The waiting room"
   friday      | "Friday"    | "The complaints desk"
   saturday    | "Saturday"  | "The night train"
+  sunday      | "Sunday"    | "At home"
 }
 
 pub Day is Json
+
+// On Sunday nobody visits, and the player tells the story.
+pub const workdays: List<Day> = Day.all.filter(day => day != :sunday)
 
 pub table Day.briefing(self) -> Str {
   :monday    => "People come here with good news. It doesn't last, and so far the robot only knows how to be delighted."
   :tuesday   => "Bad news comes at the very end of a sentence here. A “but” is your only warning, and it's sometimes a false alarm."
   :wednesday => "Everyone's a comedian. A joke wants an amused look, unless it's the brave kind that follows a loss."
-  :thursday  => "After a loss and a pause, people are still sad, but ready to be cheered up. That may take two moods with one look."
+  :thursday  => "After a loss and a pause, people are still sad, but ready to be cheered up. The robot will need a mood for that."
   :friday    => "After a complaint, everything is upside down. Good news is galling, and a loss is a treat."
   :saturday  => "It's a long way, and nobody can sleep. They're going to tell you everything."
+  :sunday    => "No visitors, and no stars. Write a story of your own, and see how the robot takes it."
 }
 
 // A plot for each of the day's visitors.
@@ -58,5 +63,6 @@ pub fn Day.plots(self) -> List<List<Part>> {
         :last_laugh,
       ],
     ]
+    :sunday => []
   }
 }

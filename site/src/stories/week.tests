@@ -43,6 +43,7 @@ fn lessons(day: Day) -> List<(MoodId, Cue, MoodId)> {
       (outraged, :loss, delighted),
     ]
     :saturday => [(delighted, :complaint, outraged)]
+    :sunday => []
   }
 }
 
@@ -86,15 +87,17 @@ fn verdicts(design: Design, day: Day, seed: u32) -> List<Verdict> {
 }
 
 test "one design can earn three stars on every day" {
-  day = each(Day.all)
+  day = each(workdays)
   expect stars(verdicts(trained(subtle_poses(), Day.all), day, first_seed)) == 3
 }
 
-test "that design hurts nobody, whoever comes" (day: Day, seed: u32) {
+test "that design hurts nobody, whoever comes" (seed: u32) {
+  day = each(workdays)
   expect stars(verdicts(trained(subtle_poses(), Day.all), day, seed)) >= 2
 }
 
-test "no day can be won with only the arrows from the days before" (day: Day, seed: u32) {
+test "no day can be won with only the arrows from the days before" (seed: u32) {
+  day = each(workdays)
   expect stars(verdicts(trained(subtle_poses(), Day.all[..Int(day)]), day, seed)) < 3
 }
 

@@ -4,10 +4,11 @@
 .day { display: grid; justify-items: center; font-weight: bold; line-height: 1.15 }
 
 .stars { color: color-mix(in srgb, var(--foreground) 30%, var(--paper)); font-size: 0.8rem; white-space: nowrap }
+.day-off { color: var(--muted-foreground); font-size: 0.8rem; font-weight: normal }
 .unrated { color: var(--rule) }
 .earned { color: light-dark(#d98a00, #f9cb47) }
 
-.briefing { display: flex; flex-wrap: wrap; align-items: center; gap: 0.3rem 1.2rem; margin-bottom: 0.7rem }
+.briefing { min-height: 2.3rem; display: flex; flex-wrap: wrap; align-items: center; gap: 0.3rem 1.2rem; margin-bottom: 0.7rem }
 p { margin: 0 }
 .brief { flex: 1 1 26rem; font: 1.08rem/1.3 var(--font-heading) }
 

@@ -4,7 +4,7 @@ import widgets/tabs
 import ../rules/rating { Stars, star_marks }
 import ../state/diary { Report }
 import ../state/theater
-import ../stories/week { Day }
+import ../stories/week { Day, workdays }
 
 pub view Days() {
   <tabs.Tabs
@@ -16,7 +16,14 @@ pub view Days() {
     on.select={theater.go_to_day(value)}
   >
     view label(day) {
-      <span class="day">{day.label[..3]} <StarRow earned={diary.report(day)?.stars}/></span>
+      <span class="day">
+        {day.label[..3]}
+        if day == :sunday {
+          <span class="day-off">"yours"</span>
+        } else {
+          <StarRow earned={diary.report(day)?.stars}/>
+        }
+      </span>
     }
   </tabs.Tabs>
 }
@@ -37,23 +44,27 @@ view StarRow(earned: Stars?) {
 pub view Briefing() {
   <div class="briefing">
     <p class="brief"><b>"{theater.day.label}: {theater.day.place}. "</b>{theater.day.briefing()}</p>
-    <div class="report" role="status">
-      if diary.report(theater.day) is some(report) {
-        <StarRow earned={report.stars}/>
-        <p><b>"{report.sympathy}% sympathy"</b><small>{next_goal(report)}</small></p>
-      } else {
-        <StarRow earned={none}/>
-        <p><b>"Not rated yet"</b><small>"Hear all three visitors out."</small></p>
-      }
-    </div>
-    <button class="ghost" on.click={theater.invite_others()}>
-      <Icon name={icons.dices}/>"New visitors"
-    </button>
+    if theater.day != :sunday { <Rating/> }
   </div>
 }
 
+view Rating() {
+  <div class="report" role="status">
+    if diary.report(theater.day) is some(report) {
+      <StarRow earned={report.stars}/>
+      <p><b>"{report.sympathy}% sympathy"</b><small>{next_goal(report)}</small></p>
+    } else {
+      <StarRow earned={none}/>
+      <p><b>"Not rated yet"</b><small>"Hear all three visitors out."</small></p>
+    }
+  </div>
+  <button class="ghost" on.click={theater.invite_others()}>
+    <Icon name={icons.dices}/>"New visitors"
+  </button>
+}
+
 fn next_goal(report: Report) -> Text {
-  if diary.total_stars == star_marks.size * Day.all.size {
+  if diary.total_stars == star_marks.size * workdays.size {
     return "A perfect week. It really seems to care."
   }
 

@@ -11,3 +11,7 @@
 }
 
 .cue-icon :global(svg) { width: 0.92em; height: 0.92em }
+
+dl { display: grid; grid-template-columns: auto 1fr; gap: 0.35rem 0.9rem; margin: 0; font-size: 0.85rem }
+dt { color: inherit; font-weight: bold; white-space: nowrap }
+dd { margin: 0; color: var(--muted-foreground) }

@@ -50,7 +50,7 @@
   text-align: center;
 }
 
-.word { white-space: nowrap }
+.word { display: inline-block; overflow-wrap: anywhere }
 .unsaid { visibility: hidden }
 .waiting { color: var(--muted-foreground); font-style: italic }
 

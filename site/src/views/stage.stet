@@ -8,7 +8,7 @@ import ../rules/script { Line }
 import ../state/theater
 import ../state/workshop
 import ../stories/remarks { remark }
-import ./cues { CueIcon }
+import ./cues { MarkedWord }
 import ./queue { Farewell }
 
 pub view Stage() {
@@ -37,7 +37,9 @@ pub view Stage() {
     }
   </div>
   <p class="caption">
-    if theater.tick == theater.last_tick {
+    if theater.visit.script.lines.is_empty() {
+      <span class="waiting">"There's nothing to tell yet."</span>
+    } else if theater.tick == theater.last_tick {
       <Farewell/>
     } else if @line is some(current) {
       <Caption line={current}/>
@@ -67,7 +69,7 @@ view Caption(line: Line) {
   <span>
     for i, word in line.words key i {
       <span class="word" class.unsaid={theater.tick < word.ends}>
-        if word.cue is some(cue) { <b><CueIcon cue={cue}/>" {word.text}"</b> } else { {word.text} }
+        <MarkedWord word={word}/>
       </span>
       " "
     }

@@ -6,10 +6,14 @@ import ../state/theater
 
 pub view Transport() {
   <div class="transport">
-    <button class="primary play" on.click={theater.play_or_pause()}>
+    <button
+      class="primary play"
+      disabled={theater.last_tick == 0}
+      on.click={theater.play_or_pause()}
+    >
       if theater.is_playing {
         <Icon name={icons.pause}/>"Pause"
-      } else if theater.tick == theater.last_tick {
+      } else if theater.tick > 0 and theater.tick == theater.last_tick {
         <Icon name={icons.rotate_ccw}/>"Again"
       } else {
         <Icon name={icons.play}/>"Play"

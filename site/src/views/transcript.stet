@@ -7,7 +7,7 @@ import ../rules/script { Word }
 import ../rules/visit { Glance }
 import ../state/theater
 import ../state/workshop
-import ./cues { CueIcon }
+import ./cues { MarkedWord }
 
 pub view Transcript() {
   live judged = theater.visit.script.lines.count(line => line.glance <= theater.heard_until)
@@ -17,7 +17,7 @@ pub view Transcript() {
       <h2>"The replay"</h2>
       <p>"Each word is underlined in the color of the look that it met."</p>
     </header>
-    if @judged == 0 {
+    if @judged == 0 and theater.day != :sunday {
       <p class="nothing-yet">
         "Press Play. After each sentence {theater.visitor.name} will look up, and judge whatever "
         "the eyebrows happen to be doing."
@@ -65,7 +65,7 @@ view SpokenWord(word: Word) {
   reading = read_face(frame.face)
 
   <span class="spoken" class.faint={reading.is_faint()} data-tone={reading.expression}>
-    if word.cue is some(cue) { <b><CueIcon cue={cue}/>" {word.text}"</b> } else { {word.text} }
+    <MarkedWord word={word}/>
     " "
   </span>
 }

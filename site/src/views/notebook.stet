@@ -1,0 +1,24 @@
+// Where the player writes a story of their own.
+import ../state/diary
+import ./cues { Vocabulary }
+
+const max_story_length = 1500
+
+pub view Notebook() {
+  <section class="panel notebook" aria-label="Your story">
+    <label>
+      "Your story, a sentence to a line"
+      <textarea
+        rows="5"
+        maxlength={max_story_length}
+        value={diary.own_story}
+        on.input={diary.write_story(value)}
+      ></textarea>
+    </label>
+    <small>"Your stand-in takes the last cue in each sentence at face value."</small>
+    <details>
+      <summary>"The words that the robot knows"</summary>
+      <Vocabulary/>
+    </details>
+  </section>
+}

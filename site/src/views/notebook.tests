@@ -1,0 +1,41 @@
+import test_tabs { BrowserTab, css, open_tab, wait }
+
+with test_tabs
+
+const field = "Your story, a sentence to a line"
+
+fn open_sunday() -> BrowserTab {
+  tab = open_tab("/")
+  tab.click(css(".day-off"))
+  tab
+}
+
+test "the player's own story is heard and judged like any other, and is kept" {
+  tab = open_sunday()
+  tab.type(field, "We WON the cup, for the first time in a hundred years!\n\n  \nIt melted.\n...")
+  expect tab.texts(css(".sentence"))
+    == ["We WON the cup, for the first time in a hundred years!", "It melted.", "(a long pause)"]
+  expect tab.texts(css(".sentence b")) == ["WON", "melted."]
+  expect tab.texts(css(".verdict")) == ["Touched", "Hurt", "Hurt"]
+
+  tab.reload()
+  tab.click(css(".day-off"))
+  expect tab.count(css(".moment")) == 3 and not tab.is_visible(css(".report"))
+}
+
+test "wiping the story while it's being told stops it, and leaves nothing to play" {
+  tab = open_sunday()
+  tab.click("Play")
+  wait(10s)
+  tab.type(field, "")
+  wait(1s)
+  expect tab.texts(css(".caption")) == ["There's nothing to tell yet."] and tab.is_disabled("Play")
+}
+
+test "a story of one long word, or of things that aren't words, can be told to the end" {
+  tab = open_sunday()
+  tab.type(field, "")
+  tab.paste(field, each("a".repeat(1500), Text("🙂 <b> [ | ]"), Text("日本語")))
+  tab.click("Skip to the end")
+  expect tab.texts(css(".verdict")) == ["Touched"]
+}
