@@ -3,6 +3,7 @@
 .masthead { display: flex; flex-wrap: wrap; align-items: center; gap: 0.5rem 1.5rem; margin-bottom: 0.75rem }
 h1 { flex: 1; margin: 0; font-size: 1.6rem; line-height: 1.1 }
 
+.tools { display: flex }
 .bare { margin: 0; padding: 0 }
 
 .desk {
@@ -22,4 +23,9 @@ h1 { flex: 1; margin: 0; font-size: 1.6rem; line-height: 1.1 }
   .workshop { position: static }
   .page { padding-inline: 0.6rem }
   .desk { grid-template: "theater" "replay" "workshop" / minmax(0, 1fr); max-width: 50rem; margin: 0 auto }
+}
+
+@media (max-width: 700px) {
+  .masthead { gap: 0.4rem 0 }
+  h1 { font-size: 1.25rem }
 }

@@ -1,9 +1,13 @@
+import icons { Icon }
+import widgets/dialog
 import widgets/tabs
 import widgets/toasts
 import widgets/tooltips
 import ./state/keys
+import ./state/sharing
 import ./state/theater
 import ./views/calendar { Briefing, Days }
+import ./views/help { Help }
 import ./views/notebook { Notebook }
 import ./views/queue { Queue }
 import ./views/stage { Stage }
@@ -12,10 +16,20 @@ import ./views/transcript { Transcript }
 import ./views/workbench { Workbench }
 
 view Page() {
+  var is_helping = false
+
   <div class="page" on.keydown={keys.press(event)}>
     <header class="masthead">
       <h1>"Three Eyebrows of Sympathy"</h1>
       <Days/>
+      <div class="tools">
+        <button class="ghost" aria-label="Share" on.click={sharing.copy_link()}>
+          <Icon name={icons.link}/><span class="wide-only">"Share"</span>
+        </button>
+        <button class="ghost" aria-label="How to play" on.click={@is_helping = true}>
+          <Icon name={icons.circle_question_mark}/><span class="wide-only">"How to play"</span>
+        </button>
+      </div>
     </header>
     <main>
       <tabs.Panel id="days" class="bare">
@@ -33,6 +47,8 @@ view Page() {
         </div>
       </tabs.Panel>
     </main>
+    if @is_helping { <Help on.close={@is_helping = false}/> }
+    <dialog.ConfirmDialog/>
     <toasts.ToastList/>
     <tooltips.Tooltips/>
   </div>

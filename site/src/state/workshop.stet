@@ -100,3 +100,5 @@ pub fn remove_mood(id: MoodId) { change(it => it.remove(id)) }
 pub fn connect(exit: Exit, to: MoodId) { change(it => it.connect(exit, to)) }
 
 pub fn start_in(id: MoodId) { change(it => it.start_in(id)) }
+
+pub fn replace_with(other: Design) { change(it => it = other) }

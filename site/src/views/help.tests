@@ -1,0 +1,29 @@
+import test_tabs { css, open_tab }
+import ../helpers { mood_names, teach_sorrow }
+
+with test_tabs
+
+test "the instructions give the game's real numbers" {
+  tab = open_tab("/")
+  tab.click("How to play")
+  for fact in [
+    "They take 8 seconds to go from top to bottom.",
+    "Touched scores 2, Nearly scores 1, Puzzled scores 0, Hurt scores -2.",
+    "at 50%, 70%, 90% of the points",
+  ] {
+    expect tab.has_text(css("dialog"), fact)
+  }
+
+  tab.press("escape")
+  expect not tab.is_visible(css("dialog"))
+}
+
+test "resetting the robot can be undone" {
+  tab = open_tab("/")
+  teach_sorrow(tab)
+  tab.click("How to play")
+  tab.click("Reset the robot")
+  expect mood_names(tab) == ["Listening", "Delighted"]
+  tab.click("Undo")
+  expect mood_names(tab) == ["Listening", "Delighted", "Sorry"]
+}
