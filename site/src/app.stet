@@ -1,4 +1,5 @@
 import icons { Icon }
+import site
 import widgets/dialog
 import widgets/tabs
 import widgets/toasts
@@ -14,6 +15,9 @@ import ./views/stage { Stage }
 import ./views/timeline { Transport }
 import ./views/transcript { Transcript }
 import ./views/workbench { Workbench }
+
+// The built site works from any folder.
+const config = site.Config { base: "./" }
 
 view Page() {
   var is_helping = false

@@ -1,4 +1,5 @@
-import test_tabs { css, open_tab, role, wait }
+import test_tabs { BrowserTab, css, open_tab, role, wait }
+import ./helpers { teach_sorrow }
 
 with test_tabs
 
@@ -26,4 +27,54 @@ test "a paused story stays where it is" {
   tab.click("Pause")
   wait(10s)
   expect tab.texts(css(".caption")) == ["Wonderful news:"]
+}
+
+// The heights at which the ends of the brows are drawn on the stage.
+fn brow_ends(tab: BrowserTab) -> List<F64> {
+  ["left", "middle", "right"].flat_map(place => {
+    path = tab.attribute(css(".scene .brow[data-place={place}]"), "d") else panic("no such brow")
+    parts = path.words().list()
+    [parts[2], parts[7]].map(number => number.to_float() else panic("not a number"))
+  })
+}
+
+test "the brows on the stage go no faster than their motors, even across a pause" {
+  set_time_limit(120s)
+  tab = open_tab("/")
+  teach_sorrow(tab)
+  tab.type("Time in the story", "270")
+  tab.click("Play")
+  var before = brow_ends(tab)
+  for tick in 0..40 {
+    if tick == 20 {
+      tab.click("Pause")
+      wait(5s)
+      tab.click("Play")
+    }
+
+    wait(40ms)
+    after = brow_ends(tab)
+    for i in 0..6 { expect (after[i] - before[i]).abs() < 0.441 }
+    before = after
+  }
+
+  // "Died" comes at tick 278, so by tick 310 every end has come down 33 steps of 0.44.
+  expect before == [-66.68, -75.48, -75.48, -75.48, -75.48, -66.68]
+}
+
+test "the page fits a phone, on the longest day and on Sunday" {
+  tab = open_tab("/")
+  tab.resize(360, 740)
+  for day in [6, 7] {
+    tab.click(css(".days [role=tab]:nth-child({day})"))
+    tab.click("Skip to the end")
+    expect not tab.overflows_horizontally(css("html"))
+  }
+}
+
+test "nothing that a person does at random breaks the page" {
+  set_time_limit(120s)
+  tab = open_tab("/")
+  tab.run_random_steps(150)
+  expect tab.count(css(".mood.active")) == 1
 }

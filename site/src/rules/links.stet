@@ -17,7 +17,10 @@ pub fn links_in(design: Design) -> List<Link> {
       if cues.is_empty() { continue }
       curve = layout.curve_between(point_at(source.spot), point_at(target.spot))
       rows = slides.map(slide => row_on(curve, cues, slide))
-      clear = rows.find_where(row => row.all(token => is_clear(token.at, design, links)))
+      clear = rows.find_where(row => row.all(token => {
+        is_clear(token.at, design, links) and not layout.is_in_tray(source.spot, token.at)
+      }))
+
       links.push(Link { from, to, curve, tokens: rows[clear else 0] })
     }
   }

@@ -18,7 +18,7 @@ pub Day is Json
 pub const workdays: List<Day> = Day.all.filter(day => day != :sunday)
 
 pub table Day.briefing(self) -> Str {
-  :monday    => "People come here with good news. It doesn't last, and so far the robot only knows how to be delighted."
+  :monday    => "People bring good news, and it doesn't last. The factory only taught the robot delight."
   :tuesday   => "Bad news comes at the very end of a sentence here. A “but” is your only warning, and it's sometimes a false alarm."
   :wednesday => "Everyone's a comedian. A joke wants an amused look, unless it's the brave kind that follows a loss."
   :thursday  => "After a loss and a pause, people are still sad, but ready to be cheered up. The robot will need a mood for that."

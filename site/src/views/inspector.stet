@@ -51,7 +51,7 @@ view Looks(id: MoodId, mood: Mood) {
   live reading = read_face(mood.pose)
 
   <fieldset>
-    <legend>"Stock poses, and how much of each shows"</legend>
+    <legend>"Stock poses · {convincing} is convincing"</legend>
     for expression in Expression.all {
       <div class="look" class.strongest={@reading.expression == expression} data-tone={expression}>
         <button
@@ -63,7 +63,7 @@ view Looks(id: MoodId, mood: Mood) {
           {expression.title()}
         </button>
         if expression == :attentive {
-          <small class="note">"when nothing else shows"</small>
+          <small class="note">"none of the others"</small>
         } else {
           strength = strength_of(expression, mood.pose)
           <span class="meter" aria-hidden="true">

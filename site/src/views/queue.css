@@ -9,7 +9,7 @@
 .standing[data-verdict=touched] { color: var(--success) }
 
 .farewell { display: flex; flex-wrap: wrap; align-items: center; justify-content: center; gap: 0.2rem 0.9rem }
-.farewell button { font-family: var(--font-sans) }
+.farewell button { font: 600 0.9rem var(--font-sans) }
 
 @media (max-width: 480px) {
   .portrait { display: grid; gap: 0 0.4rem; line-height: 1.15; text-align: start }
