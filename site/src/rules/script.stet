@@ -19,6 +19,7 @@ pub fn Line.gist(self) -> Cue? { @words.filter_map(word => word.cue).last() }
 pub type Script { pub readonly lines: List<Line> = [], pub readonly sounds: List<Cue?> = [none] }
   claim @sounds.size > 0
   claim every line in @lines { line.glance < @sounds.size }
+  claim every line in @lines { every word in line.words { is_heard(word, @sounds) } }
   // The teller looks up when a sentence is finished, and before beginning any later one.
   claim every line in @lines {
     every word in line.words { line.starts <= word.ends < line.glance }
@@ -26,6 +27,11 @@ pub type Script { pub readonly lines: List<Line> = [], pub readonly sounds: List
   claim every later in 0..@lines.size {
     every earlier in 0..later { @lines[earlier].glance < @lines[later].starts }
   }
+
+// The robot hears a word's cue at the tick when the word ends.
+spec fn is_heard(word: Word, sounds: [Cue?]) -> Bool {
+  word.ends < sounds.size and sounds[word.ends] == word.cue
+}
 
 pub fn Script.new(sentences: [Text]) -> Script {
   claim result.lines.size == sentences.size
@@ -41,6 +47,8 @@ fn Script.say(edit self, sentence: Str) {
   starts = @sounds.size
   var words = List<Word>()
   for text in sentence.words() {
+    invariant every line in @lines { every word in line.words { is_heard(word, @sounds) } }
+    invariant every word in words { is_heard(word, @sounds) }
     cue = recognize(text)
     @sounds.grow_by(if cue == :pause { pause_length } else { 2 + text.char_count() }, none)
     words.push(Word { text, cue, ends: @sounds.size })
