@@ -8,8 +8,8 @@
   --paper: light-dark(#f5eedf, #1d1a18);
   --sheet: light-dark(#fffcf4, #292522);
   --rule: light-dark(#dfd3bb, #453e38);
-  --secondary: light-dark(#f0e7d4, #3b3530);
-  --accent: light-dark(#e8dcc4, #443d37);
+  --secondary: light-dark(#f3ebda, #36302c);
+  --accent: light-dark(#eee4d0, #3c3631);
   /* The drawings keep their colors in the dark, and this is their outline. */
   --ink: #2e2a33;
 }

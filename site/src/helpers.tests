@@ -7,5 +7,5 @@ pub fn teach_sorrow(tab: BrowserTab) {
   tab.click("Add a mood")
   tab.click("Pose as sorry")
   tab.click("Mood Delighted")
-  tab.type("On a loss", "→ Sorry")
+  tab.type("On a loss", "Sorry")
 }

@@ -19,7 +19,9 @@ pub fn Line.gist(self) -> Cue? { @words.filter_map(word => word.cue).last() }
 pub type Script { pub readonly lines: List<Line> = [], pub readonly sounds: List<Cue?> = [none] }
   claim @sounds.size > 0
   claim every line in @lines { line.glance < @sounds.size }
-  claim every line in @lines { every word in line.words { is_heard(word, @sounds) } }
+  claim every line in @lines {
+    every word in line.words { is_heard(word, @sounds) }
+  }
   // The teller looks up when a sentence is finished, and before beginning any later one.
   claim every line in @lines {
     every word in line.words { line.starts <= word.ends < line.glance }
@@ -47,8 +49,12 @@ fn Script.say(edit self, sentence: Str) {
   starts = @sounds.size
   var words = List<Word>()
   for text in sentence.words() {
-    invariant every line in @lines { every word in line.words { is_heard(word, @sounds) } }
+    invariant every line in @lines {
+      every word in line.words { is_heard(word, @sounds) }
+    }
+
     invariant every word in words { is_heard(word, @sounds) }
+
     cue = recognize(text)
     @sounds.grow_by(if cue == :pause { pause_length } else { 2 + text.char_count() }, none)
     words.push(Word { text, cue, ends: @sounds.size })

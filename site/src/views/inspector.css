@@ -1,13 +1,13 @@
 .inspector {
   display: grid;
-  grid-template-columns: repeat(auto-fit, minmax(13.5rem, 1fr));
+  grid-template-columns: minmax(0, 9fr) minmax(0, 10fr) minmax(0, 11fr);
   gap: 0.5rem 1.1rem;
   padding: 0.6rem 1rem 0.8rem;
 }
 
 .heading { grid-column: 1 / -1; display: flex; flex-wrap: wrap; align-items: center; gap: 0.2rem 0.4rem }
-.heading input { width: 10rem; font-weight: bold }
-.impression { flex: 1 1 14rem; margin: 0 0.4rem }
+.heading input { width: 9rem; font-weight: bold }
+.impression { flex: 1 1 11.5rem; white-space: nowrap; margin: 0 0.4rem }
 
 fieldset { display: grid; align-content: start; gap: 3px; min-width: 0; margin: 0; padding: 0; border: 0 }
 legend { margin: 0 0 0.3rem; padding: 0; color: var(--muted-foreground); font-size: 0.76rem; font-weight: normal }
@@ -27,6 +27,10 @@ legend { margin: 0 0 0.3rem; padding: 0; color: var(--muted-foreground); font-si
 .exit { display: flex; flex-flow: row nowrap; font-size: 0.85rem; font-weight: normal; white-space: nowrap }
 .exit select { flex: 1; width: 0; margin: 0; min-height: 0; height: 1.7rem; padding-block: 0; font-size: 0.85rem }
 .unused select { color: var(--muted-foreground); border-color: var(--rule) }
+
+@media (max-width: 620px) {
+  .inspector { grid-template-columns: minmax(0, 1fr) }
+}
 
 @media (pointer: coarse) {
   .look button, .exit select { height: 2.3rem }

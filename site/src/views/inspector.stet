@@ -36,7 +36,7 @@ view Heading(id: MoodId, mood: Mood) {
       workshop.end_burst()
     }
   />
-  <p class="impression">"Visitors read this pose as " <b>{read_face(mood.pose).label()}</b>"."</p>
+  <p class="impression">"It looks " <b>{read_face(mood.pose).label()}</b>"."</p>
   <button class="ghost small" disabled={@is_start} on.click={workshop.start_in(id)}>
     <Icon name={icons.flag}/>
     if @is_start { "Starts here" } else { "Start here" }
@@ -91,7 +91,7 @@ view Arrows(id: MoodId) {
         >
           <option value={id}>"stay"</option>
           for other, mood in workshop.design.moods key other {
-            if other != id { <option value={other}>"→ {mood.name}"</option> }
+            if other != id { <option value={other}>{mood.name}</option> }
           }
         </select>
       </label>

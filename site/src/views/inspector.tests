@@ -18,13 +18,13 @@ test "the meters show each expression in the pose" {
   tab = open_tab("/")
   tab.click("Pose as sorry")
   expect tab.texts(css(".strength")) == ["0", "80", "40", "0", "0"]
-  expect tab.is_visible("Visitors read this pose as sorry.")
+  expect tab.is_visible("It looks sorry.")
 }
 
 test "choosing another mood for a cue moves its arrow, and choosing to stay removes it" {
   tab = open_tab("/")
   teach_sorrow(tab)
-  tab.type("On a loss", "→ Listening")
+  tab.type("On a loss", "Listening")
   expect tab.count(css(".link")) == 2
   tab.type("On a loss", "stay")
   expect tab.count(css(".link")) == 1

@@ -68,7 +68,7 @@ pub view Poser(id: MoodId, pose: Face) {
       }
     </svg>
     <div class="below">
-      <small>"Drag a brow, or its ends."</small>
+      <small>"Drag the brows."</small>
       <label><input type="checkbox" checked={edit @is_mirrored}/>"Mirror"</label>
     </div>
   </div>
