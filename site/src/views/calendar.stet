@@ -52,7 +52,9 @@ view Rating() {
   <div class="report" role="status">
     if diary.report(theater.day) is some(report) {
       <StarRow earned={report.stars}/>
-      <p><b>"{report.sympathy}% sympathy"</b><small>{next_goal(report)}</small></p>
+      <p>
+        <b>"{report.sympathy}% sympathy"</b><small>{next_goal(report, diary.total_stars)}</small>
+      </p>
     } else {
       <StarRow earned={none}/>
       <p><b>"Not rated yet"</b><small>"Hear all three visitors out."</small></p>
@@ -63,8 +65,8 @@ view Rating() {
   </button>
 }
 
-fn next_goal(report: Report) -> Text {
-  if diary.total_stars == star_marks.size * workdays.size {
+fn next_goal(report: Report, total_stars: Int) -> Text {
+  if total_stars == star_marks.size * workdays.size {
     return "A perfect week. It really seems to care."
   }
 

@@ -9,6 +9,15 @@ test "the diagram shows the starter's moods, and its one arrow" {
   expect tab.count(css(".token[data-from='0'][data-tone=good_news]")) == 1
 }
 
+test "each card shows its own pose, and the arrow's tip is at the card that it leads to" {
+  tab = open_tab("/")
+  expect tab.attribute(css("[aria-label='Mood Listening'] .badge-head"), "data-tone") == "attentive"
+  expect tab.attribute(css("[aria-label='Mood Delighted'] .badge-head"), "data-tone") == "delighted"
+
+  // Delighted is at (390, 120), and the tip stops 5 short of its card, which reaches 52 either way.
+  expect (tab.attribute(css(".tip"), "transform") else "").starts_with("translate(333 120.")
+}
+
 test "exactly one mood is lit, and it's the one on the robot's chest" {
   tab = open_tab("/")
   expect tab.texts(css(".active .name")) == ["Listening"]

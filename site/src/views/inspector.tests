@@ -18,6 +18,8 @@ test "the meters show each expression in the pose" {
   tab = open_tab("/")
   tab.click("Pose as sorry")
   expect tab.texts(css(".strength")) == ["0", "80", "40", "0", "0"]
+  expect tab.has_text(css(".strongest"), "Sorry")
+  expect (tab.attribute(css(".strongest .fill"), "style") else "").contains("80%")
   expect tab.is_visible("It looks sorry.")
 }
 

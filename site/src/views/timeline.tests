@@ -15,6 +15,7 @@ test "the bands show what was hoped for, and what was showing" {
   expect band(tab, "hoped-for")
     == ["delighted 1 134", "delighted 135 131", "sorry 266 163", "sorry 429 133"]
   expect band(tab, "showing") == ["attentive 0 31", "delighted 31 40", "delighted 71 491"]
+  for tick in [94, 225, 388, 521] { expect tab.count(css(".glance[d='M {tick} 1 V 31']")) == 1 }
   expect tab.attribute(css(".unheard"), "width") == "0"
 }
 
