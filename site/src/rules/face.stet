@@ -30,11 +30,13 @@ pub spec fn is_within_reach(from: Face, to: Face, ticks: Int) -> Bool {
   }
 }
 
-fn run_motor(height: Height, target: Height) -> Height {
-  // A motor closes the gap as fast as it's allowed to, and never overshoots.
-  claim (target - result).abs() == max(0, (target - height).abs() - motor_speed)
-  claim min(height, target) <= result <= max(height, target)
+// A motor closes the gap to its target as fast as it's allowed to, and never overshoots.
+spec fn is_one_step(from: Height, to: Height, target: Height) -> Bool {
+  (target - to).abs() == max(0, (target - from).abs() - motor_speed)
+    and min(from, target) <= to <= max(from, target)
+}
 
+fn run_motor(height: Height, target: Height) -> Height {
   target.clamp(height - motor_speed, height + motor_speed)
 }
 
@@ -45,6 +47,11 @@ fn Brow.step_toward(self, target: Brow) -> Brow {
 // The face one tick later. Nothing else moves a brow.
 pub fn Face.step_toward(self, pose: Face) -> Face {
   claim is_within_reach(self, result, 1)
+  claim every place: Place {
+    is_one_step(@brow(place).left, result.brow(place).left, pose.brow(place).left)
+      and is_one_step(@brow(place).right, result.brow(place).right, pose.brow(place).right)
+  }
+
   claim result.ticks_to(pose) == max(0, @ticks_to(pose) - 1)
 
   Face {

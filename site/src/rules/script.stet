@@ -18,7 +18,7 @@ pub fn Line.gist(self) -> Cue? { @words.filter_map(word => word.cue).last() }
 // `sounds` has an entry for every tick of the story, with the cue that the robot hears then.
 pub type Script { pub readonly lines: List<Line> = [], pub readonly sounds: List<Cue?> = [none] }
   claim @sounds.size > 0
-  claim every line in @lines { line.glance < @sounds.size }
+  claim every line in @lines { line.starts > 0 and line.glance < @sounds.size }
   claim every line in @lines {
     every word in line.words { is_heard(word, @sounds) }
   }
