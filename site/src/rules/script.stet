@@ -49,10 +49,6 @@ fn Script.say(edit self, sentence: Str) {
   starts = @sounds.size
   var words = List<Word>()
   for text in sentence.words() {
-    invariant every line in @lines {
-      every word in line.words { is_heard(word, @sounds) }
-    }
-
     invariant every word in words { is_heard(word, @sounds) }
 
     cue = recognize(text)

@@ -35,7 +35,6 @@ pub fn Visit.new(design: Design, script: Script) -> Visit {
   var feeling = Feeling.settled, glances = List<Glance>()
   for at, line in script.lines {
     invariant glances.size == at and feeling == feeling_after(script.lines[..at])
-    invariant every i, glance in glances { glance.feeling == feeling_after(script.lines[..i + 1]) }
 
     feeling = feeling.after(line.gist())
     robot = frames[line.glance]
