@@ -43,9 +43,19 @@ pub const sample_story = """
 
 // Someone to tell the player's own story, which has a sentence on each line.
 pub fn stand_in(story: Str) -> Visitor {
-  sentences = story.lines().filter(line => not line.is_blank()).map(line => Text(line))
+  sentences = story.lines().filter(line => not line.is_blank()).map(with_plain_spaces)
   looks = Looks { hair: :curls, skin: 2, hair_color: 1, coat: 0, has_glasses: true }
   Visitor { name: "Your stand-in", looks, script: Script(sentences) }
+}
+
+// Pasted text often has other kinds of space, which would join a cue to the word beside it.
+fn with_plain_spaces(line: Str) -> Text {
+  var plain = ""
+  for char in line.chars {
+    plain.push_char(if "{char}".is_blank() { ' ' } else { char })
+  }
+
+  plain
 }
 
 fn any_looks(edit rng: Rng) -> Looks {

@@ -15,5 +15,15 @@ test "another seed brings other visitors" {
 
 test "a stand-in says every word of any story, in order" (story: Text) {
   said = stand_in(story).script.lines.flat_map(line => line.words.map(word => word.text))
-  expect said == story.words().list().map(word => Text(word))
+  var written: List<Text> = [""]
+  for char in story.chars {
+    if "{char}".is_blank() { written.push("") } else { written[written.size - 1].push_char(char) }
+  }
+
+  expect said == written.filter(word => not word.is_empty())
+}
+
+test "any kind of space separates words, and a line of nothing else isn't a sentence" {
+  lines = stand_in("I\u{a0}won\n\u{85}").script.lines
+  expect lines.map(line => (line.text(), line.gist())) == [(Text("I won"), some(:good_news))]
 }
