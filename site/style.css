@@ -8,8 +8,8 @@
   --paper: light-dark(#f5eedf, #1d1a18);
   --sheet: light-dark(#fffcf4, #292522);
   --rule: light-dark(#dfd3bb, #453e38);
-  --secondary: light-dark(#f3ebda, #36302c);
-  --accent: light-dark(#eee4d0, #3c3631);
+  --secondary: light-dark(#f3ebda, #312b27);
+  --accent: light-dark(#f1e8d6, #332d29);
   /* The drawings keep their colors in the dark, and this is their outline. */
   --ink: #2e2a33;
 }
