@@ -13,30 +13,62 @@ pub data Line { words: List<Word>, starts: Size, glance: Size }
 pub fn Line.text(self) -> Text { @words.map(word => word.text).join(" ") }
 
 // What the sentence comes to, which is the last cue in it.
-pub fn Line.gist(self) -> Cue? { @words.filter_map(word => word.cue).last() }
+pub fn Line.gist(self) -> Cue? {
+  claim (result is none) == (every word in @words { word.cue is none })
+  claim every i, word in @words {
+    if word.cue is not none and (every j in i + 1..@words.size { @words[j].cue is none }) {
+      result == word.cue
+    }
+  }
+
+  @words.filter_map(word => word.cue).last()
+}
 
 // `sounds` has an entry for every tick of the story, with the cue that the robot hears then.
 pub type Script { pub readonly lines: List<Line> = [], pub readonly sounds: List<Cue?> = [none] }
   claim @sounds.size > 0
   claim every line in @lines { line.starts > 0 and line.glance < @sounds.size }
+  // The robot hears each word's own cue, if it has one, as the word ends.
   claim every line in @lines {
-    every word in line.words { is_heard(word, @sounds) }
+    every word in line.words { word.cue == recognize(word.text) and is_heard(word, @sounds) }
+  }
+  // It hears those cues once each, in the order that they're said, and nothing else.
+  claim cues_in(@sounds) == @lines.flat_map(line => cues_of(line.words))
+  claim every line in @lines {
+    every i in 1..line.words.size { line.words[i - 1].ends < line.words[i].ends }
   }
   // The teller looks up when a sentence is finished, and before beginning any later one.
   claim every line in @lines {
     every word in line.words { line.starts <= word.ends < line.glance }
   }
+  claim every line in @lines {
+    if line.words.last() is some(word) { line.glance == word.ends + glance_delay }
+  }
   claim every later in 0..@lines.size {
     every earlier in 0..later { @lines[earlier].glance < @lines[later].starts }
   }
 
-// The robot hears a word's cue at the tick when the word ends.
 spec fn is_heard(word: Word, sounds: [Cue?]) -> Bool {
   word.ends < sounds.size and sounds[word.ends] == word.cue
 }
 
+spec fn cues_in(sounds: [Cue?]) -> [Cue] { sounds.filter_map(sound => sound) }
+
+spec fn cues_of(words: [Word]) -> [Cue] { words.filter_map(word => word.cue) }
+
+spec fn cues_written(sentence: Str) -> [Cue] { sentence.words().list().filter_map(recognize) }
+
+// Whether a line has all of a sentence's words, in order, and no others.
+spec fn is_telling(line: Line, sentence: Str) -> Bool {
+  line.words.map(word => word.text) == sentence.words().list()
+}
+
 pub fn Script.new(sentences: [Text]) -> Script {
   claim result.lines.size == sentences.size
+  claim every i, line in result.lines { is_telling(line, sentences[i]) }
+
+  // No cue that's written goes unheard, wherever it comes, and none is heard that wasn't written.
+  claim cues_in(result.sounds) == sentences.flat_map(sentence => cues_written(sentence))
 
   var script = Script {}
   for sentence in sentences { script.say(sentence) }
@@ -45,11 +77,16 @@ pub fn Script.new(sentences: [Text]) -> Script {
 
 fn Script.say(edit self, sentence: Str) {
   claim @lines.size == old @lines.size + 1
+  claim @lines[..@lines.size - 1] == old @lines
+  claim is_telling(@lines[@lines.size - 1], sentence)
+  claim cues_in(@sounds) == cues_in(old @sounds) + cues_written(sentence)
 
   starts = @sounds.size
   var words = List<Word>()
   for text in sentence.words() {
     invariant every word in words { is_heard(word, @sounds) }
+    invariant cues_in(@sounds) == cues_in(old @sounds) + cues_of(words)
+    invariant cues_of(words) + _rest.remaining().filter_map(recognize) == cues_written(sentence)
 
     cue = recognize(text)
     @sounds.grow_by(if cue == :pause { pause_length } else { 2 + text.char_count() }, none)

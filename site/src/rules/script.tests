@@ -1,3 +1,5 @@
+import ./face
+
 test "a word takes three ticks and one for each letter, and a glance follows the sentence" {
   script = Script(["I won", "He died."])
   expect script.lines.map(line => (line.starts, line.glance)) == [(1, 25), (66, 93)]
@@ -16,4 +18,19 @@ test "the robot hears each cue once, as its word ends, and hears nothing else" {
 test "a sentence comes to its last cue" {
   script = Script(["We won, but it sank.", "Oh well."])
   expect script.lines.map(line => line.gist()) == [some(:loss), none]
+}
+
+test "a cue is heard however far into a sentence, or a story, it comes" {
+  sentence = "{"la ".repeat(300)}died"
+  script = Script(List.filled(40, sentence))
+  expect script.sounds.filter_map(cue => cue) == List.filled(40, Cue.loss)
+  expect script.lines.all(line => line.text() == sentence and line.gist() == :loss)
+
+  // A sentence takes 300 × 5 + 7 ticks, and the glance and the reaction take 55 more.
+  expect script.sounds[39 * 1562 + 1507] == :loss and script.sounds.size == 40 * 1562 + 1
+}
+
+test "the teller looks up 0.6 seconds after the last word" {
+  line = Script(["We won."]).lines[0]
+  expect (line.glance - line.words[1].ends) * 1s / face.ticks_per_second == 600ms
 }
