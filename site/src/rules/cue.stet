@@ -1,5 +1,6 @@
 // All that the robot can hear. It knows a few dozen words, and nothing about what they mean.
 import json { Json }
+import unicode
 
 pub table Cue | label: Str    | words: Str {
   good_news   | "good news"   | "wonderful won lucky luckily thrilled proud happy good inherited promoted engaged married born congratulations hooray"
@@ -15,12 +16,6 @@ pub Cue is Json
 // Capitals, and the punctuation around a word, make no difference. Dots by themselves are a pause.
 pub fn recognize(word: Str) -> Cue? {
   if word == "…" or word == "..." { return :pause }
-  letters = word.lower_ascii().bytes
-  first = try letters.find_where(is_letter)
-  last = try letters.find_last_where(is_letter)
-  Cue.all.first_where(
-    cue => cue.words.words().any(known => known.bytes == letters[first..last + 1])
-  )
+  letters = unicode.trim_where(word, char => not unicode.is_letter(char)).lower_ascii()
+  Cue.all.first_where(cue => cue.words.words().any(known => known == letters))
 }
-
-fn is_letter(byte: u8) -> Bool { byte is 'a'..='z' }
