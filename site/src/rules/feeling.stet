@@ -17,12 +17,47 @@ pub table Feeling | hopes_for: Expression | label: Str {
   relieved        | :delighted            | "glad to be rid of it"
 }
 
-pub fn Feeling.is_raw(self) -> Bool { self is :grieving | :bittersweet | :brave }
+pub fn Feeling.is_raw(self) -> Bool {
+  claim result == (@hopes_for == :sorry and self != :mending)
 
-pub fn Feeling.is_cross(self) -> Bool { self is :aggrieved | :galled }
+  self is :grieving | :bittersweet | :brave
+}
+
+pub fn Feeling.is_cross(self) -> Bool {
+  claim result == (@hopes_for == :outraged)
+
+  self is :aggrieved | :galled
+}
 
 // The feeling after one more sentence, which comes to `gist`.
 pub fn Feeling.after(self, gist: Cue?) -> Feeling {
+  claim if gist is none { result == self }
+
+  // Grief begins with a loss that they mind, and only a pause ends it.
+  claim result.is_raw()
+    == if @is_raw() { gist != :pause } else { gist == :loss and not @is_cross() }
+
+  // Anger begins with a complaint, unless they're grieving, and only a loss or a joke ends it.
+  claim result.is_cross()
+    == if @is_cross() {
+      gist != :loss and gist != :joke
+    } else {
+      gist == :complaint and not @is_raw()
+    }
+
+  // Silence never changes the face that they hope for, so waiting can't make a right face wrong.
+  claim if gist == :pause { result.hopes_for == @hopes_for }
+
+  // Otherwise, they hope for the face that suits what they've just said.
+  claim if not result.is_raw() and not result.is_cross() {
+    match gist {
+      some(:good_news) | some(:loss) => result.hopes_for == :delighted
+      some(:warning) => result.hopes_for == :concerned
+      some(:joke) => result.hopes_for == :amused
+      else => true
+    }
+  }
+
   cue = gist else return self
   if @is_raw() { return in_grief(cue) }
   if @is_cross() { return in_anger(cue) }
@@ -59,6 +94,13 @@ pub table Verdict | points: Int | label: Str {
 
 pub fn judge(feeling: Feeling, seen: Reading) -> Verdict {
   claim (result == :touched) == (seen.expression == feeling.hopes_for and not seen.is_faint())
+
+  // Cheer hurts the sad and the angry, and anger hurts the cheerful, however faint it is.
+  claim (result == :hurt) == match feeling.hopes_for {
+    :sorry | :outraged => seen.expression is :delighted | :amused
+    :delighted | :amused => seen.expression == :outraged
+    :attentive | :concerned => false
+  }
 
   // Nobody is hurt by the face that they hoped for, or by one that's merely attentive.
   claim if seen.expression == feeling.hopes_for or seen.expression == :attentive { result != :hurt }

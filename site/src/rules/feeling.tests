@@ -19,6 +19,23 @@ test "after a complaint, good news galls and a loss is a relief" {
     == "aggrieved galled aggrieved relieved grieving"
 }
 
+fn feelings_next(feeling: Feeling) -> Text { Cue.all.map(cue => feeling.after(cue).name).join(" ") }
+
+// The columns are good news, a loss, a “but”, a joke, a pause and a complaint.
+test feelings_next {
+  :settled     => "glad grieving uneasy playful settled aggrieved"
+  :glad        => "glad grieving uneasy playful glad aggrieved"
+  :playful     => "glad grieving uneasy playful playful aggrieved"
+  :uneasy      => "glad grieving uneasy playful uneasy aggrieved"
+  :mending     => "glad grieving uneasy playful mending aggrieved"
+  :relieved    => "glad grieving uneasy playful relieved aggrieved"
+  :grieving    => "bittersweet grieving grieving brave mending grieving"
+  :bittersweet => "bittersweet grieving grieving brave mending grieving"
+  :brave       => "bittersweet grieving grieving brave mending grieving"
+  :aggrieved   => "galled relieved aggrieved playful aggrieved aggrieved"
+  :galled      => "galled relieved aggrieved playful aggrieved aggrieved"
+}
+
 test "a sentence with no cue leaves the feeling as it was" {
   feeling = each(Feeling.all)
   expect feeling.after(none) == feeling
@@ -39,4 +56,22 @@ test "each face gets its verdict: attentive, delighted, sorry, concerned, amused
   expect verdicts(:uneasy, 60) == "ppptpp"
   expect verdicts(:playful, 60) == "pcppth"
   expect verdicts(:aggrieved, 60) == "phppht"
+}
+
+test "a faint face gets the same verdict, unless it's the right one" {
+  expect verdicts(:settled, 20) == "tppppp"
+  expect verdicts(:glad, 20) == "pcppch"
+  expect verdicts(:grieving, 20) == "phcchp"
+  expect verdicts(:uneasy, 20) == "pppcpp"
+  expect verdicts(:playful, 20) == "pcppch"
+  expect verdicts(:aggrieved, 20) == "phpphc"
+}
+
+test "feelings that hope for the same face judge alike" (strength: expression.Strength) {
+  for feeling in [Feeling.bittersweet, :brave, :mending] {
+    expect verdicts(feeling, strength) == verdicts(:grieving, strength)
+  }
+
+  expect verdicts(:galled, strength) == verdicts(:aggrieved, strength)
+  expect verdicts(:relieved, strength) == verdicts(:glad, strength)
 }

@@ -60,3 +60,26 @@ pub proof fn a_smile_at_a_funeral_hurts(visit: Visit, loss: Size, now: Size) {
 
   if now > loss { a_smile_at_a_funeral_hurts(visit, loss, now - 1) }
 }
+
+// The same for anger. Once a complaint has made someone cross, a cheerful face hurts them at every
+// glance until they've told of a loss or made a joke, however long they pause.
+pub proof fn a_smile_at_a_grievance_hurts(visit: Visit, complaint: Size, now: Size) {
+  require complaint <= now < visit.glances.size
+  require visit.script.lines[complaint].gist() == :complaint
+  require not feeling_after(visit.script.lines[..complaint]).is_raw()
+  require every i in complaint..=now { visit.script.lines[i].gist() is not some(:loss | :joke) }
+  claim visit.glances[now].feeling.is_cross()
+  claim if read_face(visit.glances[now].robot.face).expression is :delighted | :amused {
+    visit.glances[now].verdict == :hurt
+  }
+
+  if now > complaint { a_smile_at_a_grievance_hurts(visit, complaint, now - 1) }
+}
+
+// Only a complaint makes anyone cross, so someone who hasn't made one minds every loss.
+pub proof fn nobody_is_cross_without_a_complaint(said: [Line]) {
+  require every line in said { line.gist() != :complaint }
+  claim not feeling_after(said).is_cross()
+
+  if said.size > 0 { nobody_is_cross_without_a_complaint(said[..said.size - 1]) }
+}
