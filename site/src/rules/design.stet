@@ -51,7 +51,7 @@ pub fn Design.follow(self, from: MoodId, cue: Cue) -> MoodId {
 pub fn Design.add(edit self, mood: Mood) -> MoodId? {
   claim (result is none) == (every id: MoodId { (old @moods).has(id) })
   claim if result is some(id) { not (old @moods).has(id) and @moods.get(id) == mood }
-  claim every id, other in old @moods { @moods.get(id) == other }
+  claim every id: MoodId { result == id or @moods.get(id) == (old @moods).get(id) }
   claim identical(@arrows, old @arrows) and @start == old @start
 
   for id in 0..max_moods {
@@ -79,6 +79,7 @@ pub fn Design.remove(edit self, id: MoodId) {
   claim every other: MoodId { other == id or @moods.get(other) == (old @moods).get(other) }
   claim every exit, to in old @arrows { exit.from == id or to == id or @arrows.get(exit) == to }
   claim every exit, to in @arrows { (old @arrows).get(exit) == to }
+  claim @start == old @start
 
   if id == @start { return }
   @arrows.retain((exit, to) => exit.from != id and to != id)
@@ -88,6 +89,7 @@ pub fn Design.remove(edit self, id: MoodId) {
 // Aims a cue at a mood, in place of any arrow that it had. Aiming it at its own mood removes it.
 pub fn Design.connect(edit self, exit: Exit, to: MoodId) {
   claim if @moods.has(exit.from) and @moods.has(to) { @follow(exit.from, exit.cue) == to }
+  claim if not @moods.has(exit.from) or not @moods.has(to) { @arrows == old @arrows }
   claim every other: Exit {
     other == exit or @arrows.get(other) == (old @arrows).get(other)
   }

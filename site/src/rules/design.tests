@@ -38,3 +38,19 @@ test "a saved design reads back, unless it has been made to break the rules" {
   expect json.try_decode<Design>(saved.replace(`"from":2,"cue":"pause"`, `"from":1,"cue":"loss"`))
     is none
 }
+
+test "a saved design is refused for any other thing that no edit could have made" {
+  saved = json.encode(triangle())
+  (sound, broken) = each(
+    (`"from":2,"cue":"pause"`, `"from":6,"cue":"pause"`),
+    (`"pause"},0`, `"pause"},2`),
+    (`"cue":"pause"`, `"cue":"sneeze"`),
+    (`"left":0`, `"left":101`),
+    (`"x":0`, `"x":801`),
+    (`"Calm"`, `""`),
+    (`"Calm"`, `"Fifteen letters"`),
+  )
+
+  expect saved.contains(sound)
+  expect json.try_decode<Design>(saved.replace(sound, broken)) is none
+}

@@ -1,5 +1,5 @@
 // How people read the robot's face. They go by the eyebrows alone, and know nothing of its mood.
-import ./face { Brow, Face }
+import ./face { Brow, Face, Place }
 
 pub table Expression | how: Str {
   attentive          | "Keep all three near the center line."
@@ -50,6 +50,26 @@ pub fn strength_of(expression: Expression, face: Face) -> Strength {
 
 // People see the strongest expression in a face. In a tie, they see the one that's listed first.
 pub fn read_face(face: Face) -> Reading {
+  claim (result.expression == :attentive)
+    == (every other: Expression { strength_of(other, face) < noticeable })
+  claim result.strength == strength_of(result.expression, face)
+  claim every other: Expression {
+    strength_of(other, face) < noticeable or strength_of(other, face) <= result.strength
+  }
+
+  // Nobody sees delight while a brow is down, or sorrow or outrage without the slopes for it.
+  claim if result.expression == :delighted {
+    every place: Place { face.brow(place).left + face.brow(place).right > 0 }
+  }
+
+  claim if result.expression == :sorry {
+    face.left.left < face.left.right and face.right.left > face.right.right
+  }
+
+  claim if result.expression == :outraged {
+    face.left.left > face.left.right and face.right.left < face.right.right
+  }
+
   var strongest = Reading { expression: :attentive, strength: 0 }
   for expression in Expression.all {
     strength = strength_of(expression, face)

@@ -24,6 +24,40 @@ test "the strongest expression wins, and the first wins a tie" {
   expect read_face(Face { ..roof, middle: brow(41, 41) }).label() == "faintly concerned"
 }
 
+// How delighted, sorry, concerned, amused and outraged a face is, given its heights from the left.
+fn strengths(heights: [face.Height]) -> Text {
+  shown = Face {
+    left: brow(heights[0], heights[1]),
+    middle: brow(heights[2], heights[3]),
+    right: brow(heights[4], heights[5]),
+  }
+
+  Expression.all[1..].map(expression => "{strength_of(expression, shown)}").join(" ")
+}
+
+test "delight goes by the lowest brow, and concern by the gap to the next highest" {
+  expect strengths([30, 30, 90, 90, 70, 70]) == "30 0 20 20 0"
+  expect strengths([80, 80, 10, 10, 50, 50]) == "10 0 0 15 0"
+}
+
+test "sorrow and outrage go by the gentler of the two slopes" {
+  expect strengths([-70, 70, 0, 0, 30, -30]) == "0 30 0 0 0"
+  expect strengths([70, -70, 0, 0, -30, 30]) == "0 0 0 0 30"
+  expect strengths([-70, 70, 0, 0, -70, 70]) == "0 0 0 0 0"
+}
+
+test "amusement adds a tipped middle brow to uneven sides, up to 100" {
+  expect strengths([0, 0, 25, -25, 0, 0]) == "0 0 0 25 0"
+  expect strengths([-40, -40, 25, -25, 40, 40]) == "0 0 0 65 0"
+  expect strengths([100, 100, -100, 100, -100, -100]) == "0 0 0 100 0"
+}
+
+test "every expression convinces at 60, and not before" {
+  expression = each(Expression.all[1..])
+  expect Reading { expression, strength: 59 }.is_faint()
+  expect not Reading { expression, strength: 60 }.is_faint()
+}
+
 test "a face means the same in a mirror" (shown: Face) {
   mirrored = Face {
     left: brow(shown.right.right, shown.right.left),

@@ -1,6 +1,7 @@
 // One story, heard by one design: what the robot did, and what the visitor made of it.
 import ./design { Design }
 import ./expression { read_face }
+import ./face { is_within_reach }
 import ./feeling { Feeling, Verdict, judge }
 import ./robot { Frame, listen }
 import ./script { Line, Script }
@@ -15,6 +16,9 @@ pub type Visit {
   pub readonly glances: List<Glance>,
 }
   claim @frames.size == @script.sounds.size and @glances.size == @script.lines.size
+  claim every tick in 1..@frames.size {
+    is_within_reach(@frames[tick - 1].face, @frames[tick].face, 1)
+  }
   // A visitor judges the face that's showing at that very tick, and not the pose it's heading for,
   // against the sentences up to this one, and none that come later.
   claim every i, glance in @glances { glance.robot == @frames[@script.lines[i].glance] }
@@ -44,7 +48,20 @@ pub fn Visit.new(design: Design, script: Script) -> Visit {
   Visit { script, frames, glances }
 }
 
-pub fn Visit.verdicts(self) -> List<Verdict> { @glances.map(glance => glance.verdict) }
+pub fn Visit.verdicts(self) -> List<Verdict> {
+  claim result.size == @glances.size and every i, verdict in result { verdict == @glances[i].verdict }
+
+  @glances.map(glance => glance.verdict)
+}
+
+// The speed limit as a player meets it: between any two moments of a story, however many moods the
+// robot goes through, no brow gets farther than its motor could have taken it.
+pub proof fn no_brow_outruns_its_motor(visit: Visit, earlier: Size, later: Size) {
+  require earlier <= later < visit.frames.size
+  claim is_within_reach(visit.frames[earlier].face, visit.frames[later].face, later - earlier)
+
+  if later > earlier { no_brow_outruns_its_motor(visit, earlier, later - 1) }
+}
 
 // The harm that the game is about. Once someone has told of a loss that they mind, a cheerful face
 // hurts them at every glance until they've paused, whatever else they say meanwhile.
