@@ -36,6 +36,44 @@ pub fn looks_hoped_for(visit: Visit) -> List<Span> {
   })
 }
 
+// The sentence that's being said or reacted to, which is none before the story begins.
+pub fn line_at(visit: Visit, now: Size) -> Size? {
+  claim if result is some(index) { index < visit.script.lines.size }
+  claim every i, line in visit.script.lines {
+    (line.starts <= now) == (result is some(index) and i <= index)
+  }
+
+  visit.script.lines.find_last_where(line => line.starts <= now)
+}
+
+// The glance that the visitor is reacting to, from when they look up until they speak again.
+pub fn reaction_at(visit: Visit, now: Size) -> Glance? {
+  spec lines = visit.script.lines
+  claim every i, line in lines {
+    if line.glance <= now and (i + 1 == lines.size or now < lines[i + 1].starts) {
+      result == visit.glances[i]
+    }
+  }
+
+  // No verdict shows early: not before the story, and not until they've finished and looked up.
+  claim if (every line in lines { now < line.starts }) { result is none }
+  claim every line in lines { if line.starts <= now < line.glance { result is none } }
+
+  // The verdict that appears as they look up is on the face that's showing then.
+  claim every line in lines { if now == line.glance { result?.robot == visit.frames[now] } }
+
+  index = try line_at(visit, now)
+  if now < visit.script.lines[index].glance { none } else { visit.glances[index] }
+}
+
+// How many sentences have been judged by a tick. They're the first ones.
+pub fn judged_by(visit: Visit, now: Size) -> Size {
+  claim result <= visit.script.lines.size
+  claim every i, line in visit.script.lines { (i < result) == (line.glance <= now) }
+
+  visit.script.lines.find_where(line => now < line.glance) else visit.script.lines.size
+}
+
 // The last change of mood in the `within` ticks up to `now`, as the moods before and after it.
 pub fn latest_move(visit: Visit, now: Size, within: Size) -> (MoodId, MoodId)? {
   mood = visit.frames[now].mood

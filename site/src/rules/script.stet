@@ -27,7 +27,7 @@ pub fn Line.gist(self) -> Cue? {
 // `sounds` has an entry for every tick of the story, with the cue that the robot hears then.
 pub type Script { pub readonly lines: List<Line> = [], pub readonly sounds: List<Cue?> = [none] }
   claim @sounds.size > 0
-  claim every line in @lines { line.starts > 0 and line.glance < @sounds.size }
+  claim every line in @lines { 0 < line.starts <= line.glance < @sounds.size }
   // The robot hears each word's own cue, if it has one, as the word ends.
   claim every line in @lines {
     every word in line.words { word.cue == recognize(word.text) and is_heard(word, @sounds) }

@@ -27,8 +27,8 @@ pub live heard_until = if diary.has_heard(@day, @turn) {
   min(@furthest, @last_tick)
 }
 
-// The sentence that's being said or reacted to, which is none before the story begins.
-pub live line_index = @visit.script.lines.find_last_where(line => line.starts <= @tick)
+pub live line_index = replay.line_at(@visit, @tick)
+pub live reaction = replay.reaction_at(@visit, @tick)
 
 // The moods that the robot went from and to, if it has changed its mood in the last second.
 pub live latest_move = replay.latest_move(@visit, @tick, ticks_per_second)

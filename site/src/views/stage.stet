@@ -13,10 +13,8 @@ import ./queue { Farewell }
 
 pub view Stage() {
   live line = theater.line_index.map(i => theater.visit.script.lines[i])
-  live glance = theater.line_index.map(i => theater.visit.glances[i])
-  live has_looked_up = @line is some(current) and theater.tick >= current.glance
-  live is_talking = theater.is_playing and not @has_looked_up and @line?.gist() != :pause
-  live feeling = @glance?.feeling else Feeling.settled
+  live is_talking = theater.is_playing and theater.reaction is none and @line?.gist() != :pause
+  live feeling = theater.line_index.map(i => theater.visit.glances[i].feeling) else Feeling.settled
   live look = read_face(theater.frame.face).label()
 
   <div class="scene">
@@ -28,11 +26,11 @@ pub view Stage() {
           looks={theater.visitor.looks}
           feels={@feeling.hopes_for}
           is_talking={@is_talking}
-          verdict={if @has_looked_up { @glance?.verdict } else { none }}
+          verdict={theater.reaction?.verdict}
         />
       </g>
     </svg>
-    if @has_looked_up and @glance is some(latest) and theater.line_index is some(i) {
+    if theater.reaction is some(latest) and theater.line_index is some(i) {
       <p class="remark" data-verdict={latest.verdict}>{remark(latest, i)}</p>
     }
   </div>

@@ -2,7 +2,7 @@
 import ../art/head { Badge }
 import ../rules/expression { read_face }
 import ../rules/face { ticks_per_second }
-import ../rules/replay { Fault, fault_at }
+import ../rules/replay { Fault, fault_at, judged_by }
 import ../rules/script { Word }
 import ../rules/visit { Glance }
 import ../state/theater
@@ -10,7 +10,7 @@ import ../state/workshop
 import ./cues { MarkedWord }
 
 pub view Transcript() {
-  live judged = theater.visit.script.lines.count(line => line.glance <= theater.heard_until)
+  live judged = judged_by(theater.visit, theater.heard_until)
 
   <section class="panel" aria-label="The replay">
     <header>

@@ -1,0 +1,83 @@
+import test_tabs { BrowserTab, css, open_tab, wait }
+
+with test_tabs
+
+// All that shows of the visitor's verdict: their nod, their remark and its color.
+fn reaction(tab: BrowserTab) -> Text {
+  nod = tab.attribute(css(".scene .nod"), "data-verdict") else "still"
+  remark = tab.texts(css(".remark")).first() else return nod
+  "{nod}, {tab.attribute(css(".remark"), "data-verdict") else "plain"}: {remark}"
+}
+
+// Noor's sentences begin at ticks 1, 135, 266 and 429, and she looks up at 94, 225, 388 and 521.
+table noors_reaction(tick: Int) -> Str {
+  94..=134  => "touched, touched: I knew you'd be pleased!"
+  225..=265 => "touched, touched: All three! For me!"
+  388..=428 => "hurt, hurt: You're beaming. At this."
+  521..=561 => "hurt, hurt: Why do you look so pleased?"
+  else      => "still"
+}
+
+test "at every tick, a verdict shows only from the glance until the next sentence" {
+  set_time_limit(120s)
+  tab = open_tab("/")
+  tab.click("Play")
+  for tick in 0..=561 {
+    expect (tab.value("Time in the story"), reaction(tab)) == ("{tick}", Text(noors_reaction(tick)))
+    wait(40ms)
+  }
+}
+
+fn eyebrows_at(tab: BrowserTab, tick: Int) -> Text? {
+  tab.type("Time in the story", "{tick}")
+  tab.attribute(css(".scene .person .line.thick:not(:last-child)"), "d")
+}
+
+test "the visitor's face shows their own feeling until they look up, and only then the hurt" {
+  (level, raised) = ("M -35 -13 h 16 M 3 -13 h 16", "M -35 -16 q 8 -8 16 -2 M 3 -18 q 8 -6 16 2")
+  (sad, scowling) = ("M -36 -10 l 16 -9 M 3 -19 l 16 9", "M -36 -19 l 17 9 M 2 -10 l 17 -9")
+  tab = open_tab("/")
+  for (tick, eyebrows) in [
+    (0, level),
+    (1, raised),
+    (265, raised),
+    (266, sad),
+    (387, sad),
+    (388, scowling),
+    (429, sad),
+  ] {
+    expect eyebrows_at(tab, tick) == eyebrows
+  }
+}
+
+test "a word appears at the tick when the robot hears it" {
+  tab = open_tab("/")
+  tab.type("Time in the story", "11")
+  expect tab.texts(css(".word:not(.unsaid)")).is_empty()
+  expect tab.texts(css(".mood-name")) == ["Listening"]
+  tab.type("Time in the story", "12")
+  expect tab.texts(css(".word:not(.unsaid)")) == ["Wonderful"]
+  expect tab.texts(css(".mood-name")) == ["Delighted"]
+}
+
+test "the stage's label is for the face that's showing, and its lamp is for the mood" {
+  tab = open_tab("/")
+  for (tick, look) in [(30, "attentive"), (31, "faintly delighted"), (71, "delighted")] {
+    tab.type("Time in the story", "{tick}")
+    expect tab.attribute(css(".scene > svg"), "aria-label") == "The robot looks {look}"
+    expect tab.attribute(css(".robot"), "data-tone") == "delighted"
+  }
+}
+
+test "the visitor's mouth moves only while they're saying something" {
+  tab = open_tab("/")
+  tab.click(css(".day-off"))
+  tab.type("Your story, a sentence to a line", "Won\n...")
+  tab.click("Play")
+
+  // They look up at tick 21, and the pause lasts from 62 to 92.
+  for (ticks, is_talking) in [(20, true), (1, false), (50, false)] {
+    wait(40ms * ticks)
+    expect (tab.count(css(".talking")) == 1) == is_talking
+  }
+}
