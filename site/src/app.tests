@@ -1,5 +1,5 @@
-import test_tabs { BrowserTab, css, open_tab, role, wait }
-import ./helpers { teach_sorrow }
+import test_tabs { css, open_tab, role, wait }
+import ./helpers { brow_ends, teach_sorrow }
 
 with test_tabs
 
@@ -27,15 +27,6 @@ test "a paused story stays where it is" {
   tab.click("Pause")
   wait(10s)
   expect tab.texts(css(".caption")) == ["Wonderful news:"]
-}
-
-// The heights at which the ends of the brows are drawn on the stage.
-fn brow_ends(tab: BrowserTab) -> List<F64> {
-  ["left", "middle", "right"].flat_map(place => {
-    path = tab.attribute(css(".scene .brow[data-place={place}]"), "d") else panic("no such brow")
-    parts = path.words().list()
-    [parts[2], parts[7]].map(number => number.to_float() else panic("not a number"))
-  })
 }
 
 test "the brows on the stage go no faster than their motors, even across a pause" {

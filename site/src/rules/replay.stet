@@ -57,10 +57,14 @@ pub fn reaction_at(visit: Visit, now: Size) -> Glance? {
 
   // No verdict shows early: not before the story, and not until they've finished and looked up.
   claim if (every line in lines { now < line.starts }) { result is none }
-  claim every line in lines { if line.starts <= now < line.glance { result is none } }
+  claim every line in lines {
+    if line.starts <= now < line.glance { result is none }
+  }
 
   // The verdict that appears as they look up is on the face that's showing then.
-  claim every line in lines { if now == line.glance { result?.robot == visit.frames[now] } }
+  claim every line in lines {
+    if now == line.glance { result?.robot == visit.frames[now] }
+  }
 
   index = try line_at(visit, now)
   if now < visit.script.lines[index].glance { none } else { visit.glances[index] }

@@ -49,7 +49,8 @@ pub fn Visit.new(design: Design, script: Script) -> Visit {
 }
 
 pub fn Visit.verdicts(self) -> List<Verdict> {
-  claim result.size == @glances.size and every i, verdict in result { verdict == @glances[i].verdict }
+  claim result.size == @glances.size
+    and every i, verdict in result { verdict == @glances[i].verdict }
 
   @glances.map(glance => glance.verdict)
 }

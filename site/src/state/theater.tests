@@ -1,0 +1,179 @@
+import json
+import random { Rng }
+import test_tabs { BrowserTab, css, open_tab, wait }
+import ../helpers { brow_ends }
+import ../rules/design { Design }
+import ../rules/rating { Percent }
+import ../rules/starter { starter_design }
+import ../stories/visitors { first_seed, visitors_on }
+
+with test_tabs
+
+fn tick_shown(tab: BrowserTab) -> Int {
+  tab.value("Time in the story").to_int() else panic("not a number")
+}
+
+// Each way to change the design. Those that need a mood go to the one that's selected.
+type Edit =
+  | stock_pose
+  | raise_brow
+  | start_here
+  | move_arrow
+  | rename
+  | nudge
+  | add_mood
+  | delete
+  | undo
+  | redo
+  | reset
+
+fn make(tab: BrowserTab, change: Edit) {
+  match change {
+    :stock_pose => tab.click("Pose as outraged")
+    :raise_brow => tab.press_in("The left brow's left end", "pageup")
+    :start_here => if tab.is_visible("Start here") { tab.click("Start here") }
+    :move_arrow =>
+      tab.type("On a loss", tab.texts(css("[aria-label='On a loss'] option")).last() else "")
+    :rename => {
+      field = "Name of the mood"
+      tab.type(field, if tab.value(field) == "Hm" { "Oh" } else { "Hm" })
+    }
+    :nudge => tab.press_in(css(".mood[aria-pressed=true]"), "left")
+    :add_mood => if tab.is_enabled("Add a mood") { tab.click("Add a mood") }
+    :delete => if tab.is_enabled("Delete") { tab.click("Delete") }
+    :undo => if tab.is_enabled("Undo") { tab.click("Undo") }
+    :redo => if tab.is_enabled("Redo") { tab.click("Redo") }
+    :reset => {
+      tab.click("How to play")
+      tab.click("Reset the robot")
+    }
+  }
+}
+
+test "every kind of change to the design stops the story, from this tab or another" {
+  set_time_limit(120s)
+  change = each(Edit.all)
+  tab = open_tab("/")
+  editor = if each(false, true) { open_tab("/") } else { tab }
+
+  // This leaves something to undo, something to redo, and a robot that isn't the starter.
+  for setup in [Edit.nudge, :rename, :undo] { make(editor, setup) }
+  tab.type("Time in the story", "60")
+  tab.click("Play")
+  wait(200ms)
+  make(editor, change)
+  wait(1s)
+  expect tick_shown(tab) == 65 and tab.is_visible("Play")
+}
+
+test "a story that's picked up after a change goes on at the motors' speed" {
+  tab = open_tab("/")
+  tab.type("Time in the story", "60")
+  tab.click("Play")
+  make(tab, :stock_pose)
+
+  // Outrage would have had 49 steps of 0.44 by now, from a resting place of -46.
+  expect brow_ends(tab) == [-67.56, -24.44, -24.44, -24.44, -24.44, -67.56]
+  tab.click("Play")
+  wait(40ms)
+  expect brow_ends(tab) == [-68.0, -24.0, -24.0, -24.0, -24.0, -68.0]
+}
+
+test "pressing Play and Pause in a hurry doesn't hurry the story" {
+  tab = open_tab("/")
+  for _ in 0..21 { tab.press("p") }
+  wait(1s)
+  expect tick_shown(tab) == 25
+}
+
+type Step =
+  | play_or_pause
+  | watch(ticks: Int)
+  | seek(Percent)
+  | next_visitor
+  | change(Edit)
+  | change_elsewhere(Edit)
+
+// Most steps stop the story, so it's often started again.
+fn any_step(edit rng: Rng) -> Step {
+  change = Edit.all[rng.below(Edit.all.size)]
+  match rng.below(12) {
+    0..=3 => :play_or_pause
+    4 | 5 => :watch(1)
+    6 => :watch(rng.below(200))
+    7 => :seek(rng.below(101))
+    8 => :next_visitor
+    9 | 10 => :change(change)
+    else => :change_elsewhere(change)
+  }
+}
+
+// What the stage should be showing.
+data Model { turn: Int = 0, tick: Int = 0, is_playing: Bool = true }
+
+fn saved_design(tab: BrowserTab) -> Design {
+  saved = tab.stored(:local, "design") else return starter_design()
+  json.try_decode<Design>(saved) else panic("the saved design breaks the rules")
+}
+
+// The heights of the brows' ends on the stage, in their motors' steps.
+fn heights_shown(tab: BrowserTab) -> List<Int> {
+  brow_ends(tab).map(y => ((-46.0 - y) / 0.44).round().to_int_clamped(-999, 999))
+}
+
+// Opening the page costs more than a step does, so this has a few long sessions.
+test "whatever the player does, the stage shows the proved visit, and no brow jumps in play" {
+  set_time_limit(120s)
+  var rng = random.new(u64(each(0..4)))
+  (tab, other) = (open_tab("/"), open_tab("/"))
+  scripts = visitors_on(:monday, first_seed).map(visitor => visitor.script)
+  var model = Model {}
+  tab.click("Play")
+  for _ in 0..120 {
+    (before, design_before, heights_before) = (copy model, saved_design(tab), heights_shown(tab))
+    end = scripts[model.turn].sounds.size - 1
+    match any_step(edit rng) {
+      :play_or_pause => {
+        tab.click(css(".play"))
+        model.is_playing = not model.is_playing
+        if model.tick == end { model.tick = 0 }
+      }
+      :watch(ticks) => {
+        wait(40ms * ticks)
+        if model.is_playing { model.tick = min(model.tick + ticks, end) }
+        if model.tick == end { model.is_playing = false }
+      }
+      :seek(percent) => {
+        wanted = end * percent / 100
+        if wanted == model.tick { continue }
+        tab.type("Time in the story", "{wanted}")
+        model = Model { ..model, tick: wanted, is_playing: false }
+      }
+      :next_visitor => {
+        model = Model { turn: (model.turn + 1) % 3, is_playing: false }
+        tab.click(css(".queue [role=tab]:nth-child({model.turn + 1})"))
+      }
+      :change(change) => make(tab, change)
+      :change_elsewhere(change) => make(other, change)
+    }
+
+    design = saved_design(tab)
+    if design != design_before { model.is_playing = false }
+    expect (tick_shown(tab), tab.is_visible("Pause")) == (model.tick, model.is_playing)
+
+    robot = Visit(design, scripts[model.turn]).frames[model.tick]
+    heights = heights_shown(tab)
+    expect heights == [robot.face.left, robot.face.middle, robot.face.right].flat_map(it => [
+      Int(it.left),
+      it.right,
+    ])
+    name = design.mood(robot.mood).name
+    expect tab.texts(css(".mood.active .name")) == [name] and tab.texts(css(".mood-name")) == [name]
+
+    if before.is_playing and model.is_playing {
+      for i, height in heights {
+        expect (height - heights_before[i]).abs() <= model.tick - before.tick
+      }
+    }
+  }
+}
