@@ -1,3 +1,6 @@
+import ./design { Mood, Spot }
+import ./expression { Expression }
+
 fn mostly_touched(touched: Size, others: [Verdict]) -> List<Verdict> {
   List.filled(touched, Verdict.touched) + others
 }
@@ -20,4 +23,15 @@ test "the stars come at 50, 70 and 90 percent" {
 
 test "one hurt visitor holds a fine day to one star" {
   expect stars(mostly_touched(99, [:hurt])) == 1
+}
+
+test "a day's rating counts every visitor, and one hurt glance among them costs two stars" {
+  spot = Spot { x: 0, y: 0 }
+  beaming = Design(Mood { name: "Glad", pose: Expression.delighted.stock_pose(), spot })
+  var scripts = List.filled(3, Script(List.filled(10, Text("Hooray!"))))
+  expect rate(beaming, scripts) == Report { sympathy: 100, stars: 3, hurts: 0 }
+
+  // That makes 58 points out of 62.
+  scripts.insert(each(0..=3), Script(["He died."]))
+  expect rate(beaming, scripts) == Report { sympathy: 93, stars: 1, hurts: 1 }
 }

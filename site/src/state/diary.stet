@@ -3,7 +3,7 @@
 import json { Json }
 import storage
 import ../rules/feeling { Verdict }
-import ../rules/rating { Percent, Stars, stars, sympathy }
+import ../rules/rating { Report, rate }
 import ../rules/visit { Visit }
 import ../stories/visitors { Visitor, first_seed, sample_story, stand_in, visitors_on }
 import ../stories/week { Day, workdays }
@@ -11,8 +11,6 @@ import ./workshop
 
 data Shift is Json { seed: u32 = first_seed, heard: Set<Int> = Set() }
 data Diary is Json { shifts: Map<Day, Shift> = Map() }
-
-pub data Report { sympathy: Percent, stars: Stars, hurts: Size }
 
 live store = storage.slot("diary", Diary {})
 live notebook = storage.slot("story", Text(sample_story))
@@ -44,12 +42,7 @@ pub fn verdicts_of(visitor: Visitor) -> List<Verdict> {
 
 fn report_on(day: Day) -> Report? {
   if first_waiting(day) is not none { return none }
-  verdicts = crowd(day).flat_map(verdicts_of)
-  Report {
-    sympathy: sympathy(verdicts),
-    stars: stars(verdicts),
-    hurts: verdicts.count(it => it == :hurt),
-  }
+  rate(workshop.design, crowd(day).map(visitor => visitor.script))
 }
 
 pub fn mark_heard(day: Day, turn: Int) {

@@ -1,5 +1,6 @@
 import test_tabs { BrowserTab, css, open_tab, wait }
 import ../helpers { teach_sorrow }
+import ../rules/starter { starter_design }
 
 with test_tabs
 
@@ -91,4 +92,34 @@ test "new visitors have to be heard afresh, even in a tab that was partway throu
     expect tab.value("Time in the story") == "0" and tab.count(css(".moment")) == 0
     expect rating_shown(tab)[0] == "Not rated yet"
   }
+}
+
+test "each day keeps its own visitors, and is rated on just those" {
+  set_time_limit(120s)
+  tab = open_tab("/")
+  shifts =
+    Map.of(workdays, day => (day, Shift { seed: u32(Int(day) + 10), heard: Set.of([0, 1, 2]) }))
+  tab.store(:local, "diary", json.encode(Diary { shifts }))
+  for day in workdays {
+    tab.click(css(".days [role=tab]:nth-child({Int(day) + 1})"))
+    visitors = visitors_on(day, u32(Int(day) + 10))
+    expected = rate(starter_design(), visitors.map(visitor => visitor.script))
+    expect tab.texts(css(".who")) == visitors.map(visitor => visitor.name)
+    expect rating_shown(tab)[0] == "{expected.sympathy}% sympathy"
+    expect stars_on(tab, Int(day) + 1) == expected.stars.with_noun("star", "stars")
+  }
+
+  tab.click("New visitors")
+  expect stars_on(tab, 6) == "not rated yet" and stars_on(tab, 1) != "not rated yet"
+}
+
+test "a day isn't rated while any one visitor is waiting" {
+  skipped = each(1..=3)
+  tab = open_tab("/")
+  for turn in 1..=3 {
+    tab.click(css(".queue [role=tab]:nth-child({turn})"))
+    if turn != skipped { tab.click("Skip to the end") }
+  }
+
+  expect stars_on(tab, 1) == "not rated yet"
 }

@@ -1,8 +1,8 @@
 // The days of the week, and how the robot is doing on the one that's chosen.
 import icons { Icon }
 import widgets/tabs
-import ../rules/rating { Stars, star_marks }
-import ../state/diary { Report }
+import ../rules/rating { Report, Stars, star_marks }
+import ../state/diary
 import ../state/theater
 import ../stories/week { Day, workdays }
 
