@@ -3,13 +3,32 @@ import ./cue { Cue }
 import ./design { Design, Exit, MoodId }
 import ./expression { Expression, read_face }
 import ./feeling { judge }
+import ./robot { Frame }
+import ./script { Line }
 import ./visit { Glance, Visit }
 
 // A stretch of ticks, from `from` up to but not including `to`, with one look throughout.
 pub data Span { from: Size, to: Size, expression: Expression, is_faint: Bool = false }
 
+// Whether the spans run end to end, from the first tick up to `end`.
+spec fn is_unbroken(spans: [Span], end: Int) -> Bool {
+  (spans.last()?.to else 0) == end and every i, span in spans {
+    span.from < span.to <= end and span.from == if i == 0 { 0 } else { spans[i - 1].to }
+  }
+}
+
+spec fn is_true_to(span: Span, frame: Frame) -> Bool {
+  seen = read_face(frame.face)
+  span.expression == seen.expression and span.is_faint == seen.is_faint()
+}
+
 // The looks that were really on the robot's face.
 pub fn looks_shown(visit: Visit) -> List<Span> {
+  claim is_unbroken(result, visit.frames.size)
+  claim every span in result {
+    every tick in span.from..span.to { is_true_to(span, visit.frames[tick]) }
+  }
+
   var spans = List<Span>()
   for tick, frame in visit.frames {
     reading = read_face(frame.face)
@@ -80,6 +99,16 @@ pub fn judged_by(visit: Visit, now: Size) -> Size {
 
 // The last change of mood in the `within` ticks up to `now`, as the moods before and after it.
 pub fn latest_move(visit: Visit, now: Size, within: Size) -> (MoodId, MoodId)? {
+  require now < visit.frames.size
+  spec first = max(0, now - within)
+  claim (result is none)
+    == (every tick in first..now { visit.frames[tick].mood == visit.frames[now].mood })
+  claim if result is some((from, to)) {
+    from != to and to == visit.frames[now].mood and any tick in first..now {
+      visit.frames[tick].mood == from and visit.frames[tick + 1].mood == to
+    }
+  }
+
   mood = visit.frames[now].mood
   before = try visit.frames[max(0, now - within)..now].last_where(frame => frame.mood != mood)
   (before.mood, mood)
@@ -87,8 +116,30 @@ pub fn latest_move(visit: Visit, now: Size, within: Size) -> (MoodId, MoodId)? {
 
 pub type Fault = late(ticks: Int) | faint_pose | no_arrow(Cue) | wrong_mood
 
+// Advice mustn't send the player to mend something that's sound.
+spec fn is_to_blame(fault: Fault, design: Design, line: Line, glance: Glance) -> Bool {
+  mood = design.moods.get(glance.robot.mood) else return false
+  is_right_look = read_face(mood.pose).expression == glance.feeling.hopes_for
+  would_touch = judge(glance.feeling, read_face(mood.pose)) == :touched
+  match fault {
+    :late(ticks) => would_touch and 0 < ticks <= glance.robot.face.ticks_to(mood.pose)
+    :faint_pose => is_right_look and not would_touch
+    :no_arrow(cue) => not is_right_look
+      and line.gist() == cue
+      and not design.arrows.has(Exit { from: glance.robot.mood, cue })
+    :wrong_mood => not is_right_look
+  }
+}
+
 // What kept the visitor from being touched at a line's glance, or none if nothing did.
 pub fn fault_at(design: Design, visit: Visit, line_index: Size) -> Fault? {
+  require line_index < visit.glances.size
+  require design.moods.has(visit.glances[line_index].robot.mood)
+  claim (result is none) == (visit.glances[line_index].verdict == :touched)
+  claim if result is some(fault) {
+    is_to_blame(fault, design, visit.script.lines[line_index], visit.glances[line_index])
+  }
+
   (line, glance) = (visit.script.lines[line_index], visit.glances[line_index])
   if glance.verdict == :touched { return none }
 
@@ -108,9 +159,17 @@ pub fn fault_at(design: Design, visit: Visit, line_index: Size) -> Fault? {
 
 // How much longer the brows would have needed to satisfy the visitor.
 fn ticks_short(design: Design, glance: Glance) -> Int {
+  require design.moods.has(glance.robot.mood)
+  spec to_go = glance.robot.face.ticks_to(design.mood(glance.robot.mood).pose)
+  claim 0 <= result <= to_go
+  claim (result == 0)
+    == (to_go == 0 or judge(glance.feeling, read_face(glance.robot.face)) == :touched)
+
   pose = design.mood(glance.robot.mood).pose
   var face = glance.robot.face, ticks = 0
   while face != pose and judge(glance.feeling, read_face(face)) != :touched {
+    invariant ticks + face.ticks_to(pose) == to_go
+
     face = face.step_toward(pose)
     ticks += 1
   }
