@@ -1,7 +1,7 @@
 import json
 import random { Rng }
 import test_tabs { BrowserTab, css, open_tab, wait }
-import ../helpers { brow_ends }
+import ../helpers { brow_ends, heights_of, heights_shown }
 import ../rules/design { Design }
 import ../rules/rating { Percent }
 import ../rules/starter { starter_design }
@@ -116,11 +116,6 @@ fn saved_design(tab: BrowserTab) -> Design {
   json.try_decode<Design>(saved) else panic("the saved design breaks the rules")
 }
 
-// The heights of the brows' ends on the stage, in their motors' steps.
-fn heights_shown(tab: BrowserTab) -> List<Int> {
-  brow_ends(tab).map(y => ((-46.0 - y) / 0.44).round().to_int_clamped(-999, 999))
-}
-
 // Opening the page costs more than a step does, so this has a few long sessions.
 test "whatever the player does, the stage shows the proved visit, and no brow jumps in play" {
   set_time_limit(120s)
@@ -163,10 +158,7 @@ test "whatever the player does, the stage shows the proved visit, and no brow ju
 
     robot = Visit(design, scripts[model.turn]).frames[model.tick]
     heights = heights_shown(tab)
-    expect heights == [robot.face.left, robot.face.middle, robot.face.right].flat_map(it => [
-      Int(it.left),
-      it.right,
-    ])
+    expect heights == heights_of(robot.face)
     name = design.mood(robot.mood).name
     expect tab.texts(css(".mood.active .name")) == [name] and tab.texts(css(".mood-name")) == [name]
 

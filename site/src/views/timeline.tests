@@ -28,3 +28,13 @@ test "a story stops at its end, and can be played again" {
   wait(1s)
   expect tab.value("Time in the story") == "25"
 }
+
+test "the bands mark a faint look and the playhead, and are covered beyond what's been heard" {
+  tab = open_tab("/")
+  tab.type("Time in the story", "200")
+  tab.type("Time in the story", "50")
+  expect tab.attribute(css(".showing .faint"), "x") == "31"
+  expect tab.attribute(css(".playhead"), "d") == "M 50 -3 V 35"
+  expect tab.attribute(css(".unheard"), "x") == "201"
+  expect tab.attribute(css(".unheard"), "width") == "361"
+}

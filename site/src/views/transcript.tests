@@ -1,4 +1,7 @@
 import test_tabs { css, open_tab, wait }
+import ../helpers { heights_of, heights_shown, install_mimic }
+import ../rules/visit { Visit }
+import ../stories/visitors { first_seed, visitors_on }
 
 with test_tabs
 
@@ -51,4 +54,45 @@ test "a row's picture is of the face at the glance, and clicking it puts that on
   risen = "M -34 -82.52 Q 0 -95.52 34 -82.52"
   expect tab.attribute(css(".moment:first-child [data-place=middle]"), "d") == risen
   expect tab.attribute(css(".scene [data-place=middle]"), "d") == risen
+}
+
+test "a row gives the look that lingered, and not the one that the mood was heading for" {
+  tab = open_tab("/")
+  _ = install_mimic(tab)
+  tab.click(css(".day-off"))
+  tab.type(
+    "Your story, a sentence to a line",
+    "We won the cup, for the first time in a hundred years or more.\nIt melted.",
+  )
+
+  // Since "melted", the brows have had 16 steps from delight, and the outer ends need 140.
+  expect heights_shown(tab, picture: ".moment:last-child") == [64, 84, 84, 84, 84, 64]
+  expect tab.texts(css(".moment:last-child :is(.verdict, .reading, .advice)")) == [
+    "Hurt",
+    "Your stand-in was grieving, and the robot looked delighted.",
+    "“Sorry” was the right mood, but the brows were 5.0 seconds late.",
+  ]
+}
+
+test "every row of a long story agrees with the proved visit, and with the stage at its glance" {
+  set_time_limit(120s)
+  tab = open_tab("/")
+  told = Visit(install_mimic(tab), visitors_on(:saturday, first_seed)[0].script)
+  tab.click(css(".days [role=tab]:nth-child(6)"))
+  tab.click("Skip to the end")
+  expect tab.texts(css(".verdict")) == told.verdicts().map(verdict => Text(verdict.label))
+  for i, line in told.script.lines {
+    (row, robot) = (".moment:nth-child({i + 1})", told.frames[line.glance])
+    expect heights_shown(tab, picture: row) == heights_of(robot.face)
+    expect tab.texts(css("{row} .reading b")) == [read_face(robot.face).label()]
+    for j, word in line.words {
+      expect tab.attribute(css("{row} .spoken:nth-child({j + 1})"), "data-tone")
+        == read_face(told.frames[word.ends].face).expression.name
+    }
+
+    tab.click("Go to sentence {i + 1}")
+    expect heights_shown(tab) == heights_of(robot.face)
+    expect tab.count(css(".moment.current")) == 1 and tab.count(css("{row}.current")) == 1
+    expect tab.texts(css(".mood[aria-pressed=true] .name")) == tab.texts(css(".mood-name"))
+  }
 }
