@@ -86,6 +86,41 @@ test "pressing Play and Pause in a hurry doesn't hurry the story" {
   expect tick_shown(tab) == 25
 }
 
+test "a long story keeps to 25 ticks a second from start to finish" {
+  set_time_limit(120s)
+  tab = open_tab("/")
+  tab.click(css(".days [role=tab]:nth-child(6)"))
+  end = visitors_on(:saturday, first_seed)[0].script.sounds.size - 1
+  tab.click("Play")
+  for second in 1..=end / 25 + 1 {
+    wait(1s)
+    expect tick_shown(tab) == min(25 * second, end)
+  }
+}
+
+test "rewriting Sunday's story, or going to another day, stops the story and rewinds it" {
+  tab = open_tab("/")
+  tab.click(css(".day-off"))
+  tab.click("Play")
+  wait(3s)
+  if each(false, true) {
+    tab.paste("Your story, a sentence to a line", "He died.")
+  } else {
+    tab.click(css(".days [role=tab]:first-child"))
+  }
+
+  wait(1s)
+  expect tick_shown(tab) == 0 and tab.is_visible("Play")
+}
+
+test "a visitor has been heard at their last tick, and not before" {
+  tab = open_tab("/")
+  tab.type("Time in the story", "560")
+  expect tab.texts(css(".standing"))[0] == "waiting"
+  tab.type("Time in the story", "561")
+  expect tab.texts(css(".standing"))[0] == "0%"
+}
+
 type Step =
   | play_or_pause
   | watch(ticks: Int)

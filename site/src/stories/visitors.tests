@@ -27,3 +27,8 @@ test "any kind of space separates words, and a line of nothing else isn't a sent
   lines = stand_in("I\u{a0}won\n\u{85}").script.lines
   expect lines.map(line => (line.text(), line.gist())) == [(Text("I won"), some(:good_news))]
 }
+
+test "a stand-in tells all of the longest story that the notebook takes" {
+  lines = stand_in("{"a\n".repeat(748)}died").script.lines
+  expect lines.size == 749 and lines[748].gist() == :loss
+}

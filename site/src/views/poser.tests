@@ -1,4 +1,5 @@
 import test_tabs { BrowserTab, css, open_tab, wait }
+import ../helpers { heights_shown }
 
 with test_tabs
 
@@ -49,4 +50,17 @@ test "the real brows follow the handles at the motors' speed" {
   expect tab.attribute(middle, "d") == "M -34 -68.00 Q 0 -81.00 34 -68.00"
   wait(10s)
   expect tab.attribute(middle, "d") == "M -34 -46.00 Q 0 -59.00 34 -46.00"
+}
+
+test "every end of every brow takes one step a tick, even if the pose changes on the way" {
+  tab = open_tab("/")
+  tab.click("Pose as outraged")
+  expect heights_shown(tab, picture: ".poser") == [80, 100, 100, 100, 100, 80]
+  wait(40ms * 20)
+  expect heights_shown(tab, picture: ".poser") == [70, 80, 80, 80, 80, 70]
+
+  for look in ["sorry", "amused", "delighted"] { tab.click("Pose as {look}") }
+  expect heights_shown(tab, picture: ".poser") == [70, 80, 80, 80, 80, 70]
+  wait(40ms)
+  expect heights_shown(tab, picture: ".poser") == [71, 81, 81, 81, 81, 71]
 }
