@@ -1,5 +1,6 @@
 import test_tabs { css, open_tab }
-import ../helpers { mood_names, teach_sorrow }
+import ../helpers { install_mimic, mood_names, teach_sorrow }
+import ../rules/starter { starter_design }
 
 with test_tabs
 
@@ -32,4 +33,31 @@ test "a link that has been cut short changes nothing, and says so" {
   friend = open_tab(link_to_sorry_robot().first_bytes(200))
   expect friend.is_visible("The robot in that link is damaged, so yours is still here.")
   expect mood_names(friend) == ["Listening", "Delighted"]
+}
+
+test "a link that has been made to break a rule is refused" {
+  (sound, broken) = each(
+    (`"start":0`, `"start":5`),
+    (`"good_news"},1]`, `"good_news"},1],[{"from":0,"cue":"good_news"},1]`),
+    (`"left":100`, `"left":101`),
+  )
+
+  shared = json.encode(starter_design())
+  expect open_tab("/#robot={codec.base64_url(shared)}").is_visible("Try it")
+  friend = open_tab("/#robot={codec.base64_url(shared.replace(sound, broken))}")
+  expect friend.is_visible("The robot in that link is damaged, so yours is still here.")
+  expect friend.stored(:local, "design") is none
+}
+
+test "a link carries the whole robot, and nothing is saved unless the friend says yes" {
+  tab = open_tab("/", browser: "sender")
+  sent = install_mimic(tab)
+  tab.click("Share")
+  friend = open_tab("/#{tab.copied()?.cut('#').1 else ""}")
+  expect friend.stored(:local, "design") is none
+
+  is_wanted = each(false, true)
+  if is_wanted { friend.click("Try it") } else { friend.press("escape") }
+  saved = friend.stored(:local, "design").map(text => json.decode<Design>(text))
+  expect saved == if is_wanted { some(sent) } else { none }
 }

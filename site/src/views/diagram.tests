@@ -1,4 +1,5 @@
 import test_tabs { css, open_tab, wait }
+import ../helpers { install_mimic }
 
 with test_tabs
 
@@ -32,4 +33,15 @@ test "an arrow is lit for a second after it's followed" {
     tab.type("Time in the story", "{tick}")
     expect tab.count(css(".link.taken")) == lit
   }
+}
+
+test "among many arrows, only the one that was followed is lit, and only one mood is the start" {
+  tab = open_tab("/")
+  _ = install_mimic(tab)
+  expect tab.texts(css(".mood:has(.start) .name")) == ["Attentive"]
+
+  // "Wonderful" leads from Attentive to Delighted, whose card is at the far left.
+  tab.type("Time in the story", "12")
+  expect tab.count(css(".link")) == 30 and tab.count(css(".link.taken")) == 1
+  expect (tab.attribute(css(".taken .tip"), "transform") else "").starts_with("translate(157 ")
 }
