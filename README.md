@@ -11,6 +11,13 @@ It's written in Stet, whose pages are experimental. It has been tried only in Ch
     stet prove          # proves the claims
     stet release        # writes the site to site/dist
 
+## An open question
+
+Should a visitor understand more than the last cue in a sentence? As it is, someone who says "He
+cheated" and then "Granny died" is relieved, and wants a delighted face. Someone who says "She died,
+but it was peaceful" is only uneasy, so a smile doesn't hurt them. The generated stories are written
+to avoid both, but a Sunday story can have either.
+
 ## How to play
 
 1. Press **Play**. After each sentence the visitor looks up, and judges the face.
@@ -24,7 +31,9 @@ Your work is saved in the browser, and **Share** copies a link that holds your r
 
 ## The rules that it keeps
 
-These are proved, for every design and every story. The claims are in site/src/rules.
+### Proved
+
+These hold for every design and every story. The claims are in site/src/rules.
 
 - **The robot is always in exactly one mood.** At every tick it's in one that the diagram has. No
   edit can remove the starting mood, or leave an arrow with a loose end.
@@ -33,20 +42,46 @@ These are proved, for every design and every story. The claims are in site/src/r
 - **Eyebrows never exceed their motor speed.** During a story, no end of a brow moves more than one
   step in a tick. Each moves toward the mood's pose at that speed, and doesn't overshoot.
 - **Visitors judge the face that's visible, against what they have said so far.** A verdict comes from
-  the face at the tick when they look up, and from their sentences up to then, and no later ones.
-- Once a sentence has ended on a loss that the visitor minds, a face that reads as delighted or
-  amused hurts them at every glance, until a sentence ends on a pause. A day on which anyone is
-  hurt gets one star at most.
+  the face at the tick when they look up, and from their sentences up to then, and no later ones. It's
+  given to the stage from that tick until they speak again, and to the replay no sooner.
+- Every word of a sentence is said, in order. The robot hears each cue once, as its word ends, and
+  hears nothing else. A sentence comes to its last cue.
+- Once a sentence comes to a loss, a face that reads as delighted or amused hurts the visitor at every
+  glance, until a sentence comes to a pause. The one exception is a visitor who was cross at the
+  time, and only a complaint makes anyone cross.
+- Such a face also hurts someone who is cross, until a sentence comes to a loss or a joke. A pause
+  never changes the face that anyone hopes for, and an attentive face never hurts.
+- Visitors see the strongest expression in a face, or an attentive one if none is noticeable.
+- A day's sympathy is its share of the points from every glance in its stories. A day on which anyone
+  is hurt gets one star at most.
+- The replay's "Showing" band has the look of every tick. There's advice for just those glances that
+  didn't touch the visitor. It blames slow brows only if the mood's pose would have done, a faint
+  pose only if it is one, and a missing arrow only if that's missing.
 
-These are only tested.
+### Where the proofs stop
 
-- Which words are cues, that the robot hears nothing else, which expression a face reads as, and
-  the rest of how feelings change and verdicts are given.
+They begin with a design and a list of sentences, and end with the values that the page is given to
+draw. They count in ticks and steps. So these are only tested.
+
+- Which words are cues, and how Sunday's text is split into sentences.
+- How strong each expression is in a face, and the game's numbers: 25 ticks a second, eight seconds
+  for a sweep, the delay before a glance, and the marks for a convincing face and for stars.
+- Which kind of grief or anger a visitor feels, and whether a face that neither touches nor hurts
+  is "Nearly" or "Puzzled". A table has every feeling with every cue.
+- The clock, and that any change of design stops the story, even from another tab. The speed of the
+  brows on the screen rests on those. Random sessions compare the stage with the proved visit.
+- All that the page draws and does: the stage, which is read back at every tick of one story, the
+  poser's brows, the replay's rows and how late they say the brows were, which visitors a day is
+  rated on, dragging, undo, saving and sharing.
 - That one design earns all eighteen stars from the first visitors, and that it hurts nobody in the
   other crowds that the tests try. Some crowds may be too hard for three stars.
-- That a saved or shared design is refused if it breaks the rules.
-- All that the page draws and does: the stage, the replay and its advice, the scores, dragging, undo,
-  saving and sharing. That includes the speed of the brows as they're drawn.
+
+### Checked as it runs
+
+- A saved or shared design is checked against the diagram's rules as it's read, and is refused if it
+  breaks one.
+- An index or a precondition that the compiler couldn't prove is checked at each use. The page isn't
+  proved never to panic.
 
 ## Choices that the brief left open
 
@@ -55,9 +90,11 @@ These are only tested.
 - The robot meets each visitor in its starting mood, with that pose already on its face.
 - A visitor looks up 0.6 seconds after each sentence, and goes by the last cue in it. Good news and
   jokes don't lift grief until there has been a pause. After a complaint, good news galls and a loss
-  is a relief.
-- The speed limit is on the story's clock. Scrubbing jumps to another moment, and changing the design
-  pauses the story and shows what would have happened by then.
+  is a relief. Only that loss, or a joke, ends the anger. A complaint doesn't interrupt grief.
+- A visitor's own face shows how they feel about a sentence from its first word. Their verdict waits
+  for the glance.
+- The speed limit is on the story's clock. Scrubbing jumps to another moment. Any change to the
+  design, even to a name, pauses the story and shows what would have happened by then.
 - Stars aren't saved. They're worked out from the present design, so an edit can lose them.
 
 ## The code
