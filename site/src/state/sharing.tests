@@ -61,3 +61,16 @@ test "a link carries the whole robot, and nothing is saved unless the friend say
   saved = friend.stored(:local, "design").map(text => json.decode<Design>(text))
   expect saved == if is_wanted { some(sent) } else { none }
 }
+
+test "someone who tries a link in a second tab can still get their own robot back" {
+  mine = open_tab("/")
+  teach_sorrow(mine)
+  linked = open_tab("/#robot={encode(starter_design())}")
+  linked.click("Try it")
+  mine.press_in("Mood Listening", "left")
+  expect linked.is_disabled("Undo") and mine.count(css(".mood")) == 2
+
+  expect linked.is_visible("Bring back Listening, Delighted, Sorry")
+  linked.click("Bring back Listening, Delighted, Sorry")
+  expect mood_names(mine) == ["Listening", "Delighted", "Sorry"]
+}
