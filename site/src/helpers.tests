@@ -4,8 +4,14 @@ import ./rules/cue { Cue }
 import ./rules/design { Design, Exit, Mood, Spot }
 import ./rules/expression { Expression }
 import ./rules/face { Face }
+import ./rules/starter { starter_design }
 
 pub fn mood_names(tab: BrowserTab) -> List<Text> { tab.texts(css(".mood .name")) }
+
+pub fn saved_design(tab: BrowserTab) -> Design {
+  saved = tab.stored(:local, "design") else return starter_design()
+  json.try_decode<Design>(saved) else panic("the saved design breaks the rules")
+}
 
 // Gives the starter what it lacks on Monday: a sorry mood, and an arrow to it for a loss.
 pub fn teach_sorrow(tab: BrowserTab) {

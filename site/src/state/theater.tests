@@ -1,10 +1,7 @@
-import json
 import random { Rng }
 import test_tabs { BrowserTab, css, open_tab, wait }
-import ../helpers { brow_ends, heights_of, heights_shown }
-import ../rules/design { Design }
+import ../helpers { brow_ends, heights_of, heights_shown, saved_design }
 import ../rules/rating { Percent }
-import ../rules/starter { starter_design }
 import ../stories/visitors { first_seed, visitors_on }
 
 with test_tabs
@@ -145,11 +142,6 @@ fn any_step(edit rng: Rng) -> Step {
 
 // What the stage should be showing.
 data Model { turn: Int = 0, tick: Int = 0, is_playing: Bool = true }
-
-fn saved_design(tab: BrowserTab) -> Design {
-  saved = tab.stored(:local, "design") else return starter_design()
-  json.try_decode<Design>(saved) else panic("the saved design breaks the rules")
-}
 
 // Opening the page costs more than a step does, so this has a few long sessions.
 test "whatever the player does, the stage shows the proved visit, and no brow jumps in play" {

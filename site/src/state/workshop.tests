@@ -1,0 +1,55 @@
+import codec
+import json
+import random
+import test_tabs { BrowserTab, css, open_tab }
+import ../helpers { saved_design }
+
+with test_tabs
+
+fn try_link(name: Name) {
+  shared = Design(Mood { name, pose: Face {}, spot: Spot { x: 400, y: 200 } })
+  tab = open_tab("/#robot={codec.base64_url(json.encode(shared))}")
+  tab.click("Try it")
+  tab.close()
+}
+
+fn reset(tab: BrowserTab) {
+  tab.click("How to play")
+  tab.click("Reset the robot")
+}
+
+fn bring_back(tab: BrowserTab, row: Int) {
+  tab.click(css(".earlier li:nth-child({row + 1}) button"))
+}
+
+test "whatever is done next, in either tab, every robot that was replaced can be brought back" {
+  set_time_limit(120s)
+  var rng = random.new(u64(each(0..3)))
+  tabs = [open_tab("/"), open_tab("/")]
+  var replaced = List<Design>()
+  for step in 0..40 {
+    tab = tabs[rng.below(2)]
+    (before, rows) = (saved_design(tab), tab.count(css(".earlier li")))
+    choice = rng.below(8)
+    match choice {
+      0 => try_link("Friend {step}")
+      1 => reset(tab)
+      2 => if rows > 0 { bring_back(tab, rng.below(rows)) }
+      3 => if tab.is_enabled("Undo") { tab.click("Undo") }
+      4 => tab.reload()
+      else => tab.type("Name of the mood", "Mine {step}")
+    }
+
+    if choice <= 2 and saved_design(tab) != before { replaced.push(before) }
+  }
+
+  tab = tabs[0]
+  tab.reload()
+  var within_reach: List<Design> = [saved_design(tab), starter_design()]
+  for row in 0..tab.count(css(".earlier li")) {
+    bring_back(tab, row)
+    within_reach.push(saved_design(tab))
+  }
+
+  expect replaced.size > 3 and replaced.count(robot => not within_reach.has(robot)) == 0
+}
