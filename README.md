@@ -27,7 +27,8 @@ to avoid both, but a Sunday story can have either.
 4. Pose each mood by dragging its brows. The stock poses are overacted, and slow to get out of.
 5. Get one robot through Monday to Saturday. On Sunday, write a story of your own.
 
-Your work is saved in the browser, and **Share** copies a link that holds your robot.
+Your work is saved in the browser, and **Share** copies a link that holds your robot. When a link or
+a reset replaces your robot, it's kept under **Earlier robots**, where you can bring it back.
 
 ## The rules that it keeps
 

@@ -35,7 +35,7 @@ task open_link {
   fragment = router.fragment()
   code = fragment.strip_prefix(prefix) else return
   if decode(code) is some(shared) {
-    detail = "It will take the place of yours. Undo brings yours back, until you leave the page."
+    detail = "It will take the place of yours. Any work of yours is kept under “Earlier robots”."
     if await dialog.confirm("Try the robot in this link?", detail: detail, accept: "Try it") {
       workshop.replace_with(shared)
     }

@@ -1,7 +1,9 @@
 // The design that the player is working on, which is saved in the browser at every change.
+import json { Json }
 import storage
 import unicode
 import extra/undo
+import widgets/toasts
 import ../rules/design { Design, Exit, Mood, MoodId, Name, Spot, max_moods }
 import ../rules/expression { Expression }
 import ../rules/face { Face }
@@ -12,6 +14,12 @@ import ../rules/starter { starter_design }
 // Changes that come in bursts. A whole burst is undone as one step.
 type Burst = renaming(MoodId) | posing(MoodId) | moving(MoodId)
 
+// The robots that have been replaced, oldest first. Undo isn't enough to get one back, since a
+// reload or another tab clears it. One that's brought back stays here too, as that may be undone.
+data Shelf is Json { robots: List<Design> = [] }
+
+live shelf = storage.slot("shelf", Shelf {})
+
 // Undoing after another tab has saved would erase that tab's work.
 live store = storage.slot("design", starter_design(), on.outside_change: @history.clear())
 var history = undo.History<Design>.new()
@@ -19,6 +27,7 @@ var burst: Burst? = none
 var chosen: MoodId = 1
 
 pub live design = @store.value
+pub live earlier_robots = @shelf.value.robots
 pub live selected = if @design.moods.has(@chosen) { @chosen } else { @design.start }
 pub live is_full = @design.moods.size == max_moods
 pub live can_undo = @history.can_undo()
@@ -101,4 +110,15 @@ pub fn connect(exit: Exit, to: MoodId) { change(it => it.connect(exit, to)) }
 
 pub fn start_in(id: MoodId) { change(it => it.start_in(id)) }
 
-pub fn replace_with(other: Design) { change(it => it = other) }
+pub fn replace_with(other: Design) {
+  outgoing = copy @design
+  if outgoing != other and outgoing != starter_design() {
+    @shelf.change(it => if not it.robots.has(outgoing) { it.robots.push(outgoing) })
+    if @shelf.has_failed {
+      toasts.show("There's no room to keep your robot, so it hasn't been replaced.", kind: :error)
+      return
+    }
+  }
+
+  change(it => it = other)
+}

@@ -2,7 +2,7 @@ import codec
 import json
 import random
 import test_tabs { BrowserTab, css, open_tab }
-import ../helpers { saved_design }
+import ../helpers { mood_names, saved_design, teach_sorrow }
 
 with test_tabs
 
@@ -52,4 +52,33 @@ test "whatever is done next, in either tab, every robot that was replaced can be
   }
 
   expect replaced.size > 3 and replaced.count(robot => not within_reach.has(robot)) == 0
+}
+
+test "a robot is kept once however often it's replaced, and the starter isn't kept" {
+  tab = open_tab("/")
+  try_link("Friend")
+  expect tab.count(css(".earlier li")) == 0
+  for _ in 0..2 {
+    reset(tab)
+    bring_back(tab, 0)
+  }
+
+  expect tab.texts(css(".earlier li")) == ["Friend · 0 arrows Bring back"]
+}
+
+test "a robot that there's no room to keep isn't replaced" {
+  tab = open_tab("/")
+  teach_sorrow(tab)
+  tab.set_storage_full(true)
+  for _ in 0..2 {
+    reset(tab)
+    expect tab.is_visible("There's no room to keep your robot, so it hasn't been replaced.")
+    expect mood_names(tab) == ["Listening", "Delighted", "Sorry"]
+  }
+
+  tab.set_storage_full(false)
+  reset(tab)
+  tab.reload()
+  expect mood_names(tab) == ["Listening", "Delighted"]
+  expect tab.is_visible("Bring back Listening, Delighted, Sorry")
 }

@@ -36,6 +36,28 @@ pub view Workbench() {
     <Diagram/>
     <p class="hint">{hint()}</p>
     <Inspector key={workshop.selected} id={workshop.selected}/>
+    if not workshop.earlier_robots.is_empty() { <EarlierRobots/> }
+  </section>
+}
+
+view EarlierRobots() {
+  <section class="earlier" aria-label="Earlier robots">
+    <h3>"Earlier robots"</h3>
+    <ol>
+      for i, robot in workshop.earlier_robots key i {
+        names = robot.moods.values().map(mood => Text(mood.name)).join(", ")
+        <li>
+          <span>{names} <small>" · {robot.arrows.size.with_noun("arrow", "arrows")}"</small></span>
+          <button
+            class="small"
+            aria-label="Bring back {names}"
+            on.click={workshop.replace_with(robot)}
+          >
+            "Bring back"
+          </button>
+        </li>
+      }
+    </ol>
   </section>
 }
 
