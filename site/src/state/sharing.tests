@@ -74,3 +74,19 @@ test "someone who tries a link in a second tab can still get their own robot bac
   linked.click("Bring back Listening, Delighted, Sorry")
   expect mood_names(mine) == ["Listening", "Delighted", "Sorry"]
 }
+
+// A test can't serve the page from a folder, so a file's name and a query stand in for one.
+test "a link leaves the page at its own address, which is where the next link leads" {
+  home = each("/", "/index.html", "/index.html?from=a%20friend")
+  (code, answer) = each<(Text, Text?)>(
+    (encode(starter_design()), some("Try it")),
+    (encode(starter_design()), some("Cancel")),
+    (Text("damaged"), none),
+  )
+
+  friend = open_tab("{home}#robot={code}")
+  if answer is some(button) { friend.click(button) }
+  expect friend.address() == home
+  friend.click("Share")
+  expect (friend.copied() else "").contains("{home}#robot=")
+}
