@@ -43,6 +43,6 @@ task open_link {
     toasts.show("The robot in that link is damaged, so yours is still here.", kind: :error)
   }
 
-  // Otherwise a reload would ask again.
-  router.replace("/")
+  // Otherwise a reload would ask again. The page may be in any folder, so only the fragment goes.
+  if Href.on_this_site(router.url.cut('#').0) is some(home) { router.replace(home) }
 }
