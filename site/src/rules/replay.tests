@@ -47,3 +47,8 @@ test "each kind of fault is told from the others" {
   expect last_fault(riser(60), ["Won", "He died.", "Yes."]) == :wrong_mood
   expect last_fault(riser(60), ["Ha!"]) == :wrong_mood
 }
+
+test "a robot that missed the loss isn't told to look sorry at good news, a joke or a pause" {
+  after_the_loss = each<Text>("I inherited her helmet.", "It's funny, I keep looking up.", "…")
+  expect last_fault(riser(60), ["Won", "She died.", after_the_loss]) == :wrong_mood
+}
