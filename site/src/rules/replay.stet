@@ -2,7 +2,7 @@
 import ./cue { Cue }
 import ./design { Design, Exit, MoodId }
 import ./expression { Expression, read_face }
-import ./feeling { judge }
+import ./feeling { Feeling, judge }
 import ./robot { Frame }
 import ./script { Line }
 import ./visit { Glance, Visit }
@@ -131,6 +131,13 @@ spec fn is_to_blame(fault: Fault, design: Design, line: Line, glance: Glance) ->
   }
 }
 
+// Whether a cue can ever make a visitor begin to hope for a look.
+spec fn can_call_for(cue: Cue, look: Expression) -> Bool {
+  any before: Feeling {
+    before.hopes_for != look and before.after(cue).hopes_for == look
+  }
+}
+
 // What kept the visitor from being touched at a line's glance, or none if nothing did.
 pub fn fault_at(design: Design, visit: Visit, line_index: Size) -> Fault? {
   require line_index < visit.glances.size
@@ -138,6 +145,11 @@ pub fn fault_at(design: Design, visit: Visit, line_index: Size) -> Fault? {
   claim (result is none) == (visit.glances[line_index].verdict == :touched)
   claim if result is some(fault) {
     is_to_blame(fault, design, visit.script.lines[line_index], visit.glances[line_index])
+  }
+
+  // Nobody is advised to draw an arrow that would answer good news with sorrow, or the like.
+  claim if result is some(:no_arrow(cue)) {
+    can_call_for(cue, visit.glances[line_index].feeling.hopes_for)
   }
 
   (line, glance) = (visit.script.lines[line_index], visit.glances[line_index])
