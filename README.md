@@ -57,7 +57,8 @@ These hold for every design and every story. The claims are in site/src/rules.
   is hurt gets one star at most.
 - The replay's "Showing" band has the look of every tick. There's advice for just those glances that
   didn't touch the visitor. It blames slow brows only if the mood's pose would have done, a faint
-  pose only if it is one, and a missing arrow only if that's missing.
+  pose only if it is one, and a missing arrow only if the mood ignored a cue in that
+  sentence which can call for the look that was wanted.
 
 ### Where the proofs stop
 

@@ -17,6 +17,16 @@ pub table Feeling | hopes_for: Expression | label: Str {
   relieved        | :delighted            | "glad to be rid of it"
 }
 
+// The cue that makes them hope for their look. In grief or anger, it may not be the latest one.
+pub table Feeling.cause(self) -> Cue? {
+  :settled                                                     => none
+  :glad                                                        => :good_news
+  :playful                                                     => :joke
+  :uneasy                                                      => :warning
+  :grieving or :bittersweet or :brave or :mending or :relieved => :loss
+  :aggrieved or :galled                                        => :complaint
+}
+
 pub fn Feeling.is_raw(self) -> Bool {
   claim result == (@hopes_for == :sorry and self != :mending)
 
@@ -32,6 +42,7 @@ pub fn Feeling.is_cross(self) -> Bool {
 // The feeling after one more sentence, which comes to `gist`.
 pub fn Feeling.after(self, gist: Cue?) -> Feeling {
   claim if gist is none { result == self }
+  claim if result.hopes_for != @hopes_for { result.cause() == gist }
 
   // Grief begins with a loss that they mind, and only a pause ends it.
   claim result.is_raw()

@@ -4,7 +4,6 @@ import ./design { Design, Exit, MoodId }
 import ./expression { Expression, read_face }
 import ./feeling { Feeling, judge }
 import ./robot { Frame }
-import ./script { Line }
 import ./visit { Glance, Visit }
 
 // A stretch of ticks, from `from` up to but not including `to`, with one look throughout.
@@ -117,7 +116,8 @@ pub fn latest_move(visit: Visit, now: Size, within: Size) -> (MoodId, MoodId)? {
 pub type Fault = late(ticks: Int) | faint_pose | no_arrow(Cue) | wrong_mood
 
 // Advice mustn't send the player to mend something that's sound.
-spec fn is_to_blame(fault: Fault, design: Design, line: Line, glance: Glance) -> Bool {
+spec fn is_to_blame(fault: Fault, design: Design, visit: Visit, line_index: Size) -> Bool {
+  (line, glance) = (visit.script.lines[line_index], visit.glances[line_index])
   mood = design.moods.get(glance.robot.mood) else return false
   is_right_look = read_face(mood.pose).expression == glance.feeling.hopes_for
   would_touch = judge(glance.feeling, read_face(mood.pose)) == :touched
@@ -125,7 +125,9 @@ spec fn is_to_blame(fault: Fault, design: Design, line: Line, glance: Glance) ->
     :late(ticks) => would_touch and 0 < ticks <= glance.robot.face.ticks_to(mood.pose)
     :faint_pose => is_right_look and not would_touch
     :no_arrow(cue) => not is_right_look
-      and line.gist() == cue
+      and (any word in line.words {
+        word.cue == cue and visit.frames[word.ends - 1].mood == glance.robot.mood
+      })
       and not design.arrows.has(Exit { from: glance.robot.mood, cue })
     :wrong_mood => not is_right_look
   }
@@ -143,9 +145,7 @@ pub fn fault_at(design: Design, visit: Visit, line_index: Size) -> Fault? {
   require line_index < visit.glances.size
   require design.moods.has(visit.glances[line_index].robot.mood)
   claim (result is none) == (visit.glances[line_index].verdict == :touched)
-  claim if result is some(fault) {
-    is_to_blame(fault, design, visit.script.lines[line_index], visit.glances[line_index])
-  }
+  claim if result is some(fault) { is_to_blame(fault, design, visit, line_index) }
 
   // Nobody is advised to draw an arrow that would answer good news with sorrow, or the like.
   claim if result is some(:no_arrow(cue)) {
@@ -161,12 +161,14 @@ pub fn fault_at(design: Design, visit: Visit, line_index: Size) -> Fault? {
     return if intended.is_faint() { :faint_pose } else { :late(ticks_short(design, glance)) }
   }
 
-  has_stayed = visit.frames[line.starts].mood == mood
-  if has_stayed and line.gist() is some(cue) and not design.arrows.has(Exit { from: mood, cue }) {
-    return :no_arrow(cue)
+  cue = glance.feeling.cause() else return :wrong_mood
+  was_heard_here =
+    line.words.any(word => word.cue == cue and visit.frames[word.ends - 1].mood == mood)
+  if was_heard_here and not design.arrows.has(Exit { from: mood, cue }) {
+    :no_arrow(cue)
+  } else {
+    :wrong_mood
   }
-
-  :wrong_mood
 }
 
 // How much longer the brows would have needed to satisfy the visitor.

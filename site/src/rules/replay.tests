@@ -44,6 +44,7 @@ test "each kind of fault is told from the others" {
   expect last_fault(riser(59), ["Won", "Yes."]) == :faint_pose
   expect last_fault(riser(60), ["Won", "Yes."]) is none
   expect last_fault(riser(60), ["Won", "He died."]) == :no_arrow(:loss)
+  expect last_fault(riser(60), ["We won, and he died."]) == :no_arrow(:loss)
   expect last_fault(riser(60), ["Won", "He died.", "Yes."]) == :wrong_mood
   expect last_fault(riser(60), ["Ha!"]) == :wrong_mood
 }
