@@ -47,3 +47,14 @@ test "how a story ends doesn't change how its beginning was judged" (
 }
 
 test "a story with no sentences has no glances" { expect verdicts([]).is_empty() }
+
+test "a loss isn't forgotten because another cue follows it in the same sentence" {
+  beaming = Design(stock(:delighted))
+  ending = each<Text>(
+    "Then Granny died ...",
+    "She died, but it was peaceful.",
+    "Granny died. The funeral was wonderful.",
+  )
+
+  expect Visit(beaming, Script(["We won.", ending])).verdicts() == [:touched, :hurt]
+}
