@@ -19,12 +19,12 @@ pub table Feeling | hopes_for: Expression | label: Str {
 
 // The cue that makes them hope for their look. In grief or anger, it may not be the latest one.
 pub table Feeling.cause(self) -> Cue? {
-  :settled                                                     => none
-  :glad                                                        => :good_news
-  :playful                                                     => :joke
-  :uneasy                                                      => :warning
+  :settled              => none
+  :glad                 => :good_news
+  :playful              => :joke
+  :uneasy               => :warning
   :grieving or :bittersweet or :brave or :mending or :relieved => :loss
-  :aggrieved or :galled                                        => :complaint
+  :aggrieved or :galled => :complaint
 }
 
 pub fn Feeling.is_raw(self) -> Bool {

@@ -1,4 +1,5 @@
 // One story, heard by one design: what the robot did, and what the visitor made of it.
+import ./cue { Cue }
 import ./design { Design }
 import ./expression { read_face }
 import ./face { is_within_reach }
@@ -23,9 +24,18 @@ pub type Visit {
   // against the sentences up to this one, and none that come later.
   claim every i, glance in @glances { glance.robot == @frames[@script.lines[i].glance] }
   claim every i, glance in @glances { glance.feeling == feeling_after(@script.lines[..i + 1]) }
+  claim every i, glance in @glances {
+    glance.feeling == feeling_from(@script.sounds[..@script.lines[i].glance])
+  }
   claim every glance in @glances {
     glance.verdict == judge(glance.feeling, read_face(glance.robot.face))
   }
+
+// What someone feels once they've said all this. Every cue counts, wherever the sentences end.
+spec fn feeling_from(sounds: [Cue?]) -> Feeling {
+  if sounds.is_empty() { return :settled }
+  feeling_from(sounds[..sounds.size - 1]).after(sounds[sounds.size - 1])
+}
 
 spec fn feeling_after(said: [Line]) -> Feeling {
   last = said.last() else return :settled
