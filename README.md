@@ -13,10 +13,9 @@ It's written in Stet, whose pages are experimental. It has been tried only in Ch
 
 ## An open question
 
-Should a visitor understand more than the last cue in a sentence? As it is, someone who says "He
-cheated" and then "Granny died" is relieved, and wants a delighted face. Someone who says "She died,
-but it was peaceful" is only uneasy, so a smile doesn't hurt them. The generated stories are written
-to avoid both, but a Sunday story can have either.
+Should a visitor know who a loss is about? As it is, they go by the cues alone. So someone who says
+"He cheated" and then "Granny died" is relieved, and wants a delighted face. The generated stories
+are written to avoid that, but a Sunday story can have it.
 
 ## How to play
 
@@ -46,11 +45,11 @@ These hold for every design and every story. The claims are in site/src/rules.
   the face at the tick when they look up, and from their sentences up to then, and no later ones. It's
   given to the stage from that tick until they speak again, and to the replay no sooner.
 - Every word of a sentence is said, in order. The robot hears each cue once, as its word ends, and
-  hears nothing else. A sentence comes to its last cue.
-- Once a sentence comes to a loss, a face that reads as delighted or amused hurts the visitor at every
-  glance, until a sentence comes to a pause. The one exception is a visitor who was cross at the
+  hears nothing else.
+- Once a loss is mentioned, a face that reads as delighted or amused hurts the visitor at every
+  glance, until there is a pause. The one exception is a visitor who was cross at the
   time, and only a complaint makes anyone cross.
-- Such a face also hurts someone who is cross, until a sentence comes to a loss or a joke. A pause
+- Such a face also hurts someone who is cross, until a loss or a joke. A pause
   never changes the face that anyone hopes for, and an attentive face never hurts.
 - Visitors see the strongest expression in a face, or an attentive one if none is noticeable.
 - A day's sympathy is its share of the points from every glance in its stories. A day on which anyone
@@ -90,7 +89,7 @@ draw. They count in ticks and steps. So these are only tested.
 - There are six cues, six expressions and at most eight moods. A full sweep of a brow takes eight
   seconds. A cue is a word from a short list, and is heard as the word ends.
 - The robot meets each visitor in its starting mood, with that pose already on its face.
-- A visitor looks up 0.6 seconds after each sentence, and goes by the last cue in it. Good news and
+- A visitor looks up 0.6 seconds after each sentence, and goes by every cue so far. Good news and
   jokes don't lift grief until there has been a pause. After a complaint, good news galls and a loss
   is a relief. Only that loss, or a joke, ends the anger. A complaint doesn't interrupt grief.
 - A visitor's own face shows how they feel about a sentence from its first word. Their verdict waits

@@ -39,29 +39,29 @@ pub fn Feeling.is_cross(self) -> Bool {
   self is :aggrieved | :galled
 }
 
-// The feeling after one more sentence, which comes to `gist`.
-pub fn Feeling.after(self, gist: Cue?) -> Feeling {
-  claim if gist is none { result == self }
-  claim if result.hopes_for != @hopes_for { result.cause() == gist }
+// The feeling after one more tick of the story, at which they may have said a cue.
+pub fn Feeling.after(self, sound: Cue?) -> Feeling {
+  claim if sound is none { result == self }
+  claim if result.hopes_for != @hopes_for { result.cause() == sound }
 
   // Grief begins with a loss that they mind, and only a pause ends it.
   claim result.is_raw()
-    == if @is_raw() { gist != :pause } else { gist == :loss and not @is_cross() }
+    == if @is_raw() { sound != :pause } else { sound == :loss and not @is_cross() }
 
   // Anger begins with a complaint, unless they're grieving, and only a loss or a joke ends it.
   claim result.is_cross()
     == if @is_cross() {
-      gist != :loss and gist != :joke
+      sound != :loss and sound != :joke
     } else {
-      gist == :complaint and not @is_raw()
+      sound == :complaint and not @is_raw()
     }
 
   // Silence never changes the face that they hope for, so waiting can't make a right face wrong.
-  claim if gist == :pause { result.hopes_for == @hopes_for }
+  claim if sound == :pause { result.hopes_for == @hopes_for }
 
   // Otherwise, they hope for the face that suits what they've just said.
   claim if not result.is_raw() and not result.is_cross() {
-    match gist {
+    match sound {
       some(:good_news) | some(:loss) => result.hopes_for == :delighted
       some(:warning) => result.hopes_for == :concerned
       some(:joke) => result.hopes_for == :amused
@@ -69,7 +69,7 @@ pub fn Feeling.after(self, gist: Cue?) -> Feeling {
     }
   }
 
-  cue = gist else return self
+  cue = sound else return self
   if @is_raw() { return in_grief(cue) }
   if @is_cross() { return in_anger(cue) }
   match cue {

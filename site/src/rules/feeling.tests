@@ -36,7 +36,7 @@ test feelings_next {
   :galled      => "galled relieved aggrieved playful aggrieved aggrieved"
 }
 
-test "a sentence with no cue leaves the feeling as it was" {
+test "a tick with no cue leaves the feeling as it was" {
   feeling = each(Feeling.all)
   expect feeling.after(none) == feeling
 }

@@ -12,18 +12,6 @@ pub data Line { words: List<Word>, starts: Size, glance: Size }
 
 pub fn Line.text(self) -> Text { @words.map(word => word.text).join(" ") }
 
-// What the sentence comes to, which is the last cue in it.
-pub fn Line.gist(self) -> Cue? {
-  claim (result is none) == (every word in @words { word.cue is none })
-  claim every i, word in @words {
-    if word.cue is not none and (every j in i + 1..@words.size { @words[j].cue is none }) {
-      result == word.cue
-    }
-  }
-
-  @words.filter_map(word => word.cue).last()
-}
-
 // `sounds` has an entry for every tick of the story, with the cue that the robot hears then.
 pub type Script { pub readonly lines: List<Line> = [], pub readonly sounds: List<Cue?> = [none] }
   claim @sounds.size > 0

@@ -1,5 +1,7 @@
 import ./face
 
+fn cues(line: Line) -> List<Cue> { line.words.filter_map(word => word.cue) }
+
 test "a word takes three ticks and one for each letter, and a glance follows the sentence" {
   script = Script(["I won", "He died."])
   expect script.lines.map(line => (line.starts, line.glance)) == [(1, 25), (66, 93)]
@@ -15,16 +17,16 @@ test "the robot hears each cue once, as its word ends, and hears nothing else" {
   expect script.sounds.filter_map(cue => cue) == [:good_news, :warning, :loss, :pause]
 }
 
-test "a sentence comes to its last cue" {
+test "a sentence has each of its cues, in order" {
   script = Script(["We won, but it sank.", "Oh well."])
-  expect script.lines.map(line => line.gist()) == [some(:loss), none]
+  expect script.lines.map(cues) == [[:good_news, :warning, :loss], []]
 }
 
 test "a cue is heard however far into a sentence, or a story, it comes" {
   sentence = "{"la ".repeat(300)}died"
   script = Script(List.filled(40, sentence))
   expect script.sounds.filter_map(cue => cue) == List.filled(40, Cue.loss)
-  expect script.lines.all(line => line.text() == sentence and line.gist() == :loss)
+  expect script.lines.all(line => line.text() == sentence and cues(line) == [:loss])
 
   // A sentence takes 300 × 5 + 7 ticks, and the glance and the reaction take 55 more.
   expect script.sounds[39 * 1562 + 1507] == :loss and script.sounds.size == 40 * 1562 + 1

@@ -25,10 +25,10 @@ test "a stand-in says every word of any story, in order" (story: Text) {
 
 test "any kind of space separates words, and a line of nothing else isn't a sentence" {
   lines = stand_in("I\u{a0}won\n\u{85}").script.lines
-  expect lines.map(line => (line.text(), line.gist())) == [(Text("I won"), some(:good_news))]
+  expect lines.size == 1 and lines[0].text() == "I won" and lines[0].words[1].cue == :good_news
 }
 
 test "a stand-in tells all of the longest story that the notebook takes" {
   lines = stand_in("{"a\n".repeat(748)}died").script.lines
-  expect lines.size == 749 and lines[748].gist() == :loss
+  expect lines.size == 749 and lines[748].words[0].cue == :loss
 }

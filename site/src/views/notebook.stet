@@ -15,7 +15,7 @@ pub view Notebook() {
         on.input={diary.write_story(value)}
       ></textarea>
     </label>
-    <small>"Your stand-in takes the last cue in each sentence at face value."</small>
+    <small>"Your stand-in takes every cue at face value, in order."</small>
     <details>
       <summary>"The words that the robot knows"</summary>
       <Vocabulary/>

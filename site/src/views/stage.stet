@@ -13,7 +13,8 @@ import ./queue { Farewell }
 
 pub view Stage() {
   live line = theater.line_index.map(i => theater.visit.script.lines[i])
-  live is_talking = theater.is_playing and theater.reaction is none and @line?.gist() != :pause
+  live is_silence = @line?.words.all(word => word.cue == :pause) else false
+  live is_talking = theater.is_playing and theater.reaction is none and not @is_silence
   live feeling = theater.line_index.map(i => theater.visit.glances[i].feeling) else Feeling.settled
   live look = read_face(theater.frame.face).label()
 
