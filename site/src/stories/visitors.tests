@@ -1,3 +1,5 @@
+import ../rules/cue { Cue }
+
 test "a seed always brings the same three visitors, each with their own name and story" (
   seed: u32,
 ) {
@@ -31,4 +33,14 @@ test "any kind of space separates words, and a line of nothing else isn't a sent
 test "a stand-in tells all of the longest story that the notebook takes" {
   lines = stand_in("{"a\n".repeat(748)}died").script.lines
   expect lines.size == 749 and lines[748].words[0].cue == :loss
+}
+
+test "a cue is heard with a dash or dots against it, and not as the start of an accented name" {
+  (story, cues) = each<(Text, List<Cue>)>(
+    ("Granny died—it was sudden.", [:loss]),
+    ("We won...but it sank.", [:good_news, :warning, :loss]),
+    ("Ha\u{300} came to tea.", []),
+  )
+
+  expect stand_in(story).script.sounds.filter_map(sound => sound) == cues
 }
