@@ -44,3 +44,26 @@ test "a cue is heard with a dash or dots against it, and not as the start of an 
 
   expect stand_in(story).script.sounds.filter_map(sound => sound) == cues
 }
+
+// Each cue's first word, with some text on one side of it and then on the other.
+fn heard_beside(between: Str, other: Str) -> List<Cue> {
+  story = Cue.all.filter(cue => cue != :pause).map(cue => {
+    word = cue.words.cut(' ').0
+    "{word}{between}{other} {other}{between}{word}"
+  })
+
+  stand_in(story.join("\n")).script.sounds.filter_map(sound => sound)
+}
+
+test "any punctuation ends a word, apart from a single hyphen or apostrophe" {
+  marks = `-'’.,;:!?/&*_()[]"“”«»–—…🙁`.chars.list().map(mark => "{mark}")
+  between = each(marks) + each(marks + [""])
+  twice_each = [Cue.good_news, :loss, :warning, :joke, :complaint].flat_map(cue => [cue, cue])
+  expect heard_beside(between, "so") == if between is "-" | "'" | "’" { [] } else { twice_each }
+}
+
+test "an accent, a digit or a soft hyphen is part of a word" {
+  for accent in '\u{300}'..='\u{36f}' { expect heard_beside("", "{accent}").is_empty() }
+  for digit in 0..=9 { expect heard_beside("", "{digit}").is_empty() }
+  expect heard_beside("\u{ad}", "so").is_empty()
+}
