@@ -87,7 +87,8 @@ draw. They count in ticks and steps. So these are only tested.
 ## Choices that the brief left open
 
 - There are six cues, six expressions and at most eight moods. A full sweep of a brow takes eight
-  seconds. A cue is a word from a short list, and is heard as the word ends.
+  seconds. A cue is a word from a short list, and is heard as the word ends. Any punctuation ends a
+  word, apart from a single hyphen or apostrophe.
 - The robot meets each visitor in its starting mood, with that pose already on its face.
 - A visitor looks up 0.6 seconds after each sentence, and goes by every cue so far. Good news and
   jokes don't lift grief until there has been a pause. After a complaint, good news galls and a loss

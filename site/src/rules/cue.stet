@@ -13,9 +13,14 @@ pub table Cue | label: Str    | words: Str {
 
 pub Cue is Json
 
+// An accent may be a character of its own, which comes after its letter.
+pub fn is_in_word(char: Char) -> Bool {
+  unicode.is_letter(char) or char is '0'..='9' | '\u{300}'..='\u{36f}'
+}
+
 // Capitals, and the punctuation around a word, make no difference. Dots by themselves are a pause.
 pub fn recognize(word: Str) -> Cue? {
   if word == "…" or word == "..." { return :pause }
-  letters = unicode.trim_where(word, char => not unicode.is_letter(char)).lower_ascii()
+  letters = unicode.trim_where(word, char => not is_in_word(char)).lower_ascii()
   Cue.all.first_where(cue => cue.words.words().any(known => known == letters))
 }

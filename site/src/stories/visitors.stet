@@ -1,5 +1,6 @@
 // Makes up the people who come to see the robot.
 import random { Rng }
+import ../rules/cue { is_in_word, recognize }
 import ../rules/script { Script }
 import ./story { Deck }
 import ./week { Day }
@@ -43,7 +44,8 @@ pub const sample_story = """
 
 // Someone to tell the player's own story, which has a sentence on each line.
 pub fn stand_in(story: Str) -> Visitor {
-  sentences = story.lines().filter(line => not line.is_blank()).map(with_plain_spaces)
+  lines = story.lines().filter(line => not line.is_blank()).map(with_plain_spaces)
+  sentences = lines.map(line => line.words().list().map(with_cues_apart).join(" "))
   looks = Looks { hair: :curls, skin: 2, hair_color: 1, coat: 0, has_glasses: true }
   Visitor { name: "Your stand-in", looks, script: Script(sentences) }
 }
@@ -56,6 +58,28 @@ fn with_plain_spaces(line: Str) -> Text {
   }
 
   plain
+}
+
+// The hyphens and apostrophes. One of these by itself doesn't end a word.
+const joiners: List<Text> = ["-", "\u{2010}", "\u{2011}", "\u{ad}", "'", "’"]
+
+// Puts a space in "died—it", so that the cue is heard. Text with no cue, like "3.5", stays whole.
+fn with_cues_apart(written: Str) -> Text {
+  var words = List<Text>(), word = "", punctuation = ""
+  for char in written.chars {
+    if not is_in_word(char) {
+      punctuation.push_char(char)
+    } else {
+      is_between_words = 0 < punctuation.size < word.size and not joiners.has(punctuation)
+      if is_between_words { words.push(replace(edit word, "")) }
+      punctuation.clear()
+    }
+
+    word.push_char(char)
+  }
+
+  words.push(word)
+  if words.any(it => recognize(it) is not none) { words.join(" ") } else { written }
 }
 
 fn any_looks(edit rng: Rng) -> Looks {

@@ -22,7 +22,20 @@ test "a stand-in says every word of any story, in order" (story: Text) {
     if "{char}".is_blank() { written.push("") } else { written[written.size - 1].push_char(char) }
   }
 
-  expect said == written.filter(word => not word.is_empty())
+  // A word may be said in pieces, but only to set a cue apart.
+  var next = 0
+  for word in written.filter(word => not word.is_empty()) {
+    var pieces = List<Text>()
+    while pieces.join("").size < word.size {
+      pieces.push(said[next])
+      next += 1
+    }
+
+    expect pieces.join("") == word
+    expect pieces.size == 1 or pieces.any(piece => recognize(piece) is not none)
+  }
+
+  expect next == said.size
 }
 
 test "any kind of space separates words, and a line of nothing else isn't a sentence" {
@@ -66,4 +79,9 @@ test "an accent, a digit or a soft hyphen is part of a word" {
   for accent in '\u{300}'..='\u{36f}' { expect heard_beside("", "{accent}").is_empty() }
   for digit in 0..=9 { expect heard_beside("", "{digit}").is_empty() }
   expect heard_beside("\u{ad}", "so").is_empty()
+}
+
+test "only a cue is set apart from its neighbors" {
+  story = "At 3.5 m.p.h.—or so—we “won”—but,no."
+  expect stand_in(story).script.lines[0].text() == "At 3.5 m.p.h.—or so—we “won”— but, no."
 }
