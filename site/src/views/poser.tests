@@ -64,3 +64,16 @@ test "every end of every brow takes one step a tick, even if the pose changes on
   wait(40ms)
   expect heights_shown(tab, picture: ".poser") == [71, 81, 81, 81, 81, 71]
 }
+
+test "Escape calls off the drag of a brow" {
+  tab = open_tab("/")
+  tab.click("Mood Listening")
+  tab.point_at(css(".poser svg"), 0.0, -52.0)
+  tab.pointer_down()
+  tab.point_at(css(".poser svg"), 0.0, -120.0)
+  expect heights(tab) == "0 0 100 100 0 0"
+  tab.press("escape")
+  tab.point_at(css(".poser svg"), 0.0, -90.0)
+  tab.pointer_up()
+  expect heights(tab) == "0 0 0 0 0 0" and tab.is_disabled("Undo")
+}
