@@ -46,6 +46,11 @@ fn change(make_change: fn(edit Design), part_of: Burst? = none) {
 
 pub fn end_burst() { @burst = none }
 
+// Takes back the burst that's under way, if there is one.
+pub fn call_off_burst() {
+  if @burst is not none { step_back() }
+}
+
 pub fn step_back() { travel((edit steps, edit shown) => steps.undo(edit shown)) }
 
 pub fn step_forward() { travel((edit steps, edit shown) => steps.redo(edit shown)) }

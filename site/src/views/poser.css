@@ -1,5 +1,5 @@
 .poser { width: 100%; max-width: 19rem; margin: 0 auto }
-svg { display: block; width: 100%; touch-action: none; user-select: none }
+svg { display: block; width: 100%; touch-action: none; user-select: none; outline: none }
 
 .target, .handle { cursor: ns-resize }
 .target path { fill: none; stroke-linecap: round }

@@ -46,11 +46,19 @@ pub view Poser(id: MoodId, pose: Face) {
     workshop.end_burst()
   }
 
+  fn call_off() {
+    if @hold is none { return }
+    @hold = none
+    workshop.call_off_burst()
+  }
+
   <div class="poser">
     <svg
       viewBox="-180 -126 {view_width} 260"
       role="group"
       aria-label="The pose"
+      tabindex="-1"
+      on.keydown.escape={call_off()}
       on.pointerdown={}
       on.pointermove={drag(event)}
       on.pointerup={let_go(event)}
