@@ -103,3 +103,10 @@ test "a damaged save gives way to the starter" {
   tab.reload()
   expect mood_names(tab) == ["Listening", "Delighted"]
 }
+
+test "a stock pose doesn't take away a name that the player typed" {
+  tab = open_tab("/")
+  tab.type("Name of the mood", "New moodiness")
+  tab.click("Pose as sorry")
+  expect mood_names(tab) == ["Listening", "New moodiness"]
+}
