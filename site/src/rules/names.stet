@@ -19,5 +19,7 @@ pub fn name_for_new_mood(design: Design) -> Name { unused(design, placeholder) }
 
 // A new mood takes its name from the first stock pose that it's given.
 pub fn name_after_posing(design: Design, name: Name, expression: Expression) -> Name {
-  if name.starts_with(placeholder) { unused(design, expression.title()) } else { name }
+  is_unnamed =
+    name == placeholder or name.strip_prefix("{placeholder} ")?.parse_digits(10) is not none
+  if is_unnamed { unused(design, expression.title()) } else { name }
 }
