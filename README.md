@@ -11,11 +11,16 @@ It's written in Stet, whose pages are experimental. It has been tried only in Ch
     stet prove          # proves the claims
     stet release        # writes the site to site/dist
 
-## An open question
+## Open questions
 
-Should a visitor know who a loss is about? As it is, they go by the cues alone. So someone who says
-"He cheated" and then "Granny died" is relieved, and wants a delighted face. The generated stories
-are written to avoid that, but a Sunday story can have it.
+- Should a visitor know who a loss is about? As it is, they go by the cues alone. So someone who
+  says "He cheated" and then "Granny died" is relieved, and wants a delighted face. The generated
+  stories are written to avoid that, but a Sunday story can have it.
+- Should **New visitors** be possible to undo? As it is, one click sends the day's crowd away for
+  good, with its rating, and the next crowd may be harder. The best design that the tests know misses
+  the third star with about one Friday crowd in twelve.
+- Should **Mirror** turn itself off for a lopsided pose? As it is, it starts on, so the slightest
+  drag of an outer brow makes the stock amused pose nearly symmetrical. Undo puts it back.
 
 ## How to play
 
@@ -42,29 +47,29 @@ These hold for every design and every story. The claims are in site/src/rules.
 - **Eyebrows never exceed their motor speed.** During a story, no end of a brow moves more than one
   step in a tick. Each moves toward the mood's pose at that speed, and doesn't overshoot.
 - **Visitors judge the face that's visible, against what they have said so far.** A verdict comes from
-  the face at the tick when they look up, and from their sentences up to then, and no later ones. It's
-  given to the stage from that tick until they speak again, and to the replay no sooner.
+  the face at the tick when they look up, and from every cue that they've said by then, and no later
+  ones. It's given to the stage from that tick until they speak again.
 - Every word of a sentence is said, in order. The robot hears each cue once, as its word ends, and
   hears nothing else.
-- Once a loss is mentioned, a face that reads as delighted or amused hurts the visitor at every
-  glance, until there is a pause. The one exception is a visitor who was cross at the
-  time, and only a complaint makes anyone cross.
-- Such a face also hurts someone who is cross, until a loss or a joke. A pause
+- Once a visitor mentions a loss, a face that reads as delighted or amused hurts them at every glance
+  until they pause. The one exception is a visitor who was cross at the time, and only a complaint
+  makes anyone cross.
+- Such a face also hurts someone who is cross, until they mention a loss or make a joke. A pause
   never changes the face that anyone hopes for, and an attentive face never hurts.
 - Visitors see the strongest expression in a face, or an attentive one if none is noticeable.
 - A day's sympathy is its share of the points from every glance in its stories. A day on which anyone
   is hurt gets one star at most.
 - The replay's "Showing" band has the look of every tick. There's advice for just those glances that
   didn't touch the visitor. It blames slow brows only if the mood's pose would have done, a faint
-  pose only if it is one, and a missing arrow only if the mood ignored a cue in that
-  sentence which can call for the look that was wanted.
+  pose only if it is one, and a missing arrow only if the mood has just ignored a cue that can call
+  for the wanted look. That arrow may still be wrong for another story.
 
 ### Where the proofs stop
 
 They begin with a design and a list of sentences, and end with the values that the page is given to
 draw. They count in ticks and steps. So these are only tested.
 
-- Which words are cues, and how Sunday's text is split into sentences.
+- Which words are cues, and how Sunday's text is split into sentences and words.
 - How strong each expression is in a face, and the game's numbers: 25 ticks a second, eight seconds
   for a sweep, the delay before a glance, and the marks for a convincing face and for stars.
 - Which kind of grief or anger a visitor feels, and whether a face that neither touches nor hurts
@@ -72,15 +77,17 @@ draw. They count in ticks and steps. So these are only tested.
 - The clock, and that any change of design stops the story, even from another tab. The speed of the
   brows on the screen rests on those. Random sessions compare the stage with the proved visit.
 - All that the page draws and does: the stage, which is read back at every tick of one story, the
-  poser's brows, the replay's rows and how late they say the brows were, which visitors a day is
-  rated on, dragging, undo, saving and sharing.
+  poser's brows, the "Hoped for" band, the replay's rows and how late they say the brows were, which
+  visitors a day is rated on, dragging, undo, saving, sharing and keeping earlier robots.
+- That the replay gives no verdict away the first time that a story is heard. After that, and on
+  Sunday, it shows them all at once.
 - That one design earns all eighteen stars from the first visitors, and that it hurts nobody in the
   other crowds that the tests try. Some crowds may be too hard for three stars.
 
 ### Checked as it runs
 
 - A saved or shared design is checked against the diagram's rules as it's read, and is refused if it
-  breaks one.
+  breaks one. A link then says that it's damaged. A save gives way to the starter without a word.
 - An index or a precondition that the compiler couldn't prove is checked at each use. The page isn't
   proved never to panic.
 
