@@ -39,3 +39,26 @@ test "a story of one long word, or of things that aren't words, can be told to t
   tab.click("Skip to the end")
   expect tab.texts(css(".verdict")) == ["Touched"]
 }
+
+test "a stand-in who has had an awful week still grieves for their dog" {
+  tab = open_sunday()
+  tab.type(field, "We won the cup at last.\nIt was an awful week, and my dog died.")
+  expect tab.texts(css(".verdict")) == ["Nearly", "Hurt"]
+  expect tab.texts(css(".reading"))[1]
+    == "Your stand-in was grieving, and the robot looked delighted."
+}
+
+fn feelings_shown(tab: BrowserTab) -> List<Text> {
+  tab.texts(css(".reading"))
+    .map(it => it.cut_text(", and the robot").0.replace("Your stand-in was ", ""))
+}
+
+test "after a complaint, a death is a grief and a firing is a relief" {
+  tab = open_sunday()
+  tab.type(field, "He cheated.\nGranny died.\nI inherited her hat.")
+  expect feelings_shown(tab) == ["aggrieved", "grieving", "still grieving, whatever the good news"]
+  expect tab.texts(css(".verdict")) == ["Puzzled", "Puzzled", "Hurt"]
+
+  tab.type(field, "He cheated.\nHe was fired.")
+  expect feelings_shown(tab) == ["aggrieved", "glad to be rid of it"]
+}
