@@ -58,3 +58,36 @@ test "a loss isn't forgotten because another cue follows it in the same sentence
 
   expect Visit(beaming, Script(["We won.", ending])).verdicts() == [:touched, :hurt]
 }
+
+// Any word that the robot knows, and whether the sentence ends there.
+data Said { cue: cue.Cue, which: u8, ends_sentence: Bool }
+
+fn written(story: [Said]) -> Text {
+  story
+    .map(said => {
+      words = said.cue.words.words().list()
+      "{words[said.which % words.size]}{if said.ends_sentence { "\n" } else { " " }}"
+    })
+    .join("")
+}
+
+test "whatever came before a grave word, a cheerful face hurts from then until a pause" (
+  before: List<Said>,
+  after: List<Said>,
+) {
+  cheerful = Design(stock(each<Expression>(:delighted, :amused)))
+  (opening, ending) = (written(before), written(after.filter(said => said.cue != :pause)))
+  for word in ["died", "Dead.", "“funeral”", "BURIED!", "sad,"] {
+    judged =
+      Visit(cheerful, Script("{opening}{word} {ending}".lines().map(line => Text(line)))).verdicts()
+    expect judged[before.count(said => said.ends_sentence)..].all(verdict => verdict == :hurt)
+  }
+}
+
+test "just five of the words for a loss grieve someone who is cross, and the rest relieve them" {
+  opening = each<Text>("He cheated.", "He cheated, and won.")
+  for word in cue.Cue.loss.words.words() {
+    expect Visit(optimist(), Script([opening, word])).glances[1].feeling
+      == if word is "died" | "dead" | "funeral" | "buried" | "sad" { :grieving } else { :relieved }
+  }
+}
