@@ -13,9 +13,6 @@ It's written in Stet, whose pages are experimental. It has been tried only in Ch
 
 ## Open questions
 
-- Should a visitor know who a loss is about? As it is, they go by the cues alone. So someone who
-  says "He cheated" and then "Granny died" is relieved, and wants a delighted face. The generated
-  stories are written to avoid that, but a Sunday story can have it.
 - Should **New visitors** be possible to undo? As it is, one click sends the day's crowd away for
   good, with its rating, and the next crowd may be harder. The best design that the tests know misses
   the third star with about one Friday crowd in twelve.
@@ -47,13 +44,14 @@ These hold for every design and every story. The claims are in site/src/rules.
 - **Eyebrows never exceed their motor speed.** During a story, no end of a brow moves more than one
   step in a tick. Each moves toward the mood's pose at that speed, and doesn't overshoot.
 - **Visitors judge the face that's visible, against what they have said so far.** A verdict comes from
-  the face at the tick when they look up, and from every cue that they've said by then, and no later
+  the face at the tick when they look up, and from every word that they've said by then, and no later
   ones. It's given to the stage from that tick until they speak again.
 - Every word of a sentence is said, in order. The robot hears each cue once, as its word ends, and
   hears nothing else.
 - Once a visitor mentions a loss, a face that reads as delighted or amused hurts them at every glance
-  until they pause. The one exception is a visitor who was cross at the time, and only a complaint
-  makes anyone cross.
+  until they pause. After a grave loss (see below), that holds whatever was said before. After any
+  other, the one exception is a visitor who was cross at the time, and only a complaint makes anyone
+  cross.
 - Such a face also hurts someone who is cross, until they mention a loss or make a joke. A pause
   never changes the face that anyone hopes for, and an attentive face never hurts.
 - Visitors see the strongest expression in a face, or an attentive one if none is noticeable.
@@ -69,7 +67,8 @@ These hold for every design and every story. The claims are in site/src/rules.
 They begin with a design and a list of sentences, and end with the values that the page is given to
 draw. They count in ticks and steps. So these are only tested.
 
-- Which words are cues, and how Sunday's text is split into sentences and words.
+- Which words are cues, which losses are grave, and how Sunday's text is split into sentences and
+  words.
 - How strong each expression is in a face, and the game's numbers: 25 ticks a second, eight seconds
   for a sweep, the delay before a glance, and the marks for a convincing face and for stars.
 - Which kind of grief or anger a visitor feels, and whether a face that neither touches nor hurts
@@ -99,7 +98,11 @@ draw. They count in ticks and steps. So these are only tested.
 - The robot meets each visitor in its starting mood, with that pose already on its face.
 - A visitor looks up 0.6 seconds after each sentence, and goes by every cue so far. Good news and
   jokes don't lift grief until there has been a pause. After a complaint, good news galls and a loss
-  is a relief. Only that loss, or a joke, ends the anger. A complaint doesn't interrupt grief.
+  is a relief, unless it's grave. Only a loss or a joke ends the anger. A complaint doesn't
+  interrupt grief.
+- Five losses are grave: *died, dead, funeral, buried* and *sad*. They always leave a visitor grieving,
+  even one who was cross, though the robot hears each as just a loss. The page can't know who a loss
+  is about, so "He cheated" and then "Granny is gone" is still a relief.
 - A visitor's own face shows how they feel about a sentence from its first word. Their verdict waits
   for the glance.
 - The speed limit is on the story's clock. Scrubbing jumps to another moment. Any change to the

@@ -18,9 +18,19 @@ pub fn is_in_word(char: Char) -> Bool {
   unicode.is_letter(char) or char is '0'..='9' | '\u{300}'..='\u{36f}'
 }
 
-// Capitals, and the punctuation around a word, make no difference. Dots by themselves are a pause.
+// Capitals, and the punctuation around a word, make no difference.
+fn letters_of(word: Str) -> Text {
+  unicode.trim_where(word, char => not is_in_word(char)).lower_ascii()
+}
+
+// Dots by themselves are a pause.
 pub fn recognize(word: Str) -> Cue? {
   if word == "…" or word == "..." { return :pause }
-  letters = unicode.trim_where(word, char => not is_in_word(char)).lower_ascii()
+  letters = letters_of(word)
   Cue.all.first_where(cue => cue.words.words().any(known => known == letters))
 }
+
+// The losses that no visitor is ever glad of. To the robot, they're like any other.
+pub const grave_words: List<Text> = ["died", "dead", "funeral", "buried", "sad"]
+
+pub fn is_grave(word: Str) -> Bool { grave_words.has(letters_of(word)) }

@@ -28,3 +28,7 @@ test "any cue is heard in capitals or in quotes, and none with a letter more" {
     }
   }
 }
+
+test "the robot hears each grave word as just a loss" {
+  expect recognize(each(grave_words)) == :loss
+}

@@ -2,6 +2,7 @@
 // Unlike the robot, they remember: good news isn't good if it comes straight after a loss.
 import ./cue { Cue }
 import ./expression { Expression, Reading }
+import ./script { Word }
 
 pub table Feeling | hopes_for: Expression | label: Str {
   settled         | :attentive            | "making small talk"
@@ -39,7 +40,16 @@ pub fn Feeling.is_cross(self) -> Bool {
   self is :aggrieved | :galled
 }
 
-// The feeling after one more tick of the story, at which they may have said a cue.
+// The feeling after one more word of the story.
+pub fn Feeling.after_saying(self, word: Word) -> Feeling {
+  // A grave loss differs from another only to someone who is cross, who grieves all the same.
+  claim result == if word.is_grave_loss() and @is_cross() { :grieving } else { @after(word.cue) }
+  claim if word.cue != :loss { result == @after(word.cue) }
+
+  if word.is_grave_loss() { :grieving } else { @after(word.cue) }
+}
+
+// The same for any word but a grave loss. All that counts then is its cue, if it has one.
 pub fn Feeling.after(self, sound: Cue?) -> Feeling {
   claim if sound is none { result == self }
   claim if result.hopes_for != @hopes_for { result.cause() == sound }

@@ -1,5 +1,5 @@
 // A story laid out in time: when each word is said, and when the teller looks up at the robot.
-import ./cue { Cue, recognize }
+import ./cue { Cue, is_grave, recognize }
 
 // The teller looks up this many ticks after a sentence, and takes this many more to react.
 pub const glance_delay = 15
@@ -9,6 +9,8 @@ const pause_length = 30
 // `ends` is the tick at which the word has been said, which is when the robot hears it.
 pub data Word { text: Text, cue: Cue?, ends: Size }
 pub data Line { words: List<Word>, starts: Size, glance: Size }
+
+pub fn Word.is_grave_loss(self) -> Bool { @cue == :loss and is_grave(@text) }
 
 pub fn Line.text(self) -> Text { @words.map(word => word.text).join(" ") }
 

@@ -3,7 +3,7 @@ import ../rules/cue { Cue }
 import ../rules/design { Design, Exit, Mood, MoodId, Spot }
 import ../rules/expression { Expression }
 import ../rules/face { Brow, Face }
-import ../rules/feeling { Verdict }
+import ../rules/feeling { Feeling, Verdict }
 import ../rules/rating { stars }
 import ../rules/starter { starter_design }
 import ../rules/visit { Visit }
@@ -109,4 +109,15 @@ test "the right arrows with stock poses make a good start, but don't win the wee
 
 test "the starter beams through every one of Monday's losses" (seed: u32) {
   expect verdicts(starter_design(), :monday, seed).count(verdict => verdict == :hurt) == 5
+}
+
+// The robot can't tell a grave loss from another, so no star may depend on that.
+test "from Monday to Saturday, the cues alone tell how a visitor feels" (seed: u32) {
+  for visitor in visitors_on(each(workdays), seed) {
+    var feeling = Feeling.settled
+    for i, glance in Visit(starter_design(), visitor.script).glances {
+      for word in visitor.script.lines[i].words { feeling = feeling.after(word.cue) }
+      expect glance.feeling == feeling
+    }
+  }
 }

@@ -1,4 +1,5 @@
 // Where the player writes a story of their own.
+import ../rules/cue { grave_words }
 import ../state/diary
 import ./cues { Vocabulary }
 
@@ -19,6 +20,10 @@ pub view Notebook() {
     <details>
       <summary>"The words that the robot knows"</summary>
       <Vocabulary/>
+      <p>
+        "These losses always leave a visitor grieving: " <b>{grave_words.join(", ")}</b>
+        ". The others are a relief after a complaint. The robot hears every one as just a loss."
+      </p>
     </details>
   </section>
 }

@@ -62,3 +62,12 @@ test "after a complaint, a death is a grief and a firing is a relief" {
   tab.type(field, "He cheated.\nHe was fired.")
   expect feelings_shown(tab) == ["aggrieved", "glad to be rid of it"]
 }
+
+test "the list of words says which losses always grieve" {
+  tab = open_sunday()
+  tab.click(css(".notebook summary"))
+  expect tab.has_text(
+    css(".notebook details"),
+    "These losses always leave a visitor grieving: died, dead, funeral, buried, sad.",
+  )
+}
