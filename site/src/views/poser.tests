@@ -77,3 +77,21 @@ test "Escape calls off the drag of a brow" {
   tab.pointer_up()
   expect heights(tab) == "0 0 0 0 0 0" and tab.is_disabled("Undo")
 }
+
+test "Mirror keeps a lopsided pose lopsided" {
+  tab = open_tab("/")
+  tab.click("Pose as amused")
+  expect tab.is_checked("Mirror") and heights(tab) == "80 60 40 -10 -40 -60"
+  tab.press_in("The left brow's left end", "down")
+  expect heights(tab) == "75 60 40 -10 -40 -65"
+  expect tab.is_visible("It looks amused.") and tab.texts(css(".strongest .strength")) == ["84"]
+
+  tab.click("Pose as amused")
+  for _ in 0..2 { tab.press_in("The left brow's left end", "pagedown") }
+  expect heights(tab) == "40 60 40 -10 -40 -100"
+
+  // Ten steps are 4.4 of the picture's units.
+  tab.click("Pose as amused")
+  drag(tab, 0.0, -59.0, -63.4)
+  expect heights(tab) == "80 60 50 0 -40 -60"
+}
