@@ -30,9 +30,44 @@ fn mirror_of(motor: Motor) -> Motor {
   Motor { place, end: if motor.end == :left { :right } else { :left } }
 }
 
+// The ends are numbered 0 to 5, from the left.
+spec fn position(motor: Motor) -> Int { 2 * Int(motor.place) + Int(motor.end) }
+
+spec fn is_moving(motor: Motor, held: [Motor], is_mirrored: Bool) -> Bool {
+  any other in held {
+    other == motor or (is_mirrored and position(other) + position(motor) == 5)
+  }
+}
+
+spec fn rise(before: Face, after: Face, motor: Motor) -> Int {
+  height_of(after, motor) - height_of(before, motor)
+}
+
 // Raises some motors together. They all stop when one reaches its limit, so a brow keeps its slope.
 // With `is_mirrored`, each motor's opposite number is brought level with it.
 pub fn raised(pose: Face, motors: [Motor], steps: Int, is_mirrored: Bool) -> Face {
+  claim every motor: Motor {
+    if is_moving(motor, motors, is_mirrored) {
+      every held in motors { rise(pose, result, motor) == rise(pose, result, held) }
+    } else {
+      rise(pose, result, motor) == 0
+    }
+  }
+
+  // They go as far as they were asked to, unless one of them can go no farther that way.
+  claim every held in motors { min(0, steps) <= rise(pose, result, held) <= max(0, steps) }
+  claim (every held in motors { rise(pose, result, held) == steps }) or any motor: Motor {
+    is_moving(motor, motors, is_mirrored)
+      and height_of(result, motor) == if steps > 0 { reach } else { -reach }
+  }
+
+  // No end ever moves farther than one that the player is moving.
+  claim every motor: Motor {
+    every held in motors {
+      rise(pose, result, motor).abs() <= rise(pose, result, held).abs()
+    }
+  }
+
   var allowed = steps
   for motor in motors {
     allowed = allowed.clamp(-reach - height_of(pose, motor), reach - height_of(pose, motor))
