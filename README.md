@@ -16,8 +16,6 @@ It's written in Stet, whose pages are experimental. It has been tried only in Ch
 - Should **New visitors** be possible to undo? As it is, one click sends the day's crowd away for
   good, with its rating, and the next crowd may be harder. The best design that the tests know misses
   the third star with about one Friday crowd in twelve.
-- Should **Mirror** turn itself off for a lopsided pose? As it is, it starts on, so the slightest
-  drag of an outer brow makes the stock amused pose nearly symmetrical. Undo puts it back.
 
 ## How to play
 
@@ -61,6 +59,8 @@ These hold for every design and every story. The claims are in site/src/rules.
   didn't touch the visitor. It blames slow brows only if the mood's pose would have done, a faint
   pose only if it is one, and a missing arrow only if the mood has just ignored a cue that can call
   for the wanted look. That arrow may still be wrong for another story.
+- With **Mirror** on, each opposite end moves by the same amount, and the same way, as the ends that
+  you move, so never farther. No other end moves. They all stop short only when one reaches its limit.
 
 ### Where the proofs stop
 
@@ -77,7 +77,8 @@ draw. They count in ticks and steps. So these are only tested.
   brows on the screen rests on those. Random sessions compare the stage with the proved visit.
 - All that the page draws and does: the stage, which is read back at every tick of one story, the
   poser's brows, the "Hoped for" band, the replay's rows and how late they say the brows were, which
-  visitors a day is rated on, dragging, undo, saving, sharing and keeping earlier robots.
+  visitors a day is rated on, dragging, how many steps a drag or a key asks of a brow, undo, saving,
+  sharing and keeping earlier robots.
 - That the replay gives no verdict away the first time that a story is heard. After that, and on
   Sunday, it shows them all at once.
 - That one design earns all eighteen stars from the first visitors, and that it hurts nobody in the

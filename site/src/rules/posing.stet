@@ -43,8 +43,12 @@ spec fn rise(before: Face, after: Face, motor: Motor) -> Int {
   height_of(after, motor) - height_of(before, motor)
 }
 
+spec fn limit_for(steps: Int) -> Int {
+  if steps > 0 { reach } else { -reach }
+}
+
 // Raises some motors together. They all stop when one reaches its limit, so a brow keeps its slope.
-// With `is_mirrored`, each motor's opposite number is brought level with it.
+// With `is_mirrored`, each motor's opposite number moves along with it.
 pub fn raised(pose: Face, motors: [Motor], steps: Int, is_mirrored: Bool) -> Face {
   claim every motor: Motor {
     if is_moving(motor, motors, is_mirrored) {
@@ -57,8 +61,7 @@ pub fn raised(pose: Face, motors: [Motor], steps: Int, is_mirrored: Bool) -> Fac
   // They go as far as they were asked to, unless one of them can go no farther that way.
   claim every held in motors { min(0, steps) <= rise(pose, result, held) <= max(0, steps) }
   claim (every held in motors { rise(pose, result, held) == steps }) or any motor: Motor {
-    is_moving(motor, motors, is_mirrored)
-      and height_of(result, motor) == if steps > 0 { reach } else { -reach }
+    is_moving(motor, motors, is_mirrored) and height_of(result, motor) == limit_for(steps)
   }
 
   // No end ever moves farther than one that the player is moving.
@@ -68,16 +71,24 @@ pub fn raised(pose: Face, motors: [Motor], steps: Int, is_mirrored: Bool) -> Fac
     }
   }
 
+  moving = if is_mirrored { motors + motors.map(mirror_of) } else { copy motors }
   var allowed = steps
-  for motor in motors {
+  for at, motor in moving {
+    invariant min(0, steps) <= allowed <= max(0, steps)
+    invariant allowed == steps
+      or any stopped in moving[..at] { height_of(pose, stopped) + allowed == limit_for(steps) }
+
     allowed = allowed.clamp(-reach - height_of(pose, motor), reach - height_of(pose, motor))
   }
 
+  // Each is measured from the old pose, so one that's listed twice moves only once.
   var changed = copy pose
-  for motor in motors {
-    height = height_of(pose, motor) + allowed
-    set_height(edit changed, motor, height)
-    if is_mirrored { set_height(edit changed, mirror_of(motor), height) }
+  for at, motor in moving {
+    invariant every other: Motor {
+      rise(pose, changed, other) == if moving[..at].has(other) { allowed } else { 0 }
+    }
+
+    set_height(edit changed, motor, height_of(pose, motor) + allowed)
   }
 
   changed
