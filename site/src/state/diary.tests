@@ -123,3 +123,68 @@ test "a day isn't rated while any one visitor is waiting" {
 
   expect stars_on(tab, 1) == "not rated yet"
 }
+
+fn go_to(tab: BrowserTab, day: Day) { tab.click(css(".days [role=tab]:nth-child({Int(day) + 1})")) }
+
+// Who has come, how they stand, and the day's rating.
+fn crowd_shown(tab: BrowserTab) -> List<Text> { tab.texts(css(".who, .standing, .report b")) }
+
+fn stories_told(tab: BrowserTab) -> List<Text> {
+  [1, 2, 3].flat_map(turn => {
+    tab.click(css(".queue [role=tab]:nth-child({turn})"))
+    tab.texts(css(".sentence"))
+  })
+}
+
+test "a rated crowd can be brought back, even after more new visitors and a reload" {
+  tab = open_tab("/")
+  go_to(tab, :friday)
+  expect tab.texts(css(".who")) == ["Horace", "Tomás", "Otis"]
+  expect not tab.is_visible("Previous visitors")
+  hear_everyone(tab)
+  (rated, stories) = (crowd_shown(tab), stories_told(tab))
+  for _ in 0..2 { tab.click("New visitors") }
+  tab.reload()
+  for day in Day.all {
+    go_to(tab, day)
+    expect tab.is_visible("Previous visitors") == (day == :friday)
+  }
+
+  go_to(tab, :friday)
+  tab.click("Previous visitors")
+  expect crowd_shown(tab) == rated and stories_told(tab) == stories
+  expect not tab.is_visible("Previous visitors")
+}
+
+test "two rated crowds take turns, each stopped at the start of its first story" {
+  tab = open_tab("/")
+  go_to(tab, :friday)
+  hear_everyone(tab)
+  first = crowd_shown(tab)
+  tab.click("New visitors")
+  hear_everyone(tab)
+  second = crowd_shown(tab)
+  expect first != second
+  for expected in [first, second] {
+    tab.click(css(".queue [role=tab]:nth-child(2)"))
+    tab.click("Play")
+    wait(1s)
+    tab.click("Previous visitors")
+    wait(1s)
+    expect crowd_shown(tab) == expected and stars_on(tab, 5) != "not rated yet"
+    expect tab.value("Time in the story") == "0" and tab.is_visible("Play")
+    expect tab.is_visible("{tab.texts(css(".who"))[0]} has something to tell the robot.")
+  }
+}
+
+test "a crowd from a save that kept none can be brought back, and is rated on the present robot" {
+  tab = open_tab("/")
+  tab.store(:local, "diary", `{"shifts":[["monday",{"seed":2,"heard":[2,0,1]}]]}`)
+  tab.reload()
+  go_to(tab, :monday)
+  expect rating_shown(tab)[0] == "12% sympathy"
+  tab.click("New visitors")
+  teach_sorrow(tab)
+  tab.click("Previous visitors")
+  expect rating_shown(tab)[0] == "83% sympathy"
+}
