@@ -1,3 +1,4 @@
+import random
 import test_tabs { BrowserTab, css, open_tab, wait }
 import ../helpers { teach_sorrow }
 import ../rules/starter { starter_design }
@@ -187,4 +188,53 @@ test "a crowd from a save that kept none can be brought back, and is rated on th
   teach_sorrow(tab)
   tab.click("Previous visitors")
   expect rating_shown(tab)[0] == "83% sympathy"
+}
+
+// What a day should be showing, with each crowd known by its names.
+data ModelDay { present: List<Text>, heard: Set<Int> = Set(), kept: List<Text>? = none }
+
+test "whatever is done in either tab, the last rated crowd that left a day is one click away" {
+  set_time_limit(120s)
+  var rng = random.new(u64(each(0..3)))
+  (tabs, days) = ([open_tab("/"), open_tab("/")], [Day.monday, :friday])
+  var models = List<ModelDay>(), returns = 0
+  for day in days {
+    go_to(tabs[0], day)
+    models.push(ModelDay { present: tabs[0].texts(css(".who")) })
+  }
+
+  for _ in 0..60 {
+    (tab, which) = (tabs[rng.below(2)], rng.below(2))
+    go_to(tab, days[which])
+    edit model = models[which]
+    rated = if model.heard.size == 3 { some(copy model.present) } else { none }
+    match rng.below(10) {
+      0..=2 => {
+        tab.click("New visitors")
+        model = ModelDay { present: tab.texts(css(".who")), kept: rated else model.kept }
+      }
+      3 | 4 => if model.kept is some(kept) {
+        tab.click("Previous visitors")
+        model = ModelDay { present: kept, heard: Set.of([0, 1, 2]), kept: rated }
+        returns += 1
+      }
+      5 => tab.reload()
+      else => for turn in 0..3 {
+        if rng.chance(0.2) { continue }
+        tab.click(css(".queue [role=tab]:nth-child({turn + 1})"))
+        if model.heard.add(turn) { tab.click("Skip to the end") }
+      }
+    }
+
+    for shown in tabs {
+      go_to(shown, days[which])
+      expect shown.texts(css(".who")) == model.present
+      expect shown.texts(css(".standing")).map(it => it != "waiting")
+        == [0, 1, 2].map(turn => model.heard.has(turn))
+      expect (rating_shown(shown)[0] != "Not rated yet") == (model.heard.size == 3)
+      expect shown.is_visible("Previous visitors") == (model.kept is not none)
+    }
+  }
+
+  expect returns > 2
 }
