@@ -11,12 +11,6 @@ It's written in Stet, whose pages are experimental. It has been tried only in Ch
     stet prove          # proves the claims
     stet release        # writes the site to site/dist
 
-## Open questions
-
-- Should **New visitors** be possible to undo? As it is, one click sends the day's crowd away for
-  good, with its rating, and the next crowd may be harder. The best design that the tests know misses
-  the third star with about one Friday crowd in twelve.
-
 ## How to play
 
 1. Press **Play**. After each sentence the visitor looks up, and judges the face.
@@ -79,6 +73,8 @@ draw. They count in ticks and steps. So these are only tested.
   poser's brows, the "Hoped for" band, the replay's rows and how late they say the brows were, which
   visitors a day is rated on, dragging, how many steps a drag or a key asks of a brow, undo, saving,
   sharing and keeping earlier robots.
+- That the last rated crowd that you sent away from a day is one click away, until you bring it back.
+  Random sessions in two tabs compare the page with a model.
 - That the replay gives no verdict away the first time that a story is heard. After that, and on
   Sunday, it shows them all at once.
 - That one design earns all eighteen stars from the first visitors, and that it hurts nobody in the
@@ -109,6 +105,10 @@ draw. They count in ticks and steps. So these are only tested.
 - The speed limit is on the story's clock. Scrubbing jumps to another moment. Any change to the
   design, even to a name, pauses the story and shows what would have happened by then.
 - Stars aren't saved. They're worked out from the present design, so an edit can lose them.
+- When a crowd is sent away after all three were heard, its day keeps it, in place of any that it kept
+  before, even across a reload. One that wasn't heard out is dropped, and displaces nothing.
+  **Previous visitors** brings the kept crowd back, already heard, at the start of its first story.
+  The crowd that it sends away is kept if it was heard out, and otherwise the day keeps none.
 
 ## The code
 

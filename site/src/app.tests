@@ -63,6 +63,14 @@ test "the page fits a phone, on the longest day and on Sunday" {
   }
 }
 
+test "Previous visitors fits beside New visitors on a phone" {
+  tab = open_tab("/")
+  tab.resize(each(360, 600), 740)
+  tab.store(:local, "diary", `{"shifts":[["monday",{"seed":5,"heard":[],"kept":2}]]}`)
+  expect tab.bounding_box("Previous visitors").y == tab.bounding_box("New visitors").y
+  expect not tab.overflows_horizontally(css("html"))
+}
+
 test "nothing that a person does at random breaks the page" {
   set_time_limit(120s)
   tab = open_tab("/")

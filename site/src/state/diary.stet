@@ -9,8 +9,17 @@ import ../stories/visitors { Visitor, first_seed, sample_story, stand_in, visito
 import ../stories/week { Day, workdays }
 import ./workshop
 
-data Shift is Json { seed: u32 = first_seed, heard: Set<Int> = Set() }
+// A crowd is known by its seed. `kept` is the last one that was sent away after being heard out.
+data Shift is Json { seed: u32 = first_seed, heard: Set<Int> = Set(), kept: u32? = none }
 data Diary is Json { shifts: Map<Day, Shift> = Map() }
+
+fn Shift.seed_if_heard_out(self, day: Day) -> u32? {
+  for turn in 0..day.plots().size {
+    if not @heard.has(turn) { return none }
+  }
+
+  @seed
+}
 
 live store = storage.slot("diary", Diary {})
 live notebook = storage.slot("story", Text(sample_story))
@@ -54,5 +63,19 @@ pub fn write_story(story: Str) { @notebook.set(story) }
 
 pub fn invite_others(day: Day) {
   seed = u32(Random.below(1_000_000_000))
-  @store.change(it => it.shifts[day] = Shift { seed })
+  @store.change(it => {
+    edit shift = it.shifts.get_or_insert(day, Shift {})
+    shift = Shift { seed, kept: shift.seed_if_heard_out(day) else shift.kept }
+  })
+}
+
+pub fn keeps_a_crowd(day: Day) -> Bool { @store.value.shifts.get(day)?.kept is not none }
+
+pub fn invite_back(day: Day) {
+  heard = Set.of(List.filled_by(day.plots().size, turn => Int(turn)))
+  @store.change(it => {
+    if edit it.shifts.get(day) is some(shift) and shift.kept is some(seed) {
+      shift = Shift { seed, heard, kept: shift.seed_if_heard_out(day) }
+    }
+  })
 }

@@ -94,3 +94,9 @@ pub fn invite_others() {
   diary.invite_others(@day)
   @turn = 0
 }
+
+pub fn invite_back() {
+  diary.invite_back(@day)
+  @turn = 0
+  rewind()
+}

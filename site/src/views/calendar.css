@@ -15,11 +15,13 @@ p { margin: 0 }
 .report { display: flex; align-items: center; gap: 0.6rem; min-width: 16.5rem }
 .report .stars { font-size: 1.6rem }
 .report p { display: grid; line-height: 1.25 }
+.invitations { display: flex; flex-wrap: wrap; justify-content: end; margin-inline-start: auto }
 
 @media (max-width: 700px) {
   .days { order: 1; width: 100%; gap: 0 }
   .days :global([role=tab]) { flex: 1; padding-inline: 0 }
   .briefing { gap: 0.3rem 0 }
-  .report { flex: 1; min-width: 0 }
+  .brief { flex-basis: 100% }
+  .report { flex: 1 1 11rem; min-width: 0 }
   .report .stars { font-size: 1.15rem }
 }

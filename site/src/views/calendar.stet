@@ -60,9 +60,17 @@ view Rating() {
       <p><b>"Not rated yet"</b><small>"Hear all three visitors out."</small></p>
     }
   </div>
-  <button class="ghost" on.click={theater.invite_others()}>
-    <Icon name={icons.dices}/>"New visitors"
-  </button>
+  // New visitors comes last, so that the other button doesn't appear under a second click.
+  <div class="invitations">
+    if diary.keeps_a_crowd(theater.day) {
+      <button class="ghost" on.click={theater.invite_back()}>
+        <Icon name={icons.history}/>"Previous visitors"
+      </button>
+    }
+    <button class="ghost" on.click={theater.invite_others()}>
+      <Icon name={icons.dices}/>"New visitors"
+    </button>
+  </div>
 }
 
 fn next_goal(report: Report, total_stars: Int) -> Text {
