@@ -1,4 +1,4 @@
-import test_tabs { css, open_tab, wait }
+import test_tabs { BrowserTab, css, open_tab, wait }
 import ../helpers { mood_names, teach_sorrow }
 
 with test_tabs
@@ -109,4 +109,27 @@ test "a stock pose doesn't take away a name that the player typed" {
   tab.type("Name of the mood", "New moodiness")
   tab.click("Pose as sorry")
   expect mood_names(tab) == ["Listening", "New moodiness"]
+}
+
+const name_field = "Name of the mood"
+
+fn erase_name(tab: BrowserTab) {
+  tab.press_in(name_field, "end")
+  for _ in 0..tab.value(name_field).char_count() { tab.press("backspace") }
+  expect tab.value(name_field) == ""
+}
+
+test "a name that's erased a letter at a time comes back, unless another is typed" {
+  tab = open_tab("/")
+  tab.click("Mood Delighted")
+  erase_name(tab)
+  tab.press("tab")
+  expect mood_names(tab) == ["Listening", "Delighted"] and tab.value(name_field) == "Delighted"
+  tab.reload()
+  expect mood_names(tab) == ["Listening", "Delighted"]
+
+  erase_name(tab)
+  tab.type(name_field, "Glad")
+  tab.press("tab")
+  expect mood_names(tab) == ["Listening", "Glad"]
 }
