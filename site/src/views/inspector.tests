@@ -1,5 +1,6 @@
 import test_tabs { BrowserTab, css, open_tab, wait }
-import ../helpers { mood_names, teach_sorrow }
+import ../helpers { mood_names, saved_design, teach_sorrow }
+import ../rules/starter { starter_design }
 
 with test_tabs
 
@@ -132,4 +133,52 @@ test "a name that's erased a letter at a time comes back, unless another is type
   tab.type(name_field, "Glad")
   tab.press("tab")
   expect mood_names(tab) == ["Listening", "Glad"]
+}
+
+// The last three take the field away, and it hears nothing of that.
+type Leaving = tab_key | same_mood | other_mood | reload | close
+
+test "however a field is blanked and left, the mood has the name that it had when it was entered" {
+  set_time_limit(120s)
+  leaving = each(Leaving.all)
+  var tab = open_tab("/")
+  for i, (draft, blank) in [("", ""), ("", "  "), ("Oh no", ""), (" É", "\u{a0}")] {
+    tab.click("Mood {mood_names(tab)[1]}")
+    tab.type(name_field, "Name {i}")
+    tab.press("tab")
+
+    if draft != "" { tab.type(name_field, draft) }
+    erase_name(tab)
+    if blank != "" { tab.type(name_field, blank) }
+    match leaving {
+      :tab_key => tab.press("tab")
+      :same_mood => tab.click(css(".mood[aria-pressed=true]"))
+      :other_mood => tab.click("Mood Listening")
+      :reload => tab.reload()
+      :close => {
+        tab.close()
+        tab = open_tab("/")
+      }
+    }
+
+    expect mood_names(tab) == ["Listening", "Name {i}"]
+  }
+}
+
+test "neither Undo nor Redo meets a name that was being erased" {
+  tab = open_tab("/")
+  has_earlier_step = each(false, true)
+  if has_earlier_step { tab.click("Pose as sorry") }
+  erase_name(tab)
+  if each(false, true) {
+    tab.type(name_field, "Glad")
+    tab.click("Undo")
+  } else {
+    tab.press("tab")
+    expect tab.is_disabled("Redo")
+  }
+
+  expect mood_names(tab) == ["Listening", "Delighted"]
+  if has_earlier_step { tab.click("Undo") }
+  expect saved_design(tab) == starter_design() and tab.is_disabled("Undo")
 }
