@@ -71,8 +71,8 @@ draw. They count in ticks and steps. So these are only tested.
   brows on the screen rests on those. Random sessions compare the stage with the proved visit.
 - All that the page draws and does: the stage, which is read back at every tick of one story, the
   poser's brows, the "Hoped for" band, the replay's rows and how late they say the brows were, which
-  visitors a day is rated on, dragging, how many steps a drag or a key asks of a brow, undo, saving,
-  sharing and keeping earlier robots.
+  visitors a day is rated on, dragging, how many steps a drag or a key asks of a brow, naming,
+  undo, saving, sharing and keeping earlier robots.
 - That the last rated crowd that you sent away from a day is one click away, until you bring it back.
   Random sessions in two tabs compare the page with a model.
 - That the replay gives no verdict away the first time that a story is heard. After that, and on
@@ -109,6 +109,8 @@ draw. They count in ticks and steps. So these are only tested.
   before, even across a reload. One that wasn't heard out is dropped, and displaces nothing.
   **Previous visitors** brings the kept crowd back, already heard, at the start of its first story.
   The crowd that it sends away is kept if it was heard out, and otherwise the day keeps none.
+- As soon as a name's field is blank, or has only spaces, the mood gets back the name that it had when
+  the field was entered. The field shows that name once it's left, and there's nothing to undo.
 
 ## The code
 

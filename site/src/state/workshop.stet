@@ -82,10 +82,24 @@ fn revise(id: MoodId, make_change: fn(edit Mood), part_of: Burst? = none) {
   change(it => it.revise(id, mood), part_of: part_of)
 }
 
-// A mood has to have a name, so a blank one is ignored.
-pub fn rename(id: MoodId, typed: Str) {
-  name = Name.of(unicode.trim(typed)) else return
+// A mood has to have a name, so a blank puts back its `former` one. That happens at once, since a
+// field that goes with its mood or its page is never told that it has been left.
+pub fn rename(id: MoodId, typed: Str, former: Name) {
+  trimmed = unicode.trim(typed)
+  name = if trimmed.is_empty() { former } else { Name.of(trimmed) else return }
   revise(id, mood => mood.name = name, part_of: :renaming(id))
+  if @burst == :renaming(id) and name == former { forget_empty_step() }
+}
+
+// A burst that ends where it began leaves nothing to undo or redo.
+fn forget_empty_step() {
+  var steps = copy @history, earlier = copy @design
+  if not steps.undo(edit earlier) or earlier != @design { return }
+
+  // A history can't drop a step, but it forgets what could be redone when one is recorded again.
+  if steps.undo(edit earlier) { steps.record(earlier) } else { steps.clear() }
+  @history = steps
+  end_burst()
 }
 
 pub fn set_pose(id: MoodId, pose: Face) {

@@ -21,15 +21,17 @@ pub view Inspector(id: MoodId) {
 view Heading(id: MoodId, mood: Mood) {
   // While the field is being typed in, it may hold something that isn't a name yet.
   var typed: Text? = none
+  var name_on_entry = mood.name
   live is_start = workshop.design.start == id
 
   <input
     aria-label="Name of the mood"
     maxlength={max_name_length}
     value={@typed else mood.name}
+    on.focus={@name_on_entry = mood.name}
     on.input={
       @typed = value
-      workshop.rename(id, value)
+      workshop.rename(id, value, @name_on_entry)
     }
     on.blur={
       @typed = none
