@@ -83,7 +83,8 @@ draw. They count in ticks and steps. So these are only tested.
 ### Checked as it runs
 
 - A saved or shared design is checked against the diagram's rules as it's read, and is refused if it
-  breaks one. A link then says that it's damaged. A save gives way to the starter without a word.
+  breaks one. A link then says that it's damaged. A save gives way to the starter, and the page says so
+  until the robot is changed. It does the same for the visitors, the earlier robots and Sunday's story.
 - An index or a precondition that the compiler couldn't prove is checked at each use. The page isn't
   proved never to panic.
 

@@ -4,12 +4,15 @@ import widgets/dialog
 import widgets/tabs
 import widgets/toasts
 import widgets/tooltips
+import ./state/diary
 import ./state/keys
 import ./state/sharing
 import ./state/theater
+import ./state/workshop
 import ./views/calendar { Briefing, Days }
 import ./views/help { Help }
 import ./views/notebook { Notebook }
+import ./views/notice { Notice }
 import ./views/queue { Queue }
 import ./views/stage { Stage }
 import ./views/timeline { Transport }
@@ -36,6 +39,12 @@ view Page() {
       </div>
     </header>
     <main>
+      if workshop.is_starter_standing_in {
+        <Notice>"Your saved robot couldn't be read, so this is the starter."</Notice>
+      }
+      if diary.is_unreadable {
+        <Notice>"Your saved visitors couldn't be read, so the week starts again."</Notice>
+      }
       <tabs.Panel id="days" class="bare">
         <Briefing/>
         <div class="desk">

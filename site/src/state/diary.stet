@@ -28,6 +28,8 @@ live crowds = workdays.map(day => visitors_on(day, @seeds[Int(day)]))
 live reports = workdays.map(report_on)
 
 pub live own_story = @notebook.value
+pub live is_unreadable = @store.is_unreadable
+pub live is_story_unreadable = @notebook.is_unreadable
 pub live total_stars = @reports.sum(report => report?.stars else 0)
 
 pub fn crowd(day: Day) -> List<Visitor> { @crowds.get(Int(day)) else [stand_in(@own_story)] }

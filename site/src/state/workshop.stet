@@ -32,6 +32,10 @@ pub live selected = if @design.moods.has(@chosen) { @chosen } else { @design.sta
 pub live is_full = @design.moods.size == max_moods
 pub live can_undo = @history.can_undo()
 pub live can_redo = @history.can_redo()
+pub live is_shelf_unreadable = @shelf.is_unreadable
+
+// If storage is full, the save stays unreadable even after the robot has been changed.
+pub live is_starter_standing_in = @store.is_unreadable and @design == starter_design()
 
 pub fn select(id: MoodId) { @chosen = id }
 

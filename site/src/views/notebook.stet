@@ -2,11 +2,15 @@
 import ../rules/cue { grave_words }
 import ../state/diary
 import ./cues { Vocabulary }
+import ./notice { Notice }
 
 const max_story_length = 1500
 
 pub view Notebook() {
   <section class="panel notebook" aria-label="Your story">
+    if diary.is_story_unreadable {
+      <Notice>"Your saved story couldn't be read, so this is the sample."</Notice>
+    }
     <label>
       "Your story, a sentence to a line"
       <textarea

@@ -5,6 +5,7 @@ import ../state/dragging
 import ../state/workshop
 import ./diagram { Diagram }
 import ./inspector { Inspector }
+import ./notice { Notice }
 
 pub view Workbench() {
   <section class="panel" aria-label="The robot's mind">
@@ -37,6 +38,9 @@ pub view Workbench() {
     <p class="hint">{hint()}</p>
     <Inspector key={workshop.selected} id={workshop.selected}/>
     if not workshop.earlier_robots.is_empty() { <EarlierRobots/> }
+    if workshop.is_shelf_unreadable {
+      <div class="earlier"><Notice>"Your earlier robots couldn't be read."</Notice></div>
+    }
   </section>
 }
 
