@@ -53,6 +53,8 @@ These hold for every design and every story. The claims are in site/src/rules.
   didn't touch the visitor. It blames slow brows only if the mood's pose would have done, a faint
   pose only if it is one, and a missing arrow only if the mood has just ignored a cue that can call
   for the wanted look. That arrow may still be wrong for another story.
+- That advice always names a missing arrow if the mood at the glance isn't posed for the wanted look,
+  heard the cue behind the visitor's feeling in that sentence, and has no arrow for it.
 - With **Mirror** on, each opposite end moves by the same amount, and the same way, as the ends that
   you move, so never farther. No other end moves. They all stop short only when one reaches its limit.
 

@@ -140,6 +140,15 @@ spec fn can_call_for(cue: Cue, look: Expression) -> Bool {
   }
 }
 
+// Only small talk has no cue behind it, so no other feeling goes without advice about an arrow.
+claim every feeling: Feeling {
+  if feeling.cause() is some(cue) {
+    can_call_for(cue, feeling.hopes_for)
+  } else {
+    feeling == :settled
+  }
+}
+
 // What kept the visitor from being touched at a line's glance, or none if nothing did.
 pub fn fault_at(design: Design, visit: Visit, line_index: Size) -> Fault? {
   require line_index < visit.glances.size
@@ -150,6 +159,11 @@ pub fn fault_at(design: Design, visit: Visit, line_index: Size) -> Fault? {
   // Nobody is advised to draw an arrow that would answer good news with sorrow, or the like.
   claim if result is some(:no_arrow(cue)) {
     can_call_for(cue, visit.glances[line_index].feeling.hopes_for)
+  }
+
+  // Whenever a missing arrow for the cue behind their feeling is to blame, it's named.
+  claim if result is some(fault) and visit.glances[line_index].feeling.cause() is some(cue) {
+    (fault == :no_arrow(cue)) == is_to_blame(:no_arrow(cue), design, visit, line_index)
   }
 
   (line, glance) = (visit.script.lines[line_index], visit.glances[line_index])

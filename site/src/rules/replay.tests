@@ -53,3 +53,19 @@ test "a robot that missed the loss isn't told to look sorry at good news, a joke
   after_the_loss = each<Text>("I inherited her helmet.", "It's funny, I keep looking up.", "…")
   expect last_fault(riser(60), ["Won", "She died.", after_the_loss]) == :wrong_mood
 }
+
+// A pause is never behind a feeling.
+test "a robot with no arrows is told of the missing one for every word of every other cue" {
+  cue = each(Cue.all.filter(it => it != :pause))
+  for word in cue.words.words() {
+    expect last_fault(Design(raised_to(0)), [word]) == :no_arrow(cue)
+  }
+}
+
+test "no arrow is named for a visitor who was touched by a look that lingered" {
+  var design = Design(raised_to(100))
+  _ = design.add(raised_to(0))
+  design.connect(Exit { from: 0, cue: :warning }, 1)
+  expect last_fault(design, ["But we won."]) is none
+  expect last_fault(design, ["But in the end, we won."]) == :no_arrow(:good_news)
+}

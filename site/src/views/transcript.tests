@@ -96,3 +96,14 @@ test "every row of a long story agrees with the proved visit, and with the stage
     expect tab.texts(css(".mood[aria-pressed=true] .name")) == tab.texts(css(".mood-name"))
   }
 }
+
+test "the replay names a missing arrow for a “but”, a joke and a complaint" {
+  tab = open_tab("/")
+  tab.click(css(".day-off"))
+  tab.type("Your story, a sentence to a line", "We won.\nBut it rained.\nHa!\nHow rude.")
+  expect tab.texts(css(".moment:not(:first-child) .advice")) == [
+    "It should look concerned, but “Delighted” has no arrow for a “but”.",
+    "It should look amused, but “Delighted” has no arrow for a joke.",
+    "It should look outraged, but “Delighted” has no arrow for a complaint.",
+  ]
+}
