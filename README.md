@@ -56,7 +56,8 @@ These hold for every design and every story. The claims are in site/src/rules.
 - That advice always names a missing arrow if the mood at the glance isn't posed for the wanted look,
   heard the cue behind the visitor's feeling in that sentence, and has no arrow for it.
 - With **Mirror** on, each opposite end moves by the same amount, and the same way, as the ends that
-  you move, so never farther. No other end moves. They all stop short only when one reaches its limit.
+  you move, so never farther. No other end moves. They go as far as they're asked to, unless one
+  reaches its limit, which stops them all.
 
 ### Where the proofs stop
 
@@ -85,8 +86,9 @@ draw. They count in ticks and steps. So these are only tested.
 ### Checked as it runs
 
 - A saved or shared design is checked against the diagram's rules as it's read, and is refused if it
-  breaks one. A link then says that it's damaged. A save gives way to the starter, and the page says so
-  until the robot is changed. It does the same for the visitors, the earlier robots and Sunday's story.
+  breaks one. A link then says that it's damaged. A save gives way to the starter, and the page says
+  so until the robot is changed. It does the same for the visitors, the earlier robots and Sunday's
+  story. These notices aren't toasts, since each should last just as long as it's true.
 - An index or a precondition that the compiler couldn't prove is checked at each use. The page isn't
   proved never to panic.
 
@@ -100,9 +102,9 @@ draw. They count in ticks and steps. So these are only tested.
   jokes don't lift grief until there has been a pause. After a complaint, good news galls and a loss
   is a relief, unless it's grave. Only a loss or a joke ends the anger. A complaint doesn't
   interrupt grief.
-- Five losses are grave: *died, dead, funeral, buried* and *sad*. They always leave a visitor grieving,
-  even one who was cross, though the robot hears each as just a loss. The page can't know who a loss
-  is about, so "He cheated" and then "Granny is gone" is still a relief.
+- Five losses are grave: *died, dead, funeral, buried* and *sad*. They always leave a visitor
+  grieving, even one who was cross, though the robot hears each as just a loss. The page can't know
+  who a loss is about, so "He cheated" and then "Granny is gone" is still a relief.
 - A visitor's own face shows how they feel about a sentence from its first word. Their verdict waits
   for the glance.
 - The speed limit is on the story's clock. Scrubbing jumps to another moment. Any change to the

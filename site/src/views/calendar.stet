@@ -60,6 +60,7 @@ view Rating() {
       <p><b>"Not rated yet"</b><small>"Hear all three visitors out."</small></p>
     }
   </div>
+
   // New visitors comes last, so that the other button doesn't appear under a second click.
   <div class="invitations">
     if diary.keeps_a_crowd(theater.day) {
