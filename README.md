@@ -18,10 +18,14 @@ It's written in Stet, whose pages are experimental. It has been tried only in Ch
 3. Drag a cue from under a mood to another mood, or to a free space for a new one. To remove an
    arrow, drag its cue back. The menus under the diagram do the same from a keyboard.
 4. Pose each mood by dragging its brows. The stock poses are overacted, and slow to get out of.
-5. Get one robot through Monday to Saturday. On Sunday, write a story of your own.
+5. Look over **the week**. It has a mark for each verdict in the stories that you've heard to the end,
+   and lists the **slow turns** between moods that cost the most. Choose either to go to its glance.
+6. Press **Pin this robot** before an edit, to see which verdicts get better and which get worse.
+7. Get one robot through Monday to Saturday. On Sunday, write a story of your own.
 
 Your work is saved in the browser, and **Share** copies a link that holds your robot. When a link or
-a reset replaces your robot, it's kept under **Earlier robots**, where you can bring it back.
+a reset replaces your robot, or one stops being pinned, it's kept under **Earlier robots**. You can
+bring it back from there until you remove it.
 
 ## The rules that it keeps
 
@@ -116,6 +120,23 @@ draw. They count in ticks and steps. So these are only tested.
   The crowd that it sends away is kept if it was heard out, and otherwise the day keeps none.
 - As soon as a name's field is blank, or has only spaces, the mood gets back the name that it had when
   the field was entered. The field shows that name once it's left, and there's nothing to undo.
+
+## The week and the pin
+
+- The week counts only stories that were heard to the end, in the present crowds from Monday to
+  Saturday. Of a visitor who is waiting, it shows just the name. A story is marked and flagged as soon
+  as it's heard, but stars come only from days on which all three were.
+- A slow turn is the glances that the replay blames on late brows, for one mood that the robot was in
+  and one that it had last left, even in an earlier sentence. Moods that share a name stay separate.
+  The costliest comes first, and then the one whose first glance is earliest.
+- A mark is better or worse if its verdict scores more or less than the pinned robot's. The two are
+  counted apart. The replay shows the pinned robot in any row where the verdicts differ, even on
+  Sunday or partway through a first hearing.
+- The pin is saved by itself, so a reload, a reset, a link and Undo leave it alone, and Share leaves
+  it out. Pinning and unpinning don't stop the story.
+- A robot that's unpinned or displaced is kept as a reset would keep it: only once, and not if it's
+  the starter, which **Reset the robot** brings back. If there's no room to keep it, or to save the
+  new pin, the old pin stays and the page says why. Removing an earlier robot never touches the pin.
 
 ## The code
 
