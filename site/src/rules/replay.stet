@@ -4,6 +4,7 @@ import ./design { Design, Exit, MoodId }
 import ./expression { Expression, read_face }
 import ./feeling { Feeling, judge }
 import ./robot { Frame }
+import ./script { Script }
 import ./visit { Glance, Visit }
 
 // A stretch of ticks, from `from` up to but not including `to`, with one look throughout.
@@ -113,7 +114,25 @@ pub fn latest_move(visit: Visit, now: Size, within: Size) -> (MoodId, MoodId)? {
   (before.mood, mood)
 }
 
-pub type Fault = late(ticks: Int) | faint_pose | no_arrow(Cue) | wrong_mood
+// Whether `left` is the last mood that the robot was in, up to `now`, apart from its present one.
+spec fn was_last_left(left: MoodId, visit: Visit, now: Size) -> Bool {
+  left != visit.frames[now].mood and any last in 0..now {
+    visit.frames[last].mood == left
+      and every tick in last + 1..now { visit.frames[tick].mood == visit.frames[now].mood }
+  }
+}
+
+// The mood that the robot last left, however long ago, or none if it has never changed its mood.
+fn mood_left(visit: Visit, now: Size) -> MoodId? {
+  require now < visit.frames.size
+  claim (result is none)
+    == (every tick in 0..now { visit.frames[tick].mood == visit.frames[now].mood })
+  claim if result is some(left) { was_last_left(left, visit, now) }
+
+  visit.frames[..now].last_where(frame => frame.mood != visit.frames[now].mood)?.mood
+}
+
+pub type Fault = late(ticks: Int, from: MoodId) | faint_pose | no_arrow(Cue) | wrong_mood
 
 // Advice mustn't send the player to mend something that's sound.
 spec fn is_to_blame(fault: Fault, design: Design, visit: Visit, line_index: Size) -> Bool {
@@ -122,7 +141,9 @@ spec fn is_to_blame(fault: Fault, design: Design, visit: Visit, line_index: Size
   is_right_look = read_face(mood.pose).expression == glance.feeling.hopes_for
   would_touch = judge(glance.feeling, read_face(mood.pose)) == :touched
   match fault {
-    :late(ticks) => would_touch and 0 < ticks <= glance.robot.face.ticks_to(mood.pose)
+    :late(ticks, from) => would_touch
+      and 0 < ticks <= glance.robot.face.ticks_to(mood.pose)
+      and was_last_left(from, visit, line.glance)
     :faint_pose => is_right_look and not would_touch
     :no_arrow(cue) => not is_right_look
       and (any word in line.words {
@@ -172,7 +193,9 @@ pub fn fault_at(design: Design, visit: Visit, line_index: Size) -> Fault? {
   mood = glance.robot.mood
   intended = read_face(design.mood(mood).pose)
   if intended.expression == glance.feeling.hopes_for {
-    return if intended.is_faint() { :faint_pose } else { :late(ticks_short(design, glance)) }
+    if intended.is_faint() { return :faint_pose }
+    from = mood_left(visit, line.glance) else panic("the brows begin in the first mood's pose")
+    return :late(ticks_short(design, glance), from)
   }
 
   cue = glance.feeling.cause() else return :wrong_mood
@@ -183,6 +206,19 @@ pub fn fault_at(design: Design, visit: Visit, line_index: Size) -> Fault? {
   } else {
     :wrong_mood
   }
+}
+
+// Until the robot changes its mood, its face is that mood's pose. So late brows always have a mood
+// that they're coming from.
+pub proof fn brows_lag_only_after_a_turn(design: Design, script: Script, now: Size) {
+  spec frames = Visit(design, script).frames
+
+  require now < frames.size
+  require every tick in 0..now { frames[tick].mood == frames[now].mood }
+
+  claim frames[now].face == design.mood(frames[now].mood).pose
+
+  if now > 0 { brows_lag_only_after_a_turn(design, script, now - 1) }
 }
 
 // How much longer the brows would have needed to satisfy the visitor.

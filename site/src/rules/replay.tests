@@ -1,6 +1,5 @@
 import ./design { Mood, Spot }
 import ./face { Brow, Face, Height }
-import ./script { Script }
 
 fn raised_to(height: Height) -> Mood {
   brow = Brow { left: height, right: height }
@@ -40,13 +39,24 @@ test "the spans change at the ticks when the brows pass 20 and 60" {
 
 test "each kind of fault is told from the others" {
   // The glance comes after 16 steps, of the 60 that it takes to be convincing.
-  expect last_fault(riser(100), ["Won"]) == :late(44)
+  expect last_fault(riser(100), ["Won"]) == :late(44, 0)
   expect last_fault(riser(59), ["Won", "Yes."]) == :faint_pose
   expect last_fault(riser(60), ["Won", "Yes."]) is none
   expect last_fault(riser(60), ["Won", "He died."]) == :no_arrow(:loss)
   expect last_fault(riser(60), ["We won, and he died."]) == :no_arrow(:loss)
   expect last_fault(riser(60), ["Won", "He died.", "Yes."]) == :wrong_mood
   expect last_fault(riser(60), ["Ha!"]) == :wrong_mood
+}
+
+test "late brows come from the mood that was left last, however briefly or long ago it was held" {
+  var design = riser(60)
+  _ = design.add(raised_to(-100))
+  design.connect(Exit { from: 1, cue: :warning }, 2)
+  design.connect(Exit { from: 2, cue: :good_news }, 1)
+  expect last_fault(design, ["Won", "Yes.", "But in the end, we won."]) is some(:late(_, 2))
+
+  design.start_in(2)
+  expect last_fault(design, ["Won", "Yes."]) is some(:late(_, 2))
 }
 
 test "a robot that missed the loss isn't told to look sorry at good news, a joke or a pause" {

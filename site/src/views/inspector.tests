@@ -12,7 +12,7 @@ test "a new arrow changes the replay, which then shows how late the brows are" {
   // From "died" to the glance is 111 steps, and the outer ends need 140 to slope by 60.
   expect tab.texts(css(".moment .verdict")) == ["Touched", "Touched", "Nearly", "Touched"]
   expect tab.texts(css(".advice"))
-    == ["“Sorry” was the right mood, but the brows were 1.2 seconds late."]
+    == ["“Sorry” was the right mood, but the brows were 1.2 seconds late, coming from “Delighted”."]
 }
 
 test "the meters show each expression in the pose" {

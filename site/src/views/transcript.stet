@@ -74,7 +74,9 @@ fn explain(fault: Fault, glance: Glance) -> Text {
   mood = workshop.design.mood(glance.robot.mood)
   hoped_for = glance.feeling.hopes_for.name
   match fault {
-    :late(ticks) => "“{mood.name}” was the right mood, but the brows were {seconds(ticks)} late."
+    :late(ticks, from) =>
+      "“{mood.name}” was the right mood, but the brows were {seconds(ticks)} late, "
+        + "coming from “{workshop.design.mood(from).name}”."
     :faint_pose => "The pose for “{mood.name}” is too faint to convince."
     :no_arrow(cue) => "It should look {hoped_for}, but “{mood.name}” has no arrow for {cue.label}."
     :wrong_mood => "It should look {hoped_for}, but its mood was “{mood.name}”."

@@ -70,7 +70,7 @@ test "a row gives the look that lingered, and not the one that the mood was head
   expect tab.texts(css(".moment:last-child :is(.verdict, .reading, .advice)")) == [
     "Hurt",
     "Your stand-in was grieving, and the robot looked delighted.",
-    "“Sorry” was the right mood, but the brows were 5.0 seconds late.",
+    "“Sorry” was the right mood, but the brows were 5.0 seconds late, coming from “Delighted”.",
   ]
 }
 
