@@ -17,6 +17,7 @@ import ./views/queue { Queue }
 import ./views/stage { Stage }
 import ./views/timeline { Transport }
 import ./views/transcript { Transcript }
+import ./views/week { Week }
 import ./views/workbench { Workbench }
 
 // The built site works from any folder.
@@ -57,6 +58,7 @@ view Page() {
             <Transcript/>
           </div>
           <div class="workshop"><Workbench/></div>
+          <div class="overview"><Week/></div>
         </div>
       </tabs.Panel>
     </main>

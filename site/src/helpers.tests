@@ -1,10 +1,12 @@
 import json
 import test_tabs { BrowserTab, css }
 import ./rules/cue { Cue }
-import ./rules/design { Design, Exit, Mood, Spot }
+import ./rules/design { Design, Exit, Mood, MoodId, Name, Spot }
 import ./rules/expression { Expression }
 import ./rules/face { Face }
+import ./rules/layout { free_spot }
 import ./rules/starter { starter_design }
+import ./stories/week { Day }
 
 pub fn mood_names(tab: BrowserTab) -> List<Text> { tab.texts(css(".mood .name")) }
 
@@ -41,6 +43,44 @@ pub fn install_mimic(tab: BrowserTab) -> Design {
   tab.store(:local, "design", json.encode(mimic))
   mimic
 }
+
+// The seven moods and sixteen arrows that win the week, but in stock poses, and where Add a mood
+// would put them.
+pub fn stock_robot() -> Design {
+  var stock = starter_design()
+  added: List<(Name, Expression)> = [
+    ("Sorry", :sorry), ("Concerned", :concerned), ("Amused", :amused), ("Mending", :sorry),
+    ("Outraged", :outraged),
+  ]
+
+  for (name, look) in added {
+    _ = stock.add(Mood { name, pose: look.stock_pose(), spot: free_spot(stock) })
+  }
+
+  arrows: List<(MoodId, Cue, MoodId)> = [
+    (0, :complaint, 6), (1, :loss, 2), (1, :warning, 3), (1, :joke, 4), (1, :complaint, 6),
+    (2, :pause, 5), (3, :loss, 2), (3, :good_news, 1), (4, :warning, 3), (4, :good_news, 1),
+    (4, :loss, 2), (5, :joke, 4), (5, :good_news, 1), (5, :complaint, 6), (6, :loss, 1),
+  ]
+
+  for (from, cue, to) in arrows { stock.connect(Exit { from, cue }, to) }
+  stock
+}
+
+pub fn install(tab: BrowserTab, robot: Design) { tab.store(:local, "design", json.encode(robot)) }
+
+// Saves that these days' first visitors have all been heard, and no others.
+pub fn hear_days(tab: BrowserTab, days: [Day]) {
+  shifts = days.map(day => `["DAY",{"seed":2,"heard":[0,1,2]}]`.replace("DAY", day.name))
+  tab.store(:local, "diary", `{"shifts":[` + shifts.join(",") + "]}")
+}
+
+pub fn open_day(tab: BrowserTab, day: Day) {
+  tab.click(css(".days [role=tab]:nth-child({Int(day) + 1})"))
+}
+
+// Each visitor in the week's panel, as in "Noor T T H H" or "Bea waiting".
+pub fn week_shown(tab: BrowserTab) -> List<Text> { tab.texts(css(".caller")) }
 
 // The heights at which the ends of the brows are drawn, on the stage or in some other picture.
 pub fn brow_ends(tab: BrowserTab, picture: Str = ".scene") -> List<F64> {

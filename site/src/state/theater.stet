@@ -1,7 +1,9 @@
 // Whose story is on the stage, and how far into it the playhead is.
 import ../rules/face { ticks_per_second }
+import ../rules/marks { Position }
 import ../rules/replay
 import ../rules/visit { Visit }
+import ../stories/visitors { Visitor }
 import ../stories/week { Day }
 import ./diary
 import ./workshop
@@ -12,6 +14,7 @@ pub var turn = diary.first_waiting(@day) else 0
 pub var is_playing = false
 var playhead = 0
 var furthest = 0
+var rewound_for: List<Visitor> = []
 
 pub live visitors = diary.crowd(@day)
 pub live visitor = @visitors[@turn]
@@ -28,6 +31,7 @@ pub live heard_until = if diary.has_heard(@day, @turn) {
 }
 
 pub live line_index = replay.line_at(@visit, @tick)
+pub live position = @line_index.map(line => Position { day: @day, turn: @turn, line })
 pub live reaction = replay.reaction_at(@visit, @tick)
 
 // The moods that the robot went from and to, if it has changed its mood in the last second.
@@ -53,14 +57,18 @@ task stop_for_changes {
   @is_playing = false
 }
 
-// Other visitors may be invited in from another tab, too.
+// Other visitors may be invited in from another tab, too. A change of day has rewound already, and
+// may have gone on to a glance.
 task rewind_for_new_visitors {
   restart on @visitors
 
-  rewind()
+  if @visitors != @rewound_for { rewind() }
 }
 
-fn rewind() { (@playhead, @furthest, @is_playing) = (0, 0, false) }
+fn rewind() {
+  (@playhead, @furthest, @is_playing) = (0, 0, false)
+  @rewound_for = @visitors
+}
 
 fn move_to(wanted: Int) {
   @playhead = wanted.clamp(0, @last_tick)
@@ -88,6 +96,12 @@ pub fn go_to_day(wanted: Day) {
   if wanted == @day { return }
   (@day, @turn) = (wanted, diary.first_waiting(wanted) else 0)
   rewind()
+}
+
+pub fn go_to_glance(at: Position) {
+  go_to_day(at.day)
+  call_visitor(at.turn)
+  seek(@visit.script.lines[at.line].glance)
 }
 
 pub fn invite_others() {

@@ -1,0 +1,48 @@
+// The week at a glance: a mark for each sentence of the stories that have been heard.
+import ../stories/week { Day }
+import ./design { Design, MoodId }
+import ./feeling { Verdict }
+import ./script { Script }
+import ./visit { Visit }
+
+pub data Story { day: Day, turn: Int, script: Script }
+
+// Which glance of the week is meant.
+pub data Position { day: Day, turn: Int, line: Size }
+
+pub data Mark { at: Position, verdict: Verdict, mood: MoodId }
+
+// A mark says what the replay's row for its sentence does.
+spec fn is_true_to_replay(mark: Mark, design: Design, story: Story) -> Bool {
+  visit = Visit(design, story.script)
+  glance = visit.glances.get(mark.at.line) else return false
+  (mark.at.day, mark.at.turn) == (story.day, story.turn)
+    and mark.verdict == glance.verdict
+    and mark.mood == glance.robot.mood
+}
+
+fn marks_for(design: Design, story: Story) -> List<Mark> {
+  claim result.size == story.script.lines.size
+  claim every line, mark in result {
+    mark.at.line == line and is_true_to_replay(mark, design, story)
+  }
+
+  visit = Visit(design, story.script)
+  List.filled_by(visit.glances.size, line => Mark {
+    at: Position { day: story.day, turn: story.turn, line },
+    verdict: visit.glances[line].verdict,
+    mood: visit.glances[line].robot.mood,
+  })
+}
+
+// The marks of all these stories, in the order that they're told.
+pub fn marks_in(design: Design, stories: [Story]) -> List<Mark> {
+  claim result == stories.flat_map(story => marks_for(design, story))
+
+  // No mark gives away a story that isn't one of these.
+  claim every mark in result {
+    any story in stories { is_true_to_replay(mark, design, story) }
+  }
+
+  stories.flat_map(story => marks_for(design, story))
+}

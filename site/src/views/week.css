@@ -1,0 +1,50 @@
+header { display: flex; flex-wrap: wrap; align-items: center; gap: 0.2rem 1rem; padding: 0.55rem 1rem }
+h2 { margin: 0; font-size: 1.15rem }
+h3 { margin: 0; font-size: 0.95rem }
+ul { margin: 0; padding: 0; list-style: none }
+li { margin: 0 }
+
+.key, .key li { display: flex; flex-wrap: wrap; align-items: center; gap: 0.2rem 0.8rem; font-size: 0.78rem }
+.key li { gap: 0.3rem; color: var(--muted-foreground) }
+
+.workday {
+  display: grid;
+  grid-template-columns: 2.4rem repeat(3, minmax(0, 1fr));
+  align-items: center;
+  gap: 0.3rem 0.4rem;
+  padding: 0.2rem 0.5rem 0.35rem 1rem;
+  border-top: 1px solid var(--rule);
+}
+
+.caller { display: grid; align-self: start; gap: 0.15rem; line-height: 1.2 }
+.caller-name { color: var(--muted-foreground); font-size: 0.78rem }
+.on-stage .caller-name { color: var(--foreground); font-weight: bold }
+.caller small { font-style: italic; line-height: 1.5rem }
+.marks { display: flex; flex-wrap: wrap; gap: 2px }
+
+.mark, .sample {
+  position: relative;
+  display: inline-grid;
+  place-items: center;
+  width: 1.5rem;
+  height: 1.5rem;
+  min-height: 0;
+  padding: 0;
+  border-radius: 5px;
+  background: var(--fill);
+  color: var(--ink);
+  font-size: 0.78rem;
+  font-weight: bold;
+}
+
+.sample { width: 1.2rem; height: 1.2rem }
+[data-verdict=touched] { --fill: #cfe8cf; border-radius: 50% }
+[data-verdict=close] { --fill: #f7d98b }
+[data-verdict=puzzled] { --fill: #c9cfd2 }
+[data-verdict=hurt] { --fill: #b3261e; color: white; border-radius: 0 }
+.mark:hover, .mark[aria-current=true] { box-shadow: 0 0 0 2px var(--foreground) }
+
+@media (max-width: 700px) {
+  .workday { grid-template-columns: 2.4rem minmax(0, 1fr); align-items: start }
+  .caller { grid-column: 2 }
+}

@@ -1,0 +1,88 @@
+// The whole week's verdicts, each of which leads to its glance.
+import widgets/list_keys
+import ../rules/design { MoodId }
+import ../rules/feeling { Verdict }
+import ../rules/marks { Mark, Position }
+import ../state/diary
+import ../state/overview
+import ../state/theater
+import ../state/workshop
+import ../stories/week { Day, workdays }
+
+pub view Week() {
+  <section class="panel week" aria-label="The week">
+    <div class="verdicts">
+      <header><h2>"The week"</h2><Key/></header>
+      for day in workdays {
+        <div class="workday" role="group" aria-label={day.label}>
+          <h3>{day.label[..3]}</h3>
+          for turn, visitor in diary.crowd(day) key turn {
+            <Caller day={day} turn={turn} name={visitor.name}/>
+          }
+        </div>
+      }
+    </div>
+  </section>
+}
+
+fn go_to(at: Position, mood: MoodId) {
+  theater.go_to_glance(at)
+  workshop.select(mood)
+}
+
+fn letter_for(verdict: Verdict) -> Text { verdict.label[..1] }
+
+view Key() {
+  <ul class="key" aria-label="Key to the marks">
+    for verdict in Verdict.all {
+      <li>
+        <span class="sample" data-verdict={verdict}>{letter_for(verdict)}</span>{verdict.label}
+      </li>
+    }
+  </ul>
+}
+
+view Caller(day: Day, turn: Int, name: Str) {
+  live marks = overview.marks.filter(mark => (mark.at.day, mark.at.turn) == (day, turn))
+
+  <div class="caller" class.on-stage={(theater.day, theater.turn) == (day, turn)}>
+    <span class="caller-name">{name}</span>
+    if @marks.is_empty() {
+      <small>"waiting"</small>
+    } else {
+      <Marks label="{name} on {day.label}" marks={@marks}/>
+    }
+  </div>
+}
+
+fn id_of(at: Position) -> HtmlName { "mark-{at.day.name}-{at.turn}-{at.line}" }
+
+// Tab stops once at each story, and the arrow keys move along it.
+view Marks(label: Str, marks: [Mark]) {
+  var tab_stop: Size = 0
+
+  fn use_key(line: Size, event: KeyEvent) {
+    move = list_keys.move_for(event.key, :row) else return
+    next = list_keys.item_after(move, line, marks.size, :stop, _ => true) else return
+    event.prevent_default()
+    Window.focus(id_of(marks[next].at))
+  }
+
+  <div class="marks" role="toolbar" aria-label={label}>
+    for line, mark in marks key line {
+      <button
+        id={id_of(mark.at)}
+        class="plain mark"
+        data-verdict={mark.verdict}
+        tabindex={if line == @tab_stop { 0 } else { -1 }}
+        aria-label="{label}, sentence {line + 1}: {mark.verdict.label}"
+        aria-current={theater.position == mark.at}
+        on.focus={@tab_stop = line}
+        on.keydown={use_key(line, event)}
+        on.click={go_to(mark.at, mark.mood)}
+      >
+        {letter_for(mark.verdict)}
+      </button>
+    }
+  </div>
+}

@@ -1,0 +1,86 @@
+import test_tabs { BrowserTab, css, open_tab, wait }
+import ../helpers { hear_days, install, open_day, stock_robot, teach_sorrow, week_shown }
+import ../stories/visitors { first_seed, visitors_on }
+
+with test_tabs
+
+fn open_stock_week() -> BrowserTab {
+  tab = open_tab("/")
+  install(tab, stock_robot())
+  hear_days(tab, workdays)
+  tab
+}
+
+// The day, the visitor, the tick and the selected mood, once the story has had time to move on.
+fn whereabouts(tab: BrowserTab) -> List<Text> {
+  wait(1s)
+  tab.texts(css(".brief b, .queue [aria-selected=true] .who"))
+    + [tab.value("Time in the story"), tab.value("Name of the mood")]
+}
+
+fn at_horaces_fifth_glance(mood: Str) -> List<Text> {
+  glance = visitors_on(:friday, first_seed)[0].script.lines[4].glance
+  ["Friday: The complaints desk.", "Horace", "{glance}", mood]
+}
+
+test "a visitor is waiting until their story has been heard to its very end" {
+  tab = open_tab("/")
+  names = workdays.flat_map(day => visitors_on(day, first_seed).map(visitor => visitor.name))
+  waiting = names.map(name => "{name} waiting")
+  expect waiting.size == 18 and week_shown(tab) == waiting
+
+  tab.click("Play")
+  wait(19s)
+  expect tab.count(css(".moment")) == 3 and week_shown(tab) == waiting
+  tab.type("Time in the story", "560")
+  expect tab.count(css(".moment")) == 4 and week_shown(tab) == waiting
+
+  tab.click("Skip to the end")
+  expect week_shown(tab) == [Text("Noor T T H H")] + waiting[1..]
+}
+
+test "the marks follow the design, even during a drag" {
+  tab = open_tab("/")
+  hear_days(tab, [:monday])
+  teach_sorrow(tab)
+  expect week_shown(tab)[..3] == ["Noor T T N T", "Bea T T N T", "Lev T N T N"]
+
+  // With its middle brow right down, Delighted no longer looks it.
+  tab.point_at(css(".poser svg"), 0.0, -96.0)
+  tab.pointer_down()
+  tab.point_at(css(".poser svg"), 0.0, 0.0)
+  expect week_shown(tab)[0].starts_with("Noor P P")
+  tab.press("escape")
+  expect week_shown(tab)[0] == "Noor T T N T"
+}
+
+test "a mark leads to its glance, paused, from any day, and selects the robot's mood there" {
+  set_time_limit(120s)
+  tab = open_stock_week()
+  expect tab.count(css(".week .mark")) == 116
+  for day in [Day.monday, :friday, :sunday] {
+    open_day(tab, day)
+    tab.click("Mood Sorry")
+    tab.click("Play")
+    tab.click("Horace on Friday, sentence 5: Hurt")
+    expect whereabouts(tab) == at_horaces_fifth_glance("Delighted")
+    expect tab.texts(css(".week .mark[aria-current=true]")) == ["H"]
+  }
+}
+
+test "Tab goes from story to story, the arrows go along one, and Enter chooses a mark" {
+  tab = open_stock_week()
+  tab.focus(css("#mark-thursday-2-0"))
+  for key in ["tab", "left", "end", "left", "right", "right", "enter"] { tab.press(key) }
+  expect whereabouts(tab) == at_horaces_fifth_glance("Delighted")
+  expect tab.is_focused("Horace on Friday, sentence 5: Hurt")
+}
+
+test "new visitors from another tab still rewind a story that a mark led to" {
+  (tab, other) = (open_stock_week(), open_tab("/"))
+  tab.click("Horace on Friday, sentence 5: Hurt")
+  open_day(other, :friday)
+  other.click("New visitors")
+  expect tab.value("Time in the story") == "0" and tab.count(css(".moment")) == 0
+  expect week_shown(tab)[12..15].all(caller => caller.ends_with(" waiting"))
+}
