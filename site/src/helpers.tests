@@ -99,3 +99,5 @@ pub fn heights_shown(tab: BrowserTab, picture: Str = ".scene") -> List<Int> {
 pub fn heights_of(shown: Face) -> List<Int> {
   [shown.left, shown.middle, shown.right].flat_map(brow => [Int(brow.left), brow.right])
 }
+
+pub fn slow_turns_shown(tab: BrowserTab) -> List<Text> { tab.texts(css(".slow-turns li")) }

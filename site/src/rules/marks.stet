@@ -2,6 +2,7 @@
 import ../stories/week { Day }
 import ./design { Design, MoodId }
 import ./feeling { Verdict }
+import ./replay { fault_at }
 import ./script { Script }
 import ./visit { Visit }
 
@@ -10,7 +11,8 @@ pub data Story { day: Day, turn: Int, script: Script }
 // Which glance of the week is meant.
 pub data Position { day: Day, turn: Int, line: Size }
 
-pub data Mark { at: Position, verdict: Verdict, mood: MoodId }
+// If the replay blames late brows, `late_from` is the mood that they were coming from.
+pub data Mark { at: Position, verdict: Verdict, mood: MoodId, late_from: MoodId? }
 
 // A mark says what the replay's row for its sentence does.
 spec fn is_true_to_replay(mark: Mark, design: Design, story: Story) -> Bool {
@@ -19,6 +21,10 @@ spec fn is_true_to_replay(mark: Mark, design: Design, story: Story) -> Bool {
   (mark.at.day, mark.at.turn) == (story.day, story.turn)
     and mark.verdict == glance.verdict
     and mark.mood == glance.robot.mood
+    and match fault_at(design, visit, mark.at.line) {
+      some(:late(_, from)) => mark.late_from == from
+      else => mark.late_from is none
+    }
 }
 
 fn marks_for(design: Design, story: Story) -> List<Mark> {
@@ -32,6 +38,7 @@ fn marks_for(design: Design, story: Story) -> List<Mark> {
     at: Position { day: story.day, turn: story.turn, line },
     verdict: visit.glances[line].verdict,
     mood: visit.glances[line].robot.mood,
+    late_from: if fault_at(design, visit, line) is some(:late(_, from)) { from } else { none },
   })
 }
 

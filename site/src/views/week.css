@@ -1,7 +1,8 @@
+.week { display: grid; grid-template-columns: minmax(0, 1fr) 22rem }
 header { display: flex; flex-wrap: wrap; align-items: center; gap: 0.2rem 1rem; padding: 0.55rem 1rem }
 h2 { margin: 0; font-size: 1.15rem }
 h3 { margin: 0; font-size: 0.95rem }
-ul { margin: 0; padding: 0; list-style: none }
+ul, ol { margin: 0; padding: 0; list-style: none }
 li { margin: 0 }
 
 .key, .key li { display: flex; flex-wrap: wrap; align-items: center; gap: 0.2rem 0.8rem; font-size: 0.78rem }
@@ -43,6 +44,20 @@ li { margin: 0 }
 [data-verdict=puzzled] { --fill: #c9cfd2 }
 [data-verdict=hurt] { --fill: #b3261e; color: white; border-radius: 0 }
 .mark:hover, .mark[aria-current=true] { box-shadow: 0 0 0 2px var(--foreground) }
+
+/* This list scrolls instead of growing, or the page would jump as a drag changed its length. */
+.slow-turns { contain: size; display: flex; flex-direction: column; border-inline-start: 1px solid var(--rule) }
+.slow-turns h3 { font: bold 1.15rem var(--font-heading) }
+.slow-turns p { margin: 0; padding: 0 1rem 0.7rem; color: var(--muted-foreground); font-size: 0.85rem }
+.slow-turns ol { overflow-y: auto }
+.slow-turns button { display: block; width: 100%; padding: 0.2rem 1rem; border-radius: 0; font-size: 0.85rem; outline-offset: -2px; overflow-wrap: anywhere; text-align: start }
+.slow-turns button:hover { background: color-mix(in srgb, var(--rule) 40%, transparent) }
+
+@media (max-width: 1020px) {
+  .week { grid-template-columns: minmax(0, 1fr) }
+  .slow-turns { contain: none; border-inline-start: 0; border-top: 1px solid var(--rule) }
+  .slow-turns button { padding-block: 0.45rem }
+}
 
 @media (max-width: 700px) {
   .workday { grid-template-columns: 2.4rem minmax(0, 1fr); align-items: start }

@@ -3,6 +3,7 @@ import widgets/list_keys
 import ../rules/design { MoodId }
 import ../rules/feeling { Verdict }
 import ../rules/marks { Mark, Position }
+import ../rules/slow_turns { SlowTurn }
 import ../state/diary
 import ../state/overview
 import ../state/theater
@@ -22,6 +23,7 @@ pub view Week() {
         </div>
       }
     </div>
+    <SlowTurns/>
   </section>
 }
 
@@ -85,4 +87,30 @@ view Marks(label: Str, marks: [Mark]) {
       </button>
     }
   </div>
+}
+
+view SlowTurns() {
+  <section class="slow-turns" aria-label="Slow turns">
+    <header><h3>"Slow turns"</h3></header>
+    if overview.marks.is_empty() {
+      <p>"None yet. Hear a story to its end."</p>
+    } else if overview.slow_turns.is_empty() {
+      <p>"None. No glance was lost to late brows."</p>
+    }
+    <ol>
+      for turn in overview.slow_turns key (turn.from, turn.to) {
+        <li>
+          <button class="plain" on.click={go_to(overview.marks[turn.first].at, turn.from)}>
+            {describe(turn)}
+          </button>
+        </li>
+      }
+    </ol>
+  </section>
+}
+
+fn describe(turn: SlowTurn) -> Text {
+  (from, to) = (workshop.design.mood(turn.from).name, workshop.design.mood(turn.to).name)
+  glances = turn.glances.with_noun("glance", "glances")
+  "{from} to {to}: {glances}, {turn.points_lost.with_noun("point", "points")} lost"
 }

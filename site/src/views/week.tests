@@ -1,5 +1,7 @@
 import test_tabs { BrowserTab, css, open_tab, wait }
-import ../helpers { hear_days, install, open_day, stock_robot, teach_sorrow, week_shown }
+import ../helpers {
+  hear_days, install, open_day, slow_turns_shown, stock_robot, teach_sorrow, week_shown,
+}
 import ../stories/visitors { first_seed, visitors_on }
 
 with test_tabs
@@ -28,6 +30,7 @@ test "a visitor is waiting until their story has been heard to its very end" {
   names = workdays.flat_map(day => visitors_on(day, first_seed).map(visitor => visitor.name))
   waiting = names.map(name => "{name} waiting")
   expect waiting.size == 18 and week_shown(tab) == waiting
+  expect slow_turns_shown(tab).is_empty() and tab.is_visible("None yet. Hear a story to its end.")
 
   tab.click("Play")
   wait(19s)
@@ -83,4 +86,51 @@ test "new visitors from another tab still rewind a story that a mark led to" {
   other.click("New visitors")
   expect tab.value("Time in the story") == "0" and tab.count(css(".moment")) == 0
   expect week_shown(tab)[12..15].all(caller => caller.ends_with(" waiting"))
+}
+
+test "the stock robot's twelve slow turns go by their cost, and then by their first glance" {
+  turns = slow_turns_shown(open_stock_week())
+  expect turns.size == 12
+    and turns[..3] == [
+      "Outraged to Delighted: 6 glances, 24 points lost",
+      "Concerned to Sorry: 9 glances, 9 points lost",
+      "Delighted to Sorry: 8 glances, 8 points lost",
+    ]
+  expect turns.filter(turn => turn.ends_with(" 3 points lost")).map(turn => Text(turn.cut(':').0))
+    == ["Listening to Delighted", "Mending to Amused"]
+  expect turns.filter(turn => turn.ends_with(" 2 points lost"))[2..] == [
+    "Amused to Sorry: 2 glances, 2 points lost",
+    "Mending to Delighted: 1 glance, 2 points lost",
+    "Mending to Outraged: 2 glances, 2 points lost",
+  ]
+}
+
+test "a slow turn leads to its first glance, and selects the mood that was left" {
+  tab = open_stock_week()
+  row = "Outraged to Delighted: 6 glances, 24 points lost"
+  if each(false, true) { tab.press_in(row, "enter") } else { tab.click(row) }
+  expect whereabouts(tab) == at_horaces_fifth_glance("Outraged")
+  expect tab.texts(css(".moment.current .advice")) == [
+    "“Delighted” was the right mood, but the brows were 2.1 seconds late, coming from “Outraged”.",
+  ]
+
+  tab.click("Horace on Friday, sentence 5: Hurt")
+  expect whereabouts(tab) == at_horaces_fifth_glance("Delighted")
+}
+
+test "moods that share a name have slow turns of their own" {
+  tab = open_stock_week()
+  before = slow_turns_shown(tab)
+  tab.click("Mood Concerned")
+  tab.type("Name of the mood", "Delighted")
+  expect slow_turns_shown(tab) == before.map(turn => turn.replace("Concerned", "Delighted"))
+}
+
+test "a story's slow turns don't count until it has been heard out" {
+  tab = open_tab("/")
+  teach_sorrow(tab)
+  tab.type("Time in the story", "560")
+  expect tab.count(css(".advice")) == 1 and slow_turns_shown(tab).is_empty()
+  tab.click("Skip to the end")
+  expect slow_turns_shown(tab) == ["Delighted to Sorry: 1 glance, 1 point lost"]
 }
