@@ -81,6 +81,7 @@ test "nothing that a person does at random breaks the page" {
 table notice_for(key: Str) -> Str {
   "design" => "Your saved robot couldn't be read, so this is the starter."
   "diary"  => "Your saved visitors couldn't be read, so the week starts again."
+  "pin"    => "Your pinned robot couldn't be read, so nothing is pinned."
   "shelf"  => "Your earlier robots couldn't be read."
   "story"  => "Your saved story couldn't be read, so this is the sample."
   else     => "Anything else that's saved needs a notice too."
@@ -91,11 +92,12 @@ test "whichever of the page's saves is damaged, and however, the page says which
   tab = open_tab("/")
   tab.click("Skip to the end")
   tab.click("Add a mood")
+  tab.click("Pin this robot")
   tab.click("How to play")
   tab.click("Reset the robot")
   tab.click(css(".day-off"))
   tab.type("Your story, a sentence to a line", "We won.")
-  expect tab.stored_keys(:local).size >= 4
+  expect tab.stored_keys(:local).size >= 5
   for key in tab.stored_keys(:local) {
     sound = tab.stored(:local, key) else panic("a key has no value")
     cut_short = [0, 1, sound.size / 2, sound.size - 1].map(size => Text(sound.first_bytes(size)))

@@ -1,5 +1,6 @@
+import codec
 import json
-import test_tabs { BrowserTab, css }
+import test_tabs { BrowserTab, css, open_tab }
 import ./rules/cue { Cue }
 import ./rules/design { Design, Exit, Mood, MoodId, Name, Spot }
 import ./rules/expression { Expression }
@@ -101,3 +102,19 @@ pub fn heights_of(shown: Face) -> List<Int> {
 }
 
 pub fn slow_turns_shown(tab: BrowserTab) -> List<Text> { tab.texts(css(".slow-turns li")) }
+
+pub fn try_link(name: Name) {
+  shared = Design(Mood { name, pose: Face {}, spot: Spot { x: 400, y: 200 } })
+  tab = open_tab("/#robot={codec.base64_url(json.encode(shared))}")
+  tab.click("Try it")
+  tab.close()
+}
+
+pub fn reset(tab: BrowserTab) {
+  tab.click("How to play")
+  tab.click("Reset the robot")
+}
+
+pub fn bring_back(tab: BrowserTab, row: Int) {
+  tab.click(css(".earlier li:nth-child({row + 1}) button"))
+}

@@ -14,8 +14,9 @@ import ../rules/starter { starter_design }
 // Changes that come in bursts. A whole burst is undone as one step.
 type Burst = renaming(MoodId) | posing(MoodId) | moving(MoodId)
 
-// The robots that have been replaced, oldest first. Undo isn't enough to get one back, since a
-// reload or another tab clears it. One that's brought back stays here too, as that may be undone.
+// The robots that have been replaced or unpinned, oldest first. Undo isn't enough to get one back,
+// since a reload or another tab clears it. One that's brought back stays here too, as that may be
+// undone.
 data Shelf is Json { robots: List<Design> = [] }
 
 live shelf = storage.slot("shelf", Shelf {})
@@ -133,14 +134,30 @@ pub fn connect(exit: Exit, to: MoodId) { change(it => it.connect(exit, to)) }
 
 pub fn start_in(id: MoodId) { change(it => it.start_in(id)) }
 
+// Puts a robot among the earlier ones, unless it's there already or a reset would bring it back.
+// Returns false if there's no room.
+pub fn keep(robot: Design) -> Bool {
+  if robot == starter_design() { return true }
+  was_added = @shelf.change(it => {
+    if it.robots.has(robot) { return false }
+    it.robots.push(robot)
+    true
+  })
+
+  if not @shelf.has_failed { return true }
+
+  // Otherwise its row would show until a reload, as if it were safe.
+  if was_added {
+    @shelf.change(it => it.robots.retain(other => other != robot))
+  }
+
+  false
+}
+
 pub fn replace_with(other: Design) {
-  outgoing = copy @design
-  if outgoing != other and outgoing != starter_design() {
-    @shelf.change(it => if not it.robots.has(outgoing) { it.robots.push(outgoing) })
-    if @shelf.has_failed {
-      toasts.show("There's no room to keep your robot, so it hasn't been replaced.", kind: :error)
-      return
-    }
+  if @design != other and not keep(@design) {
+    toasts.show("There's no room to keep your robot, so it hasn't been replaced.", kind: :error)
+    return
   }
 
   change(it => it = other)

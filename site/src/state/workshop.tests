@@ -1,26 +1,8 @@
-import codec
-import json
 import random
-import test_tabs { BrowserTab, css, open_tab }
-import ../helpers { mood_names, saved_design, teach_sorrow }
+import test_tabs { css, open_tab }
+import ../helpers { bring_back, mood_names, reset, saved_design, teach_sorrow, try_link }
 
 with test_tabs
-
-fn try_link(name: Name) {
-  shared = Design(Mood { name, pose: Face {}, spot: Spot { x: 400, y: 200 } })
-  tab = open_tab("/#robot={codec.base64_url(json.encode(shared))}")
-  tab.click("Try it")
-  tab.close()
-}
-
-fn reset(tab: BrowserTab) {
-  tab.click("How to play")
-  tab.click("Reset the robot")
-}
-
-fn bring_back(tab: BrowserTab, row: Int) {
-  tab.click(css(".earlier li:nth-child({row + 1}) button"))
-}
 
 test "whatever is done next, in either tab, every robot that was replaced can be brought back" {
   set_time_limit(120s)

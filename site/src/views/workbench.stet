@@ -6,6 +6,7 @@ import ../state/workshop
 import ./diagram { Diagram }
 import ./inspector { Inspector }
 import ./notice { Notice }
+import ./pinboard { Pinboard }
 
 pub view Workbench() {
   <section class="panel" aria-label="The robot's mind">
@@ -36,6 +37,7 @@ pub view Workbench() {
     </header>
     <Diagram/>
     <p class="hint">{hint()}</p>
+    <Pinboard/>
     <Inspector key={workshop.selected} id={workshop.selected}/>
     if not workshop.earlier_robots.is_empty() { <EarlierRobots/> }
     if workshop.is_shelf_unreadable {

@@ -1,0 +1,116 @@
+import test_tabs { BrowserTab, css, open_tab, wait }
+import ../helpers { bring_back, mood_names, reset, saved_design, teach_sorrow, try_link }
+
+with test_tabs
+
+fn saved_pin(tab: BrowserTab) -> Design? { json.try_decode<Design>(try tab.stored(:local, "pin")) }
+
+fn earlier(tab: BrowserTab) -> Int { tab.count(css(".earlier li")) }
+
+// Returns a tab in which the taught robot is pinned, and has been given one more mood since.
+fn open_with_pin() -> BrowserTab {
+  tab = open_tab("/")
+  teach_sorrow(tab)
+  tab.click("Pin this robot")
+  tab.click("Add a mood")
+  tab
+}
+
+test "the pin outlasts a reload, a reset, a link and Undo, and can be gone back to" {
+  tab = open_with_pin()
+  pinned = saved_pin(tab)
+  match each(0..4) {
+    0 => tab.reload()
+    1 => reset(tab)
+    2 => try_link("Friend")
+    else => for _ in 0..2 { tab.click("Undo") }
+  }
+
+  before = saved_design(tab)
+  tab.click("Back to pinned")
+  expect before != pinned and saved_design(tab) == pinned and saved_pin(tab) == pinned
+  expect mood_names(tab) == ["Listening", "Delighted", "Sorry"] and tab.is_visible("Unpin")
+
+  tab.click("Undo")
+  expect saved_design(tab) == before and saved_pin(tab) == pinned
+}
+
+test "pinning and unpinning don't stop the story, change a link or leave anything to undo" {
+  tab = open_tab("/")
+  tab.click("Share")
+  link = tab.copied()
+  tab.click("Play")
+  for button in ["Pin this robot", "Unpin"] {
+    tab.click(button)
+    wait(1s)
+    tab.click("Share")
+    expect tab.copied() == link and tab.is_visible("Pause") and tab.is_disabled("Undo")
+  }
+
+  expect tab.value("Time in the story") == "50"
+}
+
+test "a robot that's unpinned or displaced is kept once, and the starter isn't kept" {
+  tab = open_tab("/")
+  tab.click("Pin this robot")
+  teach_sorrow(tab)
+  for _ in 0..2 { tab.click("Pin this robot") }
+  expect earlier(tab) == 0
+
+  tab.click("Unpin")
+  expect earlier(tab) == 1 and not tab.is_visible("Unpin")
+  tab.click("Pin this robot")
+  tab.click("Add a mood")
+  tab.click("Pin this robot")
+  expect earlier(tab) == 1 and tab.is_visible("Bring back Listening, Delighted, Sorry")
+}
+
+const not_pinned = "There's no room to keep another robot, so this one hasn't been pinned."
+
+test "with no room, the pin stays and the page says why" {
+  (button, reason) = each<(Text, Text)>(
+    ("Pin this robot", not_pinned),
+    ("Unpin", "There's no room to keep the pinned robot, so it's still pinned."),
+  )
+
+  tab = open_with_pin()
+  pinned = saved_pin(tab)
+  tab.set_storage_full(true)
+  for _ in 0..2 {
+    tab.click(button)
+    expect tab.is_visible(reason) and saved_pin(tab) == pinned
+    expect tab.is_visible("Unpin") and earlier(tab) == 0
+  }
+
+  tab.set_storage_full(false)
+  tab.click(button)
+  tab.reload()
+  bring_back(tab, 0)
+  expect saved_design(tab) == pinned and saved_pin(tab) != pinned
+}
+
+test "a first pin that there's no room to save doesn't seem to have been made" {
+  tab = open_tab("/")
+  tab.set_storage_full(true)
+  tab.click("Pin this robot")
+  expect tab.is_visible(not_pinned) and not tab.is_visible("Unpin")
+}
+
+test "a pin from another tab is kept, even if this one never heard of it" {
+  other = open_with_pin()
+  (theirs, tab) = (other.stored(:local, "pin"), open_tab("/", browser: "asleep"))
+  tab.click("Pin this robot")
+  tab.store(:local, "pin", theirs, is_heard: false)
+  tab.click(each("Pin this robot", "Unpin"))
+  bring_back(tab, 0)
+  expect saved_design(tab) == saved_pin(other)
+}
+
+test "a damaged pin is set aside by the next, and its notice goes" {
+  tab = open_tab("/")
+  tab.store(:local, "pin", `{"moods":`)
+  expect tab.count(css(".alert")) == 1 and not tab.is_visible("Unpin")
+  tab.click("Pin this robot")
+  expect tab.count(css(".alert")) == 0 and tab.is_visible("Unpin")
+  expect tab.stored(:local, "pin.unread") == `{"moods":`
+}

@@ -1,0 +1,14 @@
+.pinboard {
+  display: flex;
+  flex-wrap: wrap;
+  align-items: center;
+  gap: 0.2rem 0.4rem;
+  padding: 0.3rem 0.6rem 0.3rem 1rem;
+  border-bottom: 1px solid var(--rule);
+  background: var(--sheet);
+  outline: none;
+}
+
+p { flex: 1 1 20rem; margin: 0; font-size: 0.85rem }
+.invitation { color: var(--muted-foreground) }
+.buttons { display: flex; flex-wrap: wrap; gap: 0.2rem; margin-inline-start: auto }
