@@ -118,3 +118,5 @@ pub fn reset(tab: BrowserTab) {
 pub fn bring_back(tab: BrowserTab, row: Int) {
   tab.click(css(".earlier li:nth-child({row + 1}) button"))
 }
+
+pub fn summary_shown(tab: BrowserTab) -> Text { tab.texts(css(".summary")).join(" ") }

@@ -2,8 +2,10 @@
 // Stars aren't saved. They're worked out afresh, so a change for Friday's sake can cost Monday one.
 import json { Json }
 import storage
+import ../rules/design { Design }
 import ../rules/feeling { Verdict }
 import ../rules/rating { Report, rate }
+import ../rules/script { Script }
 import ../rules/visit { Visit }
 import ../stories/visitors { Visitor, first_seed, sample_story, stand_in, visitors_on }
 import ../stories/week { Day, workdays }
@@ -25,12 +27,13 @@ live store = storage.slot("diary", Diary {})
 live notebook = storage.slot("story", Text(sample_story))
 live seeds = workdays.map(day => @store.value.shifts.get(day)?.seed else first_seed)
 live crowds = workdays.map(day => visitors_on(day, @seeds[Int(day)]))
-live reports = workdays.map(report_on)
+live rated_scripts = workdays.map(scripts_if_rated)
+live reports = reports_for(workshop.design)
 
 pub live own_story = @notebook.value
 pub live is_unreadable = @store.is_unreadable
 pub live is_story_unreadable = @notebook.is_unreadable
-pub live total_stars = @reports.sum(report => report?.stars else 0)
+pub live total_stars = stars_in(@reports)
 
 pub fn crowd(day: Day) -> List<Visitor> { @crowds.get(Int(day)) else [stand_in(@own_story)] }
 
@@ -51,10 +54,19 @@ pub fn verdicts_of(visitor: Visitor) -> List<Verdict> {
   Visit(workshop.design, visitor.script).verdicts()
 }
 
-fn report_on(day: Day) -> Report? {
+fn scripts_if_rated(day: Day) -> List<Script>? {
   if first_waiting(day) is not none { return none }
-  rate(workshop.design, crowd(day).map(visitor => visitor.script))
+  crowd(day).map(visitor => visitor.script)
 }
+
+fn reports_for(robot: Design) -> List<Report?> {
+  @rated_scripts.map(scripts => rate(robot, try scripts))
+}
+
+fn stars_in(rated: [Report?]) -> Int { rated.sum(report => report?.stars else 0) }
+
+// What any robot would earn on the days that are rated.
+pub fn stars_for(robot: Design) -> Int { stars_in(reports_for(robot)) }
 
 pub fn mark_heard(day: Day, turn: Int) {
   if has_heard(day, turn) { return }

@@ -6,6 +6,7 @@ import ../rules/visit { Visit }
 import ../stories/visitors { Visitor }
 import ../stories/week { Day }
 import ./diary
+import ./pin
 import ./workshop
 
 // Someone who comes back picks up where they left off.
@@ -19,6 +20,7 @@ var rewound_for: List<Visitor> = []
 pub live visitors = diary.crowd(@day)
 pub live visitor = @visitors[@turn]
 pub live visit = Visit(workshop.design, @visitor.script)
+pub live pinned_glances = pin.robot.map(robot => Visit(robot, @visitor.script).glances)
 pub live last_tick = @visit.frames.size - 1
 pub live tick = min(@playhead, @last_tick)
 pub live frame = @visit.frames[@tick]

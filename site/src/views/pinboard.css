@@ -11,4 +11,7 @@
 
 p { flex: 1 1 20rem; margin: 0; font-size: 0.85rem }
 .invitation { color: var(--muted-foreground) }
+.summary { font-variant-numeric: tabular-nums }
+.gained { color: var(--success) }
+.lost { color: var(--destructive) }
 .buttons { display: flex; flex-wrap: wrap; gap: 0.2rem; margin-inline-start: auto }

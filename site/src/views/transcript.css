@@ -33,3 +33,5 @@ button svg { width: 4.1rem; height: auto }
 .spoken { border-bottom: 5px solid var(--tone) }
 .spoken.faint { border-color: color-mix(in srgb, var(--tone) 50%, transparent) }
 .advice { font-size: 0.82rem; overflow-wrap: anywhere }
+.pinned { display: flex; align-items: center; gap: 0.5rem; margin-top: 0.3rem; font-size: 0.82rem }
+.pinned svg { flex: none; width: 2.6rem }

@@ -56,8 +56,20 @@ view Row(index: Size) {
       if fault_at(workshop.design, theater.visit, index) is some(fault) {
         <p class="advice">{explain(fault, glance)}</p>
       }
+      if theater.pinned_glances?.get(index) is some(pinned) and pinned.verdict != glance.verdict {
+        <PinnedGlance glance={pinned}/>
+      }
     </div>
   </li>
+}
+
+view PinnedGlance(glance: Glance) {
+  <p class="pinned">
+    <svg viewBox="-165 -130 330 268" aria-hidden="true"><Badge shown={glance.robot.face}/></svg>
+    <span>
+      "The pinned robot looked {read_face(glance.robot.face).label()}: " <b>{glance.verdict.label}</b>
+    </span>
+  </p>
 }
 
 view SpokenWord(word: Word) {

@@ -12,8 +12,8 @@ li { margin: 0 }
   display: grid;
   grid-template-columns: 2.4rem repeat(3, minmax(0, 1fr));
   align-items: center;
-  gap: 0.3rem 0.4rem;
-  padding: 0.2rem 0.5rem 0.35rem 1rem;
+  gap: 0.7rem 0.4rem;
+  padding: 0.15rem 0.5rem 0.65rem 1rem;
   border-top: 1px solid var(--rule);
 }
 
@@ -21,7 +21,7 @@ li { margin: 0 }
 .caller-name { color: var(--muted-foreground); font-size: 0.78rem }
 .on-stage .caller-name { color: var(--foreground); font-weight: bold }
 .caller small { font-style: italic; line-height: 1.5rem }
-.marks { display: flex; flex-wrap: wrap; gap: 2px }
+.marks { display: flex; flex-wrap: wrap; gap: 0.7rem 2px }
 
 .mark, .sample {
   position: relative;
@@ -44,6 +44,11 @@ li { margin: 0 }
 [data-verdict=puzzled] { --fill: #c9cfd2 }
 [data-verdict=hurt] { --fill: #b3261e; color: white; border-radius: 0 }
 .mark:hover, .mark[aria-current=true] { box-shadow: 0 0 0 2px var(--foreground) }
+
+.flag { width: 0.8rem; height: 0.5rem }
+.mark .flag { position: absolute; top: calc(100% + 1px) }
+[data-flag=better] { background: var(--success); clip-path: polygon(50% 0, 100% 100%, 0 100%) }
+[data-flag=worse] { background: var(--destructive); clip-path: polygon(0 0, 100% 0, 50% 100%) }
 
 /* This list scrolls instead of growing, or the page would jump as a drag changed its length. */
 .slow-turns { contain: size; display: flex; flex-direction: column; border-inline-start: 1px solid var(--rule) }

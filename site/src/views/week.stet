@@ -2,10 +2,11 @@
 import widgets/list_keys
 import ../rules/design { MoodId }
 import ../rules/feeling { Verdict }
-import ../rules/marks { Mark, Position }
+import ../rules/marks { Flag, Mark, Position }
 import ../rules/slow_turns { SlowTurn }
 import ../state/diary
 import ../state/overview
+import ../state/pin
 import ../state/theater
 import ../state/workshop
 import ../stories/week { Day, workdays }
@@ -41,6 +42,9 @@ view Key() {
         <span class="sample" data-verdict={verdict}>{letter_for(verdict)}</span>{verdict.label}
       </li>
     }
+    if pin.robot is not none {
+      for flag in Flag.all { <li><span class="flag" data-flag={flag}></span>"{flag.name}"</li> }
+    }
   </ul>
 }
 
@@ -58,6 +62,11 @@ view Caller(day: Day, turn: Int, name: Str) {
 }
 
 fn id_of(at: Position) -> HtmlName { "mark-{at.day.name}-{at.turn}-{at.line}" }
+
+fn verdicts_of(mark: Mark) -> Text {
+  (some(flag), some(pinned)) = (mark.flag(), mark.pinned) else return mark.verdict.label
+  "{mark.verdict.label}, {flag.name} than the pinned robot's {pinned.label}"
+}
 
 // Tab stops once at each story, and the arrow keys move along it.
 view Marks(label: Str, marks: [Mark]) {
@@ -77,13 +86,15 @@ view Marks(label: Str, marks: [Mark]) {
         class="plain mark"
         data-verdict={mark.verdict}
         tabindex={if line == @tab_stop { 0 } else { -1 }}
-        aria-label="{label}, sentence {line + 1}: {mark.verdict.label}"
+        aria-label="{label}, sentence {line + 1}: {verdicts_of(mark)}"
+        data-tip={verdicts_of(mark)}
         aria-current={theater.position == mark.at}
         on.focus={@tab_stop = line}
         on.keydown={use_key(line, event)}
         on.click={go_to(mark.at, mark.mood)}
       >
         {letter_for(mark.verdict)}
+        if mark.flag() is some(flag) { <span class="flag" data-flag={flag}></span> }
       </button>
     }
   </div>
