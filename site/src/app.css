@@ -18,7 +18,7 @@ h1 { flex: 1; margin: 0; font-size: 1.6rem; line-height: 1.1 }
 
 .theater { grid-area: theater }
 .replay { grid-area: replay; display: grid; gap: 0.9rem }
-.overview { grid-area: overview }
+.overview { grid-area: overview; display: grid; gap: 0.9rem }
 .workshop { grid-area: workshop; position: sticky; top: min(0.5rem, 100vh - 50rem) }
 
 @media (max-width: 1020px) {

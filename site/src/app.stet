@@ -10,6 +10,7 @@ import ./state/sharing
 import ./state/theater
 import ./state/workshop
 import ./views/calendar { Briefing, Days }
+import ./views/earlier { EarlierRobots }
 import ./views/help { Help }
 import ./views/notebook { Notebook }
 import ./views/notice { Notice }
@@ -58,7 +59,7 @@ view Page() {
             <Transcript/>
           </div>
           <div class="workshop"><Workbench/></div>
-          <div class="overview"><Week/></div>
+          <div class="overview"><Week/><EarlierRobots/></div>
         </div>
       </tabs.Panel>
     </main>

@@ -116,7 +116,13 @@ pub fn reset(tab: BrowserTab) {
 }
 
 pub fn bring_back(tab: BrowserTab, row: Int) {
-  tab.click(css(".earlier li:nth-child({row + 1}) button"))
+  tab.click(css(".earlier li:nth-child({row + 1}) button", text: "Bring back"))
 }
+
+pub fn ask_to_remove(tab: BrowserTab, row: Int) {
+  tab.click(css(".earlier li:nth-child({row + 1}) button", text: "Remove"))
+}
+
+pub fn agree(tab: BrowserTab) { tab.click(css("dialog button", text: "Remove")) }
 
 pub fn summary_shown(tab: BrowserTab) -> Text { tab.texts(css(".summary")).join(" ") }

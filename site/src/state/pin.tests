@@ -1,9 +1,18 @@
+import random
 import test_tabs { BrowserTab, css, open_tab, wait }
-import ../helpers { bring_back, mood_names, reset, saved_design, teach_sorrow, try_link }
+import ../helpers {
+  agree, ask_to_remove, bring_back, mood_names, reset, saved_design, teach_sorrow, try_link,
+}
 
 with test_tabs
 
 fn saved_pin(tab: BrowserTab) -> Design? { json.try_decode<Design>(try tab.stored(:local, "pin")) }
+
+data SavedShelf is json.Json { robots: List<Design> }
+
+fn saved_shelf(tab: BrowserTab) -> List<Design> {
+  json.decode<SavedShelf>(tab.stored(:local, "shelf") else return []).robots
+}
 
 fn earlier(tab: BrowserTab) -> Int { tab.count(css(".earlier li")) }
 
@@ -113,4 +122,56 @@ test "a damaged pin is set aside by the next, and its notice goes" {
   tab.click("Pin this robot")
   expect tab.count(css(".alert")) == 0 and tab.is_visible("Unpin")
   expect tab.stored(:local, "pin.unread") == `{"moods":`
+}
+
+test "whatever is done in either tab, with room or without, no pinned robot is lost unless removed" {
+  set_time_limit(120s)
+  var rng = random.new(u64(each(0..3)))
+  tabs = [open_tab("/"), open_tab("/")]
+  var owed = List<Design>()
+  for step in 0..50 {
+    tab = tabs[rng.below(2)]
+    match rng.below(12) {
+      0..=3 => {
+        tab.type("Name of the mood", "{step}")
+        (mine, is_full) = (saved_design(tab), rng.chance(0.25))
+        tab.set_storage_full(is_full)
+        tab.click("Pin this robot")
+        tab.set_storage_full(false)
+        expect (saved_pin(tab) != mine) == is_full
+        if not is_full { owed.push(mine) }
+      }
+      4 | 5 => if tab.is_visible("Unpin") {
+        tab.set_storage_full(rng.chance(0.3))
+        tab.click("Unpin")
+        tab.set_storage_full(false)
+      }
+      6 => if tab.is_visible("Back to pinned") { tab.click("Back to pinned") }
+      7 => if earlier(tab) > 0 {
+        row = rng.below(earlier(tab))
+        removed = saved_shelf(tab)[row]
+        ask_to_remove(tab, row)
+        agree(tab)
+        if saved_pin(tab) != removed { owed.retain(robot => robot != removed) }
+      }
+      8 => reset(tab)
+      9 => try_link("Friend {step}")
+      10 => if tab.is_enabled("Undo") { tab.click("Undo") }
+      else => tab.reload()
+    }
+
+    expect owed.all(robot => saved_pin(tab) == robot or saved_shelf(tab).has(robot))
+  }
+
+  tab = tabs[0]
+  tab.reload()
+  if tab.is_visible("Unpin") { tab.click("Unpin") }
+  expect owed.size > 3
+  for row in 0..earlier(tab) {
+    bring_back(tab, row)
+    brought = saved_design(tab)
+    owed.retain(robot => robot != brought)
+  }
+
+  expect owed.is_empty()
 }

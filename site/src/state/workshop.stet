@@ -147,11 +147,13 @@ pub fn keep(robot: Design) -> Bool {
   if not @shelf.has_failed { return true }
 
   // Otherwise its row would show until a reload, as if it were safe.
-  if was_added {
-    @shelf.change(it => it.robots.retain(other => other != robot))
-  }
-
+  if was_added { discard(robot) }
   false
+}
+
+// It goes by the robot and not its row, since another tab may have changed the list.
+pub fn discard(robot: Design) {
+  @shelf.change(it => it.robots.retain(other => other != robot))
 }
 
 pub fn replace_with(other: Design) {

@@ -1,6 +1,8 @@
 import random
 import test_tabs { css, open_tab }
-import ../helpers { bring_back, mood_names, reset, saved_design, teach_sorrow, try_link }
+import ../helpers {
+  agree, ask_to_remove, bring_back, mood_names, reset, saved_design, teach_sorrow, try_link,
+}
 
 with test_tabs
 
@@ -45,7 +47,7 @@ test "a robot is kept once however often it's replaced, and the starter isn't ke
     bring_back(tab, 0)
   }
 
-  expect tab.texts(css(".earlier li")) == ["Friend · 0 arrows Bring back"]
+  expect tab.texts(css(".earlier li")) == ["Friend · 0 arrows · 0 stars Bring back Remove"]
 }
 
 test "a robot that there's no room to keep isn't replaced" {
@@ -63,6 +65,22 @@ test "a robot that there's no room to keep isn't replaced" {
   tab.reload()
   expect mood_names(tab) == ["Listening", "Delighted"]
   expect tab.is_visible("Bring back Listening, Delighted, Sorry")
+}
+
+test "Remove asks first, and takes the robot that it asked about even if the list has changed" {
+  (tab, other) = (open_tab("/"), open_tab("/"))
+  for name in ["One", "Two", "Three", "Four"] { try_link(name) }
+  ask_to_remove(tab, 0)
+  tab.click("Cancel")
+  expect tab.count(css(".earlier li")) == 3
+
+  ask_to_remove(tab, 1)
+  expect tab.has_text(css("dialog"), "Two · 0 arrows · 0 stars. This can't be undone.")
+  ask_to_remove(other, 0)
+  agree(other)
+  agree(tab)
+  tab.reload()
+  expect tab.texts(css(".earlier li > span")) == ["Three · 0 arrows · 0 stars"]
 }
 
 const unreadable_robot = "Your saved robot couldn't be read, so this is the starter."

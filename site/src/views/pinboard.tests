@@ -1,7 +1,7 @@
 import test_tabs { BrowserTab, css, open_tab }
 import ../helpers {
-  hear_days, heights_shown, install, open_day, reset, slow_turns_shown, stock_robot, summary_shown,
-  teach_sorrow, week_shown,
+  agree, ask_to_remove, hear_days, heights_shown, install, open_day, reset, slow_turns_shown,
+  stock_robot, summary_shown, teach_sorrow, week_shown,
 }
 import ../stories/week { workdays }
 
@@ -108,6 +108,34 @@ test "one key's worth of posing helps on Wednesday and hurts on Thursday" {
 
   tab.click("Back to pinned")
   expect summary_shown(tab) == "0 better, 0 worse. Stars: 10 pinned, 10 now."
+  expect earlier_stars(tab) == ["9 stars"]
   tab.click("Undo")
   expect summary_shown(tab) == after_nudge
+}
+
+fn earlier_stars(tab: BrowserTab) -> List<Text> {
+  tab.texts(css(".earlier small")).map(facts => facts.replace("· 16 arrows · ", ""))
+}
+
+test "a displaced robot is kept, and so is an unpinned one whose row had been removed" {
+  set_time_limit(120s)
+  tab = open_nudged_week()
+  for button in ["Back to pinned", "Undo", "Pin this robot"] { tab.click(button) }
+  expect earlier_stars(tab) == ["9 stars", "10 stars"]
+
+  reset(tab)
+  tab.reload()
+  expect summary_shown(tab).ends_with("Stars: 9 pinned, 0 now.")
+  ask_to_remove(tab, 0)
+  agree(tab)
+  expect earlier_stars(tab) == ["10 stars"] and flagged(tab, "worse") > 0
+  expect summary_shown(tab).ends_with("Stars: 9 pinned, 0 now.")
+
+  tab.click("Unpin")
+  expect tab.count(css(".flag, .summary, .pinned")) == 0
+  expect earlier_stars(tab) == ["10 stars", "9 stars"]
+
+  // Nobody jokes on Monday, so both have the taught robot's two stars then.
+  hear_days(tab, [:monday])
+  expect earlier_stars(tab) == ["2 stars", "2 stars"]
 }

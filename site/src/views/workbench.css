@@ -10,10 +10,3 @@ h2 { margin: 0; font-size: 1.15rem; white-space: nowrap }
   font-size: 0.8rem;
   text-align: center;
 }
-
-.earlier { padding: 0.6rem 1rem; border-top: 1px solid var(--rule) }
-.earlier h3 { margin: 0; font-size: 0.95rem }
-.earlier ol { max-height: 9rem; margin: 0; padding: 0; overflow-y: auto }
-.earlier li { display: flex; align-items: center; gap: 0.7rem; margin: 0; padding: 0.2rem }
-.earlier span { flex: 1; min-width: 0; overflow-wrap: anywhere }
-.earlier small { color: var(--muted-foreground) }

@@ -5,7 +5,6 @@ import ../state/dragging
 import ../state/workshop
 import ./diagram { Diagram }
 import ./inspector { Inspector }
-import ./notice { Notice }
 import ./pinboard { Pinboard }
 
 pub view Workbench() {
@@ -39,31 +38,6 @@ pub view Workbench() {
     <p class="hint">{hint()}</p>
     <Pinboard/>
     <Inspector key={workshop.selected} id={workshop.selected}/>
-    if not workshop.earlier_robots.is_empty() { <EarlierRobots/> }
-    if workshop.is_shelf_unreadable {
-      <div class="earlier"><Notice>"Your earlier robots couldn't be read."</Notice></div>
-    }
-  </section>
-}
-
-view EarlierRobots() {
-  <section class="earlier" aria-label="Earlier robots">
-    <h3>"Earlier robots"</h3>
-    <ol>
-      for i, robot in workshop.earlier_robots key i {
-        names = robot.moods.values().map(mood => Text(mood.name)).join(", ")
-        <li>
-          <span>{names} <small>" · {robot.arrows.size.with_noun("arrow", "arrows")}"</small></span>
-          <button
-            class="small"
-            aria-label="Bring back {names}"
-            on.click={workshop.replace_with(robot)}
-          >
-            "Bring back"
-          </button>
-        </li>
-      }
-    </ol>
   </section>
 }
 
