@@ -10,21 +10,21 @@ h1 { flex: 1; margin: 0; font-size: 1.6rem; line-height: 1.1 }
   display: grid;
   grid-template:
     "theater workshop" auto
-    "replay workshop" 1fr
-    "overview overview" auto / minmax(0, 2fr) minmax(0, 3fr);
+    "replay workshop" 1fr / minmax(0, 2fr) minmax(0, 3fr);
   align-items: start;
   gap: 0.9rem;
 }
 
 .theater { grid-area: theater }
 .replay { grid-area: replay; display: grid; gap: 0.9rem }
-.overview { grid-area: overview; display: grid; gap: 0.9rem }
 .workshop { grid-area: workshop; position: sticky; top: min(0.5rem, 100vh - 50rem) }
+.overview { display: grid; gap: 0.9rem; margin-top: 0.9rem }
 
 @media (max-width: 1020px) {
   .workshop { position: static }
   .page { padding-inline: 0.6rem }
-  .desk { grid-template: "theater" "replay" "workshop" "overview" / minmax(0, 1fr); max-width: 50rem; margin: 0 auto }
+  .desk { grid-template: "theater" "replay" "workshop" / minmax(0, 1fr) }
+  .desk, .overview { max-width: 50rem; margin-inline: auto }
 }
 
 @media (max-width: 700px) {

@@ -59,9 +59,9 @@ view Page() {
             <Transcript/>
           </div>
           <div class="workshop"><Workbench/></div>
-          <div class="overview"><Week/><EarlierRobots/></div>
         </div>
       </tabs.Panel>
+      <div class="overview"><Week/><EarlierRobots/></div>
     </main>
     if @is_helping { <Help on.close={@is_helping = false}/> }
     <dialog.ConfirmDialog/>

@@ -1,5 +1,5 @@
-import test_tabs { css, open_tab, role, wait }
-import ./helpers { brow_ends, teach_sorrow }
+import test_tabs { BoundingBox, BrowserTab, css, open_blank_tab, open_tab, role, wait }
+import ./helpers { brow_ends, hear_week, install, stock_robot, summary_shown, teach_sorrow }
 
 with test_tabs
 
@@ -69,6 +69,84 @@ test "Previous visitors fits beside New visitors on a phone" {
   tab.store(:local, "diary", `{"shifts":[["monday",{"seed":5,"heard":[],"kept":2}]]}`)
   expect tab.bounding_box("Previous visitors").y == tab.bounding_box("New visitors").y
   expect not tab.overflows_horizontally(css("html"))
+}
+
+fn is_inside(inner: BoundingBox, outer: BoundingBox) -> Bool {
+  outer.y - 1.0 <= inner.y and inner.y + inner.height <= outer.y + outer.height + 1.0
+}
+
+// Whether every match is wholly between the top and the bottom of the window.
+fn is_in_view(tab: BrowserTab, selector: Str, height: F64) -> Bool {
+  window = BoundingBox { x: 0.0, y: 0.0, width: 0.0, height }
+  tab.bounding_boxes(css(selector)).all(box => is_inside(box, window))
+}
+
+fn is_row_showing(tab: BrowserTab, row: Str) -> Bool {
+  is_inside(tab.bounding_box(css(row)), tab.bounding_box(css("#replay-rows")))
+}
+
+fn pin_stock_week(tab: BrowserTab) {
+  install(tab, stock_robot())
+  hear_week(tab)
+  tab.click("Pin this robot")
+}
+
+test "a newcomer sees the stage and Play first, on a laptop or a phone" {
+  (width, height) = each((1280, 800), (360, 740))
+  tab = open_tab("/")
+  tab.resize(width, height)
+  expect is_in_view(tab, ".scene, .play", F64(height))
+}
+
+test "at 1280 by 800, a drag is seen with the summary, the week and any of Saturday's rows" {
+  set_time_limit(120s)
+  tab = open_tab("/")
+  pin_stock_week(tab)
+  for button in ["Unpin", "Pin this robot"] { tab.click(button) }
+  for line in [9, 0, 4] {
+    tab.scroll_by(css(".week header h2"), 0.0, 2000.0)
+    tab.click(css("#mark-saturday-2-{line}"))
+    poser = tab.bounding_box(css(".poser svg"))
+    tab.hover(css(".handle[aria-label^='The middle'][aria-label$='left end']"))
+    tab.pointer_down()
+    tab.point_at(css(".poser svg"), -34.0, 20.0)
+    expect not summary_shown(tab).starts_with("0 better, 0 worse")
+    expect is_in_view(tab, ".handle, .summary, .moment.current, .week", 800.0)
+    expect is_row_showing(tab, ".moment.current")
+    expect tab.bounding_box(css(".poser svg")) == poser
+    expect not tab.bounding_box(css(".workshop")).overlaps(tab.bounding_box(css(".week")))
+    tab.press("escape")
+    tab.pointer_up()
+  }
+}
+
+test "the newest row stays in sight as a story is first heard" {
+  tab = open_tab("/")
+  tab.click("Play")
+  wait(21500ms)
+  expect tab.count(css(".moment")) == 4 and is_row_showing(tab, ".moment:last-child")
+}
+
+test "on a phone, the week fits, a mark shows its row, and the summary is seen during a drag" {
+  set_time_limit(120s)
+  tab = open_blank_tab()
+  tab.add_touch_screen()
+  tab.resize(360, 640)
+  tab.visit("/")
+  pin_stock_week(tab)
+  tab.tap(css("#mark-saturday-2-9"))
+  expect is_in_view(tab, ".moment.current", 640.0)
+  expect not tab.overflows_horizontally(css("html, .week"))
+
+  // This leaves the brows near the top, above which the summary would have scrolled away.
+  tab.hover(css(".poser svg"))
+  tab.scroll_by(css(".poser svg"), 0.0, tab.bounding_box(css(".poser svg")).y - 90.0)
+  poser = tab.bounding_box(css(".poser svg"))
+  tab.finger_down(css(".poser svg"), -128.0, -81.0)
+  tab.finger_move(css(".poser svg"), -128.0, 20.0)
+  expect not summary_shown(tab).starts_with("0 better, 0 worse")
+  expect is_in_view(tab, ".handle, .summary", 640.0)
+  expect (tab.bounding_box(css(".poser svg")).y - poser.y).abs() < 1.0
 }
 
 test "nothing that a person does at random breaks the page" {

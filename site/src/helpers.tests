@@ -7,7 +7,7 @@ import ./rules/expression { Expression }
 import ./rules/face { Face }
 import ./rules/layout { free_spot }
 import ./rules/starter { starter_design }
-import ./stories/week { Day }
+import ./stories/week { Day, workdays }
 
 pub fn mood_names(tab: BrowserTab) -> List<Text> { tab.texts(css(".mood .name")) }
 
@@ -75,6 +75,8 @@ pub fn hear_days(tab: BrowserTab, days: [Day]) {
   shifts = days.map(day => `["DAY",{"seed":2,"heard":[0,1,2]}]`.replace("DAY", day.name))
   tab.store(:local, "diary", `{"shifts":[` + shifts.join(",") + "]}")
 }
+
+pub fn hear_week(tab: BrowserTab) { hear_days(tab, workdays) }
 
 pub fn open_day(tab: BrowserTab, day: Day) {
   tab.click(css(".days [role=tab]:nth-child({Int(day) + 1})"))

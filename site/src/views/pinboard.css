@@ -1,4 +1,8 @@
+/* It stays in view for as long as any of the inspector is. */
 .pinboard {
+  position: sticky;
+  top: 0;
+  z-index: 1;
   display: flex;
   flex-wrap: wrap;
   align-items: center;

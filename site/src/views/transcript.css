@@ -35,3 +35,8 @@ button svg { width: 4.1rem; height: auto }
 .advice { font-size: 0.82rem; overflow-wrap: anywhere }
 .pinned { display: flex; align-items: center; gap: 0.5rem; margin-top: 0.3rem; font-size: 0.82rem }
 .pinned svg { flex: none; width: 2.6rem }
+
+/* Beside the editor, the rows scroll by themselves, so any of them can be next to the brows. */
+@media screen and (min-width: 1021px) {
+  ol { max-height: max(19rem, 100vh - 42rem); overflow-y: auto }
+}

@@ -9,10 +9,28 @@ import ../state/theater
 import ../state/workshop
 import ./cues { MarkedWord }
 
+const far_down = 100_000
+
+fn row_id(index: Size) -> HtmlName { "replay-row-{index}" }
+
+// Showing the whole panel first brings the brows that are beside it into view too.
+pub fn show_row(index: Size) {
+  Window.scroll_into_view("replay")
+  Window.scroll_into_view(row_id(index))
+}
+
 pub view Transcript() {
   live judged = judged_by(theater.visit, theater.heard_until)
 
-  <section class="panel" aria-label="The replay">
+  // On a wide screen the rows scroll, and each new one would otherwise arrive out of sight.
+  task follow_new_rows {
+    run while theater.is_playing and theater.heard_until < theater.last_tick
+    restart on @judged
+
+    Window.scroll("replay-rows", 0, far_down)
+  }
+
+  <section id="replay" class="panel" aria-label="The replay">
     <header>
       <h2>"The replay"</h2>
       <p>"Each word is underlined in the color of the look that it met."</p>
@@ -23,7 +41,7 @@ pub view Transcript() {
         "the eyebrows happen to be doing."
       </p>
     }
-    <ol>
+    <ol id="replay-rows" key={(theater.day, theater.turn)}>
       for index in 0..@judged { <Row index={index}/> }
     </ol>
   </section>
@@ -34,7 +52,7 @@ view Row(index: Size) {
   glance = theater.visit.glances[index]
   seen = read_face(glance.robot.face).label()
 
-  <li class="moment" class.current={theater.line_index == index} data-verdict={glance.verdict}>
+  <li id={row_id(index)} class="moment" class.current={theater.line_index == index} data-verdict={glance.verdict}>
     <button
       class="plain"
       aria-label="Go to sentence {index + 1}"

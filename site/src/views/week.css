@@ -43,7 +43,8 @@ li { margin: 0 }
 [data-verdict=close] { --fill: #f7d98b }
 [data-verdict=puzzled] { --fill: #c9cfd2 }
 [data-verdict=hurt] { --fill: #b3261e; color: white; border-radius: 0 }
-.mark:hover, .mark[aria-current=true] { box-shadow: 0 0 0 2px var(--foreground) }
+.mark:hover { box-shadow: 0 0 0 2px var(--input) }
+.mark[aria-current=true] { box-shadow: 0 0 0 2px var(--foreground) }
 
 .flag { width: 0.8rem; height: 0.5rem }
 .mark .flag { position: absolute; top: calc(100% + 1px) }

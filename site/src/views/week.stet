@@ -10,6 +10,7 @@ import ../state/pin
 import ../state/theater
 import ../state/workshop
 import ../stories/week { Day, workdays }
+import ./transcript { show_row }
 
 pub view Week() {
   <section class="panel week" aria-label="The week">
@@ -31,6 +32,7 @@ pub view Week() {
 fn go_to(at: Position, mood: MoodId) {
   theater.go_to_glance(at)
   workshop.select(mood)
+  show_row(at.line)
 }
 
 fn letter_for(verdict: Verdict) -> Text { verdict.label[..1] }

@@ -36,8 +36,7 @@ pub view Workbench() {
     </header>
     <Diagram/>
     <p class="hint">{hint()}</p>
-    <Pinboard/>
-    <Inspector key={workshop.selected} id={workshop.selected}/>
+    <div><Pinboard/><Inspector key={workshop.selected} id={workshop.selected}/></div>
   </section>
 }
 
