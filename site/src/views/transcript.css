@@ -3,6 +3,8 @@ h2 { margin: 0; font-size: 1.15rem }
 p { margin: 0 }
 header p, .reading { color: var(--muted-foreground); font-size: 0.82rem }
 .nothing-yet { padding: 0 1rem 1rem; color: var(--muted-foreground) }
+.key { display: flex; flex-wrap: wrap; gap: 0.2rem 0.55rem; margin: 0; padding: 0; font-size: 0.75rem; list-style: none }
+.key li { margin: 0; line-height: 1.3 }
 ol { margin: 0; padding: 0; list-style: none }
 
 .moment {
@@ -30,13 +32,13 @@ button svg { width: 4.1rem; height: auto }
 [data-verdict=hurt] .verdict, [data-verdict=hurt] .advice { color: var(--destructive) }
 
 .sentence { margin-bottom: 0.3rem; font: 1.05rem/1.6 var(--font-heading); overflow-wrap: anywhere }
-.spoken { border-bottom: 5px solid var(--tone) }
-.spoken.faint { border-color: color-mix(in srgb, var(--tone) 50%, transparent) }
+.spoken, .key li { border-bottom: 5px solid var(--tone) }
+.spoken.faint, .key .faint { border-color: color-mix(in srgb, var(--tone) 50%, transparent) }
 .advice { font-size: 0.82rem; overflow-wrap: anywhere }
 .pinned { display: flex; align-items: center; gap: 0.5rem; margin-top: 0.3rem; font-size: 0.82rem }
 .pinned svg { flex: none; width: 2.6rem }
 
 /* Beside the editor, the rows scroll by themselves, so any of them can be next to the brows. */
 @media screen and (min-width: 1021px) {
-  ol { max-height: max(19rem, 100vh - 42rem); overflow-y: auto }
+  ol { max-height: max(18rem, 100vh - 43rem); overflow-y: auto }
 }

@@ -1,6 +1,6 @@
 // The replay: each sentence beside the face that the visitor saw when they looked up.
 import ../art/head { Badge }
-import ../rules/expression { read_face }
+import ../rules/expression { Expression, read_face }
 import ../rules/face { ticks_per_second }
 import ../rules/replay { Fault, fault_at, judged_by }
 import ../rules/script { Word }
@@ -34,6 +34,10 @@ pub view Transcript() {
     <header>
       <h2>"The replay"</h2>
       <p>"Each word is underlined in the color of the look that it met."</p>
+      <ul class="key" aria-label="Key to the underlines">
+        for look in Expression.all { <li data-tone={look}>{look.name}</li> }
+        <li class="faint" data-tone="delighted">"paler if faint"</li>
+      </ul>
     </header>
     if @judged == 0 and theater.day != :sunday {
       <p class="nothing-yet">
@@ -52,7 +56,12 @@ view Row(index: Size) {
   glance = theater.visit.glances[index]
   seen = read_face(glance.robot.face).label()
 
-  <li id={row_id(index)} class="moment" class.current={theater.line_index == index} data-verdict={glance.verdict}>
+  <li
+    id={row_id(index)}
+    class="moment"
+    class.current={theater.line_index == index}
+    data-verdict={glance.verdict}
+  >
     <button
       class="plain"
       aria-label="Go to sentence {index + 1}"
@@ -85,7 +94,8 @@ view PinnedGlance(glance: Glance) {
   <p class="pinned">
     <svg viewBox="-165 -130 330 268" aria-hidden="true"><Badge shown={glance.robot.face}/></svg>
     <span>
-      "The pinned robot looked {read_face(glance.robot.face).label()}: " <b>{glance.verdict.label}</b>
+      "The pinned robot looked {read_face(glance.robot.face).label()}: "
+      <b>{glance.verdict.label}</b>
     </span>
   </p>
 }
