@@ -43,6 +43,8 @@ pub fn mood_under(design: Design, point: Point) -> MoodId? {
 
 pub const token_spacing = 28.0
 const tray_drop = card_half_height + 20.0
+const tray_half_width = token_spacing * F64(Cue.all.size) / 2.0 + 2.0
+const tray_half_height = 16.0
 
 // A mood's cues that have no arrow wait in a tray under its card, each in a place of its own.
 pub fn tray_place(spot: Spot, cue: Cue) -> Point {
@@ -51,6 +53,13 @@ pub fn tray_place(spot: Spot, cue: Cue) -> Point {
 
 pub fn is_in_tray(spot: Spot, point: Point) -> Bool {
   Cue.all.any(cue => tray_place(spot, cue).distance_to(point) < token_spacing)
+}
+
+// Whether a mood's card or its tray comes within `margin` of a point.
+pub fn covers(spot: Spot, point: Point, margin: F64) -> Bool {
+  (across, down) = ((point.x - F64(spot.x)).abs(), point.y - F64(spot.y))
+  (across < card_half_width + margin and down.abs() < card_half_height + margin)
+    or (across < tray_half_width + margin and (down - tray_drop).abs() < tray_half_height + margin)
 }
 
 // How far one token is from the middle of a row of them.
@@ -96,9 +105,12 @@ pub fn card_edge(center: Point, toward: Point) -> Point {
   center.shifted(dx / reach, dy / reach)
 }
 
+// How far `beside_middle` can go before it leaves the curve.
+pub fn Curve.half_length(self) -> F64 { max(60.0, @from.distance_to(@to)) / 2.0 }
+
 // The point that's `offset` along the curve from its middle, near enough.
 pub fn Curve.beside_middle(self, offset: F64) -> Point {
-  t = 0.5 + offset / max(60.0, @from.distance_to(@to))
+  t = 0.5 + offset / (2.0 * @half_length())
   (a, b, c) = ((1.0 - t) * (1.0 - t), 2.0 * t * (1.0 - t), t * t)
   Point { x: a * @from.x + b * @control.x + c * @to.x, y: a * @from.y + b * @control.y + c * @to.y }
 }

@@ -30,7 +30,8 @@ text { text-anchor: middle }
 .link.taken { color: #f0802a }
 .taken .shaft { stroke-width: 5 }
 .shaft { fill: none; stroke: currentColor; stroke-width: 2.2 }
-.tip { fill: currentColor }
+.tip, .knot { fill: currentColor }
+.tether { stroke: currentColor; stroke-width: 2; stroke-dasharray: 2 3 }
 
 .carried { color: var(--ring); pointer-events: none }
 .holding, .holding * { cursor: grabbing }

@@ -57,6 +57,12 @@ pub view Diagram() {
           class.outgoing={link.from == workshop.selected}
         >
           <Arrow curve={link.curve}/>
+          for token in link.tokens {
+            if token.tether is some(knot) {
+              <path class="tether" d="M {knot.x} {knot.y} L {token.at.x} {token.at.y}"/>
+              <circle class="knot" cx={knot.x} cy={knot.y} r="3.5"/>
+            }
+          }
         </g>
       }
       for id, mood in dragging.preview.moods key id { <Card id={id} mood={mood}/> }

@@ -1,5 +1,5 @@
 import test_tabs { css, open_tab, wait }
-import ../helpers { install_mimic }
+import ../helpers { install, install_mimic, stock_robot }
 
 with test_tabs
 
@@ -44,4 +44,20 @@ test "among many arrows, only the one that was followed is lit, and only one moo
   tab.type("Time in the story", "12")
   expect tab.count(css(".link")) == 30 and tab.count(css(".link.taken")) == 1
   expect (tab.attribute(css(".taken .tip"), "transform") else "").starts_with("translate(157 ")
+}
+
+test "whichever of the stock robot's moods is selected, no cue is under another or the tray" {
+  set_time_limit(120s)
+  tab = open_tab("/")
+  install(tab, stock_robot())
+  expect tab.count(css(".tether")) > 0
+  for _, mood in stock_robot().moods {
+    tab.click("Mood {mood.name}")
+    (tray, cues) =
+      (tab.bounding_box(css(".tray")), tab.bounding_boxes(css(".token .disc > circle")))
+    expect cues[..16].all(cue => not cue.overlaps(tray))
+    for i, cue in cues {
+      expect cues[..i].all(other => (other.x - cue.x).hypot(other.y - cue.y) >= cue.width * 0.95)
+    }
+  }
 }
