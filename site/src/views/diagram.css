@@ -20,7 +20,17 @@ text { text-anchor: middle }
 .ghost-card { fill: none; stroke: var(--ring); stroke-width: 2; stroke-dasharray: 6 5 }
 .glow { fill: none; stroke: #ff9f43; stroke-width: 18; opacity: 0; transition: opacity 0.15s }
 .active .glow { opacity: 0.5 }
-.name { fill: var(--foreground); font-size: 14px; font-weight: bold }
+.name {
+  display: grid;
+  place-content: center;
+  height: 100%;
+  font-size: 14px;
+  font-weight: bold;
+  line-height: 13px;
+  text-align: center;
+  overflow-wrap: anywhere;
+}
+
 .name.long { font-size: 11.5px }
 .start rect { fill: var(--foreground) }
 .start text { fill: var(--sheet); font-size: 10.5px; font-weight: bold; letter-spacing: 0.06em }

@@ -108,7 +108,11 @@ view Card(id: MoodId, mood: Mood) {
     <path class="glow" d={card_outline}/>
     <path class="mood-card" d={card_outline}/>
     <g transform="translate(0 -11) scale(0.215)"><Badge shown={mood.pose}/></g>
-    <text class="name" class.long={mood.name.char_count() > 10} y="35">{mood.name}</text>
+
+    // SVG's own text can't wrap, and how wide a name is depends on its letters and the font.
+    <foreignObject x="-49" y="17" width="98" height="27">
+      <div class="name" class.long={mood.name.char_count() > 10}>{mood.name}</div>
+    </foreignObject>
     if workshop.design.start == id {
       <g class="start" transform="translate(0 {-card_half_height - 6.0})">
         <rect x="-25" y="-9" width="50" height="18" rx="9"/>

@@ -5,7 +5,7 @@ with test_tabs
 
 test "the diagram shows the starter's moods, and its one arrow" {
   tab = open_tab("/")
-  expect tab.texts(css(".mood text")) == ["Listening", "START", "Delighted"]
+  expect tab.texts(css(".mood :is(.name, text)")) == ["Listening", "START", "Delighted"]
   expect tab.count(css(".link")) == 1
   expect tab.count(css(".token[data-from='0'][data-tone=good_news]")) == 1
 }
@@ -59,5 +59,17 @@ test "whichever of the stock robot's moods is selected, no cue is under another 
     for i, cue in cues {
       expect cues[..i].all(other => (other.x - cue.x).hypot(other.y - cue.y) >= cue.width * 0.95)
     }
+  }
+}
+
+test "a name of wide letters stays on its card" {
+  tab = open_tab("/")
+  card = tab.bounding_box(css("[aria-pressed=true] .mood-card"))
+  for name in ["W".repeat(14), "W".repeat(10), "悲".repeat(14)] {
+    tab.type("Name of the mood", name)
+    shown = tab.bounding_box(css(".name", text: name))
+    expect card.x < shown.x and shown.x + shown.width < card.x + card.width
+    expect shown.y + shown.height <= card.y + card.height
+    expect not tab.overflows_horizontally(css(".name"))
   }
 }
