@@ -45,6 +45,29 @@ pub view Help(on.close) {
       ". A day earns its stars at {star_marks.map(mark => "{mark}%").join(", ")} of the points, but "
       "only one if anybody was hurt. One robot has to get through the whole week."
     </p>
+    <h3>"The week"</h3>
+    <p>
+      "Each story that you've heard to the end has a mark for every sentence, with the first letter "
+      "of its verdict. Choose a mark to go to that glance. From a keyboard, Tab goes from story to "
+      "story, and the left and right arrows go along one."
+    </p>
+    <p>
+      <b>"Slow turns"</b>
+      " are the changes of mood that the brows were late for, with the points that "
+      "each lost against Touched. Choose one to see its first glance, with the mood that was left "
+      "ready to pose."
+    </p>
+    <h3>"The pin"</h3>
+    <p>
+      <b>"Pin this robot"</b>
+      " keeps a copy to compare with. As you edit, ▲ flags each verdict that's "
+      "better than the copy's, and ▼ each that's worse. The summary over the brows counts them, and "
+      "the replay shows both faces. "
+      <b>"Back to pinned"</b>
+      " replaces your robot with the copy, and "
+      <b>"Unpin"</b>" ends the comparison. A robot that stops being pinned is kept under Earlier "
+      "robots until you remove it, unless it's the starter, which a reset brings back."
+    </p>
     <h3>"Keys"</h3>
     <shortcuts.Sheet commands={keys.commands}/>
     <footer>

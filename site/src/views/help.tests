@@ -18,6 +18,18 @@ test "the instructions give the game's real numbers" {
   expect not tab.is_visible(css("dialog"))
 }
 
+test "the instructions explain the week and the pin" {
+  tab = open_tab("/")
+  tab.click("How to play")
+  for words in [
+    "Choose a mark to go to that glance.",
+    "Slow turns are",
+    "Pin this robot keeps a copy",
+  ] {
+    expect tab.has_text(css("dialog"), words)
+  }
+}
+
 test "resetting the robot can be undone" {
   tab = open_tab("/")
   teach_sorrow(tab)

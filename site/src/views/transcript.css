@@ -41,4 +41,6 @@ button svg { width: 4.1rem; height: auto }
 /* Beside the editor, the rows scroll by themselves, so any of them can be next to the brows. */
 @media screen and (min-width: 1021px) {
   ol { max-height: max(18rem, 100vh - 43rem); overflow-y: auto }
+  ol:has(li) { border-top: 1px solid var(--rule) }
+  .moment:first-child { border-top: 0 }
 }

@@ -36,7 +36,7 @@ pub view Transcript() {
       <p>"Each word is underlined in the color of the look that it met."</p>
       <ul class="key" aria-label="Key to the underlines">
         for look in Expression.all { <li data-tone={look}>{look.name}</li> }
-        <li class="faint" data-tone="delighted">"paler if faint"</li>
+        <li class="faint" data-tone="delighted">"faded if faint"</li>
       </ul>
     </header>
     if @judged == 0 and theater.day != :sunday {

@@ -42,13 +42,13 @@ test "each word is underlined with the look that was showing as it was said" {
   expect tab.texts(css("{first}[data-tone=delighted]:not(.faint)")) == ["eighty-nine."]
 }
 
-test "the key names every underline's color, and the paler one of a faint look" {
+test "the key names every underline's color, and the faded one of a faint look" {
   tab = open_tab("/")
   for look in Expression.all {
     expect tab.texts(css("#replay .key [data-tone={look.name}]:not(.faint)")) == [look.name]
   }
 
-  expect tab.texts(css("#replay .key .faint")) == ["paler if faint"]
+  expect tab.texts(css("#replay .key .faint")) == ["faded if faint"]
 }
 
 test "a row's picture is of the face at the glance, and clicking it puts that on the stage" {

@@ -56,7 +56,8 @@ li { margin: 0 }
 .slow-turns h3 { font: bold 1.15rem var(--font-heading) }
 .slow-turns p { margin: 0; padding: 0 1rem 0.7rem; color: var(--muted-foreground); font-size: 0.85rem }
 .slow-turns ol { overflow-y: auto }
-.slow-turns button { display: block; width: 100%; padding: 0.2rem 1rem; border-radius: 0; font-size: 0.85rem; outline-offset: -2px; overflow-wrap: anywhere; text-align: start }
+.slow-turns li { border-top: 1px solid var(--rule) }
+.slow-turns button { display: block; width: 100%; padding: 0.17rem 1rem; border-radius: 0; font-size: 0.85rem; outline-offset: -2px; overflow-wrap: anywhere; text-align: start }
 .slow-turns button:hover { background: color-mix(in srgb, var(--rule) 40%, transparent) }
 
 @media (max-width: 1020px) {

@@ -104,7 +104,10 @@ view Marks(label: Str, marks: [Mark]) {
 
 view SlowTurns() {
   <section class="slow-turns" aria-label="Slow turns">
-    <header><h3>"Slow turns"</h3></header>
+    <header>
+      <h3>"Slow turns"</h3>
+      if not overview.slow_turns.is_empty() { <small>"Choose one to see it."</small> }
+    </header>
     if overview.marks.is_empty() {
       <p>"None yet. Hear a story to its end."</p>
     } else if overview.slow_turns.is_empty() {
