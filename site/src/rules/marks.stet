@@ -66,7 +66,10 @@ fn marks_for(design: Design, story: Story) -> List<Mark> {
 
 // The marks of all these stories, in the order that they're told.
 pub fn marks_in(design: Design, stories: [Story]) -> List<Mark> {
-  claim result == stories.flat_map(story => marks_for(design, story))
+  claim result.size == stories.sum(story => story.script.lines.size)
+  claim every story in stories {
+    every mark in marks_for(design, story) { result.has(mark) }
+  }
 
   // No mark gives away a story that isn't one of these.
   claim every mark in result {

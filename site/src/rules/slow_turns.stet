@@ -34,6 +34,15 @@ pub fn slow_turns_in(marks: [Mark]) -> List<SlowTurn> {
 
   var turns = List<SlowTurn>()
   for first, mark in marks {
+    invariant every turn in turns { turn.first < first and is_tally_of(turn, marks) }
+    invariant every seen in marks[..first] {
+      seen.late_from is none or any turn in turns { belongs_to(turn, seen) }
+    }
+
+    invariant every later in 0..turns.size {
+      every earlier in 0..later { turns[earlier].first < turns[later].first }
+    }
+
     (from, to) = (mark.late_from else continue, mark.mood)
     if turns.any(turn => turn.from == from and turn.to == to) { continue }
     own = marks.filter(other => other.late_from == from and other.mood == to)
