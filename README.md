@@ -59,6 +59,14 @@ These hold for every design and every story. The claims are in site/src/rules.
   for the wanted look. That arrow may still be wrong for another story.
 - That advice always names a missing arrow if the mood at the glance isn't posed for the wanted look,
   heard the cue behind the visitor's feeling in that sentence, and has no arrow for it.
+- Advice about late brows names the mood that the robot had last left.
+- Each story that the week is given has one mark for each sentence, and there are no other marks. A
+  mark has the replay's verdict and mood, and counts as late just when the replay says so. Its pinned
+  verdict is the pinned robot's, for the same sentence of the same story.
+- A mark is flagged just when those two verdicts differ, as better if it scores more and as worse if
+  it scores less. The summary counts each kind by itself, so no gain can hide a loss.
+- Every late mark is in one slow turn, which has the number of its marks, the points that they lost
+  and the first of them. The costliest turn comes first, and then the one whose first mark does.
 - With **Mirror** on, each opposite end moves by the same amount, and the same way, as the ends that
   you move, so never farther. No other end moves. They go as far as they're asked to, unless one
   reaches its limit, which stops them all.
@@ -80,6 +88,15 @@ draw. They count in ticks and steps. So these are only tested.
   poser's brows, the "Hoped for" band, the replay's rows and how late they say the brows were, which
   visitors a day is rated on, dragging, how many steps a drag or a key asks of a brow, naming,
   undo, saving, sharing and keeping earlier robots.
+- Which stories the week is given, and their order, and so that it gives away nothing of one that
+  hasn't been heard out. Also which days count toward the stars of a pinned or earlier robot, and
+  where a mark or a slow turn leads. For random robots and crowds, the tests compare every mark, flag,
+  count and slow turn on the page with both robots' replays.
+- That a pinned robot can be brought back until you remove it. Random sessions in two tabs try this,
+  with storage that's sometimes full. A browser has no lock on its storage, so two tabs that pin
+  within milliseconds of each other could still lose one.
+- What's in view together at 1280 by 800 and on a phone, and that no cue is hidden, with up to 48
+  arrows.
 - That the last rated crowd that you sent away from a day is one click away, until you bring it back.
   Random sessions in two tabs compare the page with a model.
 - That the replay gives no verdict away the first time that a story is heard. After that, and on
@@ -91,8 +108,8 @@ draw. They count in ticks and steps. So these are only tested.
 
 - A saved or shared design is checked against the diagram's rules as it's read, and is refused if it
   breaks one. A link then says that it's damaged. A save gives way to the starter, and the page says
-  so until the robot is changed. It does the same for the visitors, the earlier robots and Sunday's
-  story. These notices aren't toasts, since each should last just as long as it's true.
+  so until the robot is changed. It does the same for the visitors, the pin, the earlier robots and
+  Sunday's story. These notices aren't toasts, since each should last just as long as it's true.
 - An index or a precondition that the compiler couldn't prove is checked at each use. The page isn't
   proved never to panic.
 
@@ -118,6 +135,8 @@ draw. They count in ticks and steps. So these are only tested.
   before, even across a reload. One that wasn't heard out is dropped, and displaces nothing.
   **Previous visitors** brings the kept crowd back, already heard, at the start of its first story.
   The crowd that it sends away is kept if it was heard out, and otherwise the day keeps none.
+- A cue keeps clear of every mood's tray, so selecting a mood moves none. One that has no room on its
+  arrow goes beside it, on a dotted tether. A name that's too wide for its card takes two lines.
 - As soon as a name's field is blank, or has only spaces, the mood gets back the name that it had when
   the field was entered. The field shows that name once it's left, and there's nothing to undo.
 
@@ -137,17 +156,23 @@ draw. They count in ticks and steps. So these are only tested.
 - A robot that's unpinned or displaced is kept as a reset would keep it: only once, and not if it's
   the starter, which **Reset the robot** brings back. If there's no room to keep it, or to save the
   new pin, the old pin stays and the page says why. Removing an earlier robot never touches the pin.
+- The summary and the pin's buttons are just above the brows, and stay in view with them. The week and
+  the earlier robots are below. On a wide screen the replay's rows scroll by themselves, and follow a
+  story that's playing for the first time. Choosing a mark or a slow turn scrolls to its row.
+- Dragging a brow changes the design at every step, so the week follows it. A cue that's being carried
+  changes nothing until it's let go.
 
 ## The code
 
 | In site/src | |
 |-|-|
-| rules/ | The face, the diagram, the robot and the judging, as plain functions with their claims |
+| rules/ | The face, the diagram, the robot, the judging and the week's marks, as plain functions with their claims |
 | stories/ | The topics, the plots for each day, and the visitors that are made from them |
 | state/ | What the page remembers, and the only code that changes it |
 | views/, art/ | The panels, and the drawings in them |
 
-It uses Stet's look, icons, tabs, dialog, toasts, tooltips, shortcuts and extra/undo. It leaves out
-extra/data_table, since the replay is a story in a fixed order, with nothing to sort or filter;
-extra/zoomable, since the board is a fixed size and a drag on it moves a mood; and extra/panes and
-the menus, since the panels stack on a phone and a plain `<select>` is enough.
+It uses Stet's look, icons, tabs, dialog, toasts, tooltips, shortcuts, list_keys and extra/undo. It
+leaves out extra/data_table, since the replay, the week, its slow turns and the earlier robots are
+lists in a fixed order, with no columns to sort or filter; extra/zoomable, since the board is a fixed
+size and a drag on it moves a mood; and extra/panes and the menus, since the panels stack on a phone
+and a plain `<select>` is enough.
