@@ -120,6 +120,14 @@ test "at 1280 by 800, a drag is seen with the summary, the week and any of Satur
   }
 }
 
+test "a row that was chosen stays in sight when an edit adds the pinned robot's face to it" {
+  tab = open_tab("/")
+  pin_stock_week(tab)
+  tab.click(css("#mark-saturday-2-{each(7, 9)}"))
+  tab.click("Pose as delighted")
+  expect tab.is_visible(css(".moment.current .pinned")) and is_row_showing(tab, ".moment.current")
+}
+
 test "the newest row stays in sight as a story is first heard" {
   tab = open_tab("/")
   tab.click("Play")

@@ -43,4 +43,8 @@ button svg { width: 4.1rem; height: auto }
   ol { max-height: max(18rem, 100vh - 43rem); overflow-y: auto }
   ol:has(li) { border-top: 1px solid var(--rule) }
   .moment:first-child { border-top: 0 }
+
+  /* A row that's scrolled to has room under it, since an edit may add advice or the pinned face. */
+  .moment { scroll-margin-bottom: 6rem }
+  ol:has(li + li + li) { padding-bottom: 6rem }
 }
