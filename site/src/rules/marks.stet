@@ -19,7 +19,13 @@ pub fn Story.new(day: Day, turn: Int, script: Script, pin: Design?) -> Story {
 pub data Position { day: Day, turn: Int, line: Size }
 
 // If the replay blames late brows, `late_from` is the mood that they were coming from.
-pub data Mark { at: Position, verdict: Verdict, mood: MoodId, late_from: MoodId?, pinned: Verdict? = none }
+pub data Mark {
+  at: Position,
+  verdict: Verdict,
+  mood: MoodId,
+  late_from: MoodId?,
+  pinned: Verdict? = none,
+}
 
 pub type Flag = better | worse
 
@@ -80,7 +86,13 @@ pub fn marks_in(design: Design, stories: [Story]) -> List<Mark> {
 }
 
 // Both robots are judged on the same sentence of the same story.
-pub proof fn a_mark_has_both_verdicts(design: Design, pin: Design?, day: Day, turn: Int, script: Script) {
+pub proof fn a_mark_has_both_verdicts(
+  design: Design,
+  pin: Design?,
+  day: Day,
+  turn: Int,
+  script: Script,
+) {
   claim every line, mark in marks_for(design, Story(day, turn, script, pin)) {
     mark.at == Position { day, turn, line }
       and mark.verdict == Visit(design, script).glances[line].verdict

@@ -45,7 +45,9 @@ view Key() {
       </li>
     }
     if pin.robot is not none {
-      for flag in Flag.all { <li><span class="flag" data-flag={flag}></span>"{flag.name}"</li> }
+      for flag in Flag.all {
+        <li><span class="flag" data-flag={flag}></span>"{flag.name}"</li>
+      }
     }
   </ul>
 }
