@@ -128,8 +128,8 @@ draw. They count in ticks and steps. So these are only tested.
   who a loss is about, so "He cheated" and then "Granny is gone" is still a relief.
 - A visitor's own face shows how they feel about a sentence from its first word. Their verdict waits
   for the glance.
-- The speed limit is on the story's clock. Scrubbing jumps to another moment. Any change to the
-  design, even to a name, pauses the story and shows what would have happened by then.
+- The speed limit is on a story that's playing. Scrubbing jumps to another moment. A change to the
+  design that pauses the story, or is made while it's paused, shows what would have happened by then.
 - Stars aren't saved. They're worked out from the present design, so an edit can lose them.
 - When a crowd is sent away after all three were heard, its day keeps it, in place of any that it kept
   before, even across a reload. One that wasn't heard out is dropped, and displaces nothing.
@@ -139,6 +139,24 @@ draw. They count in ticks and steps. So these are only tested.
   arrow goes beside it, on a dotted tether. A name that's too wide for its card takes two lines.
 - As soon as a name's field is blank, or has only spaces, the mood gets back the name that it had when
   the field was entered. The field shows that name once it's left, and there's nothing to undo.
+
+## Editing while a story plays
+
+- A story plays on through any edit in its own tab, and through Undo and Redo, even of a reset. The
+  robot's mood, the replay, the week and the summary are at once those of the robot as it now is. An
+  edit never starts a story.
+- Replacing the whole robot pauses the story, and so does a change from another tab. A replacement
+  that's refused, or that changes nothing, doesn't.
+- **The brows on the stage don't jump to where the replay now has them,** since they never exceed their
+  motor speed. They catch up as the story goes on. Pause leaves them where they've got to.
+- **If they haven't caught up by a glance, the visitor waits for them,** since a visitor judges only the
+  face that's visible. The story's end waits in the same way. The stage says so, and the story goes on
+  by itself, within eight seconds of the last edit. No edit that leaves the present face as it was
+  causes a wait.
+- A visitor who has already looked up keeps that reaction on the stage until they speak again, or the
+  story ends, though the replay's row follows the edit.
+- The story never changes the selected mood, a half-typed name or a drag, and its new rows don't push
+  the editor away from someone who is working in it.
 
 ## The week and the pin
 
