@@ -1,6 +1,7 @@
 // Whose story is on the stage, and how far into it the playhead is.
 import ../rules/face { ticks_per_second }
 import ../rules/marks { Position }
+import ../rules/playback { Scene, next_scene, scene_at }
 import ../rules/replay
 import ../rules/visit { Visit }
 import ../stories/visitors { Visitor }
@@ -17,13 +18,17 @@ var playhead = 0
 var furthest = 0
 var rewound_for: List<Visitor> = []
 
+// Where playing has left the stage, which after an edit may be behind the replay.
+var played: Scene? = none
+
 pub live visitors = diary.crowd(@day)
 pub live visitor = @visitors[@turn]
 pub live visit = Visit(workshop.design, @visitor.script)
 pub live pinned_glances = pin.robot.map(robot => Visit(robot, @visitor.script).glances)
 pub live last_tick = @visit.frames.size - 1
 pub live tick = min(@playhead, @last_tick)
-pub live frame = @visit.frames[@tick]
+pub live mood = @visit.frames[@tick].mood
+pub live scene = @played else scene_at(@visit, @tick)
 
 // The replay gives nothing away beyond this tick.
 pub live heard_until = if diary.has_heard(@day, @turn) {
@@ -34,7 +39,6 @@ pub live heard_until = if diary.has_heard(@day, @turn) {
 
 pub live line_index = replay.line_at(@visit, @tick)
 pub live position = @line_index.map(line => Position { day: @day, turn: @turn, line })
-pub live reaction = replay.reaction_at(@visit, @tick)
 
 // The moods that the robot went from and to, if it has changed its mood in the last second.
 pub live latest_move = replay.latest_move(@visit, @tick, ticks_per_second)
@@ -45,18 +49,25 @@ task run_clock {
 
   while @tick < @last_tick {
     await sleep(1s / ticks_per_second)
-    move_to(@tick + 1)
+    next = next_scene(@visit, @scene)
+    move_to(next.tick)
+    @played = next
   }
 
   @is_playing = false
 }
 
-// A change of design rewrites the whole visit, so the story stops instead of carrying on from a
-// face that the motors never reached.
-task stop_for_changes {
+task stop_for_replacements {
+  restart on workshop.replacements
+
+  (@is_playing, @played) = (false, none)
+}
+
+// A story that isn't playing shows what would have happened by now.
+task show_edits_while_paused {
   restart on workshop.design
 
-  @is_playing = false
+  if not @is_playing { @played = none }
 }
 
 // Other visitors may be invited in from another tab, too. A change of day has rewound already, and
@@ -68,7 +79,7 @@ task rewind_for_new_visitors {
 }
 
 fn rewind() {
-  (@playhead, @furthest, @is_playing) = (0, 0, false)
+  (@playhead, @furthest, @is_playing, @played) = (0, 0, false, none)
   @rewound_for = @visitors
 }
 
@@ -79,12 +90,15 @@ fn move_to(wanted: Int) {
 }
 
 pub fn play_or_pause() {
-  if @tick == @last_tick { @playhead = 0 }
+  if @tick == @last_tick { (@playhead, @played) = (0, none) }
+
+  // An edit may come before the first tick does.
+  @played = @scene
   @is_playing = not @is_playing
 }
 
 pub fn seek(wanted: Int) {
-  @is_playing = false
+  (@is_playing, @played) = (false, none)
   move_to(wanted)
 }
 

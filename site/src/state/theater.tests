@@ -47,11 +47,12 @@ fn make(tab: BrowserTab, change: Edit) {
   }
 }
 
-test "every kind of change to the design stops the story, from this tab or another" {
+test "a story plays on through every kind of edit, but not a reset or a change from another tab" {
   set_time_limit(120s)
   change = each(Edit.all)
   tab = open_tab("/")
-  editor = if each(false, true) { open_tab("/") } else { tab }
+  is_elsewhere = each(false, true)
+  editor = if is_elsewhere { open_tab("/") } else { tab }
 
   // This leaves something to undo, something to redo, and a robot that isn't the starter.
   for setup in [Edit.nudge, :rename, :undo] { make(editor, setup) }
@@ -60,13 +61,18 @@ test "every kind of change to the design stops the story, from this tab or anoth
   wait(200ms)
   make(editor, change)
   wait(1s)
-  expect tick_shown(tab) == 65 and tab.is_visible("Play")
+  if is_elsewhere or change == :reset {
+    expect tick_shown(tab) == 65 and tab.is_visible("Play")
+  } else {
+    expect tick_shown(tab) == 90 and tab.is_visible("Pause")
+  }
 }
 
 test "a story that's picked up after a change goes on at the motors' speed" {
   tab = open_tab("/")
   tab.type("Time in the story", "60")
   tab.click("Play")
+  tab.click("Pause")
   make(tab, :stock_pose)
 
   // Outrage would have had 49 steps of 0.44 by now, from a resting place of -46.
@@ -126,35 +132,49 @@ type Step =
   | change(Edit)
   | change_elsewhere(Edit)
 
-// Most steps stop the story, so it's often started again.
+// Many steps stop the story, so it's often started again.
 fn any_step(edit rng: Rng) -> Step {
   change = Edit.all[rng.below(Edit.all.size)]
-  match rng.below(12) {
+  match rng.below(16) {
     0..=3 => :play_or_pause
     4 | 5 => :watch(1)
-    6 => :watch(rng.below(200))
-    7 => :seek(rng.below(101))
-    8 => :next_visitor
-    9 | 10 => :change(change)
+    6 | 7 => :watch(rng.below(200))
+    8 => :seek(rng.below(101))
+    9 => :next_visitor
+    10..=13 => :change(change)
+    14 => :change(:stock_pose)
     else => :change_elsewhere(change)
   }
 }
 
 // What the stage should be showing.
-data Model { turn: Int = 0, tick: Int = 0, is_playing: Bool = true }
+data Model { turn: Int = 0, tick: Int = 0, is_playing: Bool = true, heights: List<Int> }
+
+// Each end goes a step toward the replay's. A glance, or the end, comes only once they're all
+// there.
+fn Model.play_a_tick(edit self, replayed: Visit) {
+  (next, end) = (@tick + 1, replayed.frames.size - 1)
+  wanted = heights_of(replayed.frames[next].face)
+  for i in 0..6 { @heights[i] += (wanted[i] - @heights[i]).clamp(-1, 1) }
+  is_looked_at = next == end or replayed.script.lines.any(line => line.glance == next)
+  if @heights == wanted or not is_looked_at { @tick = next }
+  if @tick == end { @is_playing = false }
+}
 
 // Opening the page costs more than a step does, so this has a few long sessions.
-test "whatever the player does, the stage shows the proved visit, and no brow jumps in play" {
+test "whatever the player does, the stage shows the proved visit or catches up, and no brow jumps" {
   set_time_limit(120s)
   var rng = random.new(u64(each(0..4)))
   (tab, other) = (open_tab("/"), open_tab("/"))
   scripts = visitors_on(:monday, first_seed).map(visitor => visitor.script)
-  var model = Model {}
+  var model = Model { heights: heights_shown(tab) }
   tab.click("Play")
   for _ in 0..120 {
     (before, design_before, heights_before) = (copy model, saved_design(tab), heights_shown(tab))
     end = scripts[model.turn].sounds.size - 1
-    match any_step(edit rng) {
+    step = any_step(edit rng)
+    var ticks_passed = 0
+    match step {
       :play_or_pause => {
         tab.click(css(".play"))
         model.is_playing = not model.is_playing
@@ -162,8 +182,11 @@ test "whatever the player does, the stage shows the proved visit, and no brow ju
       }
       :watch(ticks) => {
         wait(40ms * ticks)
-        if model.is_playing { model.tick = min(model.tick + ticks, end) }
-        if model.tick == end { model.is_playing = false }
+        ticks_passed = ticks
+        replayed = Visit(design_before, scripts[model.turn])
+        for _ in 0..ticks {
+          if model.is_playing { model.play_a_tick(replayed) }
+        }
       }
       :seek(percent) => {
         wanted = end * percent / 100
@@ -172,7 +195,7 @@ test "whatever the player does, the stage shows the proved visit, and no brow ju
         model = Model { ..model, tick: wanted, is_playing: false }
       }
       :next_visitor => {
-        model = Model { turn: (model.turn + 1) % 3, is_playing: false }
+        model = Model { ..model, turn: (model.turn + 1) % 3, tick: 0, is_playing: false }
         tab.click(css(".queue [role=tab]:nth-child({model.turn + 1})"))
       }
       :change(change) => make(tab, change)
@@ -180,19 +203,24 @@ test "whatever the player does, the stage shows the proved visit, and no brow ju
     }
 
     design = saved_design(tab)
-    if design != design_before { model.is_playing = false }
+    if design != design_before and step is :change(:reset) | :change_elsewhere(_) {
+      model.is_playing = false
+    }
+
     expect (tick_shown(tab), tab.is_visible("Pause")) == (model.tick, model.is_playing)
 
     robot = Visit(design, scripts[model.turn]).frames[model.tick]
+    has_jumped = step is :seek(_) | :next_visitor
+      or (step == :play_or_pause and before.tick == end)
+      or (design != design_before and not model.is_playing)
+    if has_jumped { model.heights = heights_of(robot.face) }
     heights = heights_shown(tab)
-    expect heights == heights_of(robot.face)
+    expect heights == model.heights
     name = design.mood(robot.mood).name
     expect tab.texts(css(".mood.active .name")) == [name] and tab.texts(css(".mood-name")) == [name]
 
     if before.is_playing and model.is_playing {
-      for i, height in heights {
-        expect (height - heights_before[i]).abs() <= model.tick - before.tick
-      }
+      for i, height in heights { expect (height - heights_before[i]).abs() <= ticks_passed }
     }
   }
 }

@@ -21,11 +21,13 @@ data Shelf is Json { robots: List<Design> = [] }
 
 live shelf = storage.slot("shelf", Shelf {})
 
-// Undoing after another tab has saved would erase that tab's work.
-live store = storage.slot("design", starter_design(), on.outside_change: @history.clear())
+live store = storage.slot("design", starter_design(), on.outside_change: take_outside_change())
 var history = undo.History<Design>.new()
 var burst: Burst? = none
 var chosen: MoodId = 1
+
+// How often the design has changed other than by an edit: as a whole, or from another tab.
+pub var replacements = 0
 
 pub live design = @store.value
 pub live earlier_robots = @shelf.value.robots
@@ -37,6 +39,12 @@ pub live is_shelf_unreadable = @shelf.is_unreadable
 
 // If storage is full, the save stays unreadable even after the robot has been changed.
 pub live is_starter_standing_in = @store.is_unreadable and @design == starter_design()
+
+// Undoing after another tab has saved would erase that tab's work.
+fn take_outside_change() {
+  @history.clear()
+  @replacements += 1
+}
 
 pub fn select(id: MoodId) { @chosen = id }
 
@@ -157,10 +165,12 @@ pub fn discard(robot: Design) {
 }
 
 pub fn replace_with(other: Design) {
-  if @design != other and not keep(@design) {
+  if @design == other { return }
+  if not keep(@design) {
     toasts.show("There's no room to keep your robot, so it hasn't been replaced.", kind: :error)
     return
   }
 
   change(it => it = other)
+  @replacements += 1
 }

@@ -94,7 +94,7 @@ fn use_key(id: MoodId, event: KeyEvent) {
 view Card(id: MoodId, mood: Mood) {
   <g
     class="mood"
-    class.active={theater.frame.mood == id}
+    class.active={theater.mood == id}
     class.target={dragging.landing == :on_mood(id)}
     transform="translate({mood.spot.x} {mood.spot.y})"
     role="button"

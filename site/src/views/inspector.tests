@@ -68,13 +68,13 @@ test "the starting mood can be deleted only after another takes its place" {
   expect mood_names(tab) == ["Delighted"] and tab.count(css(".link")) == 0
 }
 
-test "deleting the mood that the robot is in stops the story, and can be undone and redone" {
+test "deleting the mood that the robot is in lets the story go on, and can be undone and redone" {
   tab = open_tab("/")
   tab.click("Play")
   wait(2s)
   tab.click("Delete")
   wait(2s)
-  expect tab.value("Time in the story") == "50" and tab.texts(css(".mood-name")) == ["Listening"]
+  expect tab.value("Time in the story") == "100" and tab.texts(css(".mood-name")) == ["Listening"]
 
   tab.click("Undo")
   expect tab.texts(css(".mood-name")) == ["Delighted"] and tab.count(css(".link")) == 1

@@ -14,9 +14,9 @@ import ./queue { Farewell }
 pub view Stage() {
   live line = theater.line_index.map(i => theater.visit.script.lines[i])
   live is_silence = @line?.words.all(word => word.cue == :pause) else false
-  live is_talking = theater.is_playing and theater.reaction is none and not @is_silence
+  live is_talking = theater.is_playing and theater.scene.reaction is none and not @is_silence
   live feeling = theater.line_index.map(i => theater.visit.glances[i].feeling) else Feeling.settled
-  live look = read_face(theater.frame.face).label()
+  live look = read_face(theater.scene.face).label()
 
   <div class="scene">
     <svg viewBox="0 0 600 330" role="img" aria-label="The robot looks {@look}">
@@ -27,11 +27,11 @@ pub view Stage() {
           looks={theater.visitor.looks}
           feels={@feeling.hopes_for}
           is_talking={@is_talking}
-          verdict={theater.reaction?.verdict}
+          verdict={theater.scene.reaction?.verdict}
         />
       </g>
     </svg>
-    if theater.reaction is some(latest) and theater.line_index is some(i) {
+    if theater.scene.reaction is some(latest) and theater.line_index is some(i) {
       <p class="remark" data-verdict={latest.verdict}>{remark(latest, i)}</p>
     }
   </div>
@@ -50,7 +50,7 @@ pub view Stage() {
 
 // The lamp and the chest show the mood, which the visitor takes no notice of.
 view Robot() {
-  live mood = workshop.design.mood(theater.frame.mood)
+  live mood = workshop.design.mood(theater.mood)
 
   <g class="robot" transform="translate(172 160)" data-tone={read_face(@mood.pose).expression}>
     <path class="metal" d="M 0 -90 V -124"/>
@@ -59,7 +59,7 @@ view Robot() {
     <rect class="body" x="-112" y="116" width="224" height="90" rx="28"/>
     <rect class="lamp" x="-78" y="130" width="156" height="30" rx="8"/>
     <text class="mood-name" y="151">{@mood.name}</text>
-    <g transform="scale(0.8)"><Head shown={theater.frame.face} gaze={9}/></g>
+    <g transform="scale(0.8)"><Head shown={theater.scene.face} gaze={9}/></g>
   </g>
 }
 
