@@ -27,6 +27,12 @@ pub view Help(on.close) {
       "follows the arrow, and its eyebrows set off for the new mood's pose. They take "
       "{sweep_seconds} seconds to go from top to bottom. Visitors see only the eyebrows."
     </p>
+    <p>
+      <b>"You can edit while you listen."</b>
+      " The story plays on with the robot as it now is. If the brows need time to catch up with an "
+      "edit, the visitor waits for them before looking up. Replacing the whole robot pauses the "
+      "story, and so does changing it in another tab."
+    </p>
     <h3>"What visitors see"</h3>
     <ul class="gallery">
       for expression in Expression.all { <Example expression={expression}/> }

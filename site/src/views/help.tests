@@ -30,6 +30,12 @@ test "the instructions explain the week and the pin" {
   }
 }
 
+test "the instructions say that the robot can be edited during a story" {
+  tab = open_tab("/")
+  tab.click("How to play")
+  expect tab.has_text(css("dialog"), "You can edit while you listen.")
+}
+
 test "resetting the robot can be undone" {
   tab = open_tab("/")
   teach_sorrow(tab)

@@ -39,6 +39,18 @@
   rotate: 45deg;
 }
 
+/* It lies over the picture, so that nothing moves when it appears. */
+.held-up {
+  position: absolute;
+  inset: 0 0 auto;
+  margin: 0;
+  padding: 0.1em 0.5em;
+  background: color-mix(in srgb, var(--ink) 85%, transparent);
+  color: #fffdf6;
+  font-size: 0.75rem;
+  text-align: center;
+}
+
 .caption {
   display: grid;
   place-items: center;

@@ -14,7 +14,9 @@ import ./queue { Farewell }
 pub view Stage() {
   live line = theater.line_index.map(i => theater.visit.script.lines[i])
   live is_silence = @line?.words.all(word => word.cue == :pause) else false
-  live is_talking = theater.is_playing and theater.scene.reaction is none and not @is_silence
+  live is_waiting = theater.is_playing and theater.scene.is_waiting
+  live is_talking =
+    theater.is_playing and theater.scene.reaction is none and not @is_silence and not @is_waiting
   live feeling = theater.line_index.map(i => theater.visit.glances[i].feeling) else Feeling.settled
   live look = read_face(theater.scene.face).label()
 
@@ -33,6 +35,9 @@ pub view Stage() {
     </svg>
     if theater.scene.reaction is some(latest) and theater.line_index is some(i) {
       <p class="remark" data-verdict={latest.verdict}>{remark(latest, i)}</p>
+    }
+    if @is_waiting {
+      <p class="held-up">"Waiting for the brows to catch up with your edit…"</p>
     }
   </div>
   <p class="caption">

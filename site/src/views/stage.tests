@@ -1,4 +1,5 @@
 import test_tabs { BrowserTab, css, open_tab, wait }
+import ../helpers { heights_shown }
 
 with test_tabs
 
@@ -80,4 +81,44 @@ test "the visitor's mouth moves only while they're saying something" {
     wait(40ms * ticks)
     expect (tab.count(css(".talking")) == 1) == is_talking
   }
+}
+
+const held_up = "Waiting for the brows to catch up with your edit…"
+
+test "a visitor waits in silence for brows that are catching up, and judges them when they have" {
+  tab = open_tab("/")
+  tab.type("Time in the story", "90")
+  tab.click("Play")
+  tab.click("Pose as attentive")
+  expect heights_shown(tab) == [79, 79, 79, 79, 79, 79] and not tab.is_visible(held_up)
+
+  // Noor would have looked up at tick 94.
+  wait(40ms * 30)
+  expect heights_shown(tab) == [49, 49, 49, 49, 49, 49] and tab.value("Time in the story") == "93"
+  expect tab.is_visible(held_up) and tab.count(css(".talking")) == 0 and reaction(tab) == "still"
+
+  tab.click("Pause")
+  wait(5s)
+  expect heights_shown(tab) == [49, 49, 49, 49, 49, 49] and not tab.is_visible(held_up)
+
+  tab.click("Play")
+  wait(40ms * 48)
+  expect heights_shown(tab) == [1, 1, 1, 1, 1, 1] and tab.count(css(".moment")) == 0
+  wait(40ms)
+  expect heights_shown(tab) == [0, 0, 0, 0, 0, 0] and tab.value("Time in the story") == "94"
+  expect reaction(tab) == "puzzled, puzzled: Is this thing on?" and not tab.is_visible(held_up)
+}
+
+test "an edit changes the replay's verdict, but not a remark on a face that was really seen" {
+  tab = open_tab("/")
+  tab.type("Time in the story", "100")
+  tab.click("Play")
+  tab.click("Pose as attentive")
+  wait(1s)
+  expect reaction(tab) == noors_reaction(125) and tab.texts(css(".verdict")) == ["Puzzled"]
+
+  // Scrubbing shows what would have happened.
+  tab.type("Time in the story", "126")
+  expect reaction(tab) == "puzzled, puzzled: Is this thing on?"
+  expect heights_shown(tab) == [0, 0, 0, 0, 0, 0]
 }
