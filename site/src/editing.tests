@@ -1,0 +1,220 @@
+// Editing while Noor tells Monday's story. It lasts 561 ticks, and "died" is heard at tick 278.
+import test_tabs { BrowserTab, css, open_tab, wait }
+import ./helpers {
+  bring_back, heights_shown, mood_names, reset, summary_shown, teach_sorrow, week_shown,
+}
+
+with test_tabs
+
+const name_field = "Name of the mood"
+
+fn playback(tab: BrowserTab) -> Text {
+  "{tab.texts(css(".play")).join("")} at {tab.value("Time in the story")}"
+}
+
+fn chest(tab: BrowserTab) -> Text { tab.texts(css(".mood-name")).join("") }
+
+// Waits out a story that has been playing for `so_far`, and which nothing has held up.
+fn hear_out(tab: BrowserTab, so_far: Duration) {
+  wait(22400ms - so_far)
+  expect playback(tab) == "Pause at 560"
+  wait(40ms)
+  expect playback(tab) == "Again at 561"
+}
+
+test "a story plays on while a card is dragged" {
+  set_time_limit(120s)
+  tab = open_tab("/")
+  tab.click("Play")
+  wait(2s)
+  tab.hover("Mood Delighted")
+  tab.pointer_down()
+  tab.point_at(css(".board"), 600.0, 300.0)
+  tab.pointer_up()
+  expect tab.attribute("Mood Delighted", "transform") == "translate(600 300)"
+  expect playback(tab) == "Pause at 50"
+  hear_out(tab, 2s)
+  expect week_shown(tab)[0] == "Noor T T H H"
+}
+
+test "a story plays on while a mood is renamed, and the stage and the advice follow" {
+  tab = open_tab("/")
+  tab.click("Play")
+  wait(2s)
+  for letters in 1..=7 {
+    tab.type(name_field, "Beaming"[..letters])
+    wait(200ms)
+    expect playback(tab) == "Pause at {50 + 5 * letters}" and chest(tab) == "Beaming"[..letters]
+  }
+
+  hear_out(tab, 3400ms)
+  expect tab.texts(css(".moment:nth-child(3) .advice"))
+    == ["It should look sorry, but “Beaming” has no arrow for a loss."]
+}
+
+test "a robot that's taught during a story turns sorry at the loss" {
+  tab = open_tab("/")
+  tab.click("Pin this robot")
+  tab.click("Play")
+  for button in ["Add a mood", "Pose as sorry", "Mood Delighted"] {
+    wait(2s)
+    tab.click(button)
+  }
+
+  wait(4s)
+  tab.type("On a loss", "Sorry")
+  wait(1080ms)
+  expect chest(tab) == "Delighted"
+  wait(40ms)
+  expect chest(tab) == "Sorry"
+  hear_out(tab, 11120ms)
+  expect week_shown(tab)[0] == "Noor T T N T"
+  expect summary_shown(tab) == "2 better, 0 worse. Stars: 0 pinned, 0 now."
+}
+
+test "a story plays on when a mood is deleted, and when that's undone" {
+  tab = open_tab("/")
+  teach_sorrow(tab)
+  tab.click("Play")
+  wait(5s)
+  tab.click("Mood Sorry")
+  tab.click("Delete")
+  wait(3s)
+  is_undone = each(false, true)
+  if is_undone { tab.click("Undo") }
+  hear_out(tab, 8s)
+  expect week_shown(tab)[0] == if is_undone { "Noor T T N T" } else { "Noor T T H H" }
+}
+
+test "a pose that's changed before the robot needs it is the one that's judged" {
+  tab = open_tab("/")
+  teach_sorrow(tab)
+  tab.click("Play")
+  wait(5s)
+  tab.click("Mood Sorry")
+  tab.click("Pose as concerned")
+  hear_out(tab, 5s)
+  expect week_shown(tab)[0] == "Noor T T N N"
+}
+
+test "an edit doesn't start a story that's paused or finished" {
+  tab = open_tab("/")
+  tab.click("Play")
+  wait(2s)
+  tab.click("Pause")
+  tab.click("Add a mood")
+  wait(1s)
+  expect playback(tab) == "Play at 50"
+
+  tab.click("Skip to the end")
+  tab.click("Add a mood")
+  wait(1s)
+  expect playback(tab) == "Again at 561"
+}
+
+test "Back to pinned pauses the story, and so does an edit in another tab" {
+  (tab, other) = (open_tab("/"), open_tab("/"))
+  tab.click("Pin this robot")
+  tab.type(name_field, "Beaming")
+  tab.click("Play")
+  wait(2s)
+  tab.click("Back to pinned")
+  wait(1s)
+  expect playback(tab) == "Play at 50"
+
+  tab.click("Play")
+  wait(2s)
+  other.type(name_field, "Glad")
+  wait(1s)
+  expect playback(tab) == "Play at 100" and chest(tab) == "Glad"
+}
+
+test "a name that's half typed when the story ends can be finished" {
+  tab = open_tab("/")
+  tab.click("Mood Listening")
+  tab.click("Play")
+  wait(20s)
+  tab.type(name_field, "Wait")
+  hear_out(tab, 20s)
+  for letter in ["i", "n", "g"] { tab.press(letter) }
+  expect tab.texts(css(".mood[aria-pressed=true] .name")) == ["Waiting"]
+  expect mood_names(tab) == ["Waiting", "Delighted"]
+}
+
+type Replacement = link | reset | bring_back | back_to_pinned
+
+test "replacing the whole robot pauses the story, but undoing and redoing that doesn't" {
+  tab = open_tab("/")
+  tab.type(name_field, "Earlier")
+  tab.click("Pin this robot")
+  tab.click("Share")
+  link = tab.copied() else panic("nothing was copied")
+  reset(tab)
+  tab.click("Pose as attentive")
+  tab.click("Play")
+  wait(2s)
+  match each(Replacement.all) {
+    :link => {
+      // Asking for a box moves this run to Chromium. In the simulated browser, the change of
+      // address closes the link's question as soon as it's asked.
+      _ = tab.bounding_box("Share")
+      tab.visit("/#{link.cut('#').1 else ""}")
+      tab.click("Try it")
+    }
+    :reset => reset(tab)
+    :bring_back => bring_back(tab, 0)
+    :back_to_pinned => tab.click("Back to pinned")
+  }
+
+  wait(1s)
+  expect playback(tab) == "Play at 50" and heights_shown(tab) == [39, 39, 39, 39, 39, 39]
+
+  tab.click("Play")
+  tab.click("Undo")
+  wait(400ms)
+  expect playback(tab) == "Pause at 60" and heights_shown(tab) == [29, 29, 29, 29, 29, 29]
+  tab.click("Redo")
+  wait(400ms)
+  expect playback(tab) == "Pause at 70" and heights_shown(tab) == [39, 39, 39, 39, 39, 39]
+}
+
+test "a story plays on if the robot isn't replaced after all, or another tab leaves it alone" {
+  (tab, other) = (open_tab("/"), open_tab("/"))
+  tab.click("Play")
+  reset(tab)
+  for button in ["Pin this robot", "Skip to the end"] { other.click(button) }
+  tab.click("Add a mood")
+  tab.set_storage_full(true)
+  tab.click("Back to pinned")
+  tab.click("Pose as sorry")
+  wait(1s)
+  expect playback(tab) == "Pause at 25" and mood_names(tab).size == 3
+}
+
+test "choosing a row, a mark or a slow turn pauses the story at the replay's face" {
+  tab = open_tab("/")
+  teach_sorrow(tab)
+  tab.click("Skip to the end")
+  tab.click("Again")
+  wait(2s)
+  tab.click("Start here")
+  tab.click(each(Text("Go to sentence 3"), css("#mark-monday-0-2"), css(".slow-turns button")))
+  wait(1s)
+  expect playback(tab) == "Play at 388"
+  expect heights_shown(tab) == heights_shown(tab, picture: ".moment.current")
+}
+
+test "Sunday's story plays on through an edit, and ends with the new robot's verdicts" {
+  tab = open_tab("/")
+  tab.click(css(".day-off"))
+  tab.type("Your story, a sentence to a line", "Won\nDied")
+  tab.click("Play")
+  wait(2s)
+  tab.click("Pose as attentive")
+
+  // The brows have 45 steps to go and the glance is 33 ticks away, so it's 12 ticks late.
+  wait(40ms * 84)
+  expect playback(tab) == "Pause at 122"
+  wait(40ms)
+  expect playback(tab) == "Again at 123" and tab.texts(css(".verdict")) == ["Puzzled", "Puzzled"]
+}
