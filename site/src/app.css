@@ -17,7 +17,7 @@ h1 { flex: 1; margin: 0; font-size: 1.6rem; line-height: 1.1 }
 
 .theater { grid-area: theater }
 .replay { grid-area: replay; display: grid; gap: 0.9rem }
-.workshop { grid-area: workshop; position: sticky; top: min(0.5rem, 100vh - 50rem) }
+.workshop { grid-area: workshop; position: sticky; top: min(0.5rem, 100vh - 50rem); outline: none }
 .overview { display: grid; gap: 0.9rem; margin-top: 0.9rem }
 
 @media (max-width: 1020px) {

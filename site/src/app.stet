@@ -1,3 +1,4 @@
+import browser
 import icons { Icon }
 import site
 import widgets/dialog
@@ -7,6 +8,7 @@ import widgets/tooltips
 import ./state/diary
 import ./state/keys
 import ./state/sharing
+import ./state/steadying
 import ./state/theater
 import ./state/workshop
 import ./views/calendar { Briefing, Days }
@@ -27,7 +29,12 @@ const config = site.Config { base: "./" }
 view Page() {
   var is_helping = false
 
-  <div class="page" on.keydown={keys.press(event)}>
+  <div
+    class="page"
+    on.keydown={keys.press(event)}
+    on.pointerdown={steadying.note_use(browser.event_of(event.handle))}
+    on.focusin={steadying.note_use(browser.event_of(event.handle))}
+  >
     <header class="masthead">
       <h1>"Three Eyebrows of Sympathy"</h1>
       <Days/>
@@ -58,7 +65,7 @@ view Page() {
             if theater.day == :sunday { <Notebook/> }
             <Transcript/>
           </div>
-          <div class="workshop"><Workbench/></div>
+          <div class="workshop" tabindex="-1"><Workbench/></div>
         </div>
       </tabs.Panel>
       <div class="overview"><Week/><EarlierRobots/></div>

@@ -1,0 +1,34 @@
+// Keeps the editor still for someone who is working in it. On a phone it's under the stage and the
+// replay, which grow as a story plays, and a browser would keep those still instead.
+import browser
+import page
+import ./theater
+
+const editor = ".workshop"
+
+// Whether the editor was the last thing to be pressed or focused.
+var is_in_use = false
+
+pub fn note_use(event: Event?) {
+  @is_in_use = event?.target?.as<Element>()?.closest(editor) is not none
+}
+
+// A file's tasks start before the page is drawn, so this measures on both sides of each tick.
+task hold_editor_still {
+  restart on theater.tick
+
+  if not @is_in_use { return }
+  before = page.rect(editor) else return
+  if before.y >= F64(Window.size().1) or before.y + before.height <= 0.0 { return }
+  await next_draw()
+  scroll_editor_to(before.y)
+}
+
+// On a wide screen the editor sticks to the top for part of the way, so one scroll may fall short.
+fn scroll_editor_to(y: F64) {
+  while page.rect(editor) is some(box) and (box.y - y).abs() > 0.5 {
+    from = window.scroll_y
+    window.scroll_by(top: (box.y - y).round(), behavior: :instant)
+    if window.scroll_y == from { return }
+  }
+}

@@ -1,0 +1,99 @@
+import test_tabs { BrowserTab, css, open_blank_tab, wait }
+import ../helpers { heights_of, open_day, saved_design }
+
+with test_tabs
+
+fn open_at(width: Int, height: Int) -> BrowserTab {
+  tab = open_blank_tab()
+  tab.add_touch_screen()
+  tab.resize(width, height)
+  tab.visit("/")
+  tab
+}
+
+fn top_of(tab: BrowserTab, selector: Str) -> F64 { tab.bounding_box(css(selector)).y }
+
+// Scrolls until the board is this far below the top of the window.
+fn put_board_at(tab: BrowserTab, y: F64) {
+  tab.hover(css("h1"))
+  tab.scroll_by(css("h1"), 0.0, top_of(tab, ".board") - y)
+}
+
+// A page scrolls by whole pixels, and its rows don't grow by them.
+fn expect_still_to_the_end(tab: BrowserTab, selector: Str) {
+  top = top_of(tab, selector)
+  while tab.is_visible("Pause") {
+    wait(2s)
+    expect (top_of(tab, selector) - top).abs() < 2.0
+  }
+
+  expect tab.is_visible("Again")
+}
+
+test "a cue that's carried through a whole story lands where the finger has stayed" {
+  set_time_limit(120s)
+  (width, height, board_y) = each((360, 640, 200.0), (800, 1100, 600.0))
+  tab = open_at(width, height)
+  tab.click("Play")
+  put_board_at(tab, board_y)
+  tab.finger_down(css(".board"), 348.0, 185.0)
+  tab.finger_move(css(".board"), 130.0, 210.0)
+  expect_still_to_the_end(tab, ".board")
+  expect tab.texts(css(".hint")) == ["Let go, and a loss will lead to “Listening”."]
+  tab.finger_up()
+  expect saved_design(tab).follow(1, :loss) == 0
+}
+
+test "a card stays in hand as the replay grows beside the editor on a tall screen" {
+  set_time_limit(120s)
+  tab = open_at(1500, 1200)
+  open_day(tab, :saturday)
+  tab.click("Play")
+  put_board_at(tab, 0.0)
+  tab.point_at(css(".board"), 390.0, 120.0)
+  tab.pointer_down()
+  tab.point_at(css(".board"), 600.0, 300.0)
+  expect_still_to_the_end(tab, ".board")
+  tab.pointer_up()
+  expect tab.attribute("Mood Delighted", "transform") == "translate(600 300)"
+}
+
+test "a brow that's held as a story ends can be dragged on, and is one Undo" {
+  set_time_limit(120s)
+  tab = open_at(800, 1100)
+  tab.type("Time in the story", "500")
+  tab.click("Play")
+  put_board_at(tab, 200.0)
+  tab.click("Mood Listening")
+  tab.finger_down(css(".poser svg"), -128.0, -46.0)
+  tab.finger_move(css(".poser svg"), -128.0, -24.0)
+  expect_still_to_the_end(tab, ".poser svg")
+  tab.finger_move(css(".poser svg"), -128.0, 100.0)
+  tab.finger_up()
+  expect heights_of(saved_design(tab).mood(0).pose) == [-100, 0, 0, 0, 0, -100]
+  tab.click("Undo")
+  expect tab.is_disabled("Undo")
+}
+
+test "the editor stays still between edits, even once the control that was used has gone" {
+  set_time_limit(120s)
+  tab = open_at(800, 1100)
+  tab.type("Time in the story", "350")
+  tab.click("Play")
+  put_board_at(tab, 200.0)
+  tab.click("Delete")
+  expect_still_to_the_end(tab, ".board")
+}
+
+test "the stage stays still for someone who has scrolled back to it, or pressed Play since" {
+  set_time_limit(120s)
+  has_scrolled_back = each(false, true)
+  tab = if has_scrolled_back { open_at(360, 640) } else { open_at(800, 1400) }
+  tab.type("Time in the story", "350")
+  tab.click("Add a mood")
+  if has_scrolled_back { tab.press("p") } else { tab.click("Play") }
+  tab.scroll_by(css(".count"), 0.0, -5000.0)
+  expect (top_of(tab, ".workshop") > 640.0) and top_of(tab, ".workshop") < 1400.0
+  expect top_of(tab, "html") == 0.0
+  expect_still_to_the_end(tab, ".scene")
+}
