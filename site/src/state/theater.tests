@@ -1,6 +1,7 @@
 import random { Rng }
 import test_tabs { BrowserTab, css, open_tab, wait }
-import ../helpers { brow_ends, heights_of, heights_shown, saved_design }
+import ../helpers { brow_ends, heights_of, heights_shown, saved_design, summary_shown, week_shown }
+import ../rules/expression { Expression }
 import ../rules/rating { Percent }
 import ../stories/visitors { first_seed, visitors_on }
 
@@ -46,6 +47,10 @@ fn make(tab: BrowserTab, change: Edit) {
     }
   }
 }
+
+// While the editor is in use, the page measures it at each tick. That needs Chromium, in which a
+// long session takes three times as long.
+fn leave_editor(tab: BrowserTab) { tab.focus(css(".play")) }
 
 test "a story plays on through every kind of edit, but not a reset or a change from another tab" {
   set_time_limit(120s)
@@ -181,6 +186,7 @@ test "whatever the player does, the stage shows the proved visit or catches up, 
         if model.tick == end { model.tick = 0 }
       }
       :watch(ticks) => {
+        leave_editor(tab)
         wait(40ms * ticks)
         ticks_passed = ticks
         replayed = Visit(design_before, scripts[model.turn])
@@ -223,4 +229,70 @@ test "whatever the player does, the stage shows the proved visit or catches up, 
       for i, height in heights { expect (height - heights_before[i]).abs() <= ticks_passed }
     }
   }
+}
+
+// Noor is the day's last visitor to be heard, so her story's end brings its stars.
+fn open_for_last_visitor(browser: Str) -> BrowserTab {
+  tab = open_tab("/", browser: browser)
+  tab.store(:local, "diary", `{"shifts":[["monday",{"seed":2,"heard":[1,2]}]]}`)
+  tab.click("Pin this robot")
+  tab
+}
+
+// A pose comes first, as few other edits change the face that the robot would have by now.
+fn pose_and_make(tab: BrowserTab, look: Expression, change: Edit) {
+  tab.click("Pose as {look.name}")
+  make(tab, change)
+  leave_editor(tab)
+}
+
+fn outcome(tab: BrowserTab) -> List<Text> {
+  week_shown(tab) + tab.texts(css(".moment, .remark, .caption, .report")) + [summary_shown(tab)]
+}
+
+test "however a story is edited, each word is said once, and it ends as if the edits had come first" {
+  set_time_limit(300s)
+  var rng = random.new(u64(each(0..3)))
+  tab = open_for_last_visitor("during")
+  kinds = Edit.all.filter(kind => kind != :reset)
+  var edits = List<(Expression, Edit)>(), said = List<Text>(), in_caption = 0, ticks_waited = 0
+  tab.click("Play")
+  var now = 0, heights = heights_shown(tab)
+  while now < 561 {
+    (from, heights_before) = (now, copy heights)
+    if rng.below(20) == 0 and edits.size < 30 {
+      look = Expression.all[rng.below(Expression.all.size)]
+      change = kinds[rng.below(kinds.size)]
+      pose_and_make(tab, look, change)
+      edits.push((look, change))
+    }
+
+    wait(40ms)
+    (now, heights) = (tick_shown(tab), heights_shown(tab))
+    if now == from { ticks_waited += 1 } else { expect now == from + 1 }
+    for i, height in heights { expect (height - heights_before[i]).abs() <= 1 }
+
+    // The story only ever waits for brows that are moving.
+    expect now > from or heights != heights_before
+
+    // The replay's row has the face that was on the stage as Noor looked up.
+    if now is 94 | 225 | 388 | 521 {
+      expect heights == heights_shown(tab, picture: ".moment.current button")
+      expect tab.attribute(css(".remark"), "data-verdict")
+        == tab.attribute(css(".moment.current"), "data-verdict")
+    }
+
+    words = tab.texts(css(".word:not(.unsaid)"))
+    if words.size > in_caption { said.extend(words[in_caption..]) }
+    in_caption = words.size
+  }
+
+  lines = visitors_on(:monday, first_seed)[0].script.lines
+  expect said.join(" ") == lines.map(line => line.text()).join(" ")
+  expect tab.is_visible("Again") and ticks_waited > 0
+
+  beforehand = open_for_last_visitor("before")
+  for (look, change) in edits { pose_and_make(beforehand, look, change) }
+  beforehand.click("Skip to the end")
+  expect outcome(tab) == outcome(beforehand) and heights_shown(tab) == heights_shown(beforehand)
 }
