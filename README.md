@@ -23,6 +23,8 @@ It's written in Stet, whose pages are experimental. It has been tried only in Ch
 6. Press **Pin this robot** before an edit, to see which verdicts get better and which get worse.
 7. Get one robot through Monday to Saturday. On Sunday, write a story of your own.
 
+You can edit while you listen, and the story plays on with the robot as it now is.
+
 Your work is saved in the browser, and **Share** copies a link that holds your robot. When a link or
 a reset replaces your robot, or one stops being pinned, it's kept under **Earlier robots**. You can
 bring it back from there until you remove it.
@@ -42,6 +44,12 @@ These hold for every design and every story. The claims are in site/src/rules.
 - **Visitors judge the face that's visible, against what they have said so far.** A verdict comes from
   the face at the tick when they look up, and from every word that they've said by then, and no later
   ones. It's given to the stage from that tick until they speak again.
+- **An edit during a story breaks neither of the last two rules.** Whatever face it leaves on the
+  stage, no brow moves more than a step in a tick, and no tick of the story is skipped or gone back
+  to. A visitor looks up only when the stage has the face that the replay judges, and gives the
+  replay's verdict. The story ends on the face and the verdict that the edited robot would have had
+  all along. Only a glance or the end waits for the brows, for eight seconds at most unless there's
+  another edit. Without an edit, the stage stays with the replay and never waits.
 - Every word of a sentence is said, in order. The robot hears each cue once, as its word ends, and
   hears nothing else.
 - Once a visitor mentions a loss, a face that reads as delighted or amused hurts them at every glance
@@ -82,8 +90,12 @@ draw. They count in ticks and steps. So these are only tested.
   for a sweep, the delay before a glance, and the marks for a convincing face and for stars.
 - Which kind of grief or anger a visitor feels, and whether a face that neither touches nor hurts
   is "Nearly" or "Puzzled". A table has every feeling with every cue.
-- The clock, and that any change of design stops the story, even from another tab. The speed of the
-  brows on the screen rests on those. Random sessions compare the stage with the proved visit.
+- The clock, which changes pause a story, and that the stage is carried over from one tick to the
+  next. The speed of the brows on the screen rests on those. Random sessions in two tabs compare the
+  stage with a model. Others edit all through a story, read back each word and brow, and compare its
+  verdicts, marks and stars with those from the same edits made before Play.
+- That a story leaves the selected mood, a half-typed name and a drag alone, and that the editor stays
+  still on a phone, a tablet and a tall screen.
 - All that the page draws and does: the stage, which is read back at every tick of one story, the
   poser's brows, the "Hoped for" band, the replay's rows and how late they say the brows were, which
   visitors a day is rated on, dragging, how many steps a drag or a key asks of a brow, naming,
@@ -151,12 +163,12 @@ draw. They count in ticks and steps. So these are only tested.
   motor speed. They catch up as the story goes on. Pause leaves them where they've got to.
 - **If they haven't caught up by a glance, the visitor waits for them,** since a visitor judges only the
   face that's visible. The story's end waits in the same way. The stage says so, and the story goes on
-  by itself, within eight seconds of the last edit. No edit that leaves the present face as it was
-  causes a wait.
+  by itself. No edit that leaves the present face as it was causes a wait.
 - A visitor who has already looked up keeps that reaction on the stage until they speak again, or the
   story ends, though the replay's row follows the edit.
-- The story never changes the selected mood, a half-typed name or a drag, and its new rows don't push
-  the editor away from someone who is working in it.
+- The story never changes the selected mood, a half-typed name or a drag. While the editor is in view,
+  and was the last thing to be pressed or focused, the page scrolls to keep it still as the replay
+  grows.
 
 ## The week and the pin
 
@@ -184,7 +196,7 @@ draw. They count in ticks and steps. So these are only tested.
 
 | In site/src | |
 |-|-|
-| rules/ | The face, the diagram, the robot, the judging and the week's marks, as plain functions with their claims |
+| rules/ | The face, the diagram, the robot, the judging, playback and the week's marks, as plain functions with their claims |
 | stories/ | The topics, the plots for each day, and the visitors that are made from them |
 | state/ | What the page remembers, and the only code that changes it |
 | views/, art/ | The panels, and the drawings in them |

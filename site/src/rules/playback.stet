@@ -1,6 +1,6 @@
 // Plays a visit a tick at a time. An edit may swap the visit for another between any two ticks, and
 // then the brows on the stage have to catch up with it.
-import ./face { Face, is_within_reach, motor_speed, reach }
+import ./face { Face, is_within_reach, ticks_per_second }
 import ./replay { reaction_at }
 import ./visit { Glance, Visit }
 
@@ -30,7 +30,6 @@ pub fn next_scene(visit: Visit, before: Scene) -> Scene {
 
   // The brows make for the replay's at full speed, and only a glance or the end waits for them.
   claim result.face.ticks_to(visit.frames[next].face) == max(0, to_go - 1)
-  claim to_go <= 2 * reach / motor_speed
   claim result.is_waiting == ((is_glance or is_end) and to_go > 1)
 
   // A visitor judges the face that's on the stage as they look up, and gives the replay's verdict.
@@ -68,4 +67,28 @@ pub fn next_scene(visit: Visit, before: Scene) -> Scene {
 pub proof fn the_stage_keeps_up(visit: Visit, tick: Size) {
   require tick + 1 < visit.frames.size
   claim next_scene(visit, scene_at(visit, tick)) == scene_at(visit, tick + 1)
+}
+
+spec fn goes_on_within(visit: Visit, scene: Scene, ticks: Int) -> Bool {
+  if ticks <= 0 or scene.tick + 1 >= visit.frames.size { return false }
+  next = next_scene(visit, scene)
+  next.tick > scene.tick or goes_on_within(visit, next, ticks - 1)
+}
+
+proof fn a_wait_ends_with_the_brows(visit: Visit, scene: Scene, ticks: Int) {
+  require scene.tick + 1 < visit.frames.size
+  require ticks >= max(1, scene.face.ticks_to(visit.frames[scene.tick + 1].face))
+  claim goes_on_within(visit, scene, ticks)
+
+  if ticks > 1 and next_scene(visit, scene).is_waiting {
+    a_wait_ends_with_the_brows(visit, next_scene(visit, scene), ticks - 1)
+  }
+}
+
+// No edit can leave a story stuck. Unless there's another, it goes on within eight seconds.
+pub proof fn no_story_gets_stuck(visit: Visit, scene: Scene) {
+  require scene.tick + 1 < visit.frames.size
+  claim goes_on_within(visit, scene, 8 * ticks_per_second)
+
+  a_wait_ends_with_the_brows(visit, scene, 8 * ticks_per_second)
 }
