@@ -42,12 +42,14 @@
 /* It lies over the picture, so that nothing moves when it appears. */
 .held-up {
   position: absolute;
-  inset: 0 0 auto;
+  inset: auto 1% 2% 50%;
   margin: 0;
-  padding: 0.1em 0.5em;
+  padding: 0.2em 0.5em;
+  border-radius: 0.5em;
   background: color-mix(in srgb, var(--ink) 85%, transparent);
   color: #fffdf6;
   font-size: 0.75rem;
+  line-height: 1.2;
   text-align: center;
 }
 
