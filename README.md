@@ -40,12 +40,13 @@ These hold for every design and every story. The claims are in site/src/rules.
 - **Each cue follows one arrow at most.** A mood can't hold two arrows for one cue. A cue follows its
   arrow if it has one, and stops there, and nothing else changes the mood.
 - **Eyebrows never exceed their motor speed.** During a story, no end of a brow moves more than one
-  step in a tick. Each moves toward the mood's pose at that speed, and doesn't overshoot.
+  step in a tick. In the replay, each moves toward the mood's pose at that speed, and doesn't
+  overshoot.
 - **Visitors judge the face that's visible, against what they have said so far.** A verdict comes from
   the face at the tick when they look up, and from every word that they've said by then, and no later
   ones. It's given to the stage from that tick until they speak again.
-- **An edit during a story breaks neither of the last two rules.** Whatever face it leaves on the
-  stage, no brow moves more than a step in a tick, and no tick of the story is skipped or gone back
+- **After an edit, the stage catches up with the replay without a jump.** Whatever face it begins
+  with, no brow moves more than a step in a tick, and no tick of the story is skipped or gone back
   to. A visitor looks up only when the stage has the face that the replay judges, and gives the
   replay's verdict. The story ends on the face and the verdict that the edited robot would have had
   all along. Only a glance or the end waits for the brows, for eight seconds at most unless there's
