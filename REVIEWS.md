@@ -1,0 +1,76 @@
+# Reviews
+
+## 2027-01-09, at 46e8045
+
+The built site was driven in headless Chromium, on a real clock, with a mouse, keys and touch. Each
+case begins on a first visit. To *teach* the robot is to add a mood, pose it as sorry, and give
+Delighted an arrow to it for a loss.
+
+### Bugs, worst first
+
+**1. With the browser zoomed out, editing during a story can freeze the tab.**
+
+- Input: in a 1920 by 1080 window, set the browser's own zoom to 90%. Press Play, and then Add a mood.
+  Scroll down until the editor is at the top of the window, which is 113 px, and listen.
+- Right: Noor's story plays to its end. TICKET.md and README.md say that it plays on through any edit.
+- Seen: at her third glance, about 15.5 seconds in, the tab stops responding altogether. It was still
+  frozen two minutes later. The story can't finish, and Undo's history goes with the tab.
+- It also froze at 80%, on Monday and Saturday. At 67% in a 640 by 900 window it froze at Noor's first
+  glance, after just Play and Add a mood.
+- The same steps end normally at 100% with a page of the same size, or at 90% without Add a mood. Many
+  other zoomed layouts did too, so use these sizes. Zooming in didn't freeze it, and nor did screen
+  densities from 1.25 to 2.75.
+
+**2. Calling off the drag of a brow destroys the work that Redo held.**
+
+- Input: teach the robot, and press Undo three times. Drag the left end of Delighted's middle brow down
+  20 px, and press Escape before letting go. Press Redo three times.
+- Right: Sorry and its arrow come back, since a drag that's called off changes nothing. They do if it's
+  a card that was dragged.
+- Seen: they're gone for good. Redo instead makes the drag that was called off, and Delighted's middle
+  brow drops from 100 to 17.
+- In place of the drag, erasing Delighted's name and leaving the field loses them too. The name comes
+  back and the robot is unchanged, but Redo is disabled.
+
+**3. On a phone or a tablet, an edit moves the editor, so a second tap can stop the story.**
+
+- Input: at 390 by 800, pin the starter, teach the robot, add another mood, and press Undo twice. Select
+  Listening, skip to the end, and press Again. Scroll until Redo is halfway down the screen, and tap it
+  twice in the same place.
+- Right: both edits are redone, and the story plays on. README.md says that while the editor is in view
+  and in use, "the page scrolls to keep it still as the replay grows".
+- Seen: the first tap lengthens the replay, and the editor drops 66 px. The second lands on the replay's
+  last row. The story pauses and jumps from about 1 second to 20.8, the selection changes to Sorry, and
+  the second edit isn't redone.
+- At 800 by 1280, with the week heard, the starter pinned and Saturday playing, dragging a brow moved
+  the editor 100 px from under the finger.
+
+### For the owner to decide
+
+The first three follow rules that README.md gives.
+
+- **Should a grave word count with *'s* on it?** On Sunday, write "We won the cup at last." and "The
+  funeral's tomorrow." The stand-in is still glad, and is Touched by a delighted face. An apostrophe
+  doesn't end a word, so *funeral* isn't heard.
+- **Should ´, \` and ‘ count as apostrophes?** People type them for one. "I won´t see her again, ever."
+  is shown as "I won´ t see her…", and is good news to both the robot and the stand-in.
+- **Should the stage stay in view on a tablet?** At 800 by 1100, play Saturday's first story and press
+  Add a mood. The editor is held still, and the stage scrolls 921 px, right off the screen.
+- **Should Sunday's field say that it holds 1,500 characters?** A longer story that's pasted in loses its
+  ending without a word. Neither the page nor README.md gives the limit.
+
+"He cheated" and then "Granny is gone" is still a relief, as the owner has already decided.
+
+### Tried, and found sound
+
+- Every mark, slow turn and summary for the whole week, for 60 random robots and pins, against a
+  separate model of the rules.
+- Random edits all through Saturday's three stories, starting from eight moods and 48 arrows. No tick
+  was skipped or gone back to, no brow moved more than a step, and the verdicts were the model's. With
+  an edit every second or two, waits for the brows stretched a 50-second story to 81.
+- An open menu, a name typed by an input method, and scrolling by wheel and finger, all during a story.
+  The shortcuts after the focused button is disabled.
+- Sunday's story when empty, with emoji, markup and odd punctuation, and at its longest. Entering 750
+  lines at once takes three seconds, and they play at full speed.
+- A link with an odd name, and a damaged one. Going Back to a tab after another has saved. Full storage,
+  which lost neither the robot nor the pin. Two tabs pinning at once, which lost nothing in eight tries.
