@@ -33,24 +33,29 @@ bring it back from there until you remove it.
 
 ### Proved
 
-These hold for every design and every story. The claims are in site/src/rules.
+These hold for every design and every story. The claims are in site/src/rules. A tick is 1/25 of a
+second, and a glance is when a visitor looks up. A loss, a joke or a complaint counts only if it's
+told with one of the cue words, which the page's **How to play** lists.
+
+The replay is always the story as the present robot would have heard it from the start. So an edit can
+change the robot's mood without a cue, and change verdicts that were already given.
 
 - **The robot is always in exactly one mood.** At every tick it's in one that the diagram has. No
   edit can remove the starting mood, or leave an arrow with a loose end.
 - **Each cue follows one arrow at most.** A mood can't hold two arrows for one cue. A cue follows its
-  arrow if it has one, and stops there, and nothing else changes the mood.
-- **Eyebrows never exceed their motor speed.** During a story, no end of a brow moves more than one
-  step in a tick. In the replay, each moves toward the mood's pose at that speed, and doesn't
-  overshoot.
+  arrow if it has one, and stops there. Nothing else in a story changes the mood.
+- **Eyebrows never exceed their motor speed.** While a story plays, no end of a brow moves more than
+  one step in a tick. In the replay, each moves toward the mood's pose at that speed, and doesn't
+  overshoot. The brows do jump if you scrub, replace the robot, or edit while the story is paused.
 - **Visitors judge the face that's visible, against what they have said so far.** A verdict comes from
-  the face at the tick when they look up, and from every word that they've said by then, and no later
-  ones. It's given to the stage from that tick until they speak again.
-- **After an edit, the stage catches up with the replay without a jump.** Whatever face it begins
-  with, no brow moves more than a step in a tick, and no tick of the story is skipped or gone back
-  to. A visitor looks up only when the stage has the face that the replay judges, and gives the
-  replay's verdict. The story ends on the face and the verdict that the edited robot would have had
-  all along. Only a glance or the end waits for the brows, for eight seconds at most unless there's
-  another edit. Without an edit, the stage stays with the replay and never waits.
+  the face at the glance, and from every word that they've said by then, and no later ones. It's on
+  the stage from then until they speak again.
+- **If you edit while a story plays, the stage catches up with the replay without a jump.** No moment
+  of the story is skipped or repeated. A visitor looks up only once the stage has the replay's face,
+  and then gives the replay's verdict. The story ends on the face and the verdict that the edited
+  robot would have had all along.
+- The story waits for the brows only at a glance or at its end, and only after an edit. Each wait
+  lasts eight seconds at most, unless you edit again.
 - Every word of a sentence is said, in order. The robot hears each cue once, as its word ends, and
   hears nothing else.
 - Once a visitor mentions a loss, a face that reads as delighted or amused hurts them at every glance
@@ -63,12 +68,12 @@ These hold for every design and every story. The claims are in site/src/rules.
 - A day's sympathy is its share of the points from every glance in its stories. A day on which anyone
   is hurt gets one star at most.
 - The replay's "Showing" band has the look of every tick. There's advice for just those glances that
-  didn't touch the visitor. It blames slow brows only if the mood's pose would have done, a faint
-  pose only if it is one, and a missing arrow only if the mood has just ignored a cue that can call
-  for the wanted look. That arrow may still be wrong for another story.
-- That advice always names a missing arrow if the mood at the glance isn't posed for the wanted look,
-  heard the cue behind the visitor's feeling in that sentence, and has no arrow for it.
-- Advice about late brows names the mood that the robot had last left.
+  didn't touch the visitor.
+- Advice blames late brows only if the mood's finished pose would have touched the visitor, and it
+  names the mood that the robot had last left. It calls a pose faint only if it is.
+- Advice names a missing arrow only for a cue that the mood ignored in that sentence, and that can call
+  for the wanted look. It always does if that cue is behind the visitor's feeling, and the mood is
+  posed for another look. The arrow may still be wrong for another story.
 - Each story that the week is given has one mark for each sentence, and there are no other marks. A
   mark has the replay's verdict and mood, and counts as late just when the replay says so. Its pinned
   verdict is the pinned robot's, for the same sentence of the same story.
@@ -76,9 +81,9 @@ These hold for every design and every story. The claims are in site/src/rules.
   it scores less. The summary counts each kind by itself, so no gain can hide a loss.
 - Every late mark is in one slow turn, which has the number of its marks, the points that they lost
   and the first of them. The costliest turn comes first, and then the one whose first mark does.
-- With **Mirror** on, each opposite end moves by the same amount, and the same way, as the ends that
-  you move, so never farther. No other end moves. They go as far as they're asked to, unless one
-  reaches its limit, which stops them all.
+- With **Mirror** on, when you move an end of a brow, the opposite end moves the same way by the same
+  amount. No other end moves. They go as far as you ask, unless one reaches its limit, which stops
+  them all.
 
 ### Where the proofs stop
 
