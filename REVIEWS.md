@@ -74,3 +74,74 @@ The first three follow rules that README.md gives.
   lines at once takes three seconds, and they play at full speed.
 - A link with an odd name, and a damaged one. Going Back to a tab after another has saved. Full storage,
   which lost neither the robot nor the pin. Two tabs pinning at once, which lost nothing in eight tries.
+
+## 2027-01-09, a second look, at 6701b53
+
+This looked where the review above didn't, mostly at the diagram and at the browser around the page. The
+built site was driven in headless Chromium, at 1280 by 800 unless it says otherwise. Each case begins on
+a first visit, and *teach* is as above. The three bugs above weren't tried again, and the code hasn't
+changed since.
+
+### Bugs, worst first
+
+None of these loses work or changes how a robot is judged.
+
+**4. Add a mood can put its card exactly over another, and the diagram then shows the wrong robot.**
+
+- Input: teach the robot. Click Listening, and press the down arrow four times. Press Add a mood five
+  times, and pose the last one as outraged. Skip to the end of Noor's story.
+- Right: eight cards, with the loss arrow pointing at Sorry. There's room in the middle of the board.
+- Seen: the page says "8 of 8 moods", and shows seven. Outraged covers Sorry completely. The loss arrow
+  seems to lead to Outraged, which glows as the present mood, while the robot's chest reads Sorry. A cue
+  that's dropped where Sorry was leads to Outraged. Nothing shows that a card is underneath.
+
+**5. In high contrast, every day seems to have three stars, and the pin's flags vanish.**
+
+- Input: turn on forced colors, as Windows' contrast themes do. I emulated them in DevTools, light and
+  dark. Hear the whole week, pin the starter, teach the robot, and choose Monday.
+- Right: Monday to Saturday show 2, 0, 1, 0, 0 and 0 stars, and 49 marks have a ▲ or a ▼.
+- Seen: Tuesday to Saturday, and the rating beside Monday's briefing, each show three solid stars, all
+  alike. So does a day that isn't rated. The summary says "35 better, 14 worse", but no mark has a flag.
+- The chosen day's name can't be read, and the underlines of the replay and its key are all one color.
+
+**6. A mood that's made close to another can have no arrow to see, or catch a cue that's being put back.**
+
+- Input: drag the loss cue from under Delighted, and let go level with Delighted's center, 95 px to its
+  right. The page takes that as a free space, and makes a mood.
+- Right: an arrow from Delighted to the new mood.
+- Seen: the robot has the arrow, but it's drawn with no length. That holds from 95 to 103 px. At 100 px
+  to the left, all that shows is a stub under the cards, and its tip points right, back at Delighted.
+- Input: teach the robot. Drag the joke cue from under Delighted to 98 px straight below Delighted's
+  center, which makes a mood. Select Delighted, and drag the loss cue from its arrow back to its empty
+  socket.
+- Right: the arrow is removed. README.md says "To remove an arrow, drag its cue back", and the socket is
+  in plain view. It's removed if the new mood isn't there.
+- Seen: a loss now leads to the new mood, whose card is partly behind the tray.
+
+### For the owner to decide
+
+- **Should earlier robots be told apart?** Teach the robot and pin it. Then move a brow and pin again,
+  three times. All three rows read "Listening, Delighted, Sorry · 2 arrows · 0 stars", and so does the
+  question before Remove, which can't be undone. Pinning before each edit, as README.md advises, leads here.
+- **Should pinning end a step of Undo?** Lower a brow with an arrow key and pin, three times over. One
+  Undo takes back all three changes, though only the last was wanted.
+- **Should a phone scroll to a new mood?** At 390 by 800, the first Add a mood puts its card wholly off
+  the right of the screen, and the board stays where it was.
+- **Should ". . ." and "...." be pauses on Sunday?** On a line by themselves they aren't, so the stand-in
+  goes on grieving. How to play says "three dots by themselves".
+- **Should Reset and Pin work when the browser blocks storage?** Editing and listening do, with a warning.
+  Those two are refused with "There's no room", which no tidying can cure.
+
+### Tried, and found sound
+
+- 3,500 random clicks, double clicks, drags and keys in two windows. There was no panic, and the cards,
+  menus and fields always agreed with what was saved.
+- A story in a hidden tab, where it slows to a tick a second, while another tab changes the robot, shortens
+  Sunday's story or invites new visitors.
+- Going Back with and without the browser's page cache, restarting the browser, and all five saves cut short.
+- Undo from a menu, the slider and Mirror, the shortcuts behind a dialog, and scrolling by keys during a story.
+- Two fingers on the board, a touch that's cancelled, dark mode, and a screen 320 px wide.
+- 48 arrows in 25 layouts, with no cue hidden, and shared by a link with accents and emoji in its names.
+  With 300 earlier robots, the page loads in about half a second.
+- README.md's warning that some crowds may be too hard. The tests' best design got three stars on 353 of
+  360 days with random crowds, got two on the rest, and hurt nobody.
