@@ -25,10 +25,17 @@ task hold_editor_still {
 }
 
 // On a wide screen the editor sticks to the top for part of the way, so one scroll may fall short.
+// A zoomed page may have no position that's exact, so this never turns back. It therefore stops at
+// the page's end, if not before.
 fn scroll_editor_to(y: F64) {
-  while page.rect(editor) is some(box) and (box.y - y).abs() > 0.5 {
+  way = if distance_below(y) > 0.0 { 1.0 } else { -1.0 }
+  while distance_below(y) * way > 0.5 {
     from = window.scroll_y
-    window.scroll_by(top: (box.y - y).round(), behavior: :instant)
-    if window.scroll_y == from { return }
+    window.scroll_by(top: distance_below(y).round(), behavior: :instant)
+    if (window.scroll_y - from) * way <= 0.0 { return }
   }
+}
+
+fn distance_below(y: F64) -> F64 {
+  (page.rect(editor) else panic("the editor is always drawn")).y - y
 }
