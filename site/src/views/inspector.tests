@@ -182,3 +182,16 @@ test "neither Undo nor Redo meets a name that was being erased" {
   if has_earlier_step { tab.click("Undo") }
   expect saved_design(tab) == starter_design() and tab.is_disabled("Undo")
 }
+
+test "erasing a name and leaving the field leaves Redo its edits" {
+  tab = open_tab("/")
+  teach_sorrow(tab)
+  taught = saved_design(tab)
+  for _ in 0..3 { tab.click("Undo") }
+  tab.click("Mood Delighted")
+  erase_name(tab)
+  tab.press("tab")
+  expect tab.value(name_field) == "Delighted" and tab.is_enabled("Redo")
+  for _ in 0..3 { tab.click("Redo") }
+  expect mood_names(tab) == ["Listening", "Delighted", "Sorry"] and saved_design(tab) == taught
+}

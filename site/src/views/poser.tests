@@ -1,5 +1,5 @@
 import test_tabs { BrowserTab, css, open_tab, wait }
-import ../helpers { heights_shown }
+import ../helpers { heights_shown, mood_names, saved_design, teach_sorrow }
 
 with test_tabs
 
@@ -94,4 +94,21 @@ test "Mirror keeps a lopsided pose lopsided" {
   tab.click("Pose as amused")
   drag(tab, 0.0, -59.0, -63.4)
   expect heights(tab) == "80 60 50 0 -40 -60"
+}
+
+test "calling off the drag of a brow leaves Redo its edits" {
+  tab = open_tab("/")
+  teach_sorrow(tab)
+  taught = saved_design(tab)
+  for _ in 0..3 { tab.click("Undo") }
+  tab.click("Mood Delighted")
+  tab.hover("The middle brow's left end")
+  tab.pointer_down()
+  tab.point_at(css(".poser svg"), -34.0, -53.5)
+  expect heights(tab) == "80 100 17 17 100 80"
+  tab.press("escape")
+  tab.pointer_up()
+  for _ in 0..3 { tab.click("Redo") }
+  expect mood_names(tab) == ["Listening", "Delighted", "Sorry"] and tab.value("On a loss") == "2"
+  expect heights(tab) == "80 100 100 100 100 80" and saved_design(tab) == taught
 }
