@@ -1,5 +1,5 @@
 import random
-import test_tabs { css, open_tab }
+import test_tabs { BrowserTab, css, open_tab }
 import ../helpers {
   agree, ask_to_remove, bring_back, mood_names, reset, saved_design, teach_sorrow, try_link,
 }
@@ -101,4 +101,115 @@ test "the page says when the saved robot can't be read, and only then" {
   tab.set_storage_full(each(false, true))
   tab.click("Add a mood")
   expect not tab.is_visible(unreadable_robot) and mood_names(tab).size == 3
+}
+
+// Ways to begin changing the robot, and end with it as it was.
+type Detour =
+  | brow_called_off
+  | brow_put_back
+  | brow_keyed_back
+  | card_called_off
+  | card_put_back
+  | card_keyed_back
+  | cue_called_off
+  | cue_put_back
+  | name_erased
+  | name_retyped
+
+const name_field = "Name of the mood"
+const brow_end = "The middle brow's left end"
+
+// Presses at a point of a picture, drags away, and then calls that off or comes back.
+fn drag_away(tab: BrowserTab, picture: Str, x: F64, y: F64, is_called_off: Bool) {
+  tab.point_at(css(picture), x, y)
+  tab.pointer_down()
+  for away in [10.0, 40.0] { tab.point_at(css(picture), x + away, y + away) }
+  if is_called_off { tab.press("escape") } else { tab.point_at(css(picture), x, y) }
+  tab.pointer_up()
+}
+
+// These are all made on the first mood, which stays where it is and keeps its middle brow level.
+fn take_detour(tab: BrowserTab, detour: Detour) {
+  name = mood_names(tab)[0]
+  tab.click("Mood {name}")
+  match detour {
+    :brow_called_off | :brow_put_back =>
+      drag_away(tab, ".poser svg", -34.0, -46.0, detour == :brow_called_off)
+    :card_called_off | :card_put_back =>
+      drag_away(tab, ".board", 130.0, 210.0, detour == :card_called_off)
+    :cue_called_off | :cue_put_back =>
+      drag_away(tab, ".board", 88.0, 275.0, detour == :cue_called_off)
+    :brow_keyed_back => for key in ["down", "up"] { tab.press_in(brow_end, key) }
+    :card_keyed_back => for key in ["down", "up"] { tab.press_in("Mood {name}", key) }
+    :name_erased => {
+      tab.press_in(name_field, "end")
+      for _ in 0..name.size { tab.press("backspace") }
+      tab.press("tab")
+    }
+    :name_retyped => {
+      for typed in [Text("Oh"), name] { tab.type(name_field, typed) }
+      tab.press("tab")
+    }
+  }
+}
+
+// Each of these is one step of Undo, though most are several changes.
+fn make_edit(tab: BrowserTab, kind: Int, number: Int) {
+  tab.click("Mood {mood_names(tab)[0]}")
+  match kind {
+    0 => {
+      tab.type(name_field, "Mine {number}")
+      tab.press("tab")
+    }
+    1 => {
+      way = if saved_design(tab).mood(0).pose.left.left < 0 { 10.0 } else { -10.0 }
+      y = -46.0 - 0.44 * F64(saved_design(tab).mood(0).pose.left.left)
+      tab.point_at(css(".poser svg"), -128.0, y)
+      tab.pointer_down()
+      for part in [0.5, 1.0] { tab.point_at(css(".poser svg"), -128.0, y - part * way) }
+      tab.pointer_up()
+    }
+    else => tab.type("On a joke", if tab.value("On a joke") == "0" { "Delighted" } else { "stay" })
+  }
+}
+
+test "Undo and Redo go along the robots that edits have made, whatever else was begun" {
+  set_time_limit(180s)
+  var rng = random.new(u64(each(0..2)))
+  tab = open_tab("/")
+  var robots: List<Design> = [starter_design()], at = 0
+  for number, detour in rng.sample(Detour.all, Detour.all.size) {
+    for _ in 0..=rng.below(2) {
+      make_edit(tab, rng.below(3), robots.size + 100 * number)
+      robots.truncate(at + 1)
+      robots.push(saved_design(tab))
+      at += 1
+    }
+
+    for _ in 0..=rng.below(min(at, 2)) {
+      tab.click("Undo")
+      at -= 1
+    }
+
+    take_detour(tab, detour)
+    expect saved_design(tab) == robots[at] and tab.is_enabled("Undo") == (at > 0)
+    for robot in robots[at + 1..] {
+      tab.click("Redo")
+      expect saved_design(tab) == robot
+    }
+
+    // It's no different when there's nothing to redo.
+    take_detour(tab, detour)
+    expect tab.is_disabled("Redo")
+    at = robots.size - 2
+    tab.click("Undo")
+    expect saved_design(tab) == robots[at]
+  }
+
+  for robot in reverse robots[..at] {
+    tab.click("Undo")
+    expect saved_design(tab) == robot
+  }
+
+  expect tab.is_disabled("Undo")
 }
