@@ -156,7 +156,9 @@ draw. They count in ticks and steps. So these are only tested.
 - A cue keeps clear of every mood's tray, so selecting a mood moves none. One that has no room on its
   arrow goes beside it, on a dotted tether. A name that's too wide for its card takes two lines.
 - As soon as a name's field is blank, or has only spaces, the mood gets back the name that it had when
-  the field was entered. The field shows that name once it's left, and there's nothing to undo.
+  the field was entered. The field shows that name once it's left.
+- A drag, a renaming or a run of arrow keys is one step of Undo. One that ends with the robot as it
+  was, because it's called off or put back, leaves Undo and Redo as they were.
 
 ## Editing while a story plays
 

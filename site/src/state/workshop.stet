@@ -14,6 +14,10 @@ import ../rules/starter { starter_design }
 // Changes that come in bursts. A whole burst is undone as one step.
 type Burst = renaming(MoodId) | posing(MoodId) | moving(MoodId)
 
+// A burst is kept out of the history until it ends, since it may come to nothing, and recording a
+// step forgets all that could be redone.
+data OpenBurst { kind: Burst, before: Design }
+
 // The robots that have been replaced or unpinned, oldest first. Undo isn't enough to get one back,
 // since a reload or another tab clears it. One that's brought back stays here too, as that may be
 // undone.
@@ -23,7 +27,7 @@ live shelf = storage.slot("shelf", Shelf {})
 
 live store = storage.slot("design", starter_design(), on.outside_change: take_outside_change())
 var history = undo.History<Design>.new()
-var burst: Burst? = none
+var burst: OpenBurst? = none
 var chosen: MoodId = 1
 
 // How often the design has changed other than by an edit: as a whole, or from another tab.
@@ -33,8 +37,9 @@ pub live design = @store.value
 pub live earlier_robots = @shelf.value.robots
 pub live selected = if @design.moods.has(@chosen) { @chosen } else { @design.start }
 pub live is_full = @design.moods.size == max_moods
-pub live can_undo = @history.can_undo()
-pub live can_redo = @history.can_redo()
+live has_open_step = @burst is some(open) and open.before != @design
+pub live can_undo = @has_open_step or @history.can_undo()
+pub live can_redo = not @has_open_step and @history.can_redo()
 pub live is_shelf_unreadable = @shelf.is_unreadable
 
 // If storage is full, the save stays unreadable even after the robot has been changed.
@@ -43,6 +48,7 @@ pub live is_starter_standing_in = @store.is_unreadable and @design == starter_de
 // Undoing after another tab has saved would erase that tab's work.
 fn take_outside_change() {
   @history.clear()
+  @burst = none
   @replacements += 1
 }
 
@@ -52,26 +58,34 @@ fn change(make_change: fn(edit Design), part_of: Burst? = none) {
   var changed = copy @design
   make_change(edit changed)
   if changed == @design { return }
-  if part_of is none or part_of != @burst or not @can_undo { @history.record(@design) }
-  @burst = part_of
+  if part_of != @burst?.kind {
+    end_burst()
+    @burst = part_of.map(kind => OpenBurst { kind, before: @design })
+  }
+
+  if part_of is none { @history.record(@design) }
   @store.set(changed)
 }
 
-pub fn end_burst() { @burst = none }
+pub fn end_burst() {
+  if @burst.take() is some(ended) and ended.before != @design { @history.record(ended.before) }
+}
 
 // Takes back the burst that's under way, if there is one.
 pub fn call_off_burst() {
-  if @burst is not none { step_back() }
+  if @burst.take() is some(ended) { @store.set(ended.before) }
 }
 
 pub fn step_back() { travel((edit steps, edit shown) => steps.undo(edit shown)) }
 
-pub fn step_forward() { travel((edit steps, edit shown) => steps.redo(edit shown)) }
+pub fn step_forward() {
+  if @can_redo { travel((edit steps, edit shown) => steps.redo(edit shown)) }
+}
 
 fn travel(step: fn(edit undo.History<Design>, edit Design) -> Bool) {
+  end_burst()
   var shown = copy @design
   if step(edit @history, edit shown) { @store.set(shown) }
-  end_burst()
 }
 
 // Adds a mood at a spot of its own, or else a free one, and aims an arrow at it if one is given.
@@ -101,18 +115,6 @@ pub fn rename(id: MoodId, typed: Str, former: Name) {
   trimmed = unicode.trim(typed)
   name = if trimmed.is_empty() { former } else { Name.of(trimmed) else return }
   revise(id, mood => mood.name = name, part_of: :renaming(id))
-  if @burst == :renaming(id) and name == former { forget_empty_step() }
-}
-
-// A burst that ends where it began leaves nothing to undo or redo.
-fn forget_empty_step() {
-  var steps = copy @history, earlier = copy @design
-  if not steps.undo(edit earlier) or earlier != @design { return }
-
-  // A history can't drop a step, but it forgets what could be redone when one is recorded again.
-  if steps.undo(edit earlier) { steps.record(earlier) } else { steps.clear() }
-  @history = steps
-  end_burst()
 }
 
 pub fn set_pose(id: MoodId, pose: Face) {

@@ -179,8 +179,9 @@ test "Undo and Redo go along the robots that edits have made, whatever else was 
   tab = open_tab("/")
   var robots: List<Design> = [starter_design()], at = 0
   for number, detour in rng.sample(Detour.all, Detour.all.size) {
-    for _ in 0..=rng.below(2) {
-      make_edit(tab, rng.below(3), robots.size + 100 * number)
+    for i in 0..=rng.below(2) {
+      make_edit(tab, rng.below(3), 2 * number + i)
+      expect saved_design(tab) != robots[at]
       robots.truncate(at + 1)
       robots.push(saved_design(tab))
       at += 1

@@ -28,7 +28,10 @@ view Heading(id: MoodId, mood: Mood) {
     aria-label="Name of the mood"
     maxlength={max_name_length}
     value={@typed else mood.name}
-    on.focus={@name_on_entry = mood.name}
+    on.focus={
+      @name_on_entry = mood.name
+      workshop.end_burst()
+    }
     on.input={
       @typed = value
       workshop.rename(id, value, @name_on_entry)

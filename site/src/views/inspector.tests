@@ -195,3 +195,24 @@ test "erasing a name and leaving the field leaves Redo its edits" {
   for _ in 0..3 { tab.click("Redo") }
   expect mood_names(tab) == ["Listening", "Delighted", "Sorry"] and saved_design(tab) == taught
 }
+
+test "a name that's changed, and changed back on another visit to its field, is two steps" {
+  tab = open_tab("/")
+  for name in ["Glad", "Delighted"] {
+    tab.type(name_field, name)
+    tab.click("Mood Listening")
+    tab.click("Mood {name}")
+  }
+
+  tab.click("Undo")
+  expect mood_names(tab) == ["Listening", "Glad"]
+}
+
+test "a renaming that's under way can't be undone over another tab's work" {
+  (first, second) = (open_tab("/"), open_tab("/"))
+  first.type(name_field, "Glad")
+  expect first.is_enabled("Undo")
+  second.click("Add a mood")
+  first.press("tab")
+  expect first.is_disabled("Undo") and mood_names(first) == ["Listening", "Glad", "New mood"]
+}
