@@ -1,5 +1,5 @@
 import test_tabs { css, open_tab, wait }
-import ../helpers { install, install_mimic, stock_robot }
+import ../helpers { install, install_mimic, stock_robot, teach_sorrow }
 
 with test_tabs
 
@@ -72,4 +72,20 @@ test "a name of wide letters stays on its card" {
     expect shown.y + shown.height <= card.y + card.height
     expect not tab.overflows_horizontally(css(".name"))
   }
+}
+
+test "with Listening moved down a little, the eighth mood still hides no other" {
+  set_time_limit(120s)
+  tab = open_tab("/")
+  teach_sorrow(tab)
+  tab.click("Mood Listening")
+  for _ in 0..4 { tab.press("down") }
+  for _ in 0..5 { tab.click("Add a mood") }
+  tab.click("Pose as outraged")
+
+  cards = tab.bounding_boxes(css(".mood-card"))
+  expect cards.size == 8
+  for i, card in cards { expect cards[..i].all(other => not other.overlaps(card)) }
+  expect ["Listening", "Delighted", "Sorry"].map(name => tab.attribute("Mood {name}", "transform"))
+    == ["translate(130 250)", "translate(390 120)", "translate(660 210)"]
 }
