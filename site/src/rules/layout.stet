@@ -3,8 +3,10 @@ import ./cue { Cue }
 import ./design { Design, MoodId, Spot, board_height, board_width }
 
 // A mood is drawn as a card, centered on its spot.
-pub const card_half_width = 52.0
-pub const card_half_height = 45.0
+const card_width = 104
+const card_height = 90
+pub const card_half_width = F64(card_width) / 2.0
+pub const card_half_height = F64(card_height) / 2.0
 
 // A mood is kept this far inside the board, which leaves room for the cues under its card.
 const side_margin = 96
@@ -69,7 +71,7 @@ pub fn offset_in_row(index: Int, count: Int) -> F64 {
 
 // Whether a card could go at a spot without covering another.
 pub fn has_room(design: Design, spot: Spot) -> Bool {
-  design.moods.all((_, mood) => F64(gap(mood.spot, spot)) > card_half_width * 2.0)
+  design.moods.all((_, mood) => gap(mood.spot, spot) > card_width)
 }
 
 // The places that new moods go, in a ring so that arrows between them miss the others.
@@ -77,7 +79,32 @@ const ring = [
   (660, 210), (560, 350), (330, 350), (560, 70), (130, 350), (200, 70), (130, 210), (390, 90),
 ]
 
+// Whether a card may be put here.
+spec fn is_place(spot: Spot) -> Bool {
+  side_margin <= spot.x <= board_width - side_margin
+    and top_margin <= spot.y <= board_height - bottom_margin
+}
+
+// The area that two cards have in common.
+spec fn overlap(a: Spot, b: Spot) -> Int {
+  max(0, card_width - (a.x - b.x).abs()) * max(0, card_height - (a.y - b.y).abs())
+}
+
+spec fn covers_at_most(design: Design, spot: Spot, area: Int) -> Bool {
+  every _, mood in design.moods { overlap(mood.spot, spot) <= area }
+}
+
+// Where a new mood goes.
 pub fn free_spot(design: Design) -> Spot {
+  claim is_place(result)
+
+  // Its card overlaps no other if the board has a place for that, and never hides most of one.
+  claim every spot: Spot {
+    if is_place(spot) and covers_at_most(design, spot, 0) { covers_at_most(design, result, 0) }
+  }
+
+  claim covers_at_most(design, result, card_width * card_height / 2)
+
   spots = ring.map(((x, y)) => Spot { x, y })
   spots.first_where(spot => has_room(design, spot)) else spots[0]
 }
