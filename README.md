@@ -84,6 +84,8 @@ change the robot's mood without a cue, and change verdicts that were already giv
 - With **Mirror** on, when you move an end of a brow, the opposite end moves the same way by the same
   amount. No other end moves. They go as far as you ask, unless one reaches its limit, which stops
   them all.
+- The place that's chosen for **Add a mood** overlaps no other card, if a card could be dragged to any
+  such place. If not, it covers at most half of any other.
 
 ### Where the proofs stop
 
@@ -113,6 +115,8 @@ draw. They count in ticks and steps. So these are only tested.
 - That a pinned robot can be brought back until you remove it. Random sessions in two tabs try this,
   with storage that's sometimes full. A browser has no lock on its storage, so two tabs that pin
   within milliseconds of each other could still lose one.
+- That a new card is drawn at the place that was chosen, at the size that was allowed for, and that no
+  other moves.
 - What's in view together at 1280 by 800 and on a phone, and that no cue is hidden, with up to 48
   arrows.
 - That the last rated crowd that you sent away from a day is one click away, until you bring it back.

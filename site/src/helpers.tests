@@ -68,6 +68,13 @@ pub fn stock_robot() -> Design {
   stock
 }
 
+pub fn moods_at(spots: [(Int, Int)]) -> Design {
+  moods = spots.map(((x, y)) => Mood { name: "Mood", pose: Face {}, spot: Spot { x, y } })
+  var design = Design(moods[0])
+  for mood in moods[1..] { _ = design.add(mood) }
+  design
+}
+
 pub fn install(tab: BrowserTab, robot: Design) { tab.store(:local, "design", json.encode(robot)) }
 
 // Saves that these days' first visitors have all been heard, and no others.

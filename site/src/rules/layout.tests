@@ -27,6 +27,14 @@ test "new moods don't land on each other" {
   }
 }
 
+test overlap {
+  Spot { x: 300, y: 200 }, Spot { x: 300, y: 200 } => 9360
+  Spot { x: 300, y: 200 }, Spot { x: 248, y: 210 } => 4160
+  Spot { x: 300, y: 200 }, Spot { x: 403, y: 111 } => 1
+  Spot { x: 300, y: 200 }, Spot { x: 404, y: 200 } => 0
+  Spot { x: 300, y: 200 }, Spot { x: 100, y: 400 } => 0
+}
+
 test "a point is over a mood as far as the edge of its card" {
   expect mood_under(starter_design(), Point { x: 182.0, y: 255.0 }) == 0
   expect mood_under(starter_design(), Point { x: 183.0, y: 210.0 }) is none

@@ -1,14 +1,5 @@
 import random
-import ../helpers { stock_robot }
-import ./design { Mood, Spot }
-import ./face { Face }
-
-fn moods_at(spots: [(Int, Int)]) -> Design {
-  moods = spots.map(((x, y)) => Mood { name: "Mood", pose: Face {}, spot: Spot { x, y } })
-  var design = Design(moods[0])
-  for mood in moods[1..] { _ = design.add(mood) }
-  design
-}
+import ../helpers { moods_at, stock_robot }
 
 test "every arrow of any design is drawn once, between its own moods" (
   arrows: List<(Exit, MoodId)>,

@@ -1,5 +1,5 @@
-import test_tabs { css, open_tab, wait }
-import ../helpers { install, install_mimic, stock_robot, teach_sorrow }
+import test_tabs { BoundingBox, css, open_tab, wait }
+import ../helpers { install, install_mimic, moods_at, saved_design, stock_robot, teach_sorrow }
 
 with test_tabs
 
@@ -88,4 +88,28 @@ test "with Listening moved down a little, the eighth mood still hides no other" 
   for i, card in cards { expect cards[..i].all(other => not other.overlaps(card)) }
   expect ["Listening", "Delighted", "Sorry"].map(name => tab.attribute("Mood {name}", "transform"))
     == ["translate(130 250)", "translate(390 120)", "translate(660 210)"]
+}
+
+test "a new card takes the board's last gap, or with none covers less than half of any other" {
+  set_time_limit(120s)
+
+  // In the first, a card just fits between the top row's last two. The second has no gap.
+  (third_x, has_gap) = each((608, true), (607, false))
+  spots = [(193, 140), (400, 140), (third_x, 140), (193, 310), (400, 310), (607, 310)]
+  tab = open_tab("/")
+  install(tab, moods_at(spots))
+  before = tab.bounding_boxes(css(".mood-card"))
+  tab.click("Add a mood")
+  cards = tab.bounding_boxes(css(".mood-card"))
+  added = cards[6]
+  most = before.map(card => shared_area(card, added)).max() else panic("there are no cards")
+  expect most <= added.width * added.height / 2.0
+  expect (tab.attribute("Mood New mood", "transform") == "translate(504 66)") == has_gap
+  expect saved_design(tab).moods.values()[..6].map(mood => (mood.spot.x, mood.spot.y)) == spots
+}
+
+fn shared_area(a: BoundingBox, b: BoundingBox) -> F64 {
+  across = min(a.x + a.width, b.x + b.width) - max(a.x, b.x)
+  down = min(a.y + a.height, b.y + b.height) - max(a.y, b.y)
+  max(0.0, across) * max(0.0, down)
 }
