@@ -1,5 +1,5 @@
 import test_tabs { BrowserTab, css, open_blank_tab, wait }
-import ../helpers { heights_of, open_day, saved_design }
+import ../helpers { heights_of, mood_names, open_day, saved_design, teach_sorrow }
 
 with test_tabs
 
@@ -96,4 +96,32 @@ test "the stage stays still for someone who has scrolled back to it, or pressed 
   expect (top_of(tab, ".workshop") > 640.0) and top_of(tab, ".workshop") < 1400.0
   expect top_of(tab, "html") == 0.0
   expect_still_to_the_end(tab, ".scene")
+}
+
+// Taps a place in the window, whatever is there by now.
+fn tap_at(tab: BrowserTab, x: F64, y: F64) {
+  tab.finger_down(css("html"), x, y - top_of(tab, "html"))
+  tab.finger_up()
+}
+
+test "on a phone, two taps on Redo during a story both land on it" {
+  set_time_limit(120s)
+  tab = open_at(390, 800)
+  tab.click("Pin this robot")
+  teach_sorrow(tab)
+  for button in ["Add a mood", "Undo", "Undo", "Mood Listening", "Skip to the end", "Again"] {
+    tab.click(button)
+  }
+
+  tab.hover(css("h1"))
+  tab.scroll_by(css("h1"), 0.0, tab.bounding_box("Redo").y - 400.0)
+  redo = tab.bounding_box("Redo")
+  for _ in 0..2 {
+    tap_at(tab, redo.x + redo.width / 2.0, redo.y + redo.height / 2.0)
+    wait(500ms)
+    expect (tab.bounding_box("Redo").y - redo.y).abs() < 2.0
+  }
+
+  expect mood_names(tab).size == 4 and saved_design(tab).follow(1, :loss) == 2
+  expect tab.is_visible("Pause")
 }
