@@ -1,5 +1,9 @@
+import random
 import test_tabs { BrowserTab, css, open_blank_tab, wait }
-import ../helpers { heights_of, mood_names, open_day, saved_design, teach_sorrow }
+import ../helpers {
+  hear_week, heights_of, install, mood_names, open_day, saved_design, stock_robot, teach_sorrow,
+}
+import ../rules/expression { Expression }
 
 with test_tabs
 
@@ -124,4 +128,75 @@ test "on a phone, two taps on Redo during a story both land on it" {
 
   expect mood_names(tab).size == 4 and saved_design(tab).follow(1, :loss) == 2
   expect tab.is_visible("Pause")
+}
+
+type Edit = pose | brow | arrow | name | start | add | delete | undo | redo | pin | back_to_pinned
+
+// Makes an edit to the selected mood, if it can be made, and returns how far the editor moved.
+fn movement_in(tab: BrowserTab, kind: Edit, look: Expression) -> F64 {
+  control: Text = match kind {
+    :pose => "Pose as {look.name}"
+    :brow => "The left brow's left end"
+    :arrow => "On a loss"
+    :name => "Name of the mood"
+    :start => css(".heading button:first-of-type")
+    :add => "Add a mood"
+    :delete => "Delete"
+    :undo => "Undo"
+    :redo => "Redo"
+    :pin => if tab.is_visible("Unpin") { "Unpin" } else { "Pin this robot" }
+    :back_to_pinned => "Back to pinned"
+  }
+
+  if not tab.is_visible(control) or tab.is_disabled(control) { return 0.0 }
+  tab.hover(control)
+  (board, poser) = (top_of(tab, ".board"), top_of(tab, ".poser svg"))
+  match kind {
+    :brow => for _ in 0..3 { tab.press_in(control, "pagedown") }
+    :arrow => {
+      tab.focus(control)
+      tab.type(
+        control,
+        if tab.texts(css(".exit.unused")).any(it => it.starts_with("a loss")) {
+          "Mending"
+        } else {
+          "stay"
+        },
+      )
+    }
+    :name => tab.type(control, "WWWWWWWWWWWW {Int(look)}")
+    else => tab.tap(control)
+  }
+
+  wait(200ms)
+  board_moved = (top_of(tab, ".board") - board).abs()
+
+  // The pin's own buttons come and go above the brows, and may take a line.
+  if kind == :pin { return board_moved }
+  max(board_moved, (top_of(tab, ".poser svg") - poser).abs())
+}
+
+// At either end of the page, there may be nowhere left to scroll to.
+const screens: List<(Int, Int, F64)> = [
+  (320, 640, 1500.0), (390, 800, 1500.0), (800, 1280, 9000.0), (800, 4000, 0.0),
+  (1100, 1000, 0.0), (1500, 1200, 9000.0),
+]
+
+test "no edit moves the editor, on any screen, whether or not a story is playing" {
+  set_time_limit(180s)
+  (width, height, scroll) = each(screens)
+  var rng = random.new(u64(width + height))
+  tab = open_at(width, height)
+  install(tab, stock_robot())
+  hear_week(tab)
+  tab.click("Pin this robot")
+  for is_playing in [false, true] {
+    if is_playing { tab.click("Play") }
+    tab.hover(css("h1"))
+    tab.scroll_by(css("h1"), 0.0, scroll)
+    for kind in [Edit.pose, :start, :undo, :undo] + rng.sample(Edit.all, Edit.all.size) {
+      look = Expression.all[rng.below(Expression.all.size)]
+      expect movement_in(tab, kind, look) < 2.0
+    }
+  }
 }
