@@ -103,7 +103,8 @@ draw. They count in ticks and steps. So these are only tested.
   stage with a model. Others edit all through a story, read back each word and brow, and compare its
   verdicts, marks and stars with those from the same edits made before Play.
 - That a story leaves the selected mood, a half-typed name and a drag alone, and that the editor stays
-  still on a phone, a tablet and a tall screen.
+  still through a story and through each kind of edit, on phones, tablets and tall screens.
+- That the page goes on responding at the browser's zooms from 25% to 500%, in five windows.
 - All that the page draws and does: the stage, which is read back at every tick of one story, the
   poser's brows, the "Hoped for" band, the replay's rows and how late they say the brows were, which
   visitors a day is rated on, dragging, how many steps a drag or a key asks of a brow, naming,
@@ -180,7 +181,8 @@ draw. They count in ticks and steps. So these are only tested.
   story ends, though the replay's row follows the edit.
 - The story never changes the selected mood, a half-typed name or a drag. While the editor is in view,
   and was the last thing to be pressed or focused, the page scrolls to keep it still as the replay
-  grows.
+  grows or shrinks. It does so for an edit or a pin too, whether or not a story is playing. Where the
+  page can scroll no further, it leaves some blank space until another story is chosen.
 
 ## The week and the pin
 

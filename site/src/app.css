@@ -1,4 +1,5 @@
-.page { max-width: 96rem; margin: 0 auto; padding: 0.75rem 1.25rem 2rem }
+/* It fills the window, so that any room that's added below it can be scrolled into. */
+.page { min-height: 100vh; max-width: 96rem; margin: 0 auto; padding: 0.75rem 1.25rem 2rem }
 
 .masthead { display: flex; flex-wrap: wrap; align-items: center; gap: 0.5rem 1.5rem; margin-bottom: 0.75rem }
 h1 { flex: 1; margin: 0; font-size: 1.6rem; line-height: 1.1 }

@@ -31,6 +31,7 @@ view Page() {
 
   <div
     class="page"
+    style.margin-bottom="{steadying.room_below}px"
     on.keydown={keys.press(event)}
     on.pointerdown={steadying.note_use(browser.event_of(event.handle))}
     on.focusin={steadying.note_use(browser.event_of(event.handle))}
@@ -65,7 +66,9 @@ view Page() {
             if theater.day == :sunday { <Notebook/> }
             <Transcript/>
           </div>
-          <div class="workshop" tabindex="-1"><Workbench/></div>
+          <div class="workshop" style.margin-top="{steadying.room_above}px" tabindex="-1">
+            <Workbench/>
+          </div>
         </div>
       </tabs.Panel>
       <div class="overview"><Week/><EarlierRobots/></div>

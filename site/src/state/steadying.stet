@@ -1,27 +1,46 @@
 // Keeps the editor still for someone who is working in it. On a phone it's under the stage and the
-// replay, which grow as a story plays, and a browser would keep those still instead.
+// replay, which a story or an edit can lengthen, and a browser would keep those still instead.
 import browser
 import page
+import ./pin
 import ./theater
+import ./workshop
 
 const editor = ".workshop"
 
 // Whether the editor was the last thing to be pressed or focused.
 var is_in_use = false
 
+// Blank space above the editor and below the page, for when there's nowhere left to scroll to.
+pub var room_above = 0.0
+pub var room_below = 0.0
+
 pub fn note_use(event: Event?) {
   @is_in_use = event?.target?.as<Element>()?.closest(editor) is not none
 }
 
-// A file's tasks start before the page is drawn, so this measures on both sides of each tick.
+// A file's tasks start before the page is drawn, so this measures on both sides of each change.
 task hold_editor_still {
-  restart on theater.tick
+  restart on theater.tick, workshop.design, pin.robot
 
   if not @is_in_use { return }
   before = page.rect(editor) else return
   if before.y >= F64(Window.size().1) or before.y + before.height <= 0.0 { return }
   await next_draw()
   scroll_editor_to(before.y)
+
+  // Less than a pixel, of the page's or the screen's, is only rounding.
+  still_off = distance_below(before.y)
+  if still_off.abs() * min(window.device_pixel_ratio, 1.0) < 1.0 { return }
+  if still_off < 0.0 { @room_above -= still_off } else { @room_below += still_off }
+  await next_draw()
+  scroll_editor_to(before.y)
+}
+
+task close_up_for_another_story {
+  restart on theater.visitor
+
+  (@room_above, @room_below) = (0.0, 0.0)
 }
 
 // On a wide screen the editor sticks to the top for part of the way, so one scroll may fall short.

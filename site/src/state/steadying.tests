@@ -200,3 +200,23 @@ test "no edit moves the editor, on any screen, whether or not a story is playing
     }
   }
 }
+
+test "the room that kept the editor still at the top of the page goes with the story" {
+  tab = open_at(800, 2400)
+  tab.click("Skip to the end")
+  gap = top_of(tab, ".workshop") - bottom_of_replay(tab)
+  tab.click("Pin this robot")
+  teach_sorrow(tab)
+  tab.scroll_by(css(".count"), 0.0, -5000.0)
+
+  // This takes the pinned robot's face out of two rows.
+  tab.click("Undo")
+  expect top_of(tab, ".workshop") - bottom_of_replay(tab) > gap + 10.0
+  open_day(tab, :tuesday)
+  expect (top_of(tab, ".workshop") - bottom_of_replay(tab) - gap).abs() < 1.0
+}
+
+fn bottom_of_replay(tab: BrowserTab) -> F64 {
+  box = tab.bounding_box(css(".replay"))
+  box.y + box.height
+}

@@ -19,3 +19,8 @@ p { flex: 1 1 20rem; margin: 0; font-size: 0.85rem }
 .gained { color: var(--success) }
 .lost { color: var(--destructive) }
 .buttons { display: flex; flex-wrap: wrap; gap: 0.2rem; margin-inline-start: auto }
+
+/* Here some summaries take two lines, and the brows would move as a drag changed the numbers. */
+@media (max-width: 22rem) {
+  .summary { min-height: 2lh }
+}
