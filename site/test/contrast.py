@@ -3,6 +3,9 @@
 import base64
 import json
 import sys
+from collections import defaultdict
+from itertools import combinations
+from pathlib import Path
 
 sys.dont_write_bytecode = True
 from chromium import Tab, serve_site
@@ -116,9 +119,62 @@ def check_monday(tab, scheme):
         check(set(words), {key[place]}, f"{scheme}: the underlines for {look}")
 
 
+# These edges tell nothing more. One is a rule under the visitors, and a menu also says "stay".
+DECORATED = {"div in section.panel", "select in label.exit"}
+
+
+def edging_of(element):
+    return repr((element["lines"], element["shadow"]))
+
+
+def look_of(element):
+    own_fill = element["fill"] != element["behind"] and element["fill"]
+    return repr((element["ink"], own_fill, element["shape"], edging_of(element)))
+
+
+def is_readable(element):
+    return element["ink"] is not None and contrast(element["ink"], element["fill"]) >= 3
+
+
+def check_every_element(tab, scheme):
+    """Forcing colors hides no text and no shape, and makes no two things of a kind look alike."""
+    script = Path(__file__).with_name("looks.js").read_text()
+    set_colors(tab, scheme, is_forced=False)
+    ordinary = tab.run(script)
+    set_colors(tab, scheme, is_forced=True)
+    forced = tab.run(script)
+    assert len(ordinary) == len(forced) > 100
+
+    looks = defaultdict(set)
+    for before, after in zip(ordinary, forced):
+        name = f"{scheme}: {before['name']} in {before['parent']}"
+        if is_readable(before) and not is_readable(after):
+            failures.append(f"{name} can't be read")
+        if before["isEmpty"] and before["fill"] != before["behind"]:
+            if after["fill"] == after["behind"] and not after["lines"]:
+                failures.append(f"{name} has vanished")
+
+        # Things with different words may lose their own colors, but not an underline or a bar.
+        kind = f"{before['tag']} in {before['parent']}"
+        looks[kind, before["content"]].add((look_of(before), look_of(after)))
+        if kind not in DECORATED:
+            looks[kind, None].add((edging_of(before), edging_of(after)))
+
+    for (kind, _), pairs in looks.items():
+        if any(a[0] != b[0] and a[1] == b[1] for a, b in combinations(pairs, 2)):
+            failures.append(f"{scheme}: two of {kind} have come to look alike")
+
+
 # The window is tall enough for the whole page.
 with Tab(serve_site(), 1280, 2000) as tab:
+    for scheme in ["light", "dark"]:
+        check_every_element(tab, scheme)
     pin_and_teach_for_a_whole_week(tab)
     for scheme in ["light", "dark"]:
+        choose_day(tab, 0)
         check_monday(tab, scheme)
-sys.exit("\n".join(failures) or 0)
+        for day in range(7):
+            choose_day(tab, day)
+            tab.click("Go to sentence 2")
+            check_every_element(tab, scheme)
+sys.exit("\n".join(dict.fromkeys(failures)) or 0)
