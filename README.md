@@ -8,6 +8,7 @@ It's written in Stet, whose pages are experimental. It has been tried only in Ch
 
     stet run --watch    # serves it at http://127.0.0.1:8080, and needs Node 22.15 or later
     stet test           # runs the tests
+    stet test --scripts # also tries the browser's zoom and high contrast, and needs Python 3
     stet prove          # proves the claims
     stet release        # writes the site to site/dist
 
@@ -104,6 +105,7 @@ draw. They count in ticks and steps. So these are only tested.
   verdicts, marks and stars with those from the same edits made before Play.
 - That a story leaves the selected mood, a half-typed name and a drag alone, and that the editor stays
   still through a story and through each kind of edit, on phones, tablets and tall screens.
+- That forced colors, light or dark, hide no text, star, flag, meter or underline. They're emulated.
 - That the page goes on responding at the browser's zooms from 25% to 500%, in five windows.
 - All that the page draws and does: the stage, which is read back at every tick of one story, the
   poser's brows, the "Hoped for" band, the replay's rows and how late they say the brows were, which
@@ -160,6 +162,8 @@ draw. They count in ticks and steps. So these are only tested.
   The crowd that it sends away is kept if it was heard out, and otherwise the day keeps none.
 - A cue keeps clear of every mood's tray, so selecting a mood moves none. One that has no room on its
   arrow goes beside it, on a dotted tether. A name that's too wide for its card takes two lines.
+- In high contrast, a star that isn't earned is hollow, and faint if the day isn't rated. The drawings
+  and the replay's underlines keep their own colors.
 - As soon as a name's field is blank, or has only spaces, the mood gets back the name that it had when
   the field was entered. The field shows that name once it's left.
 - A drag, a renaming or a run of arrow keys is one step of Undo. One that ends with the robot as it
@@ -214,6 +218,8 @@ draw. They count in ticks and steps. So these are only tested.
 | stories/ | The topics, the plots for each day, and the visitors that are made from them |
 | state/ | What the page remembers, and the only code that changes it |
 | views/, art/ | The panels, and the drawings in them |
+
+The scripts in site/test drive the built site in Chromium, for the settings that a page test can't change.
 
 It uses Stet's look, icons, tabs, dialog, toasts, tooltips, shortcuts, list_keys and extra/undo. It
 leaves out extra/data_table, since the replay, the week, its slow turns and the earlier robots are

@@ -119,8 +119,9 @@ def check_monday(tab, scheme):
         check(set(words), {key[place]}, f"{scheme}: the underlines for {look}")
 
 
-# These edges tell nothing more. One is a rule under the visitors, and a menu also says "stay".
-DECORATED = {"div in section.panel", "select in label.exit"}
+# These may look alike. The first differ by a rule between two parts of a panel, an unused menu says
+# "stay", and a meter is beside the name of its look.
+TOLD_OTHERWISE = {"div in section.panel", "select in label.exit", "span in span.meter"}
 
 
 def edging_of(element):
@@ -156,8 +157,8 @@ def check_every_element(tab, scheme):
 
         # Things with different words may lose their own colors, but not an underline or a bar.
         kind = f"{before['tag']} in {before['parent']}"
-        looks[kind, before["content"]].add((look_of(before), look_of(after)))
-        if kind not in DECORATED:
+        if kind not in TOLD_OTHERWISE:
+            looks[kind, before["content"]].add((look_of(before), look_of(after)))
             looks[kind, None].add((edging_of(before), edging_of(after)))
 
     for (kind, _), pairs in looks.items():

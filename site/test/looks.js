@@ -33,7 +33,7 @@
       behind: paint(layers.slice(0, -1)),
       lines,
       shadow: style.boxShadow,
-      shape: [style.opacity, style.fontWeight, style.clipPath, style.webkitTextStrokeWidth],
+      shape: [style.opacity, style.fontWeight, style.clipPath, style.visibility],
     };
   };
 

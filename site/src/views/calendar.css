@@ -25,3 +25,12 @@ p { margin: 0 }
   .report { flex: 1 1 11rem; min-width: 0 }
   .report .stars { font-size: 1.15rem }
 }
+
+/* With one color to draw in, a star that isn't earned is hollow. */
+@media (forced-colors: active) {
+  .days :global([role=tab][aria-selected=true]) { border-color: Highlight; background: Highlight }
+  .day-off, .stars, .earned { color: inherit }
+  .stars :not(.earned) { position: relative; visibility: hidden }
+  .stars :not(.earned)::before { content: "☆"; position: absolute; visibility: visible }
+  .unrated { opacity: 0.45 }
+}

@@ -35,3 +35,9 @@ legend { margin: 0 0 0.3rem; padding: 0; color: var(--muted-foreground); font-si
 @media (pointer: coarse) {
   .look button, .exit select { height: 2.3rem }
 }
+
+@media (forced-colors: active) {
+  .meter { forced-color-adjust: none; background: Canvas; outline: 1px solid CanvasText }
+  .fill { background: Highlight }
+  .mark { background: CanvasText; outline: 1px solid Canvas }
+}

@@ -11,3 +11,8 @@
 
 .farewell { display: flex; flex-wrap: wrap; align-items: center; justify-content: center; gap: 0.2rem 0.9rem }
 .farewell button { font: 600 0.9rem var(--font-sans) }
+
+/* The chosen visitor is highlighted, and has to be written in the color that goes with that. */
+@media (forced-colors: active) {
+  .standing, .standing[data-verdict] { color: inherit }
+}

@@ -48,3 +48,10 @@ button svg { width: 4.1rem; height: auto }
   .moment { scroll-margin-bottom: 6rem }
   ol:has(li + li + li) { padding-bottom: 6rem }
 }
+
+/* An underline keeps its color, which is all that it has to tell. Its word doesn't. */
+@media (forced-colors: active) {
+  .spoken, .key li { forced-color-adjust: none; color: CanvasText }
+  .spoken > :global(*) { forced-color-adjust: auto }
+  .current { outline: 3px solid Highlight; outline-offset: -3px }
+}

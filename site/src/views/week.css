@@ -70,3 +70,7 @@ li { margin: 0 }
   .workday { grid-template-columns: 2.4rem minmax(0, 1fr); align-items: start }
   .caller { grid-column: 2 }
 }
+
+@media (forced-colors: active) {
+  .flag { forced-color-adjust: none; background: CanvasText }
+}
