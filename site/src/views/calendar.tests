@@ -27,3 +27,26 @@ test "a one-star day that's short of 70% and has hurt someone asks for both" wit
     expect tab.texts(css(".report p > *")).join(" ") == rating
   }
 }
+
+// The rule for stars, as How to play gives it.
+fn stars_at(percent: Int, is_anyone_hurt: Bool) -> Stars {
+  if percent < 50 { return 0 }
+  if percent < 70 or is_anyone_hurt { return 1 }
+  if percent < 90 { 2 } else { 3 }
+}
+
+test "doing just what the next goal says earns another star, and takes all that it says" {
+  for sympathy in 0..=100 {
+    for hurts in 0..=2 {
+      stars = stars_at(sympathy, hurts > 0)
+      if stars == 3 { continue }
+      goal = next_goal(Report { sympathy, stars, hurts }, stars)
+      mark = goal.words().list().filter_map(word => word.cut('%').0.to_int()).first()
+      (percent, is_anyone_hurt) =
+        (mark else sympathy, hurts > 0 and not goal.contains("hurt nobody"))
+      expect stars_at(percent, is_anyone_hurt) > stars
+      expect mark is none or stars_at(percent - 1, is_anyone_hurt) == stars and percent > sympathy
+      expect not goal.contains("hurt nobody") or stars_at(percent, hurts > 0) == stars
+    }
+  }
+}
