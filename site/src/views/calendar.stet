@@ -80,6 +80,7 @@ fn next_goal(report: Report, total_stars: Int) -> Text {
   }
 
   mark = star_marks.get(report.stars) else return "Full marks. Keep them all week!"
-  if report.stars > 0 and report.hurts > 0 { return "For another star, hurt nobody." }
-  "The next star is at {mark}%."
+  if report.stars == 0 or report.hurts == 0 { return "The next star is at {mark}%." }
+  if report.sympathy < mark { return "For another star, reach {mark}% and hurt nobody." }
+  "For another star, hurt nobody."
 }
