@@ -1,4 +1,5 @@
 import test_tabs { BrowserTab, css, open_tab, wait }
+import ../helpers { teach_sorrow }
 
 with test_tabs
 
@@ -70,4 +71,21 @@ test "the list of words says which losses always grieve" {
     css(".notebook details"),
     "These losses always leave a visitor grieving: died, dead, funeral, buried, sad.",
   )
+}
+
+test "a dash that has no space after it gets none, and the cue before it is heard as ever" {
+  tab = open_sunday()
+  teach_sorrow(tab)
+  tab.click("Mood Listening")
+  tab.type("On a loss", "Sorry")
+  tab.type(field, "Granny died—it was sudden.")
+  expect tab.texts(css(".sentence")) == ["Granny died—it was sudden."]
+  expect tab.texts(css(".sentence b")) == ["died—"] and tab.texts(css(".verdict")) == ["Nearly"]
+  expect tab.count(css(".sentence b .cue-icon[data-tone=loss]")) == 1
+
+  tab.click("Play")
+  wait(3680ms)
+  expect tab.texts(css(".caption")) == ["Granny died—it was sudden."] and tab.is_visible("Pause")
+  wait(40ms)
+  expect tab.is_visible("Again")
 }
