@@ -89,3 +89,19 @@ test "a dash that has no space after it gets none, and the cue before it is hear
   wait(40ms)
   expect tab.is_visible("Again")
 }
+
+test "whatever comes between two words, cues or not, the stage and the replay show it as written" {
+  set_time_limit(120s)
+  marks = `-'’.,;:!?/&*_()[]"“”«»–—…🙁`.chars.list().map(mark => "{mark}")
+  sentences = (marks + ["...", "?!", "”—“", ", ", " — ", " ("])
+    .map(mark => ["died", "so", "it", "won", "but"].join(mark) + " {mark}ha{mark} 3{mark}5")
+    .map(sentence => sentence.words().list().join(" "))
+  tab = open_sunday()
+  tab.type(field, "")
+  tab.paste(field, sentences.join("\n"))
+  expect tab.texts(css(".sentence")) == sentences
+  for i, sentence in sentences {
+    tab.click("Go to sentence {i + 1}")
+    expect tab.texts(css(".caption")) == [sentence]
+  }
+}
