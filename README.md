@@ -94,7 +94,7 @@ They begin with a design and a list of sentences, and end with the values that t
 draw. They count in ticks and steps. So these are only tested.
 
 - Which words are cues, which losses are grave, and how Sunday's text is split into sentences and
-  words.
+  words, and shown again with its spaces where they were written.
 - How strong each expression is in a face, and the game's numbers: 25 ticks a second, eight seconds
   for a sweep, the delay before a glance, and the marks for a convincing face and for stars.
 - Which kind of grief or anger a visitor feels, and whether a face that neither touches nor hurts
@@ -142,7 +142,7 @@ draw. They count in ticks and steps. So these are only tested.
 
 - There are six cues, six expressions and at most eight moods. A full sweep of a brow takes eight
   seconds. A cue is a word from a short list, and is heard as the word ends. Any punctuation ends a
-  word, apart from a single hyphen or apostrophe.
+  word, apart from a single hyphen or apostrophe, and no space is shown after it unless one was written.
 - The robot meets each visitor in its starting mood, with that pose already on its face.
 - A visitor looks up 0.6 seconds after each sentence, and goes by every cue so far. Good news and
   jokes don't lift grief until there has been a pause. After a complaint, good news galls and a loss

@@ -9,7 +9,11 @@ pub type Hair = bun | curls | bob | tufts | cap | quiff
 
 // `skin`, `hair_color` and `coat` each pick one of `shades` colors in the style sheet.
 pub data Looks { hair: Hair, skin: Int, hair_color: Int, coat: Int, has_glasses: Bool }
-pub data Visitor { name: Text, looks: Looks, script: Script }
+
+// `run_on` has the line and the place of each word that was written with no space after it.
+pub data Visitor { name: Text, looks: Looks, script: Script, run_on: Set<(Int, Int)> = Set() }
+
+pub fn Visitor.has_space_after(self, line: Int, word: Int) -> Bool { not @run_on.has((line, word)) }
 
 // Everyone meets the same visitors first, and this seed opens with a funeral.
 pub const first_seed: u32 = 2
@@ -45,9 +49,21 @@ pub const sample_story = """
 // Someone to tell the player's own story, which has a sentence on each line.
 pub fn stand_in(story: Str) -> Visitor {
   lines = story.lines().filter(line => not line.is_blank()).map(with_plain_spaces)
-  sentences = lines.map(line => line.words().list().map(with_cues_apart).join(" "))
+  var sentences = List<Text>(), run_on = Set<(Int, Int)>()
+  for i, line in lines {
+    var words = List<Text>()
+    for written in line.words() {
+      for j, word in split_at_cues(written) {
+        if j > 0 { _ = run_on.add((i, words.size - 1)) }
+        words.push(word)
+      }
+    }
+
+    sentences.push(words.join(" "))
+  }
+
   looks = Looks { hair: :curls, skin: 2, hair_color: 1, coat: 0, has_glasses: true }
-  Visitor { name: "Your stand-in", looks, script: Script(sentences) }
+  Visitor { name: "Your stand-in", looks, script: Script(sentences), run_on }
 }
 
 // Pasted text often has other kinds of space, which would join a cue to the word beside it.
@@ -63,8 +79,9 @@ fn with_plain_spaces(line: Str) -> Text {
 // The hyphens and apostrophes. One of these by itself doesn't end a word.
 const joiners: List<Text> = ["-", "\u{2010}", "\u{2011}", "\u{ad}", "'", "’"]
 
-// Puts a space in "died—it", so that the cue is heard. Text with no cue, like "3.5", stays whole.
-fn with_cues_apart(written: Str) -> Text {
+// Makes two words of "died—it", so that the cue is heard. Text with no cue, like "3.5", stays
+// whole.
+fn split_at_cues(written: Str) -> List<Text> {
   var words = List<Text>(), word = "", punctuation = ""
   for char in written.chars {
     if not is_in_word(char) {
@@ -79,7 +96,7 @@ fn with_cues_apart(written: Str) -> Text {
   }
 
   words.push(word)
-  if words.any(it => recognize(it) is not none) { words.join(" ") } else { written }
+  if words.any(it => recognize(it) is not none) { words } else { [Text(written)] }
 }
 
 fn any_looks(edit rng: Rng) -> Looks {

@@ -31,7 +31,7 @@ pub view Vocabulary() {
 pub view MarkedWord(word: Word) {
   match word.cue {
     some(:pause) => <i><CueIcon cue={:pause}/>" (a long pause)"</i>
-    some(cue) => <b><CueIcon cue={cue}/>" {word.text}"</b>
+    some(cue) => <b class="cue-word"><CueIcon cue={cue}/>"{word.text}"</b>
     none => "{word.text}"
   }
 }

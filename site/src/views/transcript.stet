@@ -75,7 +75,9 @@ view Row(index: Size) {
     </button>
     <div>
       <p class="sentence">
-        for i, word in line.words key i { <SpokenWord word={word}/> }
+        for i, word in line.words key i {
+          <SpokenWord word={word} has_space={theater.visitor.has_space_after(index, i)}/>
+        }
       </p>
       <p class="reading">
         "{theater.visitor.name} was {glance.feeling.label}, and the robot looked " <b>{seen}</b>"."
@@ -100,13 +102,13 @@ view PinnedGlance(glance: Glance) {
   </p>
 }
 
-view SpokenWord(word: Word) {
+view SpokenWord(word: Word, has_space: Bool) {
   frame = theater.visit.frames.get(word.ends) else return
   reading = read_face(frame.face)
 
   <span class="spoken" class.faint={reading.is_faint()} data-tone={reading.expression}>
     <MarkedWord word={word}/>
-    " "
+    if has_space { " " }
   </span>
 }
 
