@@ -110,7 +110,8 @@ draw. They count in ticks and steps. So these are only tested.
 - All that the page draws and does: the stage, which is read back at every tick of one story, the
   poser's brows, the "Hoped for" band, the replay's rows and how late they say the brows were, which
   visitors a day is rated on, dragging, how many steps a drag or a key asks of a brow, naming,
-  undo, saving, sharing and keeping earlier robots.
+  undo, saving, sharing and keeping earlier robots. Random sessions compare Undo and Redo with a list
+  of robots, through each kind of change that comes to nothing.
 - Which stories the week is given, and their order, and so that it gives away nothing of one that
   hasn't been heard out. Also which days count toward the stars of a pinned or earlier robot, and
   where a mark or a slow turn leads. For random robots and crowds, the tests compare every mark, flag,
@@ -142,7 +143,7 @@ draw. They count in ticks and steps. So these are only tested.
 
 - There are six cues, six expressions and at most eight moods. A full sweep of a brow takes eight
   seconds. A cue is a word from a short list, and is heard as the word ends. Any punctuation ends a
-  word, apart from a single hyphen or apostrophe, and no space is shown after it unless one was written.
+  word, apart from a single hyphen or apostrophe. No space is shown after it unless one was written.
 - The robot meets each visitor in its starting mood, with that pose already on its face.
 - A visitor looks up 0.6 seconds after each sentence, and goes by every cue so far. Good news and
   jokes don't lift grief until there has been a pause. After a complaint, good news galls and a loss
@@ -210,6 +211,19 @@ draw. They count in ticks and steps. So these are only tested.
 - Dragging a brow changes the design at every step, so the week follows it. A cue that's being carried
   changes nothing until it's let go.
 
+## Limits
+
+- A cue word with *'s* on it isn't a cue. Only ' and ’ are apostrophes, and ". . ." and "...." aren't
+  pauses.
+- Sunday's story holds 1,500 characters, and the rest is cut off.
+- Cards that you put very close together can hide the arrow between them, or catch a cue that you're
+  putting back. Moving them apart cures it.
+- Keeping the editor still can take the stage off the screen. A phone's board doesn't scroll to a new
+  mood.
+- Earlier robots that differ only in a pose can have rows that read alike. Pinning doesn't end a step
+  of Undo.
+- Reset and Pin need the browser's storage.
+
 ## The code
 
 | In site/src | |
@@ -219,7 +233,7 @@ draw. They count in ticks and steps. So these are only tested.
 | state/ | What the page remembers, and the only code that changes it |
 | views/, art/ | The panels, and the drawings in them |
 
-The scripts in site/test drive the built site in Chromium, for the settings that a page test can't change.
+The scripts in site/test drive the built site in Chromium, for what a page test can't set.
 
 It uses Stet's look, icons, tabs, dialog, toasts, tooltips, shortcuts, list_keys and extra/undo. It
 leaves out extra/data_table, since the replay, the week, its slow turns and the earlier robots are

@@ -1,5 +1,8 @@
 # Reviews
 
+Bugs 1 to 5 have since been fixed. The owner has kept bug 6, and all that was left for them to decide,
+as the limits that README.md lists.
+
 ## 2027-01-09, at 46e8045
 
 The built site was driven in headless Chromium, on a real clock, with a mouse, keys and touch. Each
