@@ -119,11 +119,6 @@ fn least_crowded_place(design: Design) -> Spot {
   var best = Spot { x: side_margin, y: top_margin }
   var least = crowding(design, best)
   for x in side_margin..=board_width - side_margin {
-    invariant is_place(best) and least == crowding(design, best)
-    invariant every spot: Spot {
-      if is_place(spot) and spot.x < x { least <= crowding(design, spot) }
-    }
-
     for y in top_margin..=board_height - bottom_margin {
       invariant is_place(best) and least == crowding(design, best)
       invariant every spot: Spot {
