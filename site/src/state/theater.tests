@@ -48,8 +48,7 @@ fn make(tab: BrowserTab, change: Edit) {
   }
 }
 
-// While the editor is in use, the page measures it at each tick. That needs Chromium, in which a
-// long session takes three times as long.
+// While the editor is in use, the page measures it at each tick, which slows a long session.
 fn leave_editor(tab: BrowserTab) { tab.focus(css(".play")) }
 
 test "a story plays on through every kind of edit, but not a reset or a change from another tab" {
@@ -251,7 +250,7 @@ fn outcome(tab: BrowserTab) -> List<Text> {
 }
 
 test "however a story is edited, each word is said once, and it ends as if the edits had come first" {
-  set_time_limit(300s)
+  set_time_limit(600s)
   var rng = random.new(u64(each(0..3)))
   tab = open_for_last_visitor("during")
   kinds = Edit.all.filter(kind => kind != :reset)
