@@ -1,5 +1,6 @@
 import test_tabs { BoundingBox, BrowserTab, css, open_blank_tab, open_tab, role, wait }
-import ./helpers { brow_ends, hear_week, install, stock_robot, summary_shown, teach_sorrow }
+import ./helpers { brow_ends, hear_week, install, summary_shown, teach_sorrow }
+import ./helpers/robots { stock_robot }
 
 with test_tabs
 

@@ -1,10 +1,10 @@
-fn named(name: Name) -> Mood { Mood { name, pose: Face {}, spot: Spot { x: 0, y: 0 } } }
+import ../helpers/robots { mood_with, robot_of }
+
+fn named(name: Name) -> Mood { mood_with(Face {}, name: name) }
 
 // Calm goes to Glad at good news, Glad to Sad at a loss, and Sad back to Calm at a pause.
 fn triangle() -> Design {
-  var design = Design(named("Calm"))
-  _ = design.add(named("Glad"))
-  _ = design.add(named("Sad"))
+  var design = robot_of([named("Calm"), named("Glad"), named("Sad")])
   design.connect(Exit { from: 0, cue: :good_news }, 1)
   design.connect(Exit { from: 1, cue: :loss }, 2)
   design.connect(Exit { from: 2, cue: :pause }, 0)

@@ -1,6 +1,4 @@
-fn all_at(height: face.Height) -> Face {
-  Face { left: brow(height, height), middle: brow(height, height), right: brow(height, height) }
-}
+import ../helpers/robots { all_at, face_of }
 
 test "each stock pose is read as its own expression, and convincingly" {
   expression = each(Expression.all)
@@ -26,12 +24,7 @@ test "the strongest expression wins, and the first wins a tie" {
 
 // How delighted, sorry, concerned, amused and outraged a face is, given its heights from the left.
 fn strengths(heights: [face.Height]) -> Text {
-  shown = Face {
-    left: brow(heights[0], heights[1]),
-    middle: brow(heights[2], heights[3]),
-    right: brow(heights[4], heights[5]),
-  }
-
+  shown = face_of(heights)
   Expression.all[1..].map(expression => "{strength_of(expression, shown)}").join(" ")
 }
 

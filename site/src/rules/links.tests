@@ -1,5 +1,5 @@
 import random
-import ../helpers { moods_at, stock_robot }
+import ../helpers/robots { moods_at, stock_robot }
 
 test "every arrow of any design is drawn once, between its own moods" (
   arrows: List<(Exit, MoodId)>,

@@ -1,4 +1,5 @@
-import ./design { Mood, Spot }
+import ../helpers/robots { mood_with }
+import ./design
 import ./face { Face }
 import ./starter { starter_design }
 
@@ -8,7 +9,7 @@ test "a stock pose replaces each name that a new mood is given, and no other" (e
     name = name_for_new_mood(design)
     expect name_after_posing(design, name, :sorry) == "Sorry"
     given.push(name)
-    _ = design.add(Mood { name, pose: Face {}, spot: Spot { x: 0, y: 0 } })
+    _ = design.add(mood_with(Face {}, name: name))
   }
 
   // Only a space and a number could have come from the page.

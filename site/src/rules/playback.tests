@@ -1,18 +1,10 @@
-import ./design { Design, Mood, Spot }
-import ./face { Brow, Height }
+import ../helpers/robots { all_at, robot_posed }
+import ./face
 import ./script { Script }
-
-fn level(height: Height) -> Face {
-  brow = Brow { left: height, right: height }
-  Face { left: brow, middle: brow, right: brow }
-}
 
 // A robot that holds one pose hears this. The glances are at ticks 21 and 83, and the end is
 // at 123.
-fn visit_with(pose: Face) -> Visit {
-  robot = Design(Mood { name: "Still", pose, spot: Spot { x: 0, y: 0 } })
-  Visit(robot, Script(["Won", "Died"]))
-}
+fn visit_with(pose: Face) -> Visit { Visit(robot_posed([pose]), Script(["Won", "Died"])) }
 
 // The scenes to the end of the story, if the pose is changed at a tick.
 fn scenes_after_edit(from: Face, to: Face, tick: Size) -> List<Scene> {
@@ -30,18 +22,18 @@ fn ticks_waited_at(scenes: [Scene]) -> List<Int> {
 }
 
 test "brows that can catch up by the next glance don't hold up the story" {
-  scenes = scenes_after_edit(level(0), level(20), 1)
+  scenes = scenes_after_edit(all_at(0), all_at(20), 1)
   expect ticks_waited_at(scenes).is_empty() and scenes.size == 123
-  expect scenes[19].face == level(19) and scenes[20].face == level(20) and scenes[20].tick == 21
+  expect scenes[19].face == all_at(19) and scenes[20].face == all_at(20) and scenes[20].tick == 21
 }
 
 test "a glance waits for just as long as the brows need" {
-  expect ticks_waited_at(scenes_after_edit(level(0), level(21), 1)) == [20]
-  expect ticks_waited_at(scenes_after_edit(level(-100), level(100), 20)) == List.filled(199, 20)
+  expect ticks_waited_at(scenes_after_edit(all_at(0), all_at(21), 1)) == [20]
+  expect ticks_waited_at(scenes_after_edit(all_at(-100), all_at(100), 20)) == List.filled(199, 20)
 }
 
 test "a visitor who has looked up keeps their reaction, and judges the new face next time" {
-  scenes = scenes_after_edit(level(100), level(0), 21)
+  scenes = scenes_after_edit(all_at(100), all_at(0), 21)
   for scene in scenes {
     expect scene.reaction?.verdict == match scene.tick {
       21..=61 => some(:touched)
@@ -52,7 +44,7 @@ test "a visitor who has looked up keeps their reaction, and judges the new face 
 }
 
 test "after the last glance, the end waits for the brows, and then has the new verdict" {
-  scenes = scenes_after_edit(level(100), level(0), 90)
+  scenes = scenes_after_edit(all_at(100), all_at(0), 90)
   expect ticks_waited_at(scenes) == List.filled(67, 122)
   expect scenes[scenes.size - 2].reaction?.verdict == :hurt
   expect scenes[scenes.size - 1].reaction?.verdict == :puzzled

@@ -1,4 +1,4 @@
-import ./design { Mood, Spot }
+import ../helpers/robots { robot_posed }
 import ./expression { Expression }
 
 fn mostly_touched(touched: Size, others: [Verdict]) -> List<Verdict> {
@@ -26,8 +26,7 @@ test "one hurt visitor holds a fine day to one star" {
 }
 
 test "a day's rating counts every visitor, and one hurt glance among them costs two stars" {
-  spot = Spot { x: 0, y: 0 }
-  beaming = Design(Mood { name: "Glad", pose: Expression.delighted.stock_pose(), spot })
+  beaming = robot_posed([Expression.delighted.stock_pose()])
   var scripts = List.filled(3, Script(List.filled(10, Text("Hooray!"))))
   expect rate(beaming, scripts) == Report { sympathy: 100, stars: 3, hurts: 0 }
 

@@ -1,19 +1,10 @@
-import ./design { Mood, Spot }
-import ./face { Brow, Face, Height }
-
-fn raised_to(height: Height) -> Mood {
-  brow = Brow { left: height, right: height }
-  Mood {
-    name: "Mood",
-    pose: Face { left: brow, middle: brow, right: brow },
-    spot: Spot { x: 0, y: 0 },
-  }
-}
+import ../helpers/robots { all_at, mood_with, robot_posed }
+import ./design
+import ./face { Height }
 
 // It starts at rest, and raises its brows at good news or a joke.
 fn riser(height: Height) -> Design {
-  var design = Design(raised_to(0))
-  _ = design.add(raised_to(height))
+  var design = robot_posed([all_at(0), all_at(height)])
   design.connect(Exit { from: 0, cue: :good_news }, 1)
   design.connect(Exit { from: 0, cue: :joke }, 1)
   design
@@ -50,7 +41,7 @@ test "each kind of fault is told from the others" {
 
 test "late brows come from the mood that was left last, however briefly or long ago it was held" {
   var design = riser(60)
-  _ = design.add(raised_to(-100))
+  _ = design.add(mood_with(all_at(-100)))
   design.connect(Exit { from: 1, cue: :warning }, 2)
   design.connect(Exit { from: 2, cue: :good_news }, 1)
   expect last_fault(design, ["Won", "Yes.", "But in the end, we won."]) is some(:late(_, 2))
@@ -68,13 +59,12 @@ test "a robot that missed the loss isn't told to look sorry at good news, a joke
 test "a robot with no arrows is told of the missing one for every word of every other cue" {
   cue = each(Cue.all.filter(it => it != :pause))
   for word in cue.words.words() {
-    expect last_fault(Design(raised_to(0)), [word]) == :no_arrow(cue)
+    expect last_fault(robot_posed([all_at(0)]), [word]) == :no_arrow(cue)
   }
 }
 
 test "no arrow is named for a visitor who was touched by a look that lingered" {
-  var design = Design(raised_to(100))
-  _ = design.add(raised_to(0))
+  var design = robot_posed([all_at(100), all_at(0)])
   design.connect(Exit { from: 0, cue: :warning }, 1)
   expect last_fault(design, ["But we won."]) is none
   expect last_fault(design, ["But in the end, we won."]) == :no_arrow(:good_news)

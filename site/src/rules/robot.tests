@@ -1,16 +1,9 @@
-import ./design { Mood, Spot }
-import ./face { Brow }
-
-fn with_middle_at(height: face.Height) -> Mood {
-  pose = Face { middle: Brow { left: height, right: height } }
-  Mood { name: "Mood", pose, spot: Spot { x: 0, y: 0 } }
-}
+import ../helpers/robots { face_of, robot_posed }
+import ./design
 
 // Good news leads from mood 0 to 1, and from 1 to 2. A loss leads from 1 back to 0.
 fn ladder() -> Design {
-  var design = Design(with_middle_at(10))
-  _ = design.add(with_middle_at(13))
-  _ = design.add(with_middle_at(-100))
+  var design = robot_posed([10, 13, -100].map(middle => face_of([0, 0, middle, middle, 0, 0])))
   design.connect(Exit { from: 0, cue: :good_news }, 1)
   design.connect(Exit { from: 1, cue: :good_news }, 2)
   design.connect(Exit { from: 1, cue: :loss }, 0)

@@ -1,15 +1,11 @@
-import ./design { Exit, Mood, Spot }
+import ../helpers/robots { robot_posed }
 import ./cue
+import ./design { Exit }
 import ./expression { Expression }
-
-fn stock(expression: Expression) -> Mood {
-  Mood { name: "Mood", pose: expression.stock_pose(), spot: Spot { x: 0, y: 0 } }
-}
 
 // It starts out delighted, and turns sorry at a loss.
 fn optimist() -> Design {
-  var design = Design(stock(:delighted))
-  _ = design.add(stock(:sorry))
+  var design = robot_posed([Expression.delighted.stock_pose(), Expression.sorry.stock_pose()])
   design.connect(Exit { from: 0, cue: :loss }, 1)
   design
 }
@@ -49,7 +45,7 @@ test "how a story ends doesn't change how its beginning was judged" (
 test "a story with no sentences has no glances" { expect verdicts([]).is_empty() }
 
 test "a loss isn't forgotten because another cue follows it in the same sentence" {
-  beaming = Design(stock(:delighted))
+  beaming = robot_posed([Expression.delighted.stock_pose()])
   ending = each<Text>(
     "Then Granny died ...",
     "She died, but it was peaceful.",
@@ -75,7 +71,7 @@ test "whatever came before a grave word, a cheerful face hurts from then until a
   before: List<Said>,
   after: List<Said>,
 ) {
-  cheerful = Design(stock(each<Expression>(:delighted, :amused)))
+  cheerful = robot_posed([each<Expression>(:delighted, :amused).stock_pose()])
   (opening, ending) = (written(before), written(after.filter(said => said.cue != :pause)))
   for word in ["died", "Dead.", "“funeral”", "BURIED!", "sad,"] {
     judged =

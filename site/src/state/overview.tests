@@ -1,7 +1,8 @@
 // These compare the week with the replay, both as the page shows them.
 import random { Rng }
 import test_tabs { BrowserTab, css, open_tab }
-import ../helpers { install, open_day, slow_turns_shown, stock_robot, summary_shown, week_shown }
+import ../helpers { install, open_day, slow_turns_shown, summary_shown, week_shown }
+import ../helpers/robots { stock_robot }
 import ../rules/cue { Cue }
 import ../rules/design { Design, Exit, Mood }
 import ../rules/face

@@ -1,5 +1,6 @@
 import test_tabs { css, open_tab }
-import ../helpers { install_mimic, mood_names, teach_sorrow }
+import ../helpers { install, mood_names, teach_sorrow }
+import ../helpers/robots { mimic_robot }
 import ../rules/starter { starter_design }
 
 with test_tabs
@@ -51,7 +52,8 @@ test "a link that has been made to break a rule is refused" {
 
 test "a link carries the whole robot, and nothing is saved unless the friend says yes" {
   tab = open_tab("/", browser: "sender")
-  sent = install_mimic(tab)
+  sent = mimic_robot()
+  install(tab, sent)
   tab.click("Share")
   friend = open_tab("/#{tab.copied()?.cut('#').1 else ""}")
   expect friend.stored(:local, "design") is none

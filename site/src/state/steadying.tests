@@ -1,8 +1,7 @@
 import random
 import test_tabs { BrowserTab, css, open_blank_tab, wait }
-import ../helpers {
-  hear_week, heights_of, install, mood_names, open_day, saved_design, stock_robot, teach_sorrow,
-}
+import ../helpers { hear_week, install, mood_names, open_day, saved_design, teach_sorrow }
+import ../helpers/robots { heights_of, stock_robot }
 import ../rules/expression { Expression }
 
 with test_tabs

@@ -1,6 +1,7 @@
 import random { Rng }
 import test_tabs { BrowserTab, css, open_tab, wait }
-import ../helpers { brow_ends, heights_of, heights_shown, saved_design, summary_shown, week_shown }
+import ../helpers { brow_ends, heights_shown, saved_design, summary_shown, week_shown }
+import ../helpers/robots { heights_of }
 import ../rules/expression { Expression }
 import ../rules/rating { Percent }
 import ../stories/visitors { first_seed, visitors_on }

@@ -1,10 +1,10 @@
-import ../rules/face { Brow, Face, Height }
+import ../helpers/robots { all_at }
+import ../rules/face { Height }
 import ../rules/feeling { Feeling, judge }
 import ../rules/robot { Frame }
 
 fn on_seeing_brows_at(feeling: Feeling, height: Height) -> Text {
-  brow = Brow { left: height, right: height }
-  robot = Frame { mood: 0, face: Face { left: brow, middle: brow, right: brow } }
+  robot = Frame { mood: 0, face: all_at(height) }
   remark(Glance { feeling, robot, verdict: judge(feeling, read_face(robot.face)) }, 0)
 }
 

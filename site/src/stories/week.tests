@@ -1,85 +1,23 @@
 // These check that the week is a fair puzzle: each day can be won, and asks for something new.
-import ../rules/cue { Cue }
-import ../rules/design { Design, Exit, Mood, MoodId, Spot }
-import ../rules/expression { Expression }
-import ../rules/face { Brow, Face }
+import ../helpers/robots { face_of, robot_posed, stock_robot, trained }
+import ../rules/design { Design }
 import ../rules/feeling { Feeling, Verdict }
 import ../rules/rating { stars }
 import ../rules/starter { starter_design }
 import ../rules/visit { Visit }
 import ./visitors { first_seed, visitors_on }
 
-const listening = 0
-const delighted = 1
-const sorry = 2
-const concerned = 3
-const amused = 4
-const mending = 5
-const outraged = 6
-
-// The arrows that each day calls for, on top of those from the days before.
-fn lessons(day: Day) -> List<(MoodId, Cue, MoodId)> {
-  match day {
-    :monday => [(listening, :good_news, delighted), (delighted, :loss, sorry)]
-    :tuesday => [
-      (delighted, :warning, concerned),
-      (concerned, :loss, sorry),
-      (concerned, :good_news, delighted),
-    ]
-    :wednesday => [
-      (delighted, :joke, amused),
-      (amused, :warning, concerned),
-      (amused, :good_news, delighted),
-      (amused, :loss, sorry),
-    ]
-    :thursday => [
-      (sorry, :pause, mending),
-      (mending, :joke, amused),
-      (mending, :good_news, delighted),
-    ]
-    :friday => [
-      (listening, :complaint, outraged),
-      (mending, :complaint, outraged),
-      (outraged, :loss, delighted),
-    ]
-    :saturday => [(delighted, :complaint, outraged)]
-    :sunday => []
-  }
-}
-
-fn pose(heights: [face.Height]) -> Face {
-  Face {
-    left: Brow { left: heights[0], right: heights[1] },
-    middle: Brow { left: heights[2], right: heights[3] },
-    right: Brow { left: heights[4], right: heights[5] },
-  }
-}
-
-// Poses that are only just convincing, and lean toward whatever is likely to come next.
-fn subtle_poses() -> List<Face> {
-  [
-    pose([30, 70, 10, 25, 15, 55]),
-    pose([60, 65, 100, 65, 60, 65]),
-    pose([-60, 100, 70, 75, 100, -60]),
-    pose([0, 45, 95, 95, 15, 5]),
-    pose([35, 100, 100, 30, 15, 5]),
-    pose([45, 60, 40, 40, -40, 25]),
-    pose([100, -25, 40, 45, -20, 100]),
-  ]
-}
-
-fn stock_poses() -> List<Face> {
-  [Expression.attentive, :delighted, :sorry, :concerned, :amused, :sorry, :outraged].map(
-    expression => expression.stock_pose()
-  )
-}
-
-fn trained(poses: [Face], days: [Day]) -> Design {
-  moods = poses.map(pose => Mood { name: "Mood", pose, spot: Spot { x: 0, y: 0 } })
-  var design = Design(moods[0])
-  for mood in moods[1..] { _ = design.add(mood) }
-  for (from, cue, to) in days.flat_map(lessons) { design.connect(Exit { from, cue }, to) }
-  design
+// Its poses are only just convincing, and lean toward whatever is likely to come next.
+fn subtle_robot() -> Design {
+  robot_posed([
+    face_of([30, 70, 10, 25, 15, 55]),
+    face_of([60, 65, 100, 65, 60, 65]),
+    face_of([-60, 100, 70, 75, 100, -60]),
+    face_of([0, 45, 95, 95, 15, 5]),
+    face_of([35, 100, 100, 30, 15, 5]),
+    face_of([45, 60, 40, 40, -40, 25]),
+    face_of([100, -25, 40, 45, -20, 100]),
+  ])
 }
 
 fn verdicts(design: Design, day: Day, seed: u32) -> List<Verdict> {
@@ -88,21 +26,21 @@ fn verdicts(design: Design, day: Day, seed: u32) -> List<Verdict> {
 
 test "one design can earn three stars on every day" {
   day = each(workdays)
-  expect stars(verdicts(trained(subtle_poses(), Day.all), day, first_seed)) == 3
+  expect stars(verdicts(trained(subtle_robot(), Day.all), day, first_seed)) == 3
 }
 
 test "that design hurts nobody, whoever comes" (seed: u32) {
   day = each(workdays)
-  expect stars(verdicts(trained(subtle_poses(), Day.all), day, seed)) >= 2
+  expect stars(verdicts(trained(subtle_robot(), Day.all), day, seed)) >= 2
 }
 
 test "no day can be won with only the arrows from the days before" (seed: u32) {
   day = each(workdays)
-  expect stars(verdicts(trained(subtle_poses(), Day.all[..Int(day)]), day, seed)) < 3
+  expect stars(verdicts(trained(subtle_robot(), Day.all[..Int(day)]), day, seed)) < 3
 }
 
 test "the right arrows with stock poses make a good start, but don't win the week" (seed: u32) {
-  design = trained(stock_poses(), Day.all)
+  design = stock_robot()
   expect stars(verdicts(design, :monday, seed)) == 2
   expect stars(verdicts(design, :saturday, seed)) < 3
 }

@@ -1,5 +1,6 @@
 import test_tabs { BoundingBox, css, open_tab, wait }
-import ../helpers { install, install_mimic, moods_at, saved_design, stock_robot, teach_sorrow }
+import ../helpers { install, saved_design, teach_sorrow }
+import ../helpers/robots { mimic_robot, moods_at, stock_robot }
 
 with test_tabs
 
@@ -37,7 +38,7 @@ test "an arrow is lit for a second after it's followed" {
 
 test "among many arrows, only the one that was followed is lit, and only one mood is the start" {
   tab = open_tab("/")
-  _ = install_mimic(tab)
+  install(tab, mimic_robot())
   expect tab.texts(css(".mood:has(.start) .name")) == ["Attentive"]
 
   // "Wonderful" leads from Attentive to Delighted, whose card is at the far left.

@@ -1,8 +1,9 @@
 import test_tabs { BrowserTab, css, open_tab }
 import ../helpers {
   agree, ask_to_remove, hear_days, heights_shown, install, open_day, reset, slow_turns_shown,
-  stock_robot, summary_shown, teach_sorrow, week_shown,
+  summary_shown, teach_sorrow, week_shown,
 }
+import ../helpers/robots { stock_robot }
 import ../stories/week { workdays }
 
 with test_tabs

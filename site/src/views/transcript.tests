@@ -1,5 +1,6 @@
 import test_tabs { css, open_tab, wait }
-import ../helpers { heights_of, heights_shown, install_mimic }
+import ../helpers { heights_shown, install }
+import ../helpers/robots { heights_of, mimic_robot }
 import ../rules/visit { Visit }
 import ../stories/visitors { first_seed, visitors_on }
 
@@ -67,7 +68,7 @@ test "a row's picture is of the face at the glance, and clicking it puts that on
 
 test "a row gives the look that lingered, and not the one that the mood was heading for" {
   tab = open_tab("/")
-  _ = install_mimic(tab)
+  install(tab, mimic_robot())
   tab.click(css(".day-off"))
   tab.type(
     "Your story, a sentence to a line",
@@ -86,7 +87,8 @@ test "a row gives the look that lingered, and not the one that the mood was head
 test "every row of a long story agrees with the proved visit, and with the stage at its glance" {
   set_time_limit(120s)
   tab = open_tab("/")
-  told = Visit(install_mimic(tab), visitors_on(:saturday, first_seed)[0].script)
+  install(tab, mimic_robot())
+  told = Visit(mimic_robot(), visitors_on(:saturday, first_seed)[0].script)
   tab.click(css(".days [role=tab]:nth-child(6)"))
   tab.click("Skip to the end")
   expect tab.texts(css(".verdict")) == told.verdicts().map(verdict => Text(verdict.label))

@@ -1,7 +1,6 @@
 import test_tabs { BrowserTab, css, open_tab, wait }
-import ../helpers {
-  hear_days, install, open_day, slow_turns_shown, stock_robot, teach_sorrow, week_shown,
-}
+import ../helpers { hear_days, install, open_day, slow_turns_shown, teach_sorrow, week_shown }
+import ../helpers/robots { stock_robot }
 import ../stories/visitors { first_seed, visitors_on }
 
 with test_tabs
