@@ -1,6 +1,6 @@
 import test_tabs { BoundingBox, BrowserTab, css, open_blank_tab, open_tab, role, wait }
-import ./helpers { brow_ends, hear_week, install, summary_shown, teach_sorrow }
-import ./helpers/robots { stock_robot }
+import ./helpers { brow_ends, summary_shown, teach_sorrow }
+import ./helpers/saves { Crowd, install_crowds, install_stock_week }
 
 with test_tabs
 
@@ -67,7 +67,7 @@ test "the page fits a phone, on the longest day and on Sunday" {
 test "Previous visitors fits beside New visitors on a phone" {
   tab = open_tab("/")
   tab.resize(each(360, 600), 740)
-  tab.store(:local, "diary", `{"shifts":[["monday",{"seed":5,"heard":[],"kept":2}]]}`)
+  install_crowds(tab, [(:monday, Crowd { seed: 5, heard: [], kept: 2 })])
   expect tab.bounding_box("Previous visitors").y == tab.bounding_box("New visitors").y
   expect not tab.overflows_horizontally(css("html"))
 }
@@ -86,12 +86,6 @@ fn is_row_showing(tab: BrowserTab, row: Str) -> Bool {
   is_inside(tab.bounding_box(css(row)), tab.bounding_box(css("#replay-rows")))
 }
 
-fn pin_stock_week(tab: BrowserTab) {
-  install(tab, stock_robot())
-  hear_week(tab)
-  tab.click("Pin this robot")
-}
-
 test "a newcomer sees the stage and Play first, on a laptop or a phone" {
   (width, height) = each((1280, 800), (360, 740))
   tab = open_tab("/")
@@ -102,7 +96,7 @@ test "a newcomer sees the stage and Play first, on a laptop or a phone" {
 test "at 1280 by 800, a drag is seen with the summary, the week and any of Saturday's rows" {
   set_time_limit(120s)
   tab = open_tab("/")
-  pin_stock_week(tab)
+  install_stock_week(tab, is_pinned: true)
   for button in ["Unpin", "Pin this robot"] { tab.click(button) }
   for line in [9, 0, 4] {
     tab.scroll_by(css(".week header h2"), 0.0, 2000.0)
@@ -123,7 +117,7 @@ test "at 1280 by 800, a drag is seen with the summary, the week and any of Satur
 
 test "a row that was chosen stays in sight when an edit adds the pinned robot's face to it" {
   tab = open_tab("/")
-  pin_stock_week(tab)
+  install_stock_week(tab, is_pinned: true)
   tab.click(css("#mark-saturday-2-{each(7, 9)}"))
   tab.click("Pose as delighted")
   expect tab.is_visible(css(".moment.current .pinned")) and is_row_showing(tab, ".moment.current")
@@ -142,7 +136,7 @@ test "on a phone, the week fits, a mark shows its row, and the summary is seen d
   tab.add_touch_screen()
   tab.resize(360, 640)
   tab.visit("/")
-  pin_stock_week(tab)
+  install_stock_week(tab, is_pinned: true)
   tab.tap(css("#mark-saturday-2-9"))
   expect is_in_view(tab, ".moment.current", 640.0)
   expect not tab.overflows_horizontally(css("html, .week"))

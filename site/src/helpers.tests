@@ -4,15 +4,9 @@ import test_tabs { BrowserTab, css, open_tab }
 import ./helpers/robots { mood_with }
 import ./rules/design { Design, Name }
 import ./rules/face { Face }
-import ./rules/starter { starter_design }
-import ./stories/week { Day, workdays }
+import ./stories/week { Day }
 
 pub fn mood_names(tab: BrowserTab) -> List<Text> { tab.texts(css(".mood .name")) }
-
-pub fn saved_design(tab: BrowserTab) -> Design {
-  saved = tab.stored(:local, "design") else return starter_design()
-  json.try_decode<Design>(saved) else panic("the saved design breaks the rules")
-}
 
 // Gives the starter what it lacks on Monday: a sorry mood, and an arrow to it for a loss.
 pub fn teach_sorrow(tab: BrowserTab) {
@@ -21,16 +15,6 @@ pub fn teach_sorrow(tab: BrowserTab) {
   tab.click("Mood Delighted")
   tab.type("On a loss", "Sorry")
 }
-
-pub fn install(tab: BrowserTab, robot: Design) { tab.store(:local, "design", json.encode(robot)) }
-
-// Saves that these days' first visitors have all been heard, and no others.
-pub fn hear_days(tab: BrowserTab, days: [Day]) {
-  shifts = days.map(day => `["DAY",{"seed":2,"heard":[0,1,2]}]`.replace("DAY", day.name))
-  tab.store(:local, "diary", `{"shifts":[` + shifts.join(",") + "]}")
-}
-
-pub fn hear_week(tab: BrowserTab) { hear_days(tab, workdays) }
 
 pub fn open_day(tab: BrowserTab, day: Day) {
   tab.click(css(".days [role=tab]:nth-child({Int(day) + 1})"))

@@ -1,6 +1,7 @@
 import random
 import test_tabs { BrowserTab, css, open_tab, wait }
 import ../helpers { teach_sorrow }
+import ../helpers/saves { Crowd, install_crowds }
 import ../rules/starter { starter_design }
 
 with test_tabs
@@ -98,9 +99,7 @@ test "new visitors have to be heard afresh, even in a tab that was partway throu
 test "each day keeps its own visitors, and is rated on just those" {
   set_time_limit(120s)
   tab = open_tab("/")
-  shifts =
-    Map.of(workdays, day => (day, Shift { seed: u32(Int(day) + 10), heard: Set.of([0, 1, 2]) }))
-  tab.store(:local, "diary", json.encode(Diary { shifts }))
+  install_crowds(tab, workdays.map(day => (day, Crowd { seed: u32(Int(day) + 10) })))
   for day in workdays {
     tab.click(css(".days [role=tab]:nth-child({Int(day) + 1})"))
     visitors = visitors_on(day, u32(Int(day) + 10))

@@ -1,5 +1,5 @@
 import test_tabs { css, open_tab }
-import ../helpers { saved_design }
+import ../helpers/saves { saved_design }
 
 with test_tabs
 

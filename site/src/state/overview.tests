@@ -1,12 +1,14 @@
 // These compare the week with the replay, both as the page shows them.
 import random { Rng }
 import test_tabs { BrowserTab, css, open_tab }
-import ../helpers { install, open_day, slow_turns_shown, summary_shown, week_shown }
+import ../helpers { open_day, slow_turns_shown, summary_shown, week_shown }
 import ../helpers/robots { stock_robot }
+import ../helpers/saves { Crowd, install, install_crowds }
 import ../rules/cue { Cue }
 import ../rules/design { Design, Exit, Mood }
 import ../rules/face
 import ../rules/posing { Motor, raised }
+import ../stories/week { Day }
 
 with test_tabs
 
@@ -29,17 +31,17 @@ fn any_robot(edit rng: Rng) -> Design {
 
 // Gives each day a new crowd, and leaves about a third of the visitors waiting.
 fn hear_some(tab: BrowserTab, edit rng: Rng) {
-  var shifts = List<Text>()
+  var crowds = List<(Day, Crowd)>()
   for day in workdays {
-    var heard = List<Text>()
+    var heard = List<Int>()
     for turn in 0..3 {
-      if rng.chance(0.7) { heard.push("{turn}") }
+      if rng.chance(0.7) { heard.push(turn) }
     }
 
-    shifts.push("[\"{day.name}\",\{\"seed\":{rng.below(1000)},\"heard\":[{heard.join(",")}]}]")
+    crowds.push((day, Crowd { seed: u32(rng.below(1000)), heard }))
   }
 
-  tab.store(:local, "diary", "\{\"shifts\":[{shifts.join(",")}]}")
+  install_crowds(tab, crowds)
 }
 
 // One story's replay, which is empty for a visitor who is waiting.

@@ -1,18 +1,9 @@
 import random
 import test_tabs { BrowserTab, css, open_tab, wait }
-import ../helpers {
-  agree, ask_to_remove, bring_back, mood_names, reset, saved_design, teach_sorrow, try_link,
-}
+import ../helpers { agree, ask_to_remove, bring_back, mood_names, reset, teach_sorrow, try_link }
+import ../helpers/saves { saved_design, saved_earlier_robots, saved_pin }
 
 with test_tabs
-
-fn saved_pin(tab: BrowserTab) -> Design? { json.try_decode<Design>(try tab.stored(:local, "pin")) }
-
-data SavedShelf is json.Json { robots: List<Design> }
-
-fn saved_shelf(tab: BrowserTab) -> List<Design> {
-  json.decode<SavedShelf>(tab.stored(:local, "shelf") else return []).robots
-}
 
 fn earlier(tab: BrowserTab) -> Int { tab.count(css(".earlier li")) }
 
@@ -149,7 +140,7 @@ test "whatever is done in either tab, with room or without, no pinned robot is l
       6 => if tab.is_visible("Back to pinned") { tab.click("Back to pinned") }
       7 => if earlier(tab) > 0 {
         row = rng.below(earlier(tab))
-        removed = saved_shelf(tab)[row]
+        removed = saved_earlier_robots(tab)[row]
         ask_to_remove(tab, row)
         agree(tab)
         if saved_pin(tab) != removed { owed.retain(robot => robot != removed) }
@@ -160,7 +151,7 @@ test "whatever is done in either tab, with room or without, no pinned robot is l
       else => tab.reload()
     }
 
-    expect owed.all(robot => saved_pin(tab) == robot or saved_shelf(tab).has(robot))
+    expect owed.all(robot => saved_pin(tab) == robot or saved_earlier_robots(tab).has(robot))
   }
 
   tab = tabs[0]

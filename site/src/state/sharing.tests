@@ -1,6 +1,7 @@
 import test_tabs { css, open_tab }
-import ../helpers { install, mood_names, teach_sorrow }
+import ../helpers { mood_names, teach_sorrow }
 import ../helpers/robots { mimic_robot }
+import ../helpers/saves { install }
 import ../rules/starter { starter_design }
 
 with test_tabs

@@ -1,7 +1,8 @@
 import random
 import test_tabs { BrowserTab, css, open_blank_tab, wait }
-import ../helpers { hear_week, install, mood_names, open_day, saved_design, teach_sorrow }
-import ../helpers/robots { heights_of, stock_robot }
+import ../helpers { mood_names, open_day, teach_sorrow }
+import ../helpers/robots { heights_of }
+import ../helpers/saves { install_stock_week, saved_design }
 import ../rules/expression { Expression }
 
 with test_tabs
@@ -186,9 +187,7 @@ test "no edit moves the editor, on any screen, whether or not a story is playing
   (width, height, scroll) = each(screens)
   var rng = random.new(u64(width + height))
   tab = open_at(width, height)
-  install(tab, stock_robot())
-  hear_week(tab)
-  tab.click("Pin this robot")
+  install_stock_week(tab, is_pinned: true)
   for is_playing in [false, true] {
     if is_playing { tab.click("Play") }
     tab.hover(css("h1"))

@@ -1,7 +1,8 @@
 import random { Rng }
 import test_tabs { BrowserTab, css, open_tab, wait }
-import ../helpers { brow_ends, heights_shown, saved_design, summary_shown, week_shown }
+import ../helpers { brow_ends, heights_shown, summary_shown, week_shown }
 import ../helpers/robots { heights_of }
+import ../helpers/saves { Crowd, install_crowds, saved_design }
 import ../rules/expression { Expression }
 import ../rules/rating { Percent }
 import ../stories/visitors { first_seed, visitors_on }
@@ -234,7 +235,7 @@ test "whatever the player does, the stage shows the proved visit or catches up, 
 // Noor is the day's last visitor to be heard, so her story's end brings its stars.
 fn open_for_last_visitor(browser: Str) -> BrowserTab {
   tab = open_tab("/", browser: browser)
-  tab.store(:local, "diary", `{"shifts":[["monday",{"seed":2,"heard":[1,2]}]]}`)
+  install_crowds(tab, [(:monday, Crowd { heard: [1, 2] })])
   tab.click("Pin this robot")
   tab
 }

@@ -1,8 +1,7 @@
 import random
 import test_tabs { BrowserTab, css, open_tab }
-import ../helpers {
-  agree, ask_to_remove, bring_back, mood_names, reset, saved_design, teach_sorrow, try_link,
-}
+import ../helpers { agree, ask_to_remove, bring_back, mood_names, reset, teach_sorrow, try_link }
+import ../helpers/saves { saved_design }
 
 with test_tabs
 

@@ -1,6 +1,7 @@
 import test_tabs { BoundingBox, css, open_tab, wait }
-import ../helpers { install, saved_design, teach_sorrow }
+import ../helpers { teach_sorrow }
 import ../helpers/robots { mimic_robot, moods_at, stock_robot }
+import ../helpers/saves { install, saved_design }
 
 with test_tabs
 

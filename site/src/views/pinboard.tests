@@ -1,10 +1,9 @@
 import test_tabs { BrowserTab, css, open_tab }
 import ../helpers {
-  agree, ask_to_remove, hear_days, heights_shown, install, open_day, reset, slow_turns_shown,
-  summary_shown, teach_sorrow, week_shown,
+  agree, ask_to_remove, heights_shown, open_day, reset, slow_turns_shown, summary_shown,
+  teach_sorrow, week_shown,
 }
-import ../helpers/robots { stock_robot }
-import ../stories/week { workdays }
+import ../helpers/saves { hear_days, install_stock_week }
 
 with test_tabs
 
@@ -91,9 +90,7 @@ const after_nudge = "1 better, 1 worse. Stars: 10 pinned, 9 now."
 // The stock robot is pinned, and one end of Amused has been raised since.
 fn open_nudged_week() -> BrowserTab {
   tab = open_tab("/")
-  install(tab, stock_robot())
-  hear_days(tab, workdays)
-  tab.click("Pin this robot")
+  install_stock_week(tab, is_pinned: true)
   tab.click("Mood Amused")
   tab.press_in("The left brow's left end", "pageup")
   tab

@@ -1,5 +1,6 @@
 import test_tabs { BrowserTab, css, open_tab, wait }
-import ../helpers { heights_shown, mood_names, saved_design, teach_sorrow }
+import ../helpers { heights_shown, mood_names, teach_sorrow }
+import ../helpers/saves { saved_design }
 
 with test_tabs
 

@@ -1,6 +1,7 @@
 import test_tabs { css, open_tab, wait }
-import ../helpers { heights_shown, install }
+import ../helpers { heights_shown }
 import ../helpers/robots { heights_of, mimic_robot }
+import ../helpers/saves { install }
 import ../rules/visit { Visit }
 import ../stories/visitors { first_seed, visitors_on }
 

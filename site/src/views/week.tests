@@ -1,16 +1,9 @@
 import test_tabs { BrowserTab, css, open_tab, wait }
-import ../helpers { hear_days, install, open_day, slow_turns_shown, teach_sorrow, week_shown }
-import ../helpers/robots { stock_robot }
+import ../helpers { open_day, slow_turns_shown, teach_sorrow, week_shown }
+import ../helpers/saves { hear_days, install_stock_week }
 import ../stories/visitors { first_seed, visitors_on }
 
 with test_tabs
-
-fn open_stock_week() -> BrowserTab {
-  tab = open_tab("/")
-  install(tab, stock_robot())
-  hear_days(tab, workdays)
-  tab
-}
 
 // The day, the visitor, the tick and the selected mood, once the story has had time to move on.
 fn whereabouts(tab: BrowserTab) -> List<Text> {
@@ -58,7 +51,8 @@ test "the marks follow the design, even during a drag" {
 
 test "a mark leads to its glance, paused, from any day, and selects the robot's mood there" {
   set_time_limit(120s)
-  tab = open_stock_week()
+  tab = open_tab("/")
+  install_stock_week(tab)
   expect tab.count(css(".week .mark")) == 116
   for day in [Day.monday, :friday, :sunday] {
     open_day(tab, day)
@@ -71,7 +65,8 @@ test "a mark leads to its glance, paused, from any day, and selects the robot's 
 }
 
 test "Tab goes from story to story, the arrows go along one, and Enter chooses a mark" {
-  tab = open_stock_week()
+  tab = open_tab("/")
+  install_stock_week(tab)
   tab.focus(css("#mark-thursday-2-0"))
   for key in ["tab", "left", "end", "left", "right", "right", "enter"] { tab.press(key) }
   expect whereabouts(tab) == at_horaces_fifth_glance("Delighted")
@@ -79,7 +74,8 @@ test "Tab goes from story to story, the arrows go along one, and Enter chooses a
 }
 
 test "new visitors from another tab still rewind a story that a mark led to" {
-  (tab, other) = (open_stock_week(), open_tab("/"))
+  (tab, other) = (open_tab("/"), open_tab("/"))
+  install_stock_week(tab)
   tab.click("Horace on Friday, sentence 5: Hurt")
   open_day(other, :friday)
   other.click("New visitors")
@@ -88,7 +84,9 @@ test "new visitors from another tab still rewind a story that a mark led to" {
 }
 
 test "the stock robot's twelve slow turns go by their cost, and then by their first glance" {
-  turns = slow_turns_shown(open_stock_week())
+  tab = open_tab("/")
+  install_stock_week(tab)
+  turns = slow_turns_shown(tab)
   expect turns.size == 12
     and turns[..3] == [
       "Outraged to Delighted: 6 glances, 24 points lost",
@@ -105,7 +103,8 @@ test "the stock robot's twelve slow turns go by their cost, and then by their fi
 }
 
 test "a slow turn leads to its first glance, and selects the mood that was left" {
-  tab = open_stock_week()
+  tab = open_tab("/")
+  install_stock_week(tab)
   row = "Outraged to Delighted: 6 glances, 24 points lost"
   if each(false, true) { tab.press_in(row, "enter") } else { tab.click(row) }
   expect whereabouts(tab) == at_horaces_fifth_glance("Outraged")
@@ -118,7 +117,8 @@ test "a slow turn leads to its first glance, and selects the mood that was left"
 }
 
 test "moods that share a name have slow turns of their own" {
-  tab = open_stock_week()
+  tab = open_tab("/")
+  install_stock_week(tab)
   before = slow_turns_shown(tab)
   tab.click("Mood Concerned")
   tab.type("Name of the mood", "Delighted")
