@@ -1,6 +1,8 @@
 import test_tabs { BoundingBox, BrowserTab, css, open_blank_tab, open_tab, role, wait }
-import ./helpers { brow_ends, summary_shown, teach_sorrow }
 import ./helpers/saves { Crowd, install_crowds, install_stock_week }
+import ./helpers/screen {
+  brow_ends, open_day, reset, story_field, summary_shown, teach_sorrow, time_slider,
+}
 
 with test_tabs
 
@@ -34,7 +36,7 @@ test "the brows on the stage go no faster than their motors, even across a pause
   set_time_limit(120s)
   tab = open_tab("/")
   teach_sorrow(tab)
-  tab.type("Time in the story", "270")
+  tab.type(time_slider, "270")
   tab.click("Play")
   var before = brow_ends(tab)
   for tick in 0..40 {
@@ -57,11 +59,9 @@ test "the brows on the stage go no faster than their motors, even across a pause
 test "the page fits a phone, on the longest day and on Sunday" {
   tab = open_tab("/")
   tab.resize(360, 740)
-  for day in [6, 7] {
-    tab.click(css(".days [role=tab]:nth-child({day})"))
-    tab.click("Skip to the end")
-    expect not tab.overflows_horizontally(css("html"))
-  }
+  open_day(tab, each(:saturday, :sunday))
+  tab.click("Skip to the end")
+  expect not tab.overflows_horizontally(css("html"))
 }
 
 test "Previous visitors fits beside New visitors on a phone" {
@@ -174,10 +174,9 @@ test "whichever of the page's saves is damaged, and however, the page says which
   tab.click("Skip to the end")
   tab.click("Add a mood")
   tab.click("Pin this robot")
-  tab.click("How to play")
-  tab.click("Reset the robot")
-  tab.click(css(".day-off"))
-  tab.type("Your story, a sentence to a line", "We won.")
+  reset(tab)
+  open_day(tab, :sunday)
+  tab.type(story_field, "We won.")
   expect tab.stored_keys(:local).size >= 5
   for key in tab.stored_keys(:local) {
     sound = tab.stored(:local, key) else panic("a key has no value")
@@ -185,7 +184,7 @@ test "whichever of the page's saves is damaged, and however, the page says which
     for saved in cut_short + ["{sound}x", "null", "7", sound] {
       tab.store(:local, key, saved, is_heard: false)
       tab.reload()
-      tab.click(css(".day-off"))
+      open_day(tab, :sunday)
       expect tab.texts(css(".alert")).join(" ") == if saved == sound { "" } else { notice_for(key) }
     }
   }

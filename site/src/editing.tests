@@ -1,18 +1,13 @@
 // Editing while Noor tells Monday's story. It lasts 561 ticks, and "died" is heard at tick 278.
 import test_tabs { BrowserTab, css, open_tab, wait }
-import ./helpers {
-  bring_back, heights_shown, mood_names, reset, summary_shown, teach_sorrow, week_shown,
+import ./helpers/screen {
+  bring_back, chest, heights_shown, mood_names, name_field, open_day, reset, selected_mood, share,
+  story_field, summary_shown, teach_sorrow, tick_shown, week_shown,
 }
 
 with test_tabs
 
-const name_field = "Name of the mood"
-
-fn playback(tab: BrowserTab) -> Text {
-  "{tab.texts(css(".play")).join("")} at {tab.value("Time in the story")}"
-}
-
-fn chest(tab: BrowserTab) -> Text { tab.texts(css(".mood-name")).join("") }
+fn playback(tab: BrowserTab) -> Text { "{tab.texts(css(".play")).join("")} at {tick_shown(tab)}" }
 
 // Waits out a story that has been playing for `so_far`, and which nothing has held up.
 fn hear_out(tab: BrowserTab, so_far: Duration) {
@@ -137,7 +132,7 @@ test "a name that's half typed when the story ends can be finished" {
   tab.type(name_field, "Wait")
   hear_out(tab, 20s)
   for letter in ["i", "n", "g"] { tab.press(letter) }
-  expect tab.texts(css(".mood[aria-pressed=true] .name")) == ["Waiting"]
+  expect selected_mood(tab) == "Waiting"
   expect mood_names(tab) == ["Waiting", "Delighted"]
 }
 
@@ -147,8 +142,7 @@ test "replacing the whole robot pauses the story, but undoing and redoing that d
   tab = open_tab("/")
   tab.type(name_field, "Earlier")
   tab.click("Pin this robot")
-  tab.click("Share")
-  link = tab.copied() else panic("nothing was copied")
+  link = share(tab)
   reset(tab)
   tab.click("Pose as attentive")
   tab.click("Play")
@@ -158,7 +152,7 @@ test "replacing the whole robot pauses the story, but undoing and redoing that d
       // Asking for a box moves this run to Chromium. In the simulated browser, the change of
       // address closes the link's question as soon as it's asked.
       _ = tab.bounding_box("Share")
-      tab.visit("/#{link.cut('#').1 else ""}")
+      tab.visit(link)
       tab.click("Try it")
     }
     :reset => reset(tab)
@@ -206,8 +200,8 @@ test "choosing a row, a mark or a slow turn pauses the story at the replay's fac
 
 test "Sunday's story plays on through an edit, and ends with the new robot's verdicts" {
   tab = open_tab("/")
-  tab.click(css(".day-off"))
-  tab.type("Your story, a sentence to a line", "Won\nDied")
+  open_day(tab, :sunday)
+  tab.type(story_field, "Won\nDied")
   tab.click("Play")
   wait(2s)
   tab.click("Pose as attentive")

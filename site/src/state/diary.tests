@@ -1,22 +1,17 @@
 import random
 import test_tabs { BrowserTab, css, open_tab, wait }
-import ../helpers { teach_sorrow }
 import ../helpers/saves { Crowd, install_crowds }
+import ../helpers/screen {
+  choose_visitor, day_tab, hear_everyone, open_day, teach_sorrow, tick_shown, time_slider,
+}
 import ../rules/starter { starter_design }
 
 with test_tabs
 
-fn hear_everyone(tab: BrowserTab) {
-  for turn in 1..=3 {
-    tab.click(css(".queue [role=tab]:nth-child({turn})"))
-    tab.click("Skip to the end")
-  }
-}
-
 fn rating_shown(tab: BrowserTab) -> List<Text> { tab.texts(css(".report b, .report small")) }
 
-fn stars_on(tab: BrowserTab, day: Int) -> Text? {
-  tab.attribute(css(".days [role=tab]:nth-child({day}) .stars"), "aria-label")
+fn stars_on(tab: BrowserTab, day: Day) -> Text? {
+  tab.attribute(css("{day_tab(day)} .stars"), "aria-label")
 }
 
 test "a day is rated once everyone has been heard, and the rating follows the design" {
@@ -28,13 +23,13 @@ test "a day is rated once everyone has been heard, and the rating follows the de
   // That's 3 points out of 24.
   expect tab.texts(css(".standing")) == ["0%", "0%", "37%"]
   expect rating_shown(tab) == ["12% sympathy", "The next star is at 50%."]
-  expect stars_on(tab, 1) == "0 stars" and stars_on(tab, 2) == "not rated yet"
+  expect stars_on(tab, :monday) == "0 stars" and stars_on(tab, :tuesday) == "not rated yet"
 
   // Now each visitor's loss is met a little late, which costs a point each.
   teach_sorrow(tab)
   expect tab.texts(css(".standing")) == ["87%", "87%", "75%"]
   expect rating_shown(tab) == ["83% sympathy", "The next star is at 90%."]
-  expect stars_on(tab, 1) == "2 stars" and tab.count(css(".report .earned")) == 2
+  expect stars_on(tab, :monday) == "2 stars" and tab.count(css(".report .earned")) == 2
 }
 
 test "a sorry pose that's nearer to delight earns Monday's third star" {
@@ -67,9 +62,9 @@ test "a visitor who is cut off partway hasn't been heard" {
   tab = open_tab("/")
   tab.click("Play")
   wait(10s)
-  tab.click(css(".who", text: "Bea"))
+  choose_visitor(tab, 1)
   wait(60s)
-  expect tab.value("Time in the story") == "0"
+  expect tick_shown(tab) == 0
   expect tab.texts(css(".standing")) == ["waiting", "waiting", "waiting"]
 }
 
@@ -80,18 +75,18 @@ test "a reload goes on with the first visitor who is still waiting" {
   tab.click("Skip to the end")
   second = tab.texts(css(".who"))[1]
   tab.reload()
-  expect stars_on(tab, 1) == "0 stars"
+  expect stars_on(tab, :monday) == "0 stars"
   expect tab.texts(css(".caption")) == ["{second} has something to tell the robot."]
 }
 
 test "new visitors have to be heard afresh, even in a tab that was partway through a story" {
   (first, second) = (open_tab("/"), open_tab("/"))
   hear_everyone(first)
-  second.type("Time in the story", "550")
+  second.type(time_slider, "550")
   first.click("New visitors")
   for tab in [first, second] {
     expect tab.texts(css(".who")) != ["Noor", "Bea", "Lev"]
-    expect tab.value("Time in the story") == "0" and tab.count(css(".moment")) == 0
+    expect tick_shown(tab) == 0 and tab.count(css(".moment")) == 0
     expect rating_shown(tab)[0] == "Not rated yet"
   }
 }
@@ -101,44 +96,42 @@ test "each day keeps its own visitors, and is rated on just those" {
   tab = open_tab("/")
   install_crowds(tab, workdays.map(day => (day, Crowd { seed: u32(Int(day) + 10) })))
   for day in workdays {
-    tab.click(css(".days [role=tab]:nth-child({Int(day) + 1})"))
+    open_day(tab, day)
     visitors = visitors_on(day, u32(Int(day) + 10))
     expected = rate(starter_design(), visitors.map(visitor => visitor.script))
     expect tab.texts(css(".who")) == visitors.map(visitor => visitor.name)
     expect rating_shown(tab)[0] == "{expected.sympathy}% sympathy"
-    expect stars_on(tab, Int(day) + 1) == expected.stars.with_noun("star", "stars")
+    expect stars_on(tab, day) == expected.stars.with_noun("star", "stars")
   }
 
   tab.click("New visitors")
-  expect stars_on(tab, 6) == "not rated yet" and stars_on(tab, 1) != "not rated yet"
+  expect stars_on(tab, :saturday) == "not rated yet" and stars_on(tab, :monday) != "not rated yet"
 }
 
 test "a day isn't rated while any one visitor is waiting" {
-  skipped = each(1..=3)
+  skipped = each(0..3)
   tab = open_tab("/")
-  for turn in 1..=3 {
-    tab.click(css(".queue [role=tab]:nth-child({turn})"))
+  for turn in 0..3 {
+    choose_visitor(tab, turn)
     if turn != skipped { tab.click("Skip to the end") }
   }
 
-  expect stars_on(tab, 1) == "not rated yet"
+  expect stars_on(tab, :monday) == "not rated yet"
 }
-
-fn go_to(tab: BrowserTab, day: Day) { tab.click(css(".days [role=tab]:nth-child({Int(day) + 1})")) }
 
 // Who has come, how they stand, and the day's rating.
 fn crowd_shown(tab: BrowserTab) -> List<Text> { tab.texts(css(".who, .standing, .report b")) }
 
 fn stories_told(tab: BrowserTab) -> List<Text> {
-  [1, 2, 3].flat_map(turn => {
-    tab.click(css(".queue [role=tab]:nth-child({turn})"))
+  [0, 1, 2].flat_map(turn => {
+    choose_visitor(tab, turn)
     tab.texts(css(".sentence"))
   })
 }
 
 test "a rated crowd can be brought back, even after more new visitors and a reload" {
   tab = open_tab("/")
-  go_to(tab, :friday)
+  open_day(tab, :friday)
   expect tab.texts(css(".who")) == ["Horace", "Tomás", "Otis"]
   expect not tab.is_visible("Previous visitors")
   hear_everyone(tab)
@@ -146,11 +139,11 @@ test "a rated crowd can be brought back, even after more new visitors and a relo
   for _ in 0..2 { tab.click("New visitors") }
   tab.reload()
   for day in Day.all {
-    go_to(tab, day)
+    open_day(tab, day)
     expect tab.is_visible("Previous visitors") == (day == :friday)
   }
 
-  go_to(tab, :friday)
+  open_day(tab, :friday)
   tab.click("Previous visitors")
   expect crowd_shown(tab) == rated and stories_told(tab) == stories
   expect not tab.is_visible("Previous visitors")
@@ -158,7 +151,7 @@ test "a rated crowd can be brought back, even after more new visitors and a relo
 
 test "two rated crowds take turns, each stopped at the start of its first story" {
   tab = open_tab("/")
-  go_to(tab, :friday)
+  open_day(tab, :friday)
   hear_everyone(tab)
   first = crowd_shown(tab)
   tab.click("New visitors")
@@ -166,13 +159,13 @@ test "two rated crowds take turns, each stopped at the start of its first story"
   second = crowd_shown(tab)
   expect first != second
   for expected in [first, second] {
-    tab.click(css(".queue [role=tab]:nth-child(2)"))
+    choose_visitor(tab, 1)
     tab.click("Play")
     wait(1s)
     tab.click("Previous visitors")
     wait(1s)
-    expect crowd_shown(tab) == expected and stars_on(tab, 5) != "not rated yet"
-    expect tab.value("Time in the story") == "0" and tab.is_visible("Play")
+    expect crowd_shown(tab) == expected and stars_on(tab, :friday) != "not rated yet"
+    expect tick_shown(tab) == 0 and tab.is_visible("Play")
     expect tab.is_visible("{tab.texts(css(".who"))[0]} has something to tell the robot.")
   }
 }
@@ -181,7 +174,7 @@ test "a crowd from a save that kept none can be brought back, and is rated on th
   tab = open_tab("/")
   tab.store(:local, "diary", `{"shifts":[["monday",{"seed":2,"heard":[2,0,1]}]]}`)
   tab.reload()
-  go_to(tab, :monday)
+  open_day(tab, :monday)
   expect rating_shown(tab)[0] == "12% sympathy"
   tab.click("New visitors")
   teach_sorrow(tab)
@@ -198,13 +191,13 @@ test "whatever is done in either tab, the last rated crowd that left a day is on
   (tabs, days) = ([open_tab("/"), open_tab("/")], [Day.monday, :friday])
   var models = List<ModelDay>(), returns = 0
   for day in days {
-    go_to(tabs[0], day)
+    open_day(tabs[0], day)
     models.push(ModelDay { present: tabs[0].texts(css(".who")) })
   }
 
   for _ in 0..60 {
     (tab, which) = (tabs[rng.below(2)], rng.below(2))
-    go_to(tab, days[which])
+    open_day(tab, days[which])
     edit model = models[which]
     rated = if model.heard.size == 3 { some(copy model.present) } else { none }
     match rng.below(10) {
@@ -220,13 +213,13 @@ test "whatever is done in either tab, the last rated crowd that left a day is on
       5 => tab.reload()
       else => for turn in 0..3 {
         if rng.chance(0.2) { continue }
-        tab.click(css(".queue [role=tab]:nth-child({turn + 1})"))
+        choose_visitor(tab, turn)
         if model.heard.add(turn) { tab.click("Skip to the end") }
       }
     }
 
     for shown in tabs {
-      go_to(shown, days[which])
+      open_day(shown, days[which])
       expect shown.texts(css(".who")) == model.present
       expect shown.texts(css(".standing")).map(it => it != "waiting")
         == [0, 1, 2].map(turn => model.heard.has(turn))

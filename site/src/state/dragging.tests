@@ -1,5 +1,5 @@
 import test_tabs { BrowserTab, css, open_blank_tab, open_tab }
-import ../helpers { mood_names }
+import ../helpers/screen { mood_names, name_field }
 
 with test_tabs
 
@@ -33,7 +33,7 @@ test "a cue that's dropped on a free space makes a mood there, which one Undo ta
   tab = open_tab("/")
   drop(tab, token(1, "loss"), 600.0, 300.0)
   expect spot_of(tab, "New mood") == "translate(600 300)" and tab.count(css(".link")) == 2
-  expect tab.value("Name of the mood") == "New mood"
+  expect tab.value(name_field) == "New mood"
 
   tab.click("Undo")
   expect mood_names(tab) == ["Listening", "Delighted"] and tab.count(css(".link")) == 1

@@ -1,9 +1,9 @@
 // These compare the week with the replay, both as the page shows them.
 import random { Rng }
 import test_tabs { BrowserTab, css, open_tab }
-import ../helpers { open_day, slow_turns_shown, summary_shown, week_shown }
 import ../helpers/robots { stock_robot }
 import ../helpers/saves { Crowd, install, install_crowds }
+import ../helpers/screen { choose_visitor, open_day, slow_turns_shown, summary_shown, week_shown }
 import ../rules/cue { Cue }
 import ../rules/design { Design, Exit, Mood }
 import ../rules/face
@@ -52,7 +52,7 @@ fn read_replays(tab: BrowserTab) -> List<Replay> {
   for day in workdays {
     open_day(tab, day)
     for turn, name in tab.texts(css(".who")) {
-      tab.click(css(".queue [role=tab]:nth-child({turn + 1})"))
+      choose_visitor(tab, turn)
       replays.push(Replay {
         name,
         verdicts: tab.texts(css(".verdict")),

@@ -1,11 +1,12 @@
 import random
 import test_tabs { BrowserTab, css, open_tab, wait }
-import ../helpers { agree, ask_to_remove, bring_back, mood_names, reset, teach_sorrow, try_link }
 import ../helpers/saves { saved_design, saved_earlier_robots, saved_pin }
+import ../helpers/screen {
+  agree, ask_to_remove, bring_back, earlier_count, mood_names, name_field, reset, teach_sorrow,
+  tick_shown, try_link,
+}
 
 with test_tabs
-
-fn earlier(tab: BrowserTab) -> Int { tab.count(css(".earlier li")) }
 
 // Returns a tab in which the taught robot is pinned, and has been given one more mood since.
 fn open_with_pin() -> BrowserTab {
@@ -47,7 +48,7 @@ test "pinning and unpinning don't stop the story, change a link or leave anythin
     expect tab.copied() == link and tab.is_visible("Pause") and tab.is_disabled("Undo")
   }
 
-  expect tab.value("Time in the story") == "50"
+  expect tick_shown(tab) == 50
 }
 
 test "a robot that's unpinned or displaced is kept once, and the starter isn't kept" {
@@ -55,14 +56,14 @@ test "a robot that's unpinned or displaced is kept once, and the starter isn't k
   tab.click("Pin this robot")
   teach_sorrow(tab)
   for _ in 0..2 { tab.click("Pin this robot") }
-  expect earlier(tab) == 0
+  expect earlier_count(tab) == 0
 
   tab.click("Unpin")
-  expect earlier(tab) == 1 and not tab.is_visible("Unpin")
+  expect earlier_count(tab) == 1 and not tab.is_visible("Unpin")
   tab.click("Pin this robot")
   tab.click("Add a mood")
   tab.click("Pin this robot")
-  expect earlier(tab) == 1 and tab.is_visible("Bring back Listening, Delighted, Sorry")
+  expect earlier_count(tab) == 1 and tab.is_visible("Bring back Listening, Delighted, Sorry")
 }
 
 const not_pinned = "There's no room to keep another robot, so this one hasn't been pinned."
@@ -79,7 +80,7 @@ test "with no room, the pin stays and the page says why" {
   for _ in 0..2 {
     tab.click(button)
     expect tab.is_visible(reason) and saved_pin(tab) == pinned
-    expect tab.is_visible("Unpin") and earlier(tab) == 0
+    expect tab.is_visible("Unpin") and earlier_count(tab) == 0
   }
 
   tab.set_storage_full(false)
@@ -124,7 +125,7 @@ test "whatever is done in either tab, with room or without, no pinned robot is l
     tab = tabs[rng.below(2)]
     match rng.below(12) {
       0..=3 => {
-        tab.type("Name of the mood", "{step}")
+        tab.type(name_field, "{step}")
         (mine, is_full) = (saved_design(tab), rng.chance(0.25))
         tab.set_storage_full(is_full)
         tab.click("Pin this robot")
@@ -138,8 +139,8 @@ test "whatever is done in either tab, with room or without, no pinned robot is l
         tab.set_storage_full(false)
       }
       6 => if tab.is_visible("Back to pinned") { tab.click("Back to pinned") }
-      7 => if earlier(tab) > 0 {
-        row = rng.below(earlier(tab))
+      7 => if earlier_count(tab) > 0 {
+        row = rng.below(earlier_count(tab))
         removed = saved_earlier_robots(tab)[row]
         ask_to_remove(tab, row)
         agree(tab)
@@ -158,7 +159,7 @@ test "whatever is done in either tab, with room or without, no pinned robot is l
   tab.reload()
   if tab.is_visible("Unpin") { tab.click("Unpin") }
   expect owed.size > 3
-  for row in 0..earlier(tab) {
+  for row in 0..earlier_count(tab) {
     bring_back(tab, row)
     brought = saved_design(tab)
     owed.retain(robot => robot != brought)

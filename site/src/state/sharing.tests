@@ -1,7 +1,7 @@
 import test_tabs { css, open_tab }
-import ../helpers { mood_names, teach_sorrow }
 import ../helpers/robots { mimic_robot }
 import ../helpers/saves { install }
+import ../helpers/screen { mood_names, share, teach_sorrow }
 import ../rules/starter { starter_design }
 
 with test_tabs
@@ -9,10 +9,9 @@ with test_tabs
 fn link_to_sorry_robot() -> Text {
   tab = open_tab("/", browser: "sender")
   teach_sorrow(tab)
-  tab.click("Share")
+  link = share(tab)
   expect tab.is_visible("Copied a link to your robot.")
-  link = tab.copied() else panic("nothing was copied")
-  "/#{link.cut('#').1 else ""}"
+  link
 }
 
 test "a friend who accepts a link gets the same robot, and can undo that" {
@@ -55,8 +54,7 @@ test "a link carries the whole robot, and nothing is saved unless the friend say
   tab = open_tab("/", browser: "sender")
   sent = mimic_robot()
   install(tab, sent)
-  tab.click("Share")
-  friend = open_tab("/#{tab.copied()?.cut('#').1 else ""}")
+  friend = open_tab(share(tab))
   expect friend.stored(:local, "design") is none
 
   is_wanted = each(false, true)

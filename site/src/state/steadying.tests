@@ -1,19 +1,13 @@
 import random
-import test_tabs { BrowserTab, css, open_blank_tab, wait }
-import ../helpers { mood_names, open_day, teach_sorrow }
+import test_tabs { BrowserTab, css, wait }
 import ../helpers/robots { heights_of }
 import ../helpers/saves { install_stock_week, saved_design }
+import ../helpers/screen {
+  mood_names, name_field, open_day, open_touch_screen, teach_sorrow, time_slider,
+}
 import ../rules/expression { Expression }
 
 with test_tabs
-
-fn open_at(width: Int, height: Int) -> BrowserTab {
-  tab = open_blank_tab()
-  tab.add_touch_screen()
-  tab.resize(width, height)
-  tab.visit("/")
-  tab
-}
 
 fn top_of(tab: BrowserTab, selector: Str) -> F64 { tab.bounding_box(css(selector)).y }
 
@@ -37,7 +31,7 @@ fn expect_still_to_the_end(tab: BrowserTab, selector: Str) {
 test "a cue that's carried through a whole story lands where the finger has stayed" {
   set_time_limit(120s)
   (width, height, board_y) = each((360, 640, 200.0), (800, 1100, 600.0))
-  tab = open_at(width, height)
+  tab = open_touch_screen(width, height)
   tab.click("Play")
   put_board_at(tab, board_y)
   tab.finger_down(css(".board"), 348.0, 185.0)
@@ -50,7 +44,7 @@ test "a cue that's carried through a whole story lands where the finger has stay
 
 test "a card stays in hand as the replay grows beside the editor on a tall screen" {
   set_time_limit(120s)
-  tab = open_at(1500, 1200)
+  tab = open_touch_screen(1500, 1200)
   open_day(tab, :saturday)
   tab.click("Play")
   put_board_at(tab, 0.0)
@@ -64,8 +58,8 @@ test "a card stays in hand as the replay grows beside the editor on a tall scree
 
 test "a brow that's held as a story ends can be dragged on, and is one Undo" {
   set_time_limit(120s)
-  tab = open_at(800, 1100)
-  tab.type("Time in the story", "500")
+  tab = open_touch_screen(800, 1100)
+  tab.type(time_slider, "500")
   tab.click("Play")
   put_board_at(tab, 200.0)
   tab.click("Mood Listening")
@@ -81,8 +75,8 @@ test "a brow that's held as a story ends can be dragged on, and is one Undo" {
 
 test "the editor stays still between edits, even once the control that was used has gone" {
   set_time_limit(120s)
-  tab = open_at(800, 1100)
-  tab.type("Time in the story", "350")
+  tab = open_touch_screen(800, 1100)
+  tab.type(time_slider, "350")
   tab.click("Play")
   put_board_at(tab, 200.0)
   tab.click("Delete")
@@ -92,8 +86,8 @@ test "the editor stays still between edits, even once the control that was used 
 test "the stage stays still for someone who has scrolled back to it, or pressed Play since" {
   set_time_limit(120s)
   has_scrolled_back = each(false, true)
-  tab = if has_scrolled_back { open_at(360, 640) } else { open_at(800, 1400) }
-  tab.type("Time in the story", "350")
+  tab = if has_scrolled_back { open_touch_screen(360, 640) } else { open_touch_screen(800, 1400) }
+  tab.type(time_slider, "350")
   tab.click("Add a mood")
   if has_scrolled_back { tab.press("p") } else { tab.click("Play") }
   tab.scroll_by(css(".count"), 0.0, -5000.0)
@@ -110,7 +104,7 @@ fn tap_at(tab: BrowserTab, x: F64, y: F64) {
 
 test "on a phone, two taps on Redo during a story both land on it" {
   set_time_limit(120s)
-  tab = open_at(390, 800)
+  tab = open_touch_screen(390, 800)
   tab.click("Pin this robot")
   teach_sorrow(tab)
   for button in ["Add a mood", "Undo", "Undo", "Mood Listening", "Skip to the end", "Again"] {
@@ -138,7 +132,7 @@ fn movement_in(tab: BrowserTab, kind: Edit, look: Expression) -> F64 {
     :pose => "Pose as {look.name}"
     :brow => "The left brow's left end"
     :arrow => "On a loss"
-    :name => "Name of the mood"
+    :name => name_field
     :start => css(".heading button:first-of-type")
     :add => "Add a mood"
     :delete => "Delete"
@@ -186,7 +180,7 @@ test "no edit moves the editor, on any screen, whether or not a story is playing
   set_time_limit(180s)
   (width, height, scroll) = each(screens)
   var rng = random.new(u64(width + height))
-  tab = open_at(width, height)
+  tab = open_touch_screen(width, height)
   install_stock_week(tab, is_pinned: true)
   for is_playing in [false, true] {
     if is_playing { tab.click("Play") }
@@ -200,7 +194,7 @@ test "no edit moves the editor, on any screen, whether or not a story is playing
 }
 
 test "the room that kept the editor still at the top of the page goes with the story" {
-  tab = open_at(800, 2400)
+  tab = open_touch_screen(800, 2400)
   tab.click("Skip to the end")
   gap = top_of(tab, ".workshop") - bottom_of_replay(tab)
   tab.click("Pin this robot")

@@ -1,17 +1,16 @@
 import random { Rng }
 import test_tabs { BrowserTab, css, open_tab, wait }
-import ../helpers { brow_ends, heights_shown, summary_shown, week_shown }
 import ../helpers/robots { heights_of }
 import ../helpers/saves { Crowd, install_crowds, saved_design }
+import ../helpers/screen {
+  brow_ends, chest, choose_visitor, heights_shown, name_field, open_day, story_field, summary_shown,
+  tick_shown, time_slider, week_shown,
+}
 import ../rules/expression { Expression }
 import ../rules/rating { Percent }
 import ../stories/visitors { first_seed, visitors_on }
 
 with test_tabs
-
-fn tick_shown(tab: BrowserTab) -> Int {
-  tab.value("Time in the story").to_int() else panic("not a number")
-}
 
 // Each way to change the design. Those that need a mood go to the one that's selected.
 type Edit =
@@ -35,8 +34,7 @@ fn make(tab: BrowserTab, change: Edit) {
     :move_arrow =>
       tab.type("On a loss", tab.texts(css("[aria-label='On a loss'] option")).last() else "")
     :rename => {
-      field = "Name of the mood"
-      tab.type(field, if tab.value(field) == "Hm" { "Oh" } else { "Hm" })
+      tab.type(name_field, if tab.value(name_field) == "Hm" { "Oh" } else { "Hm" })
     }
     :nudge => tab.press_in(css(".mood[aria-pressed=true]"), "left")
     :add_mood => if tab.is_enabled("Add a mood") { tab.click("Add a mood") }
@@ -62,7 +60,7 @@ test "a story plays on through every kind of edit, but not a reset or a change f
 
   // This leaves something to undo, something to redo, and a robot that isn't the starter.
   for setup in [Edit.nudge, :rename, :undo] { make(editor, setup) }
-  tab.type("Time in the story", "60")
+  tab.type(time_slider, "60")
   tab.click("Play")
   wait(200ms)
   make(editor, change)
@@ -76,7 +74,7 @@ test "a story plays on through every kind of edit, but not a reset or a change f
 
 test "a story that's picked up after a change goes on at the motors' speed" {
   tab = open_tab("/")
-  tab.type("Time in the story", "60")
+  tab.type(time_slider, "60")
   tab.click("Play")
   tab.click("Pause")
   make(tab, :stock_pose)
@@ -98,7 +96,7 @@ test "pressing Play and Pause in a hurry doesn't hurry the story" {
 test "a long story keeps to 25 ticks a second from start to finish" {
   set_time_limit(120s)
   tab = open_tab("/")
-  tab.click(css(".days [role=tab]:nth-child(6)"))
+  open_day(tab, :saturday)
   end = visitors_on(:saturday, first_seed)[0].script.sounds.size - 1
   tab.click("Play")
   for second in 1..=end / 25 + 1 {
@@ -109,14 +107,10 @@ test "a long story keeps to 25 ticks a second from start to finish" {
 
 test "rewriting Sunday's story, or going to another day, stops the story and rewinds it" {
   tab = open_tab("/")
-  tab.click(css(".day-off"))
+  open_day(tab, :sunday)
   tab.click("Play")
   wait(3s)
-  if each(false, true) {
-    tab.paste("Your story, a sentence to a line", "He died.")
-  } else {
-    tab.click(css(".days [role=tab]:first-child"))
-  }
+  if each(false, true) { tab.paste(story_field, "He died.") } else { open_day(tab, :monday) }
 
   wait(1s)
   expect tick_shown(tab) == 0 and tab.is_visible("Play")
@@ -124,9 +118,9 @@ test "rewriting Sunday's story, or going to another day, stops the story and rew
 
 test "a visitor has been heard at their last tick, and not before" {
   tab = open_tab("/")
-  tab.type("Time in the story", "560")
+  tab.type(time_slider, "560")
   expect tab.texts(css(".standing"))[0] == "waiting"
-  tab.type("Time in the story", "561")
+  tab.type(time_slider, "561")
   expect tab.texts(css(".standing"))[0] == "0%"
 }
 
@@ -198,12 +192,12 @@ test "whatever the player does, the stage shows the proved visit or catches up, 
       :seek(percent) => {
         wanted = end * percent / 100
         if wanted == model.tick { continue }
-        tab.type("Time in the story", "{wanted}")
+        tab.type(time_slider, "{wanted}")
         model = Model { ..model, tick: wanted, is_playing: false }
       }
       :next_visitor => {
         model = Model { ..model, turn: (model.turn + 1) % 3, tick: 0, is_playing: false }
-        tab.click(css(".queue [role=tab]:nth-child({model.turn + 1})"))
+        choose_visitor(tab, model.turn)
       }
       :change(change) => make(tab, change)
       :change_elsewhere(change) => make(other, change)
@@ -224,7 +218,7 @@ test "whatever the player does, the stage shows the proved visit or catches up, 
     heights = heights_shown(tab)
     expect heights == model.heights
     name = design.mood(robot.mood).name
-    expect tab.texts(css(".mood.active .name")) == [name] and tab.texts(css(".mood-name")) == [name]
+    expect tab.texts(css(".mood.active .name")) == [name] and chest(tab) == name
 
     if before.is_playing and model.is_playing {
       for i, height in heights { expect (height - heights_before[i]).abs() <= ticks_passed }

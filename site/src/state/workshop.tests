@@ -1,7 +1,10 @@
 import random
 import test_tabs { BrowserTab, css, open_tab }
-import ../helpers { agree, ask_to_remove, bring_back, mood_names, reset, teach_sorrow, try_link }
 import ../helpers/saves { saved_design }
+import ../helpers/screen {
+  agree, ask_to_remove, bring_back, earlier_count, erase_name, mood_names, name_field, reset,
+  teach_sorrow, try_link,
+}
 
 with test_tabs
 
@@ -12,7 +15,7 @@ test "whatever is done next, in either tab, every robot that was replaced can be
   var replaced = List<Design>()
   for step in 0..40 {
     tab = tabs[rng.below(2)]
-    (before, rows) = (saved_design(tab), tab.count(css(".earlier li")))
+    (before, rows) = (saved_design(tab), earlier_count(tab))
     choice = rng.below(8)
     match choice {
       0 => try_link("Friend {step}")
@@ -20,7 +23,7 @@ test "whatever is done next, in either tab, every robot that was replaced can be
       2 => if rows > 0 { bring_back(tab, rng.below(rows)) }
       3 => if tab.is_enabled("Undo") { tab.click("Undo") }
       4 => tab.reload()
-      else => tab.type("Name of the mood", "Mine {step}")
+      else => tab.type(name_field, "Mine {step}")
     }
 
     if choice <= 2 and saved_design(tab) != before { replaced.push(before) }
@@ -29,7 +32,7 @@ test "whatever is done next, in either tab, every robot that was replaced can be
   tab = tabs[0]
   tab.reload()
   var within_reach: List<Design> = [saved_design(tab), starter_design()]
-  for row in 0..tab.count(css(".earlier li")) {
+  for row in 0..earlier_count(tab) {
     bring_back(tab, row)
     within_reach.push(saved_design(tab))
   }
@@ -40,7 +43,7 @@ test "whatever is done next, in either tab, every robot that was replaced can be
 test "a robot is kept once however often it's replaced, and the starter isn't kept" {
   tab = open_tab("/")
   try_link("Friend")
-  expect tab.count(css(".earlier li")) == 0
+  expect earlier_count(tab) == 0
   for _ in 0..2 {
     reset(tab)
     bring_back(tab, 0)
@@ -71,7 +74,7 @@ test "Remove asks first, and takes the robot that it asked about even if the lis
   for name in ["One", "Two", "Three", "Four"] { try_link(name) }
   ask_to_remove(tab, 0)
   tab.click("Cancel")
-  expect tab.count(css(".earlier li")) == 3
+  expect earlier_count(tab) == 3
 
   ask_to_remove(tab, 1)
   expect tab.has_text(css("dialog"), "Two · 0 arrows · 0 stars. This can't be undone.")
@@ -115,7 +118,6 @@ type Detour =
   | name_erased
   | name_retyped
 
-const name_field = "Name of the mood"
 const brow_end = "The middle brow's left end"
 
 // Presses at a point of a picture, drags away, and then calls that off or comes back.
@@ -141,8 +143,7 @@ fn take_detour(tab: BrowserTab, detour: Detour) {
     :brow_keyed_back => for key in ["down", "up"] { tab.press_in(brow_end, key) }
     :card_keyed_back => for key in ["down", "up"] { tab.press_in("Mood {name}", key) }
     :name_erased => {
-      tab.press_in(name_field, "end")
-      for _ in 0..name.size { tab.press("backspace") }
+      erase_name(tab)
       tab.press("tab")
     }
     :name_retyped => {

@@ -1,6 +1,6 @@
 import test_tabs { css, open_tab }
-import ../helpers { open_day, teach_sorrow }
 import ../helpers/saves { hear_days }
+import ../helpers/screen { open_day, teach_sorrow }
 
 test "the next goal says what's holding a day back" {
   expect next_goal(Report { sympathy: 40, stars: 0, hurts: 2 }, 0) == "The next star is at 50%."

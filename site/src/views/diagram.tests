@@ -1,7 +1,7 @@
 import test_tabs { BoundingBox, css, open_tab, wait }
-import ../helpers { teach_sorrow }
 import ../helpers/robots { mimic_robot, moods_at, stock_robot }
 import ../helpers/saves { install, saved_design }
+import ../helpers/screen { name_field, teach_sorrow, time_slider }
 
 with test_tabs
 
@@ -32,7 +32,7 @@ test "exactly one mood is lit, and it's the one on the robot's chest" {
 test "an arrow is lit for a second after it's followed" {
   tab = open_tab("/")
   for (tick, lit) in [(11, 0), (12, 1), (36, 1), (37, 0)] {
-    tab.type("Time in the story", "{tick}")
+    tab.type(time_slider, "{tick}")
     expect tab.count(css(".link.taken")) == lit
   }
 }
@@ -43,7 +43,7 @@ test "among many arrows, only the one that was followed is lit, and only one moo
   expect tab.texts(css(".mood:has(.start) .name")) == ["Attentive"]
 
   // "Wonderful" leads from Attentive to Delighted, whose card is at the far left.
-  tab.type("Time in the story", "12")
+  tab.type(time_slider, "12")
   expect tab.count(css(".link")) == 30 and tab.count(css(".link.taken")) == 1
   expect (tab.attribute(css(".taken .tip"), "transform") else "").starts_with("translate(157 ")
 }
@@ -68,7 +68,7 @@ test "a name of wide letters stays on its card" {
   tab = open_tab("/")
   card = tab.bounding_box(css("[aria-pressed=true] .mood-card"))
   for name in ["W".repeat(14), "W".repeat(10), "悲".repeat(14)] {
-    tab.type("Name of the mood", name)
+    tab.type(name_field, name)
     shown = tab.bounding_box(css(".name", text: name))
     expect card.x < shown.x and shown.x + shown.width < card.x + card.width
     expect shown.y + shown.height <= card.y + card.height

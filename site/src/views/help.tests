@@ -1,5 +1,5 @@
 import test_tabs { css, open_tab }
-import ../helpers { mood_names, teach_sorrow }
+import ../helpers/screen { mood_names, reset, teach_sorrow }
 
 with test_tabs
 
@@ -39,8 +39,7 @@ test "the instructions say that the robot can be edited during a story" {
 test "resetting the robot can be undone" {
   tab = open_tab("/")
   teach_sorrow(tab)
-  tab.click("How to play")
-  tab.click("Reset the robot")
+  reset(tab)
   expect mood_names(tab) == ["Listening", "Delighted"]
   tab.click("Undo")
   expect mood_names(tab) == ["Listening", "Delighted", "Sorry"]

@@ -1,6 +1,6 @@
-import test_tabs { BrowserTab, css, open_tab, wait }
-import ../helpers { mood_names, teach_sorrow }
+import test_tabs { css, open_tab, wait }
 import ../helpers/saves { saved_design }
+import ../helpers/screen { chest, erase_name, mood_names, name_field, teach_sorrow, tick_shown }
 import ../rules/starter { starter_design }
 
 with test_tabs
@@ -50,20 +50,20 @@ test "the robot has room for eight moods" {
 
 test "a name is kept as it's typed, is undone in one step, and can't be left blank" {
   tab = open_tab("/")
-  tab.type("Name of the mood", " Over the moon")
+  tab.type(name_field, " Over the moon")
   tab.click("Mood Listening")
   expect mood_names(tab) == ["Listening", "Over the moon"]
 
-  tab.type("Name of the mood", "  ")
+  tab.type(name_field, "  ")
   tab.click("Undo")
-  expect tab.value("Name of the mood") == "Listening"
+  expect tab.value(name_field) == "Listening"
   expect mood_names(tab) == ["Listening", "Delighted"] and tab.is_disabled("Undo")
 }
 
 test "the starting mood can be deleted only after another takes its place" {
   tab = open_tab("/")
   tab.click("Start here")
-  expect tab.is_disabled("Delete") and tab.texts(css(".mood-name")) == ["Delighted"]
+  expect tab.is_disabled("Delete") and chest(tab) == "Delighted"
   tab.click("Mood Listening")
   tab.click("Delete")
   expect mood_names(tab) == ["Delighted"] and tab.count(css(".link")) == 0
@@ -75,10 +75,10 @@ test "deleting the mood that the robot is in lets the story go on, and can be un
   wait(2s)
   tab.click("Delete")
   wait(2s)
-  expect tab.value("Time in the story") == "100" and tab.texts(css(".mood-name")) == ["Listening"]
+  expect tick_shown(tab) == 100 and chest(tab) == "Listening"
 
   tab.click("Undo")
-  expect tab.texts(css(".mood-name")) == ["Delighted"] and tab.count(css(".link")) == 1
+  expect chest(tab) == "Delighted" and tab.count(css(".link")) == 1
   tab.click("Redo")
   expect mood_names(tab) == ["Listening"]
 }
@@ -108,17 +108,9 @@ test "a damaged save gives way to the starter" {
 
 test "a stock pose doesn't take away a name that the player typed" {
   tab = open_tab("/")
-  tab.type("Name of the mood", "New moodiness")
+  tab.type(name_field, "New moodiness")
   tab.click("Pose as sorry")
   expect mood_names(tab) == ["Listening", "New moodiness"]
-}
-
-const name_field = "Name of the mood"
-
-fn erase_name(tab: BrowserTab) {
-  tab.press_in(name_field, "end")
-  for _ in 0..tab.value(name_field).char_count() { tab.press("backspace") }
-  expect tab.value(name_field) == ""
 }
 
 test "a name that's erased a letter at a time comes back, unless another is typed" {

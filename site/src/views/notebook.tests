@@ -1,26 +1,27 @@
 import test_tabs { BrowserTab, css, open_tab, wait }
-import ../helpers { teach_sorrow }
+import ../helpers/screen { open_day, story_field, teach_sorrow }
 
 with test_tabs
 
-const field = "Your story, a sentence to a line"
-
 fn open_sunday() -> BrowserTab {
   tab = open_tab("/")
-  tab.click(css(".day-off"))
+  open_day(tab, :sunday)
   tab
 }
 
 test "the player's own story is heard and judged like any other, and is kept" {
   tab = open_sunday()
-  tab.type(field, "We WON the cup, for the first time in a hundred years!\n\n  \nIt melted.\n...")
+  tab.type(
+    story_field,
+    "We WON the cup, for the first time in a hundred years!\n\n  \nIt melted.\n...",
+  )
   expect tab.texts(css(".sentence"))
     == ["We WON the cup, for the first time in a hundred years!", "It melted.", "(a long pause)"]
   expect tab.texts(css(".sentence b")) == ["WON", "melted."]
   expect tab.texts(css(".verdict")) == ["Touched", "Hurt", "Hurt"]
 
   tab.reload()
-  tab.click(css(".day-off"))
+  open_day(tab, :sunday)
   expect tab.count(css(".moment")) == 3 and not tab.is_visible(css(".report"))
 }
 
@@ -28,22 +29,22 @@ test "wiping the story while it's being told stops it, and leaves nothing to pla
   tab = open_sunday()
   tab.click("Play")
   wait(10s)
-  tab.type(field, "")
+  tab.type(story_field, "")
   wait(1s)
   expect tab.texts(css(".caption")) == ["There's nothing to tell yet."] and tab.is_disabled("Play")
 }
 
 test "a story of one long word, or of things that aren't words, can be told to the end" {
   tab = open_sunday()
-  tab.type(field, "")
-  tab.paste(field, each("a".repeat(1500), Text("🙂 <b> [ | ]"), Text("日本語")))
+  tab.type(story_field, "")
+  tab.paste(story_field, each("a".repeat(1500), Text("🙂 <b> [ | ]"), Text("日本語")))
   tab.click("Skip to the end")
   expect tab.texts(css(".verdict")) == ["Touched"]
 }
 
 test "a stand-in who has had an awful week still grieves for their dog" {
   tab = open_sunday()
-  tab.type(field, "We won the cup at last.\nIt was an awful week, and my dog died.")
+  tab.type(story_field, "We won the cup at last.\nIt was an awful week, and my dog died.")
   expect tab.texts(css(".verdict")) == ["Nearly", "Hurt"]
   expect tab.texts(css(".reading"))[1]
     == "Your stand-in was grieving, and the robot looked delighted."
@@ -56,11 +57,11 @@ fn feelings_shown(tab: BrowserTab) -> List<Text> {
 
 test "after a complaint, a death is a grief and a firing is a relief" {
   tab = open_sunday()
-  tab.type(field, "He cheated.\nGranny died.\nI inherited her hat.")
+  tab.type(story_field, "He cheated.\nGranny died.\nI inherited her hat.")
   expect feelings_shown(tab) == ["aggrieved", "grieving", "still grieving, whatever the good news"]
   expect tab.texts(css(".verdict")) == ["Puzzled", "Puzzled", "Hurt"]
 
-  tab.type(field, "He cheated.\nHe was fired.")
+  tab.type(story_field, "He cheated.\nHe was fired.")
   expect feelings_shown(tab) == ["aggrieved", "glad to be rid of it"]
 }
 
@@ -78,7 +79,7 @@ test "a dash that has no space after it gets none, and the cue before it is hear
   teach_sorrow(tab)
   tab.click("Mood Listening")
   tab.type("On a loss", "Sorry")
-  tab.type(field, "Granny died—it was sudden.")
+  tab.type(story_field, "Granny died—it was sudden.")
   expect tab.texts(css(".sentence")) == ["Granny died—it was sudden."]
   expect tab.texts(css(".sentence b")) == ["died—"] and tab.texts(css(".verdict")) == ["Nearly"]
   expect tab.count(css(".sentence b .cue-icon[data-tone=loss]")) == 1
@@ -97,8 +98,8 @@ test "whatever comes between two words, cues or not, the stage and the replay sh
     .map(mark => ["died", "so", "it", "won", "but"].join(mark) + " {mark}ha{mark} 3{mark}5")
     .map(sentence => sentence.words().list().join(" "))
   tab = open_sunday()
-  tab.type(field, "")
-  tab.paste(field, sentences.join("\n"))
+  tab.type(story_field, "")
+  tab.paste(story_field, sentences.join("\n"))
   expect tab.texts(css(".sentence")) == sentences
   for i, sentence in sentences {
     tab.click("Go to sentence {i + 1}")

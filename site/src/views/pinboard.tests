@@ -1,9 +1,9 @@
 import test_tabs { BrowserTab, css, open_tab }
-import ../helpers {
-  agree, ask_to_remove, heights_shown, open_day, reset, slow_turns_shown, summary_shown,
-  teach_sorrow, week_shown,
-}
 import ../helpers/saves { hear_days, install_stock_week }
+import ../helpers/screen {
+  agree, ask_to_remove, heights_shown, open_day, reset, slow_turns_shown, story_field,
+  summary_shown, teach_sorrow, time_slider, week_shown,
+}
 
 with test_tabs
 
@@ -40,7 +40,7 @@ test "Sunday is compared only in the replay, and a crowd counts only while it's 
   tab = open_taught_against_starter()
   open_day(tab, :sunday)
   tab.type(
-    "Your story, a sentence to a line",
+    story_field,
     "We won the cup at last.\nMy dog died, very peacefully, halfway through a strawberry.",
   )
 
@@ -62,7 +62,7 @@ test "a story that's heard after the pin is compared too, but only once it has e
   tab = open_tab("/")
   tab.click("Pin this robot")
   teach_sorrow(tab)
-  tab.type("Time in the story", "450")
+  tab.type(time_slider, "450")
   expect tab.count(css(".moment")) == 3 and tab.count(css(".pinned")) == 1
   expect summary_shown(tab) == "0 better, 0 worse. Stars: 0 pinned, 0 now."
   tab.click("Skip to the end")

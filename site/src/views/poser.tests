@@ -1,6 +1,6 @@
 import test_tabs { BrowserTab, css, open_tab, wait }
-import ../helpers { heights_shown, mood_names, teach_sorrow }
 import ../helpers/saves { saved_design }
+import ../helpers/screen { heights_shown, mood_names, teach_sorrow }
 
 with test_tabs
 

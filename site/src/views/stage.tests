@@ -1,5 +1,5 @@
 import test_tabs { BrowserTab, css, open_tab, wait }
-import ../helpers { heights_shown }
+import ../helpers/screen { chest, heights_shown, open_day, story_field, tick_shown, time_slider }
 
 with test_tabs
 
@@ -24,13 +24,13 @@ test "at every tick, a verdict shows only from the glance until the next sentenc
   tab = open_tab("/")
   tab.click("Play")
   for tick in 0..=561 {
-    expect (tab.value("Time in the story"), reaction(tab)) == ("{tick}", Text(noors_reaction(tick)))
+    expect (tick_shown(tab), reaction(tab)) == (tick, Text(noors_reaction(tick)))
     wait(40ms)
   }
 }
 
 fn eyebrows_at(tab: BrowserTab, tick: Int) -> Text? {
-  tab.type("Time in the story", "{tick}")
+  tab.type(time_slider, "{tick}")
   tab.attribute(css(".scene .person .line.thick:not(:last-child)"), "d")
 }
 
@@ -53,18 +53,18 @@ test "the visitor's face shows their own feeling until they look up, and only th
 
 test "a word appears at the tick when the robot hears it" {
   tab = open_tab("/")
-  tab.type("Time in the story", "11")
+  tab.type(time_slider, "11")
   expect tab.texts(css(".word:not(.unsaid)")).is_empty()
-  expect tab.texts(css(".mood-name")) == ["Listening"]
-  tab.type("Time in the story", "12")
+  expect chest(tab) == "Listening"
+  tab.type(time_slider, "12")
   expect tab.texts(css(".word:not(.unsaid)")) == ["Wonderful"]
-  expect tab.texts(css(".mood-name")) == ["Delighted"]
+  expect chest(tab) == "Delighted"
 }
 
 test "the stage's label is for the face that's showing, and its lamp is for the mood" {
   tab = open_tab("/")
   for (tick, look) in [(30, "attentive"), (31, "faintly delighted"), (71, "delighted")] {
-    tab.type("Time in the story", "{tick}")
+    tab.type(time_slider, "{tick}")
     expect tab.attribute(css(".scene > svg"), "aria-label") == "The robot looks {look}"
     expect tab.attribute(css(".robot"), "data-tone") == "delighted"
   }
@@ -72,8 +72,8 @@ test "the stage's label is for the face that's showing, and its lamp is for the 
 
 test "the visitor's mouth moves only while they're saying something" {
   tab = open_tab("/")
-  tab.click(css(".day-off"))
-  tab.type("Your story, a sentence to a line", "Won\n...")
+  open_day(tab, :sunday)
+  tab.type(story_field, "Won\n...")
   tab.click("Play")
 
   // They look up at tick 21, and the pause lasts from 62 to 92.
@@ -87,14 +87,14 @@ const held_up = "Waiting for the brows to catch up with your edit…"
 
 test "a visitor waits in silence for brows that are catching up, and judges them when they have" {
   tab = open_tab("/")
-  tab.type("Time in the story", "90")
+  tab.type(time_slider, "90")
   tab.click("Play")
   tab.click("Pose as attentive")
   expect heights_shown(tab) == [79, 79, 79, 79, 79, 79] and not tab.is_visible(held_up)
 
   // Noor would have looked up at tick 94.
   wait(40ms * 30)
-  expect heights_shown(tab) == [49, 49, 49, 49, 49, 49] and tab.value("Time in the story") == "93"
+  expect heights_shown(tab) == [49, 49, 49, 49, 49, 49] and tick_shown(tab) == 93
   expect tab.is_visible(held_up) and tab.count(css(".talking")) == 0 and reaction(tab) == "still"
 
   tab.click("Pause")
@@ -105,20 +105,20 @@ test "a visitor waits in silence for brows that are catching up, and judges them
   wait(40ms * 48)
   expect heights_shown(tab) == [1, 1, 1, 1, 1, 1] and tab.count(css(".moment")) == 0
   wait(40ms)
-  expect heights_shown(tab) == [0, 0, 0, 0, 0, 0] and tab.value("Time in the story") == "94"
+  expect heights_shown(tab) == [0, 0, 0, 0, 0, 0] and tick_shown(tab) == 94
   expect reaction(tab) == "puzzled, puzzled: Is this thing on?" and not tab.is_visible(held_up)
 }
 
 test "an edit changes the replay's verdict, but not a remark on a face that was really seen" {
   tab = open_tab("/")
-  tab.type("Time in the story", "100")
+  tab.type(time_slider, "100")
   tab.click("Play")
   tab.click("Pose as attentive")
   wait(1s)
   expect reaction(tab) == noors_reaction(125) and tab.texts(css(".verdict")) == ["Puzzled"]
 
   // Scrubbing shows what would have happened.
-  tab.type("Time in the story", "126")
+  tab.type(time_slider, "126")
   expect reaction(tab) == "puzzled, puzzled: Is this thing on?"
   expect heights_shown(tab) == [0, 0, 0, 0, 0, 0]
 }

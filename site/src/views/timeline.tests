@@ -1,4 +1,5 @@
 import test_tabs { BrowserTab, css, open_tab, wait }
+import ../helpers/screen { tick_shown, time_slider }
 
 with test_tabs
 
@@ -23,16 +24,16 @@ test "a story stops at its end, and can be played again" {
   tab = open_tab("/")
   tab.click("Play")
   wait(30s)
-  expect tab.value("Time in the story") == "561"
+  expect tick_shown(tab) == 561
   tab.click("Again")
   wait(1s)
-  expect tab.value("Time in the story") == "25"
+  expect tick_shown(tab) == 25
 }
 
 test "the bands mark a faint look and the playhead, and are covered beyond what's been heard" {
   tab = open_tab("/")
-  tab.type("Time in the story", "200")
-  tab.type("Time in the story", "50")
+  tab.type(time_slider, "200")
+  tab.type(time_slider, "50")
   expect tab.attribute(css(".showing .faint"), "x") == "31"
   expect tab.attribute(css(".playhead"), "d") == "M 50 -3 V 35"
   expect tab.attribute(css(".unheard"), "x") == "201"

@@ -1,7 +1,9 @@
 import test_tabs { css, open_tab, wait }
-import ../helpers { heights_shown }
 import ../helpers/robots { heights_of, mimic_robot }
 import ../helpers/saves { install }
+import ../helpers/screen {
+  chest, heights_shown, open_day, selected_mood, story_field, tick_shown, time_slider,
+}
 import ../rules/visit { Visit }
 import ../stories/visitors { first_seed, visitors_on }
 
@@ -9,13 +11,13 @@ with test_tabs
 
 test "a sentence joins the replay when the visitor looks up, and not before" {
   tab = open_tab("/")
-  tab.type("Time in the story", "93")
+  tab.type(time_slider, "93")
   expect tab.count(css(".moment")) == 0
-  tab.type("Time in the story", "94")
+  tab.type(time_slider, "94")
   expect tab.texts(css(".sentence"))
     == ["Wonderful news: Granny Ida took up skydiving at eighty-nine."]
 
-  tab.type("Time in the story", "0")
+  tab.type(time_slider, "0")
   expect tab.count(css(".moment")) == 1
 }
 
@@ -59,7 +61,7 @@ test "a row's picture is of the face at the glance, and clicking it puts that on
   tab.click("Again")
   tab.click("Go to sentence 1")
   wait(2s)
-  expect tab.value("Time in the story") == "94"
+  expect tick_shown(tab) == 94
 
   // By tick 94 the middle brow has risen 83 steps of 0.44, from a resting place of -46.
   risen = "M -34 -82.52 Q 0 -95.52 34 -82.52"
@@ -70,9 +72,9 @@ test "a row's picture is of the face at the glance, and clicking it puts that on
 test "a row gives the look that lingered, and not the one that the mood was heading for" {
   tab = open_tab("/")
   install(tab, mimic_robot())
-  tab.click(css(".day-off"))
+  open_day(tab, :sunday)
   tab.type(
-    "Your story, a sentence to a line",
+    story_field,
     "We won the cup, for the first time in a hundred years or more.\nIt melted.",
   )
 
@@ -90,7 +92,7 @@ test "every row of a long story agrees with the proved visit, and with the stage
   tab = open_tab("/")
   install(tab, mimic_robot())
   told = Visit(mimic_robot(), visitors_on(:saturday, first_seed)[0].script)
-  tab.click(css(".days [role=tab]:nth-child(6)"))
+  open_day(tab, :saturday)
   tab.click("Skip to the end")
   expect tab.texts(css(".verdict")) == told.verdicts().map(verdict => Text(verdict.label))
   for i, line in told.script.lines {
@@ -105,14 +107,14 @@ test "every row of a long story agrees with the proved visit, and with the stage
     tab.click("Go to sentence {i + 1}")
     expect heights_shown(tab) == heights_of(robot.face)
     expect tab.count(css(".moment.current")) == 1 and tab.count(css("{row}.current")) == 1
-    expect tab.texts(css(".mood[aria-pressed=true] .name")) == tab.texts(css(".mood-name"))
+    expect selected_mood(tab) == chest(tab) and chest(tab) != ""
   }
 }
 
 test "the replay names a missing arrow for a “but”, a joke and a complaint" {
   tab = open_tab("/")
-  tab.click(css(".day-off"))
-  tab.type("Your story, a sentence to a line", "We won.\nBut it rained.\nHa!\nHow rude.")
+  open_day(tab, :sunday)
+  tab.type(story_field, "We won.\nBut it rained.\nHa!\nHow rude.")
   expect tab.texts(css(".moment:not(:first-child) .advice")) == [
     "It should look concerned, but “Delighted” has no arrow for a “but”.",
     "It should look amused, but “Delighted” has no arrow for a joke.",

@@ -1,6 +1,8 @@
 import test_tabs { BrowserTab, css, open_tab, wait }
-import ../helpers { open_day, slow_turns_shown, teach_sorrow, week_shown }
 import ../helpers/saves { hear_days, install_stock_week }
+import ../helpers/screen {
+  name_field, open_day, slow_turns_shown, teach_sorrow, tick_shown, time_slider, week_shown,
+}
 import ../stories/visitors { first_seed, visitors_on }
 
 with test_tabs
@@ -9,7 +11,7 @@ with test_tabs
 fn whereabouts(tab: BrowserTab) -> List<Text> {
   wait(1s)
   tab.texts(css(".brief b, .queue [aria-selected=true] .who"))
-    + [tab.value("Time in the story"), tab.value("Name of the mood")]
+    + [tab.value(time_slider), tab.value(name_field)]
 }
 
 fn at_horaces_fifth_glance(mood: Str) -> List<Text> {
@@ -27,7 +29,7 @@ test "a visitor is waiting until their story has been heard to its very end" {
   tab.click("Play")
   wait(19s)
   expect tab.count(css(".moment")) == 3 and week_shown(tab) == waiting
-  tab.type("Time in the story", "560")
+  tab.type(time_slider, "560")
   expect tab.count(css(".moment")) == 4 and week_shown(tab) == waiting
 
   tab.click("Skip to the end")
@@ -79,7 +81,7 @@ test "new visitors from another tab still rewind a story that a mark led to" {
   tab.click("Horace on Friday, sentence 5: Hurt")
   open_day(other, :friday)
   other.click("New visitors")
-  expect tab.value("Time in the story") == "0" and tab.count(css(".moment")) == 0
+  expect tick_shown(tab) == 0 and tab.count(css(".moment")) == 0
   expect week_shown(tab)[12..15].all(caller => caller.ends_with(" waiting"))
 }
 
@@ -121,14 +123,14 @@ test "moods that share a name have slow turns of their own" {
   install_stock_week(tab)
   before = slow_turns_shown(tab)
   tab.click("Mood Concerned")
-  tab.type("Name of the mood", "Delighted")
+  tab.type(name_field, "Delighted")
   expect slow_turns_shown(tab) == before.map(turn => turn.replace("Concerned", "Delighted"))
 }
 
 test "a story's slow turns don't count until it has been heard out" {
   tab = open_tab("/")
   teach_sorrow(tab)
-  tab.type("Time in the story", "560")
+  tab.type(time_slider, "560")
   expect tab.count(css(".advice")) == 1 and slow_turns_shown(tab).is_empty()
   tab.click("Skip to the end")
   expect slow_turns_shown(tab) == ["Delighted to Sorry: 1 glance, 1 point lost"]
