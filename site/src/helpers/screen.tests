@@ -100,9 +100,13 @@ pub fn brow_ends(tab: BrowserTab, picture: Str = ".scene") -> List<F64> {
   })
 }
 
-// The same, in their motors' steps.
+// Where the end of a brow is drawn when it's at rest.
+pub const resting_y = -46.0
+
+// The heights of those ends, in their motors' steps.
 pub fn heights_shown(tab: BrowserTab, picture: Str = ".scene") -> List<Int> {
-  brow_ends(tab, picture: picture).map(y => ((-46.0 - y) / 0.44).round().to_int_clamped(-999, 999))
+  brow_ends(tab, picture: picture)
+    .map(y => ((resting_y - y) / 0.44).round().to_int_clamped(-999, 999))
 }
 
 // Each visitor in the week's panel, as in "Noor T T H H" or "Bea waiting".

@@ -1,10 +1,9 @@
 import random
 import test_tabs { BrowserTab, css, wait }
+import ../helpers/edits { Edit, control_for, make }
 import ../helpers/robots { heights_of }
 import ../helpers/saves { install_stock_week, saved_design }
-import ../helpers/screen {
-  mood_names, name_field, open_day, open_touch_screen, teach_sorrow, time_slider,
-}
+import ../helpers/screen { mood_names, open_day, open_touch_screen, teach_sorrow, time_slider }
 import ../rules/expression { Expression }
 
 with test_tabs
@@ -124,44 +123,11 @@ test "on a phone, two taps on Redo during a story both land on it" {
   expect tab.is_visible("Pause")
 }
 
-type Edit = pose | brow | arrow | name | start | add | delete | undo | redo | pin | back_to_pinned
-
 // Makes an edit to the selected mood, if it can be made, and returns how far the editor moved.
 fn movement_in(tab: BrowserTab, kind: Edit, look: Expression) -> F64 {
-  control: Text = match kind {
-    :pose => "Pose as {look.name}"
-    :brow => "The left brow's left end"
-    :arrow => "On a loss"
-    :name => name_field
-    :start => css(".heading button:first-of-type")
-    :add => "Add a mood"
-    :delete => "Delete"
-    :undo => "Undo"
-    :redo => "Redo"
-    :pin => if tab.is_visible("Unpin") { "Unpin" } else { "Pin this robot" }
-    :back_to_pinned => "Back to pinned"
-  }
-
-  if not tab.is_visible(control) or tab.is_disabled(control) { return 0.0 }
-  tab.hover(control)
+  tab.hover(control_for(tab, kind, look) else return 0.0)
   (board, poser) = (top_of(tab, ".board"), top_of(tab, ".poser svg"))
-  match kind {
-    :brow => for _ in 0..3 { tab.press_in(control, "pagedown") }
-    :arrow => {
-      tab.focus(control)
-      tab.type(
-        control,
-        if tab.texts(css(".exit.unused")).any(it => it.starts_with("a loss")) {
-          "Mending"
-        } else {
-          "stay"
-        },
-      )
-    }
-    :name => tab.type(control, "WWWWWWWWWWWW {Int(look)}")
-    else => tab.tap(control)
-  }
-
+  make(tab, kind, look: look, is_tapped: true)
   wait(200ms)
   board_moved = (top_of(tab, ".board") - board).abs()
 
@@ -182,11 +148,13 @@ test "no edit moves the editor, on any screen, whether or not a story is playing
   var rng = random.new(u64(width + height))
   tab = open_touch_screen(width, height)
   install_stock_week(tab, is_pinned: true)
+  in_editor = Edit.all.filter(kind => kind != :reset)
   for is_playing in [false, true] {
     if is_playing { tab.click("Play") }
     tab.hover(css("h1"))
     tab.scroll_by(css("h1"), 0.0, scroll)
-    for kind in [Edit.pose, :start, :undo, :undo] + rng.sample(Edit.all, Edit.all.size) {
+    for kind in [Edit.stock_pose, :start_here, :undo, :undo]
+        + rng.sample(in_editor, in_editor.size) {
       look = Expression.all[rng.below(Expression.all.size)]
       expect movement_in(tab, kind, look) < 2.0
     }

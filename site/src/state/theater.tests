@@ -1,10 +1,11 @@
 import random { Rng }
 import test_tabs { BrowserTab, css, open_tab, wait }
+import ../helpers/edits { Edit, make }
 import ../helpers/robots { heights_of }
 import ../helpers/saves { Crowd, install_crowds, saved_design }
 import ../helpers/screen {
-  brow_ends, chest, choose_visitor, heights_shown, name_field, open_day, story_field, summary_shown,
-  tick_shown, time_slider, week_shown,
+  brow_ends, chest, choose_visitor, heights_shown, open_day, story_field, summary_shown, tick_shown,
+  time_slider, week_shown,
 }
 import ../rules/expression { Expression }
 import ../rules/rating { Percent }
@@ -12,60 +13,24 @@ import ../stories/visitors { first_seed, visitors_on }
 
 with test_tabs
 
-// Each way to change the design. Those that need a mood go to the one that's selected.
-type Edit =
-  | stock_pose
-  | raise_brow
-  | start_here
-  | move_arrow
-  | rename
-  | nudge
-  | add_mood
-  | delete
-  | undo
-  | redo
-  | reset
-
-fn make(tab: BrowserTab, change: Edit) {
-  match change {
-    :stock_pose => tab.click("Pose as outraged")
-    :raise_brow => tab.press_in("The left brow's left end", "pageup")
-    :start_here => if tab.is_visible("Start here") { tab.click("Start here") }
-    :move_arrow =>
-      tab.type("On a loss", tab.texts(css("[aria-label='On a loss'] option")).last() else "")
-    :rename => {
-      tab.type(name_field, if tab.value(name_field) == "Hm" { "Oh" } else { "Hm" })
-    }
-    :nudge => tab.press_in(css(".mood[aria-pressed=true]"), "left")
-    :add_mood => if tab.is_enabled("Add a mood") { tab.click("Add a mood") }
-    :delete => if tab.is_enabled("Delete") { tab.click("Delete") }
-    :undo => if tab.is_enabled("Undo") { tab.click("Undo") }
-    :redo => if tab.is_enabled("Redo") { tab.click("Redo") }
-    :reset => {
-      tab.click("How to play")
-      tab.click("Reset the robot")
-    }
-  }
-}
-
 // While the editor is in use, the page measures it at each tick, which slows a long session.
 fn leave_editor(tab: BrowserTab) { tab.focus(css(".play")) }
 
-test "a story plays on through every kind of edit, but not a reset or a change from another tab" {
+test "a story plays on through every kind of edit, but not a replacement or one from another tab" {
   set_time_limit(120s)
   change = each(Edit.all)
   tab = open_tab("/")
   is_elsewhere = each(false, true)
   editor = if is_elsewhere { open_tab("/") } else { tab }
 
-  // This leaves something to undo, something to redo, and a robot that isn't the starter.
-  for setup in [Edit.nudge, :rename, :undo] { make(editor, setup) }
+  // This leaves something to undo, something to redo, and a robot that isn't the pinned starter.
+  for setup in [Edit.pin, :nudge_card, :rename, :undo] { make(editor, setup) }
   tab.type(time_slider, "60")
   tab.click("Play")
   wait(200ms)
   make(editor, change)
   wait(1s)
-  if is_elsewhere or change == :reset {
+  if change.replaces_robot() or (is_elsewhere and change != :pin) {
     expect tick_shown(tab) == 65 and tab.is_visible("Play")
   } else {
     expect tick_shown(tab) == 90 and tab.is_visible("Pause")
@@ -131,6 +96,11 @@ type Step =
   | next_visitor
   | change(Edit)
   | change_elsewhere(Edit)
+
+// Whether a step stops the story, if it changes the robot.
+fn stops_the_story(step: Step) -> Bool {
+  step is :change_elsewhere(_) or (step is :change(kind) and kind.replaces_robot())
+}
 
 // Many steps stop the story, so it's often started again.
 fn any_step(edit rng: Rng) -> Step {
@@ -204,9 +174,7 @@ test "whatever the player does, the stage shows the proved visit or catches up, 
     }
 
     design = saved_design(tab)
-    if design != design_before and step is :change(:reset) | :change_elsewhere(_) {
-      model.is_playing = false
-    }
+    if design != design_before and stops_the_story(step) { model.is_playing = false }
 
     expect (tick_shown(tab), tab.is_visible("Pause")) == (model.tick, model.is_playing)
 
@@ -236,7 +204,7 @@ fn open_for_last_visitor(browser: Str) -> BrowserTab {
 
 // A pose comes first, as few other edits change the face that the robot would have by now.
 fn pose_and_make(tab: BrowserTab, look: Expression, change: Edit) {
-  tab.click("Pose as {look.name}")
+  make(tab, :stock_pose, look: look)
   make(tab, change)
   leave_editor(tab)
 }
@@ -249,7 +217,7 @@ test "however a story is edited, each word is said once, and it ends as if the e
   set_time_limit(600s)
   var rng = random.new(u64(each(0..3)))
   tab = open_for_last_visitor("during")
-  kinds = Edit.all.filter(kind => kind != :reset)
+  kinds = Edit.all.filter(kind => not kind.replaces_robot() and kind != :pin)
   var edits = List<(Expression, Edit)>(), said = List<Text>(), in_caption = 0, ticks_waited = 0
   tab.click("Play")
   var now = 0, heights = heights_shown(tab)

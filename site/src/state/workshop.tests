@@ -1,5 +1,6 @@
 import random
 import test_tabs { BrowserTab, css, open_tab }
+import ../helpers/edits { Edit, make }
 import ../helpers/saves { saved_design }
 import ../helpers/screen {
   agree, ask_to_remove, bring_back, earlier_count, erase_name, mood_names, name_field, reset,
@@ -129,7 +130,8 @@ fn drag_away(tab: BrowserTab, picture: Str, x: F64, y: F64, is_called_off: Bool)
   tab.pointer_up()
 }
 
-// These are all made on the first mood, which stays where it is and keeps its middle brow level.
+// These are all made on the first mood, which stays where it is, and keeps its middle brow level
+// and its cue for a joke in the tray.
 fn take_detour(tab: BrowserTab, detour: Detour) {
   name = mood_names(tab)[0]
   tab.click("Mood {name}")
@@ -139,7 +141,7 @@ fn take_detour(tab: BrowserTab, detour: Detour) {
     :card_called_off | :card_put_back =>
       drag_away(tab, ".board", 130.0, 210.0, detour == :card_called_off)
     :cue_called_off | :cue_put_back =>
-      drag_away(tab, ".board", 88.0, 275.0, detour == :cue_called_off)
+      drag_away(tab, ".board", 144.0, 275.0, detour == :cue_called_off)
     :brow_keyed_back => for key in ["down", "up"] { tab.press_in(brow_end, key) }
     :card_keyed_back => for key in ["down", "up"] { tab.press_in("Mood {name}", key) }
     :name_erased => {
@@ -153,24 +155,12 @@ fn take_detour(tab: BrowserTab, detour: Detour) {
   }
 }
 
-// Each of these is one step of Undo, though most are several changes.
-fn make_edit(tab: BrowserTab, kind: Int, number: Int) {
+// Each of these is one step of Undo, though most are several changes. None spoils a detour.
+fn make_one_step(tab: BrowserTab, edit rng: random.Rng) {
+  kind = [Edit.rename, :drag_brow, :move_arrow][rng.below(3)]
   tab.click("Mood {mood_names(tab)[0]}")
-  match kind {
-    0 => {
-      tab.type(name_field, "Mine {number}")
-      tab.press("tab")
-    }
-    1 => {
-      way = if saved_design(tab).mood(0).pose.left.left < 0 { 10.0 } else { -10.0 }
-      y = -46.0 - 0.44 * F64(saved_design(tab).mood(0).pose.left.left)
-      tab.point_at(css(".poser svg"), -128.0, y)
-      tab.pointer_down()
-      for part in [0.5, 1.0] { tab.point_at(css(".poser svg"), -128.0, y - part * way) }
-      tab.pointer_up()
-    }
-    else => tab.type("On a joke", if tab.value("On a joke") == "0" { "Delighted" } else { "stay" })
-  }
+  make(tab, kind)
+  if kind == :rename { tab.press("tab") }
 }
 
 test "Undo and Redo go along the robots that edits have made, whatever else was begun" {
@@ -178,9 +168,9 @@ test "Undo and Redo go along the robots that edits have made, whatever else was 
   var rng = random.new(u64(each(0..2)))
   tab = open_tab("/")
   var robots: List<Design> = [starter_design()], at = 0
-  for number, detour in rng.sample(Detour.all, Detour.all.size) {
-    for i in 0..=rng.below(2) {
-      make_edit(tab, rng.below(3), 2 * number + i)
+  for detour in rng.sample(Detour.all, Detour.all.size) {
+    for _ in 0..=rng.below(2) {
+      make_one_step(tab, edit rng)
       expect saved_design(tab) != robots[at]
       robots.truncate(at + 1)
       robots.push(saved_design(tab))
