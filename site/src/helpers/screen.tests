@@ -117,3 +117,11 @@ pub fn slow_turns_shown(tab: BrowserTab) -> List<Text> { tab.texts(css(".slow-tu
 pub fn summary_shown(tab: BrowserTab) -> Text { tab.texts(css(".summary")).join(" ") }
 
 pub fn earlier_count(tab: BrowserTab) -> Int { tab.count(css(".earlier li")) }
+
+// The pose that the handles are set to, from the left.
+pub fn pose_shown(tab: BrowserTab) -> Text {
+  ["left", "middle", "right"]
+    .flat_map(place => ["left", "right"].map(end => "The {place} brow's {end} end"))
+    .map(handle => tab.attribute(handle, "aria-valuenow") else "?")
+    .join(" ")
+}

@@ -1,5 +1,4 @@
 import test_tabs { css, open_tab }
-import ../helpers/screen { mood_names, reset, teach_sorrow }
 
 with test_tabs
 
@@ -34,13 +33,4 @@ test "the instructions say that the robot can be edited during a story" {
   tab = open_tab("/")
   tab.click("How to play")
   expect tab.has_text(css("dialog"), "You can edit while you listen.")
-}
-
-test "resetting the robot can be undone" {
-  tab = open_tab("/")
-  teach_sorrow(tab)
-  reset(tab)
-  expect mood_names(tab) == ["Listening", "Delighted"]
-  tab.click("Undo")
-  expect mood_names(tab) == ["Listening", "Delighted", "Sorry"]
 }

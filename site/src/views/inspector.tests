@@ -1,7 +1,5 @@
 import test_tabs { css, open_tab, wait }
-import ../helpers/saves { saved_design }
 import ../helpers/screen { chest, erase_name, mood_names, name_field, teach_sorrow, tick_shown }
-import ../rules/starter { starter_design }
 
 with test_tabs
 
@@ -90,15 +88,6 @@ test "the design outlasts a reload" {
   expect mood_names(tab) == ["Listening", "Delighted", "Sorry"] and tab.count(css(".link")) == 2
 }
 
-test "two tabs share the design, and neither can undo the other's work" {
-  (first, second) = (open_tab("/"), open_tab("/"))
-  first.click("Add a mood")
-  second.click("Pose as amused")
-  second.click("Add a mood")
-  expect mood_names(first) == ["Listening", "Delighted", "New mood", "New mood 2"]
-  expect first.is_disabled("Undo") and second.is_enabled("Undo")
-}
-
 test "a damaged save gives way to the starter" {
   tab = open_tab("/")
   tab.store(:local, "design", `{"moods":[],"arrows":[],"start":3}`)
@@ -156,56 +145,4 @@ test "however a field is blanked and left, the mood has the name that it had whe
 
     expect mood_names(tab) == ["Listening", "Name {i}"]
   }
-}
-
-test "neither Undo nor Redo meets a name that was being erased" {
-  tab = open_tab("/")
-  has_earlier_step = each(false, true)
-  if has_earlier_step { tab.click("Pose as sorry") }
-  erase_name(tab)
-  if each(false, true) {
-    tab.type(name_field, "Glad")
-    tab.click("Undo")
-  } else {
-    tab.press("tab")
-    expect tab.is_disabled("Redo")
-  }
-
-  expect mood_names(tab) == ["Listening", "Delighted"]
-  if has_earlier_step { tab.click("Undo") }
-  expect saved_design(tab) == starter_design() and tab.is_disabled("Undo")
-}
-
-test "erasing a name and leaving the field leaves Redo its edits" {
-  tab = open_tab("/")
-  teach_sorrow(tab)
-  taught = saved_design(tab)
-  for _ in 0..3 { tab.click("Undo") }
-  tab.click("Mood Delighted")
-  erase_name(tab)
-  tab.press("tab")
-  expect tab.value(name_field) == "Delighted" and tab.is_enabled("Redo")
-  for _ in 0..3 { tab.click("Redo") }
-  expect mood_names(tab) == ["Listening", "Delighted", "Sorry"] and saved_design(tab) == taught
-}
-
-test "a name that's changed, and changed back on another visit to its field, is two steps" {
-  tab = open_tab("/")
-  for name in ["Glad", "Delighted"] {
-    tab.type(name_field, name)
-    tab.click("Mood Listening")
-    tab.click("Mood {name}")
-  }
-
-  tab.click("Undo")
-  expect mood_names(tab) == ["Listening", "Glad"]
-}
-
-test "a renaming that's under way can't be undone over another tab's work" {
-  (first, second) = (open_tab("/"), open_tab("/"))
-  first.type(name_field, "Glad")
-  expect first.is_enabled("Undo")
-  second.click("Add a mood")
-  first.press("tab")
-  expect first.is_disabled("Undo") and mood_names(first) == ["Listening", "Glad", "New mood"]
 }

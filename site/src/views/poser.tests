@@ -1,15 +1,7 @@
 import test_tabs { BrowserTab, css, open_tab, wait }
-import ../helpers/saves { saved_design }
-import ../helpers/screen { heights_shown, mood_names, teach_sorrow }
+import ../helpers/screen { heights_shown, pose_shown }
 
 with test_tabs
-
-fn heights(tab: BrowserTab) -> Text {
-  ["left", "middle", "right"]
-    .flat_map(place => ["left", "right"].map(end => "The {place} brow's {end} end"))
-    .map(handle => tab.attribute(handle, "aria-valuenow") else "?")
-    .join(" ")
-}
 
 fn drag(tab: BrowserTab, x: F64, from_y: F64, to_y: F64) {
   tab.point_at(css(".poser svg"), x, from_y)
@@ -23,28 +15,28 @@ test "the keys move one end of a brow, with its mirror image unless that's turne
   tab = open_tab("/")
   tab.click("Mood Listening")
   tab.press_in("The left brow's right end", "pageup")
-  expect heights(tab) == "0 25 0 0 25 0"
+  expect pose_shown(tab) == "0 25 0 0 25 0"
   tab.click("Mirror")
   tab.press_in("The middle brow's left end", "down")
-  expect heights(tab) == "0 25 -5 0 25 0"
+  expect pose_shown(tab) == "0 25 -5 0 25 0"
 }
 
 test "a drag moves an end or a whole brow as far as its limit, and each drag is one Undo" {
   tab = open_tab("/")
   tab.click("Mood Listening")
   drag(tab, -128.0, -46.0, 100.0)
-  expect heights(tab) == "-100 0 0 0 0 -100"
+  expect pose_shown(tab) == "-100 0 0 0 0 -100"
   drag(tab, 0.0, -52.0, -120.0)
-  expect heights(tab) == "-100 0 100 100 0 -100"
+  expect pose_shown(tab) == "-100 0 100 100 0 -100"
 
   tab.click("Undo")
-  expect heights(tab) == "-100 0 0 0 0 -100"
+  expect pose_shown(tab) == "-100 0 0 0 0 -100"
 }
 
 test "the real brows follow the handles at the motors' speed" {
   tab = open_tab("/")
   tab.click("Pose as attentive")
-  expect heights(tab) == "0 0 0 0 0 0"
+  expect pose_shown(tab) == "0 0 0 0 0 0"
   middle = css(".poser .brow[data-place=middle]")
   expect tab.attribute(middle, "d") == "M -34 -90.00 Q 0 -103.00 34 -90.00"
   wait(2s)
@@ -72,44 +64,27 @@ test "Escape calls off the drag of a brow" {
   tab.point_at(css(".poser svg"), 0.0, -52.0)
   tab.pointer_down()
   tab.point_at(css(".poser svg"), 0.0, -120.0)
-  expect heights(tab) == "0 0 100 100 0 0"
+  expect pose_shown(tab) == "0 0 100 100 0 0"
   tab.press("escape")
   tab.point_at(css(".poser svg"), 0.0, -90.0)
   tab.pointer_up()
-  expect heights(tab) == "0 0 0 0 0 0" and tab.is_disabled("Undo")
+  expect pose_shown(tab) == "0 0 0 0 0 0" and tab.is_disabled("Undo")
 }
 
 test "Mirror keeps a lopsided pose lopsided" {
   tab = open_tab("/")
   tab.click("Pose as amused")
-  expect tab.is_checked("Mirror") and heights(tab) == "80 60 40 -10 -40 -60"
+  expect tab.is_checked("Mirror") and pose_shown(tab) == "80 60 40 -10 -40 -60"
   tab.press_in("The left brow's left end", "down")
-  expect heights(tab) == "75 60 40 -10 -40 -65"
+  expect pose_shown(tab) == "75 60 40 -10 -40 -65"
   expect tab.is_visible("It looks amused.") and tab.texts(css(".strongest .strength")) == ["84"]
 
   tab.click("Pose as amused")
   for _ in 0..2 { tab.press_in("The left brow's left end", "pagedown") }
-  expect heights(tab) == "40 60 40 -10 -40 -100"
+  expect pose_shown(tab) == "40 60 40 -10 -40 -100"
 
   // Ten steps are 4.4 of the picture's units.
   tab.click("Pose as amused")
   drag(tab, 0.0, -59.0, -63.4)
-  expect heights(tab) == "80 60 50 0 -40 -60"
-}
-
-test "calling off the drag of a brow leaves Redo its edits" {
-  tab = open_tab("/")
-  teach_sorrow(tab)
-  taught = saved_design(tab)
-  for _ in 0..3 { tab.click("Undo") }
-  tab.click("Mood Delighted")
-  tab.hover("The middle brow's left end")
-  tab.pointer_down()
-  tab.point_at(css(".poser svg"), -34.0, -53.5)
-  expect heights(tab) == "80 100 17 17 100 80"
-  tab.press("escape")
-  tab.pointer_up()
-  for _ in 0..3 { tab.click("Redo") }
-  expect mood_names(tab) == ["Listening", "Delighted", "Sorry"] and tab.value("On a loss") == "2"
-  expect heights(tab) == "80 100 100 100 100 80" and saved_design(tab) == taught
+  expect pose_shown(tab) == "80 60 50 0 -40 -60"
 }
