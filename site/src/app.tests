@@ -1,7 +1,7 @@
-import test_tabs { BoundingBox, BrowserTab, css, open_blank_tab, open_tab, role, wait }
+import test_tabs { css, open_blank_tab, open_tab, role, wait }
 import ./helpers/saves { Crowd, install_crowds, install_stock_week }
 import ./helpers/screen {
-  brow_ends, open_day, reset, story_field, summary_shown, teach_sorrow, time_slider,
+  brow_ends, is_in_view, is_row_showing, open_day, summary_shown, teach_sorrow, time_slider,
 }
 
 with test_tabs
@@ -72,20 +72,6 @@ test "Previous visitors fits beside New visitors on a phone" {
   expect not tab.overflows_horizontally(css("html"))
 }
 
-fn is_inside(inner: BoundingBox, outer: BoundingBox) -> Bool {
-  outer.y - 1.0 <= inner.y and inner.y + inner.height <= outer.y + outer.height + 1.0
-}
-
-// Whether every match is wholly between the top and the bottom of the window.
-fn is_in_view(tab: BrowserTab, selector: Str, height: F64) -> Bool {
-  window = BoundingBox { x: 0.0, y: 0.0, width: 0.0, height }
-  tab.bounding_boxes(css(selector)).all(box => is_inside(box, window))
-}
-
-fn is_row_showing(tab: BrowserTab, row: Str) -> Bool {
-  is_inside(tab.bounding_box(css(row)), tab.bounding_box(css("#replay-rows")))
-}
-
 test "a newcomer sees the stage and Play first, on a laptop or a phone" {
   (width, height) = each((1280, 800), (360, 740))
   tab = open_tab("/")
@@ -115,21 +101,6 @@ test "at 1280 by 800, a drag is seen with the summary, the week and any of Satur
   }
 }
 
-test "a row that was chosen stays in sight when an edit adds the pinned robot's face to it" {
-  tab = open_tab("/")
-  install_stock_week(tab, is_pinned: true)
-  tab.click(css("#mark-saturday-2-{each(7, 9)}"))
-  tab.click("Pose as delighted")
-  expect tab.is_visible(css(".moment.current .pinned")) and is_row_showing(tab, ".moment.current")
-}
-
-test "the newest row stays in sight as a story is first heard" {
-  tab = open_tab("/")
-  tab.click("Play")
-  wait(21500ms)
-  expect tab.count(css(".moment")) == 4 and is_row_showing(tab, ".moment:last-child")
-}
-
 test "on a phone, the week fits, a mark shows its row, and the summary is seen during a drag" {
   set_time_limit(120s)
   tab = open_blank_tab()
@@ -157,35 +128,4 @@ test "nothing that a person does at random breaks the page" {
   tab = open_tab("/")
   tab.run_random_steps(150)
   expect tab.count(css(".mood.active")) == 1
-}
-
-table notice_for(key: Str) -> Str {
-  "design" => "Your saved robot couldn't be read, so this is the starter."
-  "diary"  => "Your saved visitors couldn't be read, so the week starts again."
-  "pin"    => "Your pinned robot couldn't be read, so nothing is pinned."
-  "shelf"  => "Your earlier robots couldn't be read."
-  "story"  => "Your saved story couldn't be read, so this is the sample."
-  else     => "Anything else that's saved needs a notice too."
-}
-
-test "whichever of the page's saves is damaged, and however, the page says which" {
-  set_time_limit(120s)
-  tab = open_tab("/")
-  tab.click("Skip to the end")
-  tab.click("Add a mood")
-  tab.click("Pin this robot")
-  reset(tab)
-  open_day(tab, :sunday)
-  tab.type(story_field, "We won.")
-  expect tab.stored_keys(:local).size >= 5
-  for key in tab.stored_keys(:local) {
-    sound = tab.stored(:local, key) else panic("a key has no value")
-    cut_short = [0, 1, sound.size / 2, sound.size - 1].map(size => Text(sound.first_bytes(size)))
-    for saved in cut_short + ["{sound}x", "null", "7", sound] {
-      tab.store(:local, key, saved, is_heard: false)
-      tab.reload()
-      open_day(tab, :sunday)
-      expect tab.texts(css(".alert")).join(" ") == if saved == sound { "" } else { notice_for(key) }
-    }
-  }
 }

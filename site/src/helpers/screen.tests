@@ -1,7 +1,7 @@
 // Drives the page, and reads it back.
 import codec
 import json
-import test_tabs { BrowserTab, css, open_blank_tab, open_tab }
+import test_tabs { BoundingBox, BrowserTab, css, open_blank_tab, open_tab }
 import ../rules/design { Design, Name }
 import ../rules/face { Face }
 import ../stories/week { Day }
@@ -124,4 +124,18 @@ pub fn pose_shown(tab: BrowserTab) -> Text {
     .flat_map(place => ["left", "right"].map(end => "The {place} brow's {end} end"))
     .map(handle => tab.attribute(handle, "aria-valuenow") else "?")
     .join(" ")
+}
+
+fn is_inside(inner: BoundingBox, outer: BoundingBox) -> Bool {
+  outer.y - 1.0 <= inner.y and inner.y + inner.height <= outer.y + outer.height + 1.0
+}
+
+// Whether every match is wholly between the top and the bottom of the window.
+pub fn is_in_view(tab: BrowserTab, selector: Str, height: F64) -> Bool {
+  window = BoundingBox { x: 0.0, y: 0.0, width: 0.0, height }
+  tab.bounding_boxes(css(selector)).all(box => is_inside(box, window))
+}
+
+pub fn is_row_showing(tab: BrowserTab, row: Str) -> Bool {
+  is_inside(tab.bounding_box(css(row)), tab.bounding_box(css("#replay-rows")))
 }

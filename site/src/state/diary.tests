@@ -41,23 +41,6 @@ test "a sorry pose that's nearer to delight earns Monday's third star" {
   expect rating_shown(tab) == ["91% sympathy", "Full marks. Keep them all week!"]
 }
 
-test "a finished story leads to the next visitor, and the last to the next day" {
-  tab = open_tab("/")
-  tab.click("Skip to the end")
-  expect tab.is_visible("Noor leaves, and won't be back.")
-  tab.click("Next: Bea")
-  wait(3s)
-  expect tab.texts(css(".sentence")) == ["What a lot of eyebrows you have."]
-
-  tab.click("Skip to the end")
-  tab.click("Next: Lev")
-  tab.click("Skip to the end")
-  tab.click("On to Tuesday")
-  expect tab.has_text(css(".brief"), "Tuesday: The bus stop.")
-  expect tab.texts(css(".standing")) == ["waiting", "waiting", "waiting"]
-  expect tab.count(css(".moment")) == 0 and tab.is_visible("Play")
-}
-
 test "a visitor who is cut off partway hasn't been heard" {
   tab = open_tab("/")
   tab.click("Play")

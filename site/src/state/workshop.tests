@@ -1,24 +1,34 @@
-import test_tabs { open_tab }
-import ../helpers/screen { mood_names, teach_sorrow }
+import test_tabs { css, open_tab }
+import ../helpers/screen { chest, mood_names, name_field }
 
 with test_tabs
 
-const unreadable_robot = "Your saved robot couldn't be read, so this is the starter."
-
-test "the page says when the saved robot can't be read, and only then" {
+test "a new mood is named after its first stock pose, and no two get the same name" {
   tab = open_tab("/")
-  expect not tab.is_visible(unreadable_robot)
-  teach_sorrow(tab)
-  tab.reload()
-  expect not tab.is_visible(unreadable_robot)
+  for _ in 0..3 { tab.click("Add a mood") }
+  tab.click("Pose as delighted")
+  tab.click("Pose as amused")
+  expect mood_names(tab) == ["Listening", "Delighted", "New mood", "New mood 2", "Delighted 2"]
+}
 
-  saved = tab.stored(:local, "design") else panic("nothing was saved")
-  tab.store(:local, "design", saved.first_bytes(saved.size / 2), is_heard: false)
-  tab.reload()
-  expect tab.is_visible(unreadable_robot) and mood_names(tab) == ["Listening", "Delighted"]
+test "a stock pose doesn't take away a name that the player typed" {
+  tab = open_tab("/")
+  tab.type(name_field, "New moodiness")
+  tab.click("Pose as sorry")
+  expect mood_names(tab) == ["Listening", "New moodiness"]
+}
 
-  // Once it has been changed, it's no longer the starter, even if there's no room to save it.
-  tab.set_storage_full(each(false, true))
-  tab.click("Add a mood")
-  expect not tab.is_visible(unreadable_robot) and mood_names(tab).size == 3
+test "the robot has room for eight moods" {
+  tab = open_tab("/")
+  for _ in 0..6 { tab.click("Add a mood") }
+  expect tab.is_visible("8 of 8 moods") and tab.is_disabled("Add a mood")
+}
+
+test "the starting mood can be deleted only after another takes its place" {
+  tab = open_tab("/")
+  tab.click("Start here")
+  expect tab.is_disabled("Delete") and chest(tab) == "Delighted"
+  tab.click("Mood Listening")
+  tab.click("Delete")
+  expect mood_names(tab) == ["Delighted"] and tab.count(css(".link")) == 0
 }

@@ -3,17 +3,6 @@ import ../helpers/screen { chest, erase_name, mood_names, name_field, teach_sorr
 
 with test_tabs
 
-test "a new arrow changes the replay, which then shows how late the brows are" {
-  tab = open_tab("/")
-  tab.click("Skip to the end")
-  teach_sorrow(tab)
-
-  // From "died" to the glance is 111 steps, and the outer ends need 140 to slope by 60.
-  expect tab.texts(css(".moment .verdict")) == ["Touched", "Touched", "Nearly", "Touched"]
-  expect tab.texts(css(".advice"))
-    == ["“Sorry” was the right mood, but the brows were 1.2 seconds late, coming from “Delighted”."]
-}
-
 test "the meters show each expression in the pose" {
   tab = open_tab("/")
   tab.click("Pose as sorry")
@@ -32,20 +21,6 @@ test "choosing another mood for a cue moves its arrow, and choosing to stay remo
   expect tab.count(css(".link")) == 1
 }
 
-test "a new mood is named after its first stock pose, and no two get the same name" {
-  tab = open_tab("/")
-  for _ in 0..3 { tab.click("Add a mood") }
-  tab.click("Pose as delighted")
-  tab.click("Pose as amused")
-  expect mood_names(tab) == ["Listening", "Delighted", "New mood", "New mood 2", "Delighted 2"]
-}
-
-test "the robot has room for eight moods" {
-  tab = open_tab("/")
-  for _ in 0..6 { tab.click("Add a mood") }
-  expect tab.is_visible("8 of 8 moods") and tab.is_disabled("Add a mood")
-}
-
 test "a name is kept as it's typed, is undone in one step, and can't be left blank" {
   tab = open_tab("/")
   tab.type(name_field, " Over the moon")
@@ -56,15 +31,6 @@ test "a name is kept as it's typed, is undone in one step, and can't be left bla
   tab.click("Undo")
   expect tab.value(name_field) == "Listening"
   expect mood_names(tab) == ["Listening", "Delighted"] and tab.is_disabled("Undo")
-}
-
-test "the starting mood can be deleted only after another takes its place" {
-  tab = open_tab("/")
-  tab.click("Start here")
-  expect tab.is_disabled("Delete") and chest(tab) == "Delighted"
-  tab.click("Mood Listening")
-  tab.click("Delete")
-  expect mood_names(tab) == ["Delighted"] and tab.count(css(".link")) == 0
 }
 
 test "deleting the mood that the robot is in lets the story go on, and can be undone and redone" {
@@ -79,27 +45,6 @@ test "deleting the mood that the robot is in lets the story go on, and can be un
   expect chest(tab) == "Delighted" and tab.count(css(".link")) == 1
   tab.click("Redo")
   expect mood_names(tab) == ["Listening"]
-}
-
-test "the design outlasts a reload" {
-  tab = open_tab("/")
-  teach_sorrow(tab)
-  tab.reload()
-  expect mood_names(tab) == ["Listening", "Delighted", "Sorry"] and tab.count(css(".link")) == 2
-}
-
-test "a damaged save gives way to the starter" {
-  tab = open_tab("/")
-  tab.store(:local, "design", `{"moods":[],"arrows":[],"start":3}`)
-  tab.reload()
-  expect mood_names(tab) == ["Listening", "Delighted"]
-}
-
-test "a stock pose doesn't take away a name that the player typed" {
-  tab = open_tab("/")
-  tab.type(name_field, "New moodiness")
-  tab.click("Pose as sorry")
-  expect mood_names(tab) == ["Listening", "New moodiness"]
 }
 
 test "a name that's erased a letter at a time comes back, unless another is typed" {

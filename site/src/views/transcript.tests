@@ -1,8 +1,9 @@
 import test_tabs { css, open_tab, wait }
 import ../helpers/robots { heights_of, mimic_robot }
-import ../helpers/saves { install }
+import ../helpers/saves { install, install_stock_week }
 import ../helpers/screen {
-  chest, heights_shown, open_day, selected_mood, story_field, tick_shown, time_slider,
+  chest, heights_shown, is_row_showing, open_day, selected_mood, story_field, teach_sorrow,
+  tick_shown, time_slider,
 }
 import ../rules/visit { Visit }
 import ../stories/visitors { first_seed, visitors_on }
@@ -120,4 +121,30 @@ test "the replay names a missing arrow for a “but”, a joke and a complaint" 
     "It should look amused, but “Delighted” has no arrow for a joke.",
     "It should look outraged, but “Delighted” has no arrow for a complaint.",
   ]
+}
+
+test "a new arrow changes the replay, which then shows how late the brows are" {
+  tab = open_tab("/")
+  tab.click("Skip to the end")
+  teach_sorrow(tab)
+
+  // From "died" to the glance is 111 steps, and the outer ends need 140 to slope by 60.
+  expect tab.texts(css(".moment .verdict")) == ["Touched", "Touched", "Nearly", "Touched"]
+  expect tab.texts(css(".advice"))
+    == ["“Sorry” was the right mood, but the brows were 1.2 seconds late, coming from “Delighted”."]
+}
+
+test "a row that was chosen stays in sight when an edit adds the pinned robot's face to it" {
+  tab = open_tab("/")
+  install_stock_week(tab, is_pinned: true)
+  tab.click(css("#mark-saturday-2-{each(7, 9)}"))
+  tab.click("Pose as delighted")
+  expect tab.is_visible(css(".moment.current .pinned")) and is_row_showing(tab, ".moment.current")
+}
+
+test "the newest row stays in sight as a story is first heard" {
+  tab = open_tab("/")
+  tab.click("Play")
+  wait(21500ms)
+  expect tab.count(css(".moment")) == 4 and is_row_showing(tab, ".moment:last-child")
 }

@@ -1,0 +1,70 @@
+// What outlasts a reload, and what the page says when a save can't be read.
+import test_tabs { css, open_tab }
+import ./helpers/screen { mood_names, open_day, reset, story_field, teach_sorrow }
+
+with test_tabs
+
+test "the design outlasts a reload" {
+  tab = open_tab("/")
+  teach_sorrow(tab)
+  tab.reload()
+  expect mood_names(tab) == ["Listening", "Delighted", "Sorry"] and tab.count(css(".link")) == 2
+}
+
+test "a damaged save gives way to the starter" {
+  tab = open_tab("/")
+  tab.store(:local, "design", `{"moods":[],"arrows":[],"start":3}`)
+  tab.reload()
+  expect mood_names(tab) == ["Listening", "Delighted"]
+}
+
+const unreadable_robot = "Your saved robot couldn't be read, so this is the starter."
+
+test "the page says when the saved robot can't be read, and only then" {
+  tab = open_tab("/")
+  expect not tab.is_visible(unreadable_robot)
+  teach_sorrow(tab)
+  tab.reload()
+  expect not tab.is_visible(unreadable_robot)
+
+  saved = tab.stored(:local, "design") else panic("nothing was saved")
+  tab.store(:local, "design", saved.first_bytes(saved.size / 2), is_heard: false)
+  tab.reload()
+  expect tab.is_visible(unreadable_robot) and mood_names(tab) == ["Listening", "Delighted"]
+
+  // Once it has been changed, it's no longer the starter, even if there's no room to save it.
+  tab.set_storage_full(each(false, true))
+  tab.click("Add a mood")
+  expect not tab.is_visible(unreadable_robot) and mood_names(tab).size == 3
+}
+
+table notice_for(key: Str) -> Str {
+  "design" => "Your saved robot couldn't be read, so this is the starter."
+  "diary"  => "Your saved visitors couldn't be read, so the week starts again."
+  "pin"    => "Your pinned robot couldn't be read, so nothing is pinned."
+  "shelf"  => "Your earlier robots couldn't be read."
+  "story"  => "Your saved story couldn't be read, so this is the sample."
+  else     => "Anything else that's saved needs a notice too."
+}
+
+test "whichever of the page's saves is damaged, and however, the page says which" {
+  set_time_limit(120s)
+  tab = open_tab("/")
+  tab.click("Skip to the end")
+  tab.click("Add a mood")
+  tab.click("Pin this robot")
+  reset(tab)
+  open_day(tab, :sunday)
+  tab.type(story_field, "We won.")
+  expect tab.stored_keys(:local).size >= 5
+  for key in tab.stored_keys(:local) {
+    sound = tab.stored(:local, key) else panic("a key has no value")
+    cut_short = [0, 1, sound.size / 2, sound.size - 1].map(size => Text(sound.first_bytes(size)))
+    for saved in cut_short + ["{sound}x", "null", "7", sound] {
+      tab.store(:local, key, saved, is_heard: false)
+      tab.reload()
+      open_day(tab, :sunday)
+      expect tab.texts(css(".alert")).join(" ") == if saved == sound { "" } else { notice_for(key) }
+    }
+  }
+}
