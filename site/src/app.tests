@@ -1,8 +1,6 @@
 import test_tabs { css, open_blank_tab, open_tab, role, wait }
 import ./helpers/saves { Crowd, install_crowds, install_stock_week }
-import ./helpers/screen {
-  brow_ends, is_in_view, is_row_showing, open_day, summary_shown, teach_sorrow, time_slider,
-}
+import ./helpers/screen { is_in_view, is_row_showing, open_day, summary_shown }
 
 with test_tabs
 
@@ -21,39 +19,6 @@ test "a story plays, and the starter's delight lasts into the funeral" {
   expect tab.texts(css(".caption")) == ["The funeral was well attended. We sang all her favorites."]
   expect tab.texts(css(".remark")) == ["Why do you look so pleased?"]
   expect tab.is_visible(role(:img, "The robot looks delighted"))
-}
-
-test "a paused story stays where it is" {
-  tab = open_tab("/")
-  tab.click("Play")
-  wait(1s)
-  tab.click("Pause")
-  wait(10s)
-  expect tab.texts(css(".caption")) == ["Wonderful news:"]
-}
-
-test "the brows on the stage go no faster than their motors, even across a pause" {
-  set_time_limit(120s)
-  tab = open_tab("/")
-  teach_sorrow(tab)
-  tab.type(time_slider, "270")
-  tab.click("Play")
-  var before = brow_ends(tab)
-  for tick in 0..40 {
-    if tick == 20 {
-      tab.click("Pause")
-      wait(5s)
-      tab.click("Play")
-    }
-
-    wait(40ms)
-    after = brow_ends(tab)
-    for i in 0..6 { expect (after[i] - before[i]).abs() < 0.441 }
-    before = after
-  }
-
-  // "Died" comes at tick 278, so by tick 310 every end has come down 33 steps of 0.44.
-  expect before == [-66.68, -75.48, -75.48, -75.48, -75.48, -66.68]
 }
 
 test "the page fits a phone, on the longest day and on Sunday" {

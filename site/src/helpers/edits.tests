@@ -85,3 +85,6 @@ fn next_name(name: Str) -> Text {
   number = name.cut_last(' ').1?.to_int() else 0
   " {number + 1}".pad_start(14, fill: 'W')
 }
+
+// While the editor is in use, the page measures it at each tick, which slows a long session.
+pub fn leave_editor(tab: BrowserTab) { tab.focus(css(".play")) }

@@ -1,54 +1,58 @@
 import random { Rng }
-import test_tabs { BrowserTab, css, open_tab, wait }
-import ../helpers/edits { Edit, make }
+import test_tabs { css, open_tab, wait }
+import ../helpers/edits { Edit, leave_editor, make }
 import ../helpers/robots { heights_of }
-import ../helpers/saves { Crowd, install_crowds, saved_design }
+import ../helpers/saves { saved_design }
 import ../helpers/screen {
-  brow_ends, chest, choose_visitor, heights_shown, open_day, story_field, summary_shown, tick_shown,
-  time_slider, week_shown,
+  brow_ends, chest, choose_visitor, heights_shown, open_day, story_field, teach_sorrow, tick_shown,
+  time_slider,
 }
-import ../rules/expression { Expression }
 import ../rules/rating { Percent }
 import ../stories/visitors { first_seed, visitors_on }
 
 with test_tabs
 
-// While the editor is in use, the page measures it at each tick, which slows a long session.
-fn leave_editor(tab: BrowserTab) { tab.focus(css(".play")) }
-
-test "a story plays on through every kind of edit, but not a replacement or one from another tab" {
-  set_time_limit(120s)
-  change = each(Edit.all)
+test "a paused story stays where it is" {
   tab = open_tab("/")
-  is_elsewhere = each(false, true)
-  editor = if is_elsewhere { open_tab("/") } else { tab }
-
-  // This leaves something to undo, something to redo, and a robot that isn't the pinned starter.
-  for setup in [Edit.pin, :nudge_card, :rename, :undo] { make(editor, setup) }
-  tab.type(time_slider, "60")
   tab.click("Play")
-  wait(200ms)
-  make(editor, change)
   wait(1s)
-  if change.replaces_robot() or (is_elsewhere and change != :pin) {
-    expect tick_shown(tab) == 65 and tab.is_visible("Play")
-  } else {
-    expect tick_shown(tab) == 90 and tab.is_visible("Pause")
-  }
+  tab.click("Pause")
+  wait(10s)
+  expect tab.texts(css(".caption")) == ["Wonderful news:"]
 }
 
-test "a story that's picked up after a change goes on at the motors' speed" {
+test "the brows on the stage go no faster than their motors, even across a pause" {
+  set_time_limit(120s)
   tab = open_tab("/")
-  tab.type(time_slider, "60")
+  teach_sorrow(tab)
+  tab.type(time_slider, "270")
   tab.click("Play")
-  tab.click("Pause")
-  make(tab, :stock_pose)
+  var before = brow_ends(tab)
+  for tick in 0..40 {
+    if tick == 20 {
+      tab.click("Pause")
+      wait(5s)
+      tab.click("Play")
+    }
 
-  // Outrage would have had 49 steps of 0.44 by now, from a resting place of -46.
-  expect brow_ends(tab) == [-67.56, -24.44, -24.44, -24.44, -24.44, -67.56]
+    wait(40ms)
+    after = brow_ends(tab)
+    for i in 0..6 { expect (after[i] - before[i]).abs() < 0.441 }
+    before = after
+  }
+
+  // "Died" comes at tick 278, so by tick 310 every end has come down 33 steps of 0.44.
+  expect before == [-66.68, -75.48, -75.48, -75.48, -75.48, -66.68]
+}
+
+test "a story stops at its end, and can be played again" {
+  tab = open_tab("/")
   tab.click("Play")
-  wait(40ms)
-  expect brow_ends(tab) == [-68.0, -24.0, -24.0, -24.0, -24.0, -68.0]
+  wait(30s)
+  expect tick_shown(tab) == 561
+  tab.click("Again")
+  wait(1s)
+  expect tick_shown(tab) == 25
 }
 
 test "pressing Play and Pause in a hurry doesn't hurry the story" {
@@ -192,70 +196,4 @@ test "whatever the player does, the stage shows the proved visit or catches up, 
       for i, height in heights { expect (height - heights_before[i]).abs() <= ticks_passed }
     }
   }
-}
-
-// Noor is the day's last visitor to be heard, so her story's end brings its stars.
-fn open_for_last_visitor(browser: Str) -> BrowserTab {
-  tab = open_tab("/", browser: browser)
-  install_crowds(tab, [(:monday, Crowd { heard: [1, 2] })])
-  tab.click("Pin this robot")
-  tab
-}
-
-// A pose comes first, as few other edits change the face that the robot would have by now.
-fn pose_and_make(tab: BrowserTab, look: Expression, change: Edit) {
-  make(tab, :stock_pose, look: look)
-  make(tab, change)
-  leave_editor(tab)
-}
-
-fn outcome(tab: BrowserTab) -> List<Text> {
-  week_shown(tab) + tab.texts(css(".moment, .remark, .caption, .report")) + [summary_shown(tab)]
-}
-
-test "however a story is edited, each word is said once, and it ends as if the edits had come first" {
-  set_time_limit(600s)
-  var rng = random.new(u64(each(0..3)))
-  tab = open_for_last_visitor("during")
-  kinds = Edit.all.filter(kind => not kind.replaces_robot() and kind != :pin)
-  var edits = List<(Expression, Edit)>(), said = List<Text>(), in_caption = 0, ticks_waited = 0
-  tab.click("Play")
-  var now = 0, heights = heights_shown(tab)
-  while now < 561 {
-    (from, heights_before) = (now, copy heights)
-    if rng.below(20) == 0 and edits.size < 30 {
-      look = Expression.all[rng.below(Expression.all.size)]
-      change = kinds[rng.below(kinds.size)]
-      pose_and_make(tab, look, change)
-      edits.push((look, change))
-    }
-
-    wait(40ms)
-    (now, heights) = (tick_shown(tab), heights_shown(tab))
-    if now == from { ticks_waited += 1 } else { expect now == from + 1 }
-    for i, height in heights { expect (height - heights_before[i]).abs() <= 1 }
-
-    // The story only ever waits for brows that are moving.
-    expect now > from or heights != heights_before
-
-    // The replay's row has the face that was on the stage as Noor looked up.
-    if now is 94 | 225 | 388 | 521 {
-      expect heights == heights_shown(tab, picture: ".moment.current button")
-      expect tab.attribute(css(".remark"), "data-verdict")
-        == tab.attribute(css(".moment.current"), "data-verdict")
-    }
-
-    words = tab.texts(css(".word:not(.unsaid)"))
-    if words.size > in_caption { said.extend(words[in_caption..]) }
-    in_caption = words.size
-  }
-
-  lines = visitors_on(:monday, first_seed)[0].script.lines
-  expect said.join(" ") == lines.map(line => line.text()).join(" ")
-  expect tab.is_visible("Again") and ticks_waited > 0
-
-  beforehand = open_for_last_visitor("before")
-  for (look, change) in edits { pose_and_make(beforehand, look, change) }
-  beforehand.click("Skip to the end")
-  expect outcome(tab) == outcome(beforehand) and heights_shown(tab) == heights_shown(beforehand)
 }

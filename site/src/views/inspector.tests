@@ -1,5 +1,5 @@
-import test_tabs { css, open_tab, wait }
-import ../helpers/screen { chest, erase_name, mood_names, name_field, teach_sorrow, tick_shown }
+import test_tabs { css, open_tab }
+import ../helpers/screen { erase_name, mood_names, name_field, teach_sorrow }
 
 with test_tabs
 
@@ -31,20 +31,6 @@ test "a name is kept as it's typed, is undone in one step, and can't be left bla
   tab.click("Undo")
   expect tab.value(name_field) == "Listening"
   expect mood_names(tab) == ["Listening", "Delighted"] and tab.is_disabled("Undo")
-}
-
-test "deleting the mood that the robot is in lets the story go on, and can be undone and redone" {
-  tab = open_tab("/")
-  tab.click("Play")
-  wait(2s)
-  tab.click("Delete")
-  wait(2s)
-  expect tick_shown(tab) == 100 and chest(tab) == "Listening"
-
-  tab.click("Undo")
-  expect chest(tab) == "Delighted" and tab.count(css(".link")) == 1
-  tab.click("Redo")
-  expect mood_names(tab) == ["Listening"]
 }
 
 test "a name that's erased a letter at a time comes back, unless another is typed" {

@@ -1,5 +1,5 @@
-import test_tabs { BrowserTab, css, open_tab, wait }
-import ../helpers/screen { tick_shown, time_slider }
+import test_tabs { BrowserTab, css, open_tab }
+import ../helpers/screen { time_slider }
 
 with test_tabs
 
@@ -18,16 +18,6 @@ test "the bands show what was hoped for, and what was showing" {
   expect band(tab, "showing") == ["attentive 0 31", "delighted 31 40", "delighted 71 491"]
   for tick in [94, 225, 388, 521] { expect tab.count(css(".glance[d='M {tick} 1 V 31']")) == 1 }
   expect tab.attribute(css(".unheard"), "width") == "0"
-}
-
-test "a story stops at its end, and can be played again" {
-  tab = open_tab("/")
-  tab.click("Play")
-  wait(30s)
-  expect tick_shown(tab) == 561
-  tab.click("Again")
-  wait(1s)
-  expect tick_shown(tab) == 25
 }
 
 test "the bands mark a faint look and the playhead, and are covered beyond what's been heard" {
