@@ -116,6 +116,8 @@ pub fn slow_turns_shown(tab: BrowserTab) -> List<Text> { tab.texts(css(".slow-tu
 
 pub fn summary_shown(tab: BrowserTab) -> Text { tab.texts(css(".summary")).join(" ") }
 
+pub fn earlier_shown(tab: BrowserTab) -> List<Text> { tab.texts(css(".earlier li > span")) }
+
 pub fn earlier_count(tab: BrowserTab) -> Int { tab.count(css(".earlier li")) }
 
 // The pose that the handles are set to, from the left.

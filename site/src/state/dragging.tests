@@ -94,3 +94,19 @@ test "a finger can draw an arrow, and an interrupted touch draws nothing" {
     expect tab.count(css(".link")) == if is_interrupted { 1 } else { 2 }
   }
 }
+
+test "the outline and the hint say what letting go of a cue would do" {
+  tab = open_tab("/")
+  carry(tab, token(1, "loss"), 600.0, 300.0)
+  expect tab.attribute(css(".carried g:has(> .ghost-card)"), "transform") == "translate(600 300)"
+  expect tab.texts(css(".hint")) == ["Let go, and a loss will lead to a new mood."]
+
+  tab.point_at(css(".board"), 470.0, 120.0)
+  expect tab.count(css(".ghost-card")) == 0
+  expect tab.texts(css(".hint")) == ["Carry a loss to the mood that it should lead to."]
+
+  tab.point_at(css(".board"), 390.0, 120.0)
+  expect tab.texts(css(".hint")) == ["Let go to have no arrow for a loss."]
+  tab.pointer_up()
+  expect tab.count(css(".carried")) == 0 and tab.is_disabled("Undo")
+}

@@ -2,8 +2,8 @@ import random
 import test_tabs { css, open_tab }
 import ../helpers/saves { saved_design }
 import ../helpers/screen {
-  agree, ask_to_remove, bring_back, earlier_count, mood_names, name_field, reset, teach_sorrow,
-  try_link,
+  agree, ask_to_remove, bring_back, earlier_count, earlier_shown, mood_names, name_field, reset,
+  teach_sorrow, try_link,
 }
 import ../rules/design { Design }
 import ../rules/starter { starter_design }
@@ -84,5 +84,24 @@ test "Remove asks first, and takes the robot that it asked about even if the lis
   agree(other)
   agree(tab)
   tab.reload()
-  expect tab.texts(css(".earlier li > span")) == ["Three · 0 arrows · 0 stars"]
+  expect earlier_shown(tab) == ["Three · 0 arrows · 0 stars"]
+}
+
+test "robots that differ only by an arrow are kept apart, and are removed apart" {
+  (two, three) =
+    ("Listening, Delighted · 2 arrows · 0 stars", "Listening, Delighted · 3 arrows · 0 stars")
+  tab = open_tab("/")
+  tab.type("On a loss", "Listening")
+  for button in ["Pin this robot", "Unpin"] { tab.click(button) }
+  expect earlier_shown(tab) == [two]
+
+  tab.type("On a joke", "Listening")
+  for button in ["Pin this robot", "Unpin"] { tab.click(button) }
+  expect earlier_shown(tab) == [two, three]
+
+  ask_to_remove(tab, 0)
+  agree(tab)
+  expect earlier_shown(tab) == [three]
+  tab.reload()
+  expect earlier_shown(tab) == [three]
 }

@@ -193,3 +193,17 @@ test "Undo and Redo go along the robots that edits have made, whatever else was 
 
   expect tab.is_disabled("Undo")
 }
+
+test "pinning doesn't end a run of arrow keys" {
+  tab = open_tab("/")
+  for _ in 0..3 {
+    tab.press_in(brow_end, "down")
+    tab.click("Pin this robot")
+  }
+
+  expect tab.attribute(brow_end, "aria-valuenow") == "85"
+  tab.click("Undo")
+  expect tab.attribute(brow_end, "aria-valuenow") == "100" and tab.is_disabled("Undo")
+  tab.click("Back to pinned")
+  expect tab.attribute(brow_end, "aria-valuenow") == "85"
+}

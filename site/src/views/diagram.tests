@@ -1,7 +1,7 @@
 import test_tabs { BoundingBox, css, open_tab, wait }
 import ../helpers/robots { mimic_robot, moods_at, stock_robot }
 import ../helpers/saves { install, saved_design }
-import ../helpers/screen { name_field, teach_sorrow, time_slider }
+import ../helpers/screen { mood_names, name_field, selected_mood, teach_sorrow, time_slider }
 
 with test_tabs
 
@@ -114,4 +114,28 @@ fn shared_area(a: BoundingBox, b: BoundingBox) -> F64 {
   across = min(a.x + a.width, b.x + b.width) - max(a.x, b.x)
   down = min(a.y + a.height, b.y + b.height) - max(a.y, b.y)
   max(0.0, across) * max(0.0, down)
+}
+
+test "the Delete key removes a card only if it's selected, and never the starting mood" {
+  tab = open_tab("/")
+  teach_sorrow(tab)
+  taught = saved_design(tab)
+  tab.press_in("Mood Sorry", "delete")
+  expect mood_names(tab) == ["Listening", "Delighted", "Sorry"]
+    and selected_mood(tab) == "Delighted"
+
+  tab.press("enter")
+  expect selected_mood(tab) == "Sorry"
+  tab.press("delete")
+  expect mood_names(tab) == ["Listening", "Delighted"] and tab.count(css(".link")) == 1
+
+  tab.press("ctrl+z")
+  expect saved_design(tab) == taught and tab.count(css(".link")) == 2
+  tab.press("ctrl+shift+z")
+  expect mood_names(tab) == ["Listening", "Delighted"] and tab.count(css(".link")) == 1
+
+  tab.click("Mood Listening")
+  expect tab.is_focused("Mood Listening")
+  tab.press("delete")
+  expect mood_names(tab) == ["Listening", "Delighted"] and selected_mood(tab) == "Listening"
 }

@@ -106,3 +106,20 @@ test "whatever comes between two words, cues or not, the stage and the replay sh
     expect tab.texts(css(".caption")) == [sentence]
   }
 }
+
+test "a cue word with 's on it isn't a cue" {
+  tab = open_sunday()
+  tab.type(story_field, "We won the cup at last.\nThe funeral's tomorrow.")
+  expect tab.texts(css(".verdict")) == ["Nearly", "Touched"]
+  tab.type(story_field, "We won the cup at last.\nThe funeral is tomorrow.")
+  expect tab.texts(css(".verdict")) == ["Nearly", "Hurt"]
+}
+
+test "three dots are a pause, but not with spaces between them, and four aren't" {
+  grieving = "still grieving, whatever the good news"
+  tab = open_sunday()
+  for (dots, feeling) in [("...", "glad"), (". . .", grieving), ("....", grieving)] {
+    tab.type(story_field, "Granny died.\n{dots}\nWe won.")
+    expect feelings_shown(tab)[2] == feeling
+  }
+}

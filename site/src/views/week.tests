@@ -135,3 +135,20 @@ test "a story's slow turns don't count until it has been heard out" {
   tab.click("Skip to the end")
   expect slow_turns_shown(tab) == ["Delighted to Sorry: 1 glance, 1 point lost"]
 }
+
+test "there are no slow turns until the brows are late, and none again once they're in time" {
+  none_lost = "None. No glance was lost to late brows."
+  tab = open_tab("/")
+  tab.click("Skip to the end")
+  expect tab.is_visible(none_lost)
+
+  teach_sorrow(tab)
+  expect tab.texts(css(".standing"))[0] == "87%" and not tab.is_visible(none_lost)
+  expect tab.is_visible("Noor leaves feeling a little better.")
+
+  tab.click("Mood Sorry")
+  expect tab.is_checked("Mirror")
+  for _ in 0..2 { tab.press_in("The left brow's right end", "pageup") }
+  expect tab.texts(css(".verdict")) == ["Touched", "Touched", "Touched", "Touched"]
+  expect tab.is_visible("Noor leaves feeling understood.") and tab.is_visible(none_lost)
+}
