@@ -5,6 +5,7 @@ import storage
 import widgets/toasts
 import ../rules/design { Design }
 import ../rules/starter { starter_design }
+import ./earlier
 import ./workshop
 
 const key = "pin"
@@ -40,7 +41,7 @@ fn replace_pin(next: Design?) -> Bool {
   // Another tab may have pinned a robot that this one hasn't heard of.
   @store.read_again()
   if @robot == next and not @is_unreadable { return true }
-  if @robot is some(outgoing) and not workshop.keep(outgoing) { return false }
+  if @robot is some(outgoing) and not earlier.add(outgoing) { return false }
 
   // A slot sets a damaged save aside in the same way.
   if @is_unreadable {

@@ -1,5 +1,4 @@
 // The design that the player is working on, which is saved in the browser at every change.
-import json { Json }
 import storage
 import unicode
 import extra/undo
@@ -10,6 +9,7 @@ import ../rules/face { Face }
 import ../rules/layout { free_spot, point_at }
 import ../rules/names { name_after_posing, name_for_new_mood }
 import ../rules/starter { starter_design }
+import ./earlier
 
 // Changes that come in bursts. A whole burst is undone as one step.
 type Burst = renaming(MoodId) | posing(MoodId) | moving(MoodId)
@@ -17,13 +17,6 @@ type Burst = renaming(MoodId) | posing(MoodId) | moving(MoodId)
 // A burst is kept out of the history until it ends, since it may come to nothing, and recording a
 // step forgets all that could be redone.
 data OpenBurst { kind: Burst, before: Design }
-
-// The robots that have been replaced or unpinned, oldest first. Undo isn't enough to get one back,
-// since a reload or another tab clears it. One that's brought back stays here too, as that may be
-// undone.
-data Shelf is Json { robots: List<Design> = [] }
-
-live shelf = storage.slot("shelf", Shelf {})
 
 live store = storage.slot("design", starter_design(), on.outside_change: take_outside_change())
 var history = undo.History<Design>.new()
@@ -34,13 +27,11 @@ var chosen: MoodId = 1
 pub var replacements = 0
 
 pub live design = @store.value
-pub live earlier_robots = @shelf.value.robots
 pub live selected = if @design.moods.has(@chosen) { @chosen } else { @design.start }
 pub live is_full = @design.moods.size == max_moods
 live has_open_step = @burst is some(open) and open.before != @design
 pub live can_undo = @has_open_step or @history.can_undo()
 pub live can_redo = not @has_open_step and @history.can_redo()
-pub live is_shelf_unreadable = @shelf.is_unreadable
 
 // If storage is full, the save stays unreadable even after the robot has been changed.
 pub live is_starter_standing_in = @store.is_unreadable and @design == starter_design()
@@ -144,31 +135,9 @@ pub fn connect(exit: Exit, to: MoodId) { change(it => it.connect(exit, to)) }
 
 pub fn start_in(id: MoodId) { change(it => it.start_in(id)) }
 
-// Puts a robot among the earlier ones, unless it's there already or a reset would bring it back.
-// Returns false if there's no room.
-pub fn keep(robot: Design) -> Bool {
-  if robot == starter_design() { return true }
-  was_added = @shelf.change(it => {
-    if it.robots.has(robot) { return false }
-    it.robots.push(robot)
-    true
-  })
-
-  if not @shelf.has_failed { return true }
-
-  // Otherwise its row would show until a reload, as if it were safe.
-  if was_added { discard(robot) }
-  false
-}
-
-// It goes by the robot and not its row, since another tab may have changed the list.
-pub fn discard(robot: Design) {
-  @shelf.change(it => it.robots.retain(other => other != robot))
-}
-
 pub fn replace_with(other: Design) {
   if @design == other { return }
-  if not keep(@design) {
+  if not earlier.add(@design) {
     toasts.show("There's no room to keep your robot, so it hasn't been replaced.", kind: :error)
     return
   }

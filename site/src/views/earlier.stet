@@ -2,16 +2,17 @@
 import widgets/dialog
 import ../rules/design { Design }
 import ../state/diary
+import ../state/earlier
 import ../state/workshop
 import ./notice { Notice }
 
 pub view EarlierRobots() {
-  if workshop.is_shelf_unreadable { <Notice>"Your earlier robots couldn't be read."</Notice> }
-  if not workshop.earlier_robots.is_empty() {
+  if earlier.is_unreadable { <Notice>"Your earlier robots couldn't be read."</Notice> }
+  if not earlier.robots.is_empty() {
     <section class="panel earlier" aria-label="Earlier robots">
       <h2>"Earlier robots"</h2>
       <ol tabindex="-1">
-        for i, robot in workshop.earlier_robots key i { <EarlierRobot robot={robot}/> }
+        for i, robot in earlier.robots key i { <EarlierRobot robot={robot}/> }
       </ol>
     </section>
   }
@@ -42,6 +43,6 @@ action ask_to_remove(robot: Design, description: Text) {
 
   (question, detail) = ("Remove this earlier robot?", "{description}. This can't be undone.")
   if await dialog.confirm(question, detail: detail, accept: "Remove", is_destructive: true) {
-    workshop.discard(robot)
+    earlier.remove(robot)
   }
 }
