@@ -1,5 +1,5 @@
 import random { Rng }
-import test_tabs { BrowserTab, css, open_tab }
+import test_tabs { BrowserTab, css, open_tab, wait }
 import ../helpers/edits { Edit, make }
 import ../helpers/saves { saved_design }
 import ../helpers/screen { erase_name, mood_names, name_field, pose_shown, reset, teach_sorrow }
@@ -206,4 +206,26 @@ test "pinning doesn't end a run of arrow keys" {
   expect tab.attribute(brow_end, "aria-valuenow") == "100" and tab.is_disabled("Undo")
   tab.click("Back to pinned")
   expect tab.attribute(brow_end, "aria-valuenow") == "85"
+}
+
+type Interruption = waiting | selecting | playing | nothing_to_redo | name_field | held_brow
+
+test "a run of arrow keys ends at a gesture, and outlasts what leaves the robot alone" {
+  (interruption, control) = (each(Interruption.all), each(brow_end, "Mood Delighted"))
+  tab = open_tab("/")
+  tab.press_in(control, "down")
+  after_one_key = saved_design(tab)
+  match interruption {
+    :waiting => wait(1m)
+    :selecting => for mood in ["Listening", "Delighted"] { tab.click("Mood {mood}") }
+    :playing => for button in ["Play", "Pause"] { tab.click(button) }
+    :nothing_to_redo => tab.press("ctrl+shift+z")
+    :name_field => tab.focus(name_field)
+    :held_brow => tab.click(brow_end)
+  }
+
+  tab.press_in(control, "down")
+  tab.click("Undo")
+  expect saved_design(tab)
+    == if interruption is :name_field | :held_brow { after_one_key } else { starter_design() }
 }

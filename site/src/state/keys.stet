@@ -1,8 +1,8 @@
 // The page's keyboard shortcuts.
 import widgets/shortcuts { Command }
 import ./dragging
+import ./history
 import ./theater
-import ./workshop
 
 pub type Action = play | undo | redo | let_go
 
@@ -19,8 +19,8 @@ pub fn press(event: KeyEvent) {
   wanted = @listener.press(event, commands) else return
   match wanted {
     :play => theater.play_or_pause()
-    :undo => workshop.step_back()
-    :redo => workshop.step_forward()
+    :undo => history.step_back()
+    :redo => history.step_forward()
     :let_go => dragging.cancel()
   }
 }

@@ -7,6 +7,7 @@ import ../rules/visit { Visit }
 import ../stories/visitors { Visitor }
 import ../stories/week { Day }
 import ./diary
+import ./history
 import ./pin
 import ./workshop
 
@@ -58,7 +59,7 @@ task run_clock {
 }
 
 task stop_for_replacements {
-  restart on workshop.replacements
+  restart on workshop.replacements, history.outside_changes
 
   (@is_playing, @played) = (false, none)
 }

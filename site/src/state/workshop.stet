@@ -1,7 +1,6 @@
-// The design that the player is working on, which is saved in the browser at every change.
-import storage
+// The edits that the player can make to the design, and the mood that's selected for them. Each
+// edit goes through history.stet, which saves it and can undo it.
 import unicode
-import extra/undo
 import widgets/toasts
 import ../rules/design { Design, Exit, Mood, MoodId, Name, Spot, max_moods }
 import ../rules/expression { Expression }
@@ -10,74 +9,21 @@ import ../rules/layout { free_spot, point_at }
 import ../rules/names { name_after_posing, name_for_new_mood }
 import ../rules/starter { starter_design }
 import ./earlier
+import ./history { Burst, change }
 
-// Changes that come in bursts. A whole burst is undone as one step.
-type Burst = renaming(MoodId) | posing(MoodId) | moving(MoodId)
-
-// A burst is kept out of the history until it ends, since it may come to nothing, and recording a
-// step forgets all that could be redone.
-data OpenBurst { kind: Burst, before: Design }
-
-live store = storage.slot("design", starter_design(), on.outside_change: take_outside_change())
-var history = undo.History<Design>.new()
-var burst: OpenBurst? = none
 var chosen: MoodId = 1
 
-// How often the design has changed other than by an edit: as a whole, or from another tab.
+// How often this tab has replaced the design as a whole.
 pub var replacements = 0
 
-pub live design = @store.value
+pub live design = history.present
 pub live selected = if @design.moods.has(@chosen) { @chosen } else { @design.start }
 pub live is_full = @design.moods.size == max_moods
-live has_open_step = @burst is some(open) and open.before != @design
-pub live can_undo = @has_open_step or @history.can_undo()
-pub live can_redo = not @has_open_step and @history.can_redo()
 
 // If storage is full, the save stays unreadable even after the robot has been changed.
-pub live is_starter_standing_in = @store.is_unreadable and @design == starter_design()
-
-// Undoing after another tab has saved would erase that tab's work.
-fn take_outside_change() {
-  @history.clear()
-  @burst = none
-  @replacements += 1
-}
+pub live is_starter_standing_in = history.is_unreadable and @design == starter_design()
 
 pub fn select(id: MoodId) { @chosen = id }
-
-fn change(make_change: fn(edit Design), part_of: Burst? = none) {
-  var changed = copy @design
-  make_change(edit changed)
-  if changed == @design { return }
-  if part_of != @burst?.kind {
-    end_burst()
-    @burst = part_of.map(kind => OpenBurst { kind, before: @design })
-  }
-
-  if part_of is none { @history.record(@design) }
-  @store.set(changed)
-}
-
-pub fn end_burst() {
-  if @burst.take() is some(ended) and ended.before != @design { @history.record(ended.before) }
-}
-
-// Takes back the burst that's under way, if there is one.
-pub fn call_off_burst() {
-  if @burst.take() is some(ended) { @store.set(ended.before) }
-}
-
-pub fn step_back() { travel((edit steps, edit shown) => steps.undo(edit shown)) }
-
-pub fn step_forward() {
-  if @can_redo { travel((edit steps, edit shown) => steps.redo(edit shown)) }
-}
-
-fn travel(step: fn(edit undo.History<Design>, edit Design) -> Bool) {
-  end_burst()
-  var shown = copy @design
-  if step(edit @history, edit shown) { @store.set(shown) }
-}
 
 // Adds a mood at a spot of its own, or else a free one, and aims an arrow at it if one is given.
 pub fn add_mood(spot: Spot? = none, arrow: Exit? = none) {

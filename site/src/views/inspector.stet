@@ -3,6 +3,7 @@ import icons { Icon }
 import ../rules/cue { Cue }
 import ../rules/design { Exit, Mood, MoodId, max_name_length }
 import ../rules/expression { Expression, convincing, read_face, strength_of }
+import ../state/history
 import ../state/workshop
 import ./cues { CueIcon }
 import ./poser { Poser }
@@ -30,7 +31,7 @@ view Heading(id: MoodId, mood: Mood) {
     value={@typed else mood.name}
     on.focus={
       @name_on_entry = mood.name
-      workshop.end_burst()
+      history.begin_gesture()
     }
     on.input={
       @typed = value
@@ -38,7 +39,7 @@ view Heading(id: MoodId, mood: Mood) {
     }
     on.blur={
       @typed = none
-      workshop.end_burst()
+      history.end_gesture()
     }
   />
   <p class="impression">"It looks " <b>{read_face(mood.pose).label()}</b>"."</p>

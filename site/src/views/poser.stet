@@ -4,6 +4,7 @@ import ../art/head { Head, brow_path, height_to_y, slots, units_per_step }
 import ../rules/design { MoodId }
 import ../rules/face { Face, Place, reach, ticks_per_second }
 import ../rules/posing { Motor, height_of, motors_of, raised }
+import ../state/history
 import ../state/workshop
 
 const view_width = 360.0
@@ -28,7 +29,7 @@ pub view Poser(id: MoodId, pose: Face) {
 
   fn grab(motors: [Motor], event: PointerEvent) {
     if event.button != 0 or @hold is not none { return }
-    workshop.end_burst()
+    history.begin_gesture()
     @hold = Hold { motors, pose, pointer: event.id, from_y: event.client_y }
   }
 
@@ -43,13 +44,13 @@ pub view Poser(id: MoodId, pose: Face) {
   fn let_go(event: PointerEvent) {
     if @hold?.pointer != event.id { return }
     @hold = none
-    workshop.end_burst()
+    history.end_gesture()
   }
 
   fn call_off() {
     if @hold is none { return }
     @hold = none
-    workshop.call_off_burst()
+    history.call_off_gesture()
   }
 
   <div class="poser">

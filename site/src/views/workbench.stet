@@ -2,6 +2,7 @@
 import icons { Icon }
 import ../rules/design { max_moods }
 import ../state/dragging
+import ../state/history
 import ../state/workshop
 import ./diagram { Diagram }
 import ./inspector { Inspector }
@@ -16,8 +17,8 @@ pub view Workbench() {
         class="ghost icon"
         aria-label="Undo"
         data-tip="Undo"
-        disabled={not workshop.can_undo}
-        on.click={workshop.step_back()}
+        disabled={not history.can_undo}
+        on.click={history.step_back()}
       >
         <Icon name={icons.undo_2}/>
       </button>
@@ -25,8 +26,8 @@ pub view Workbench() {
         class="ghost icon"
         aria-label="Redo"
         data-tip="Redo"
-        disabled={not workshop.can_redo}
-        on.click={workshop.step_forward()}
+        disabled={not history.can_redo}
+        on.click={history.step_forward()}
       >
         <Icon name={icons.redo_2}/>
       </button>
