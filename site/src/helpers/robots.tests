@@ -3,7 +3,7 @@ import ../rules/cue { Cue }
 import ../rules/design { Design, Exit, Mood, MoodId, Name, Spot }
 import ../rules/expression { Expression }
 import ../rules/face { Brow, Face, Height }
-import ../rules/layout { free_spot }
+import ../rules/placement { free_spot }
 import ../rules/starter { starter_design }
 import ../stories/week { Day }
 

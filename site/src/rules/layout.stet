@@ -1,17 +1,17 @@
-// Where things go on the diagram's board.
+// The sizes and shapes on the diagram's board: its cards, their trays and the arrows' curves.
 import ./cue { Cue }
-import ./design { Design, MoodId, Spot, board_height, board_width, max_moods }
+import ./design { Design, MoodId, Spot, board_height, board_width }
 
 // A mood is drawn as a card, centered on its spot.
-const card_width = 104
-const card_height = 90
+pub const card_width = 104
+pub const card_height = 90
 pub const card_half_width = F64(card_width) / 2.0
 pub const card_half_height = F64(card_height) / 2.0
 
 // A mood is kept this far inside the board, which leaves room for the cues under its card.
-const side_margin = 96
-const top_margin = 66
-const bottom_margin = 84
+pub const side_margin = 96
+pub const top_margin = 66
+pub const bottom_margin = 84
 
 const arrow_gap = 5.0
 const arrow_bend = 46.0
@@ -58,7 +58,7 @@ pub fn is_in_tray(spot: Spot, point: Point) -> Bool {
 }
 
 // Whether a mood's card or its tray comes within `margin` of a point.
-pub fn covers(spot: Spot, point: Point, margin: F64) -> Bool {
+pub fn is_near_mood(spot: Spot, point: Point, margin: F64) -> Bool {
   (across, down) = ((point.x - F64(spot.x)).abs(), point.y - F64(spot.y))
   (across < card_half_width + margin and down.abs() < card_half_height + margin)
     or (across < tray_half_width + margin and (down - tray_drop).abs() < tray_half_height + margin)
@@ -68,114 +68,6 @@ pub fn covers(spot: Spot, point: Point, margin: F64) -> Bool {
 pub fn offset_in_row(index: Int, count: Int) -> F64 {
   (F64(index) - F64(count - 1) / 2.0) * token_spacing
 }
-
-// Whether a card could go at a spot without covering another.
-pub fn has_room(design: Design, spot: Spot) -> Bool {
-  design.moods.all((_, mood) => gap(mood.spot, spot) > card_width)
-}
-
-// The places that new moods go first, in a ring so that arrows between them miss the others.
-const ring = [
-  (660, 210), (560, 350), (330, 350), (560, 70), (130, 350), (200, 70), (130, 210), (390, 90),
-]
-
-// Whether a card may be put here.
-spec fn is_place(spot: Spot) -> Bool {
-  side_margin <= spot.x <= board_width - side_margin
-    and top_margin <= spot.y <= board_height - bottom_margin
-}
-
-// The area that two cards have in common.
-fn overlap(a: Spot, b: Spot) -> Int {
-  max(0, card_width - (a.x - b.x).abs()) * max(0, card_height - (a.y - b.y).abs())
-}
-
-spec fn covers_at_most(design: Design, spot: Spot, area: Int) -> Bool {
-  every _, mood in design.moods { overlap(mood.spot, spot) <= area }
-}
-
-// Where a new mood goes.
-pub fn free_spot(design: Design) -> Spot {
-  claim is_place(result)
-
-  // Its card overlaps no other if the board has a place for that, and never hides most of one.
-  claim every spot: Spot {
-    if is_place(spot) and covers_at_most(design, spot, 0) { covers_at_most(design, result, 0) }
-  }
-
-  claim covers_at_most(design, result, card_width * card_height / 2)
-
-  proof some_place_hides_no_card(design)
-  spots = ring.map(((x, y)) => Spot { x, y })
-  spots.first_where(spot => has_room(design, spot)) else least_crowded_place(design)
-}
-
-fn least_crowded_place(design: Design) -> Spot {
-  claim is_place(result)
-  claim every spot: Spot {
-    if is_place(spot) { crowding(design, result) <= crowding(design, spot) }
-  }
-
-  var best = Spot { x: side_margin, y: top_margin }
-  var least = crowding(design, best)
-  for x in side_margin..=board_width - side_margin {
-    for y in top_margin..=board_height - bottom_margin {
-      invariant is_place(best) and least == crowding(design, best)
-      invariant every spot: Spot {
-        if is_place(spot) and (spot.x < x or (spot.x == x and spot.y < y)) {
-          least <= crowding(design, spot)
-        }
-      }
-
-      here = crowding(design, Spot { x, y })
-      if here < least { (best, least) = (Spot { x, y }, here) }
-    }
-  }
-
-  best
-}
-
-// The most that a card here would cover of another. If that's nothing, it's the space between it
-// and the nearest, made negative, since arrows need room too.
-fn crowding(design: Design, spot: Spot) -> Int {
-  claim every area: Size { (result <= area) == covers_at_most(design, spot, area) }
-
-  var most = -board_width
-  for _, mood in design.moods {
-    space =
-      max((mood.spot.x - spot.x).abs() - card_width, (mood.spot.y - spot.y).abs() - card_height)
-    most = max(most, if space < 0 { overlap(mood.spot, spot) } else { -space })
-  }
-
-  most
-}
-
-// Nine cards fit side by side, three by three, and no other card can be mostly under two of them.
-// There are eight moods at most, so one of the nine hides none.
-proof fn some_place_hides_no_card(design: Design) {
-  claim any spot: Spot {
-    is_place(spot) and covers_at_most(design, spot, card_width * card_height / 2)
-  }
-
-  prove any index in 0..9 {
-    every id in 0..max_moods {
-      if design.moods.get(id) is some(mood) { not is_centered_on(mood.spot, one_of_nine(index)) }
-    }
-  }
-}
-
-spec fn one_of_nine(index: Int) -> Spot {
-  require 0 <= index < 9
-
-  Spot { x: side_margin + index % 3 * card_width, y: top_margin + index / 3 * card_height }
-}
-
-// Whether one card's center is on the other card.
-spec fn is_centered_on(a: Spot, b: Spot) -> Bool {
-  2 * (a.x - b.x).abs() < card_width and 2 * (a.y - b.y).abs() < card_height
-}
-
-fn gap(a: Spot, b: Spot) -> Int { max((a.x - b.x).abs(), (a.y - b.y).abs()) }
 
 // A quadratic curve.
 pub data Curve { from: Point, control: Point, to: Point }

@@ -1,5 +1,4 @@
-import ./design { Mood }
-import ./face { Face }
+import ./design
 import ./starter { starter_design }
 
 test "an arrow starts and ends just outside its cards, and the one coming back bends the other way" {
@@ -16,23 +15,6 @@ test "an arrow can be drawn between any two spots, even the same one" (a: Spot, 
     middle = curve.beside_middle(13.0)
     expect [middle.x, middle.y, curve.final_degrees()].all(number => number.is_finite())
   }
-}
-
-test "new moods don't land on each other" {
-  var design = starter_design()
-  for _ in 0..6 {
-    spot = free_spot(design)
-    expect design.moods.all((_, mood) => gap(mood.spot, spot) > 104)
-    _ = design.add(Mood { name: "New", pose: Face {}, spot })
-  }
-}
-
-test overlap {
-  Spot { x: 300, y: 200 }, Spot { x: 300, y: 200 } => 9360
-  Spot { x: 300, y: 200 }, Spot { x: 248, y: 210 } => 4160
-  Spot { x: 300, y: 200 }, Spot { x: 403, y: 111 } => 1
-  Spot { x: 300, y: 200 }, Spot { x: 404, y: 200 } => 0
-  Spot { x: 300, y: 200 }, Spot { x: 100, y: 400 } => 0
 }
 
 test "a point is over a mood as far as the edge of its card" {

@@ -1,7 +1,7 @@
 // Lays out the diagram's arrows. All the cues that lead from one mood to another share a line.
 import ./cue { Cue }
 import ./design { Design, Exit, MoodId, board_height, board_width }
-import ./layout { Curve, Point, covers, point_at }
+import ./layout { Curve, Point, is_near_mood, point_at }
 
 // A token that has no room on its line goes beside it, and `tether` is where it's tied on.
 pub data Token { key cue: Cue, at: Point, tether: Point? = none }
@@ -98,6 +98,6 @@ fn is_clear(at: Point, design: Design, taken: [Point]) -> Bool {
   margin = token_width / 2.0
   margin <= at.x <= F64(board_width) - margin
     and margin <= at.y <= F64(board_height) - margin
-    and not design.moods.any((_, mood) => covers(mood.spot, at, margin))
+    and not design.moods.any((_, mood) => is_near_mood(mood.spot, at, margin))
     and taken.all(other => other.distance_to(at) >= token_width)
 }

@@ -2,6 +2,7 @@
 import widgets/toasts
 import ../rules/design { Design, Exit, Mood, MoodId, Spot, max_moods }
 import ../rules/layout { Point, mood_under, point_at }
+import ../rules/placement { is_well_clear }
 import ./workshop
 
 // A press that travels less than this is a click.
@@ -40,7 +41,7 @@ fn landing_at(shown: Design, exit: Exit, at: Point) -> Landing {
   if mood_under(shown, at) is some(id) { return :on_mood(id) }
   source = shown.moods.get(exit.from) else return :nowhere
   if layout.is_in_tray(source.spot, at) { return :on_mood(exit.from) }
-  if at.is_on_board() and layout.has_room(shown, at.nearest_spot()) {
+  if at.is_on_board() and is_well_clear(shown, at.nearest_spot()) {
     :new_mood(at.nearest_spot())
   } else {
     :nowhere

@@ -5,8 +5,9 @@ import widgets/toasts
 import ../rules/design { Design, Exit, Mood, MoodId, Name, Spot, max_moods }
 import ../rules/expression { Expression }
 import ../rules/face { Face }
-import ../rules/layout { free_spot, point_at }
+import ../rules/layout { point_at }
 import ../rules/names { name_after_posing, name_for_new_mood }
+import ../rules/placement { free_spot }
 import ../rules/starter { starter_design }
 import ./earlier
 import ./history { Burst, change }

@@ -1,5 +1,5 @@
-import test_tabs { BoundingBox, css, open_tab, wait }
-import ../helpers/robots { mimic_robot, moods_at, stock_robot }
+import test_tabs { css, open_tab, wait }
+import ../helpers/robots { mimic_robot, stock_robot }
 import ../helpers/saves { install, saved_design }
 import ../helpers/screen { mood_names, name_field, selected_mood, teach_sorrow, time_slider }
 
@@ -74,46 +74,6 @@ test "a name of wide letters stays on its card" {
     expect shown.y + shown.height <= card.y + card.height
     expect not tab.overflows_horizontally(css(".name"))
   }
-}
-
-test "with Listening moved down a little, the eighth mood still hides no other" {
-  set_time_limit(120s)
-  tab = open_tab("/")
-  teach_sorrow(tab)
-  tab.click("Mood Listening")
-  for _ in 0..4 { tab.press("down") }
-  for _ in 0..5 { tab.click("Add a mood") }
-  tab.click("Pose as outraged")
-
-  cards = tab.bounding_boxes(css(".mood-card"))
-  expect cards.size == 8
-  for i, card in cards { expect cards[..i].all(other => not other.overlaps(card)) }
-  expect ["Listening", "Delighted", "Sorry"].map(name => tab.attribute("Mood {name}", "transform"))
-    == ["translate(130 250)", "translate(390 120)", "translate(660 210)"]
-}
-
-test "a new card takes the board's last gap, or with none covers less than half of any other" {
-  set_time_limit(120s)
-
-  // In the first, a card just fits between the top row's last two. The second has no gap.
-  (third_x, has_gap) = each((608, true), (607, false))
-  spots = [(193, 140), (400, 140), (third_x, 140), (193, 310), (400, 310), (607, 310)]
-  tab = open_tab("/")
-  install(tab, moods_at(spots))
-  before = tab.bounding_boxes(css(".mood-card"))
-  tab.click("Add a mood")
-  cards = tab.bounding_boxes(css(".mood-card"))
-  added = cards[6]
-  most = before.map(card => shared_area(card, added)).max() else panic("there are no cards")
-  expect most <= added.width * added.height / 2.0
-  expect (tab.attribute("Mood New mood", "transform") == "translate(504 66)") == has_gap
-  expect saved_design(tab).moods.values()[..6].map(mood => (mood.spot.x, mood.spot.y)) == spots
-}
-
-fn shared_area(a: BoundingBox, b: BoundingBox) -> F64 {
-  across = min(a.x + a.width, b.x + b.width) - max(a.x, b.x)
-  down = min(a.y + a.height, b.y + b.height) - max(a.y, b.y)
-  max(0.0, across) * max(0.0, down)
 }
 
 test "the Delete key removes a card only if it's selected, and never the starting mood" {
