@@ -8,6 +8,16 @@ pub const card_height = 90
 pub const card_half_width = F64(card_width) / 2.0
 pub const card_half_height = F64(card_height) / 2.0
 
+// A cue is drawn as a round token. Its width includes the outline that the style sheet gives it.
+pub const token_radius = 13.0
+pub const token_width = 2.0 * token_radius + 1.5
+const token_spacing = 28.0
+
+// A mood's cues that have no arrow wait in a tray, whose center is `tray_drop` below its card's.
+const tray_drop = card_half_height + 20.0
+pub const tray_half_width = token_spacing * F64(Cue.all.size) / 2.0 + 2.0
+pub const tray_half_height = 16.0
+
 // A mood is kept this far inside the board, which leaves room for the cues under its card.
 pub const side_margin = 96
 pub const top_margin = 66
@@ -43,14 +53,11 @@ pub fn mood_under(design: Design, point: Point) -> MoodId? {
   })
 }
 
-pub const token_spacing = 28.0
-const tray_drop = card_half_height + 20.0
-const tray_half_width = token_spacing * F64(Cue.all.size) / 2.0 + 2.0
-const tray_half_height = 16.0
+pub fn tray_center(spot: Spot) -> Point { point_at(spot).shifted(0.0, tray_drop) }
 
-// A mood's cues that have no arrow wait in a tray under its card, each in a place of its own.
+// Each cue has a place of its own in the tray.
 pub fn tray_place(spot: Spot, cue: Cue) -> Point {
-  point_at(spot).shifted(offset_in_row(Int(cue), Cue.all.size), tray_drop)
+  tray_center(spot).shifted(offset_in_row(Int(cue), Cue.all.size), 0.0)
 }
 
 pub fn is_in_tray(spot: Spot, point: Point) -> Bool {

@@ -1,7 +1,7 @@
 // Lays out the diagram's arrows. All the cues that lead from one mood to another share a line.
 import ./cue { Cue }
 import ./design { Design, Exit, MoodId, board_height, board_width }
-import ./layout { Curve, Point, is_near_mood, point_at }
+import ./layout { Curve, Point, is_near_mood, point_at, token_width }
 
 // A token that has no room on its line goes beside it, and `tether` is where it's tied on.
 pub data Token { key cue: Cue, at: Point, tether: Point? = none }
@@ -9,9 +9,6 @@ pub data Link { from: MoodId, to: MoodId, curve: Curve, tokens: List<Token> }
 
 // How far a row of tokens may slide from the middle of its line, in the order that they're tried.
 const slides = [0.0, -30.0, 30.0, -60.0, 60.0, -90.0, 90.0]
-
-// A token with its outline is this wide.
-const token_width = 27.5
 
 // A token that its row has no room for looks for a place in rings, enough to span the board.
 const search_step = 8.0

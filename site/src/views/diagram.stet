@@ -4,7 +4,10 @@ import icons { Icon }
 import ../art/head { Badge }
 import ../rules/cue { Cue }
 import ../rules/design { Exit, Mood, MoodId, board_height, board_width }
-import ../rules/layout { Curve, Point, card_half_height, card_half_width, point_at }
+import ../rules/layout {
+  Curve, Point, card_half_height, card_half_width, point_at, token_radius, tray_half_height,
+  tray_half_width,
+}
 import ../rules/links { links_in }
 import ../state/dragging { Grip }
 import ../state/theater
@@ -12,11 +15,13 @@ import ../state/workshop
 import ./cues { icon_of }
 
 const nudge = 10.0
-const card_outline = rounded_box(card_half_width, card_half_height)
+const card_outline = rounded_box(card_half_width, card_half_height, 14.0)
+const name_half_width = card_half_width - 3.0
 
-fn rounded_box(half_width: F64, half_height: F64) -> Text {
-  (x, y) = (half_width - 14.0, half_height - 14.0)
-  "M {-x} {-half_height} H {x} q 14 0 14 14 V {y} q 0 14 -14 14 H {-x} q -14 0 -14 -14 V {-y} q 0 -14 14 -14"
+fn rounded_box(half_width: F64, half_height: F64, radius: F64) -> Text {
+  (x, y) = (half_width - radius, half_height - radius)
+  "M {-x} {-half_height} H {x} q {radius} 0 {radius} {radius} V {y} q 0 {radius} {-radius} {radius} "
+    + "H {-x} q {-radius} 0 {-radius} {-radius} V {-y} q 0 {-radius} {radius} {-radius}"
 }
 
 live drawn = links_in(dragging.preview)
@@ -110,7 +115,7 @@ view Card(id: MoodId, mood: Mood) {
     <g transform="translate(0 -11) scale(0.215)"><Badge shown={mood.pose}/></g>
 
     // SVG's own text can't wrap, and how wide a name is depends on its letters and the font.
-    <foreignObject x="-49" y="17" width="98" height="27">
+    <foreignObject x={-name_half_width} y="17" width={2.0 * name_half_width} height="27">
       <div class="name" class.long={mood.name.char_count() > 10}>{mood.name}</div>
     </foreignObject>
     if workshop.design.start == id {
@@ -135,10 +140,16 @@ view Arrow(curve: Curve) {
 
 view Tray(id: MoodId) {
   mood = dragging.preview.moods.get(id) else return
-  first = layout.tray_place(mood.spot, Cue.all[0])
-  width = layout.token_spacing * F64(Cue.all.size) + 4.0
+  center = layout.tray_center(mood.spot)
 
-  <rect class="tray" x={first.x - 16.0} y={first.y - 16.0} width={width} height="32" rx="16"/>
+  <rect
+    class="tray"
+    x={center.x - tray_half_width}
+    y={center.y - tray_half_height}
+    width={2.0 * tray_half_width}
+    height={2.0 * tray_half_height}
+    rx={tray_half_height}
+  />
   for cue in Cue.all {
     (exit, at) = (Exit { from: id, cue }, layout.tray_place(mood.spot, cue))
     <circle class="socket" cx={at.x} cy={at.y} r="6"/>
@@ -161,7 +172,7 @@ view Token(exit: Exit, at: Point) {
 
 view Disc(cue: Cue, at: Point) {
   <g class="disc" data-tone={cue} transform="translate({at.x} {at.y})">
-    <circle r="13"/>
+    <circle r={token_radius}/>
     <g transform="scale(0.72) translate(-12 -12)"><Icon name={icon_of(cue)}/></g>
   </g>
 }

@@ -21,6 +21,12 @@ test "each card shows its own pose, and the arrow's tip is at the card that it l
   expect (tab.attribute(css(".tip"), "transform") else "").starts_with("translate(333 120.")
 }
 
+test "the tray is centered under the selected card" {
+  tab = open_tab("/")
+  box = ["x", "y", "width", "height", "rx"].map(name => tab.attribute(css(".tray"), name) else "?")
+  expect box.join(" ") == "304 169 172 32 16"
+}
+
 test "exactly one mood is lit, and it's the one on the robot's chest" {
   tab = open_tab("/")
   expect tab.texts(css(".active .name")) == ["Listening"]
