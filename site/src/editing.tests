@@ -3,7 +3,11 @@ import random
 import test_tabs { BrowserTab, css, open_tab, wait }
 import ./helpers/edits { Edit, leave_editor, make }
 import ./helpers/saves { Crowd, install_crowds }
-import ./helpers/screen { bring_back, brow_ends, chest, heights_shown, mood_names, name_field, open_day, reset, selected_mood, share, story_field, summary_shown, teach_sorrow, tick_shown, time_slider, week_shown }
+import ./helpers/screen {
+  bring_back, brow_ends, chest, heights_shown, mood_names, name_field, open_day, reset,
+  selected_mood, share, story_field, summary_shown, teach_sorrow, tick_shown, time_slider,
+  week_shown,
+}
 import ./rules/expression { Expression }
 import ./stories/visitors { first_seed, visitors_on }
 

@@ -7,8 +7,10 @@ import ../rules/feeling { Verdict }
 import ../rules/rating { Report, rate }
 import ../rules/script { Script }
 import ../rules/visit { Visit }
-import ../stories/visitors { Visitor, first_seed, sample_story, stand_in, visitors_on }
+import ../stories/sunday { stand_in }
+import ../stories/visitors { Visitor, first_seed, visitors_on }
 import ../stories/week { Day, workdays }
+import ./notebook
 import ./workshop
 
 // A crowd is known by its seed. `kept` is the last one that was sent away after being heard out.
@@ -24,21 +26,22 @@ fn Shift.seed_if_heard_out(self, day: Day) -> u32? {
 }
 
 live store = storage.slot("diary", Diary {})
-live notebook = storage.slot("story", Text(sample_story))
 live seeds = workdays.map(day => @store.value.shifts.get(day)?.seed else first_seed)
 live crowds = workdays.map(day => visitors_on(day, @seeds[Int(day)]))
 live rated_scripts = workdays.map(scripts_if_rated)
 live reports = reports_for(workshop.design)
 
-pub live own_story = @notebook.value
 pub live is_unreadable = @store.is_unreadable
-pub live is_story_unreadable = @notebook.is_unreadable
 pub live total_stars = stars_in(@reports)
 
-pub fn crowd(day: Day) -> List<Visitor> { @crowds.get(Int(day)) else [stand_in(@own_story)] }
+pub fn crowd(day: Day) -> List<Visitor> {
+  if day == :sunday { [stand_in(notebook.story)] } else { @crowds[Int(day)] }
+}
 
 // This is none until all of the day's visitors have been heard, and always on Sunday.
-pub fn report(day: Day) -> Report? { try @reports.get(Int(day)) }
+pub fn report(day: Day) -> Report? {
+  if day == :sunday { none } else { @reports[Int(day)] }
+}
 
 // The player's own story holds no surprises, so it counts as heard.
 pub fn has_heard(day: Day, turn: Int) -> Bool {
@@ -72,8 +75,6 @@ pub fn mark_heard(day: Day, turn: Int) {
   if has_heard(day, turn) { return }
   @store.change(it => { _ = it.shifts.get_or_insert(day, Shift {}).heard.add(turn) })
 }
-
-pub fn write_story(story: Str) { @notebook.set(story) }
 
 pub fn invite_others(day: Day) {
   seed = u32(Random.below(1_000_000_000))

@@ -1,7 +1,9 @@
 import random
 import test_tabs { BrowserTab, css, open_tab, wait }
 import ../helpers/saves { Crowd, install_crowds }
-import ../helpers/screen { choose_visitor, day_tab, hear_everyone, open_day, teach_sorrow, tick_shown, time_slider }
+import ../helpers/screen {
+  choose_visitor, day_tab, hear_everyone, open_day, teach_sorrow, tick_shown, time_slider,
+}
 import ../rules/starter { starter_design }
 
 with test_tabs

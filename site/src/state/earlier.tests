@@ -1,7 +1,10 @@
 import random
 import test_tabs { css, open_tab }
 import ../helpers/saves { saved_design }
-import ../helpers/screen { agree, ask_to_remove, bring_back, earlier_count, earlier_shown, mood_names, name_field, reset, teach_sorrow, try_link }
+import ../helpers/screen {
+  agree, ask_to_remove, bring_back, earlier_count, earlier_shown, mood_names, name_field, reset,
+  teach_sorrow, try_link,
+}
 import ../rules/design { Design }
 import ../rules/starter { starter_design }
 

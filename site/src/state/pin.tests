@@ -1,7 +1,10 @@
 import random
 import test_tabs { BrowserTab, css, open_tab, wait }
 import ../helpers/saves { saved_design, saved_earlier_robots, saved_pin }
-import ../helpers/screen { agree, ask_to_remove, bring_back, earlier_count, mood_names, name_field, reset, teach_sorrow, tick_shown, try_link }
+import ../helpers/screen {
+  agree, ask_to_remove, bring_back, earlier_count, mood_names, name_field, reset, teach_sorrow,
+  tick_shown, try_link,
+}
 
 with test_tabs
 

@@ -3,7 +3,10 @@ import test_tabs { css, open_tab, wait }
 import ../helpers/edits { Edit, leave_editor, make }
 import ../helpers/robots { heights_of }
 import ../helpers/saves { saved_design }
-import ../helpers/screen { brow_ends, chest, choose_visitor, heights_shown, open_day, story_field, teach_sorrow, tick_shown, time_slider }
+import ../helpers/screen {
+  brow_ends, chest, choose_visitor, heights_shown, open_day, story_field, teach_sorrow, tick_shown,
+  time_slider,
+}
 import ../rules/rating { Percent }
 import ../stories/visitors { first_seed, visitors_on }
 

@@ -1,6 +1,6 @@
 // Where the player writes a story of their own.
 import ../rules/cue { grave_words }
-import ../state/diary
+import ../state/notebook
 import ./cues { Vocabulary }
 import ./notice { Notice }
 
@@ -8,7 +8,7 @@ const max_story_length = 1500
 
 pub view Notebook() {
   <section class="panel notebook" aria-label="Your story">
-    if diary.is_story_unreadable {
+    if notebook.is_unreadable {
       <Notice>"Your saved story couldn't be read, so this is the sample."</Notice>
     }
     <label>
@@ -16,8 +16,8 @@ pub view Notebook() {
       <textarea
         rows="5"
         maxlength={max_story_length}
-        value={diary.own_story}
-        on.input={diary.write_story(value)}
+        value={notebook.story}
+        on.input={notebook.write(value)}
       ></textarea>
     </label>
     <small>"Your stand-in takes every cue at face value, in order."</small>

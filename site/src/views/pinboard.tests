@@ -1,6 +1,9 @@
 import test_tabs { BrowserTab, css, open_tab }
 import ../helpers/saves { hear_days, install_stock_week }
-import ../helpers/screen { agree, ask_to_remove, heights_shown, open_day, reset, slow_turns_shown, story_field, summary_shown, teach_sorrow, time_slider, week_shown }
+import ../helpers/screen {
+  agree, ask_to_remove, heights_shown, open_day, reset, slow_turns_shown, story_field,
+  summary_shown, teach_sorrow, time_slider, week_shown,
+}
 
 with test_tabs
 

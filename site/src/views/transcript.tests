@@ -1,7 +1,10 @@
 import test_tabs { css, open_tab, wait }
 import ../helpers/robots { heights_of, mimic_robot }
 import ../helpers/saves { install, install_stock_week }
-import ../helpers/screen { chest, heights_shown, is_row_showing, open_day, selected_mood, story_field, teach_sorrow, tick_shown, time_slider }
+import ../helpers/screen {
+  chest, heights_shown, is_row_showing, open_day, selected_mood, story_field, teach_sorrow,
+  tick_shown, time_slider,
+}
 import ../rules/visit { Visit }
 import ../stories/visitors { first_seed, visitors_on }
 

@@ -1,6 +1,8 @@
 import test_tabs { BrowserTab, css, open_tab, wait }
 import ../helpers/saves { hear_days, install_stock_week }
-import ../helpers/screen { name_field, open_day, slow_turns_shown, teach_sorrow, tick_shown, time_slider, week_shown }
+import ../helpers/screen {
+  name_field, open_day, slow_turns_shown, teach_sorrow, tick_shown, time_slider, week_shown,
+}
 import ../stories/visitors { first_seed, visitors_on }
 
 with test_tabs

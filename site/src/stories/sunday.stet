@@ -1,0 +1,65 @@
+// Sunday's story, which the player writes and a stand-in tells.
+import ../rules/cue { is_in_word, recognize }
+import ../rules/script { Script }
+import ./visitors { Looks, Visitor }
+
+pub const sample_story = """
+  I won a cruise in a raffle, for two, with a balcony.
+  But the captain kept asking us which way was north.
+  So we sank.
+  ...
+  Ha! They've offered me another cruise to make up for it.
+  """
+
+// Someone to tell the player's own story, which has a sentence on each line.
+pub fn stand_in(story: Str) -> Visitor {
+  lines = story.lines().filter(line => not line.is_blank()).map(with_plain_spaces)
+  var sentences = List<Text>(), run_on = Set<(Int, Int)>()
+  for i, line in lines {
+    var words = List<Text>()
+    for written in line.words() {
+      for j, word in split_at_cues(written) {
+        if j > 0 { _ = run_on.add((i, words.size - 1)) }
+        words.push(word)
+      }
+    }
+
+    sentences.push(words.join(" "))
+  }
+
+  looks = Looks { hair: :curls, skin: 2, hair_color: 1, coat: 0, has_glasses: true }
+  Visitor { name: "Your stand-in", looks, script: Script(sentences), run_on }
+}
+
+// Pasted text often has other kinds of space, which would join a cue to the word beside it.
+fn with_plain_spaces(line: Str) -> Text {
+  var plain = ""
+  for char in line.chars {
+    plain.push_char(if "{char}".is_blank() { ' ' } else { char })
+  }
+
+  plain
+}
+
+// The hyphens and apostrophes. One of these by itself doesn't end a word.
+const joiners: List<Text> = ["-", "\u{2010}", "\u{2011}", "\u{ad}", "'", "’"]
+
+// Makes two words of "died—it", so that the cue is heard. Text with no cue, like "3.5", stays
+// whole.
+fn split_at_cues(written: Str) -> List<Text> {
+  var words = List<Text>(), word = "", punctuation = ""
+  for char in written.chars {
+    if not is_in_word(char) {
+      punctuation.push_char(char)
+    } else {
+      is_between_words = 0 < punctuation.size < word.size and not joiners.has(punctuation)
+      if is_between_words { words.push(replace(edit word, "")) }
+      punctuation.clear()
+    }
+
+    word.push_char(char)
+  }
+
+  words.push(word)
+  if words.any(it => recognize(it) is not none) { words } else { [Text(written)] }
+}
