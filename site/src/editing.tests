@@ -8,6 +8,7 @@ import ./helpers/screen {
   selected_mood, share, story_field, summary_shown, teach_sorrow, tick_shown, time_slider,
   week_shown,
 }
+import ./helpers/stories { words_of }
 import ./rules/expression { Expression }
 import ./stories/visitors { first_seed, visitors_on }
 
@@ -325,7 +326,7 @@ test "however a story is edited, each word is said once, and it ends as if the e
   }
 
   lines = visitors_on(:monday, first_seed)[0].script.lines
-  expect said.join(" ") == lines.map(line => line.text()).join(" ")
+  expect said == lines.flat_map(line => words_of(line))
   expect tab.is_visible("Again") and ticks_waited > 0
 
   beforehand = open_for_last_visitor("before")

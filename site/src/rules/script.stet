@@ -6,13 +6,14 @@ pub const glance_delay = 15
 pub const reaction_time = 40
 const pause_length = 30
 
-// `ends` is the tick at which the word has been said, which is when the robot hears it.
-pub data Word { text: Text, cue: Cue?, ends: Size }
+// A word as it's written, with its punctuation. In "died—it", no space comes after "died—".
+pub data Written { text: Text, has_space_after: Bool = true }
+
+// A word as it's told. `ends` is the tick at which it has been said, and the robot hears its cue.
+pub data Word { text: Text, has_space_after: Bool, cue: Cue?, ends: Size }
 pub data Line { words: List<Word>, starts: Size, glance: Size }
 
 pub fn Word.is_grave_loss(self) -> Bool { @cue == :loss and is_grave(@text) }
-
-pub fn Line.text(self) -> Text { @words.map(word => word.text).join(" ") }
 
 // `sounds` has an entry for every tick of the story, with the cue that the robot hears then.
 pub type Script { pub readonly lines: List<Line> = [], pub readonly sounds: List<Cue?> = [none] }
@@ -46,14 +47,37 @@ spec fn cues_in(sounds: [Cue?]) -> [Cue] { sounds.filter_map(sound => sound) }
 
 spec fn cues_of(words: [Word]) -> [Cue] { words.filter_map(word => word.cue) }
 
-spec fn cues_written(sentence: Str) -> [Cue] { sentence.words().list().filter_map(recognize) }
-
-// Whether a line has all of a sentence's words, in order, and no others.
-spec fn is_telling(line: Line, sentence: Str) -> Bool {
-  line.words.map(word => word.text) == sentence.words().list()
+spec fn cues_written(sentence: [Written]) -> [Cue] {
+  sentence.filter_map(word => recognize(word.text))
 }
 
+// Whether a line has all of a sentence's words and spaces, in order, and no others.
+spec fn is_telling(line: Line, sentence: [Written]) -> Bool {
+  line.words.map(word => (word.text, word.has_space_after))
+    == sentence.map(word => (word.text, word.has_space_after))
+}
+
+// For sentences whose words all have spaces between them.
 pub fn Script.new(sentences: [Text]) -> Script {
+  claim result.lines.size == sentences.size
+  claim every i, line in result.lines {
+    line.words.map(word => word.text) == sentences[i].words().list()
+  }
+
+  claim cues_in(result.sounds)
+    == sentences.flat_map(sentence => sentence.words().list().filter_map(recognize))
+
+  Script.of_words(sentences.map(split_at_spaces))
+}
+
+fn split_at_spaces(sentence: Str) -> List<Written> {
+  claim result.map(word => word.text) == sentence.words().list()
+  claim cues_written(result) == sentence.words().list().filter_map(recognize)
+
+  sentence.words().list().map(text => Written { text })
+}
+
+pub fn Script.of_words(sentences: [List<Written>]) -> Script {
   claim result.lines.size == sentences.size
   claim every i, line in result.lines { is_telling(line, sentences[i]) }
 
@@ -65,7 +89,7 @@ pub fn Script.new(sentences: [Text]) -> Script {
   script
 }
 
-fn Script.say(edit self, sentence: Str) {
+fn Script.say(edit self, sentence: [Written]) {
   claim @lines.size == old @lines.size + 1
   claim @lines[..@lines.size - 1] == old @lines
   claim is_telling(@lines[@lines.size - 1], sentence)
@@ -73,14 +97,15 @@ fn Script.say(edit self, sentence: Str) {
 
   starts = @sounds.size
   var words = List<Word>()
-  for text in sentence.words() {
+  for at, written in sentence {
     invariant every word in words { is_heard(word, @sounds) }
     invariant cues_in(@sounds) == cues_in(old @sounds) + cues_of(words)
-    invariant cues_of(words) + _rest.remaining().filter_map(recognize) == cues_written(sentence)
+    invariant cues_of(words) == cues_written(sentence[..at])
 
+    text = written.text
     cue = recognize(text)
     @sounds.grow_by(if cue == :pause { pause_length } else { 2 + text.char_count() }, none)
-    words.push(Word { text, cue, ends: @sounds.size })
+    words.push(Word { text, has_space_after: written.has_space_after, cue, ends: @sounds.size })
     @sounds.push(cue)
   }
 

@@ -1,3 +1,4 @@
+import ../helpers/stories { words_of }
 import ./face
 
 fn cues(line: Line) -> List<Cue> { line.words.filter_map(word => word.cue) }
@@ -26,7 +27,7 @@ test "a cue is heard however far into a sentence, or a story, it comes" {
   sentence = "{"la ".repeat(300)}died"
   script = Script(List.filled(40, sentence))
   expect script.sounds.filter_map(cue => cue) == List.filled(40, Cue.loss)
-  expect script.lines.all(line => line.text() == sentence and cues(line) == [:loss])
+  expect script.lines.all(line => words_of(line).join(" ") == sentence and cues(line) == [:loss])
 
   // A sentence takes 300 × 5 + 7 ticks, and the glance and the reaction take 55 more.
   expect script.sounds[39 * 1562 + 1507] == :loss and script.sounds.size == 40 * 1562 + 1

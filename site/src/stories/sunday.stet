@@ -1,6 +1,10 @@
 // Sunday's story, which the player writes and a stand-in tells.
+//
+// Each line is split into words just once, here. A word keeps its punctuation, and knows whether a
+// space came after it. The robot hears any word that's a cue, and the stage and the replay show
+// each word and then its space, which gives back the line as it was written.
 import ../rules/cue { is_in_word, recognize }
-import ../rules/script { Script }
+import ../rules/script { Script, Written }
 import ./visitors { Looks, Visitor }
 
 pub const sample_story = """
@@ -13,22 +17,22 @@ pub const sample_story = """
 
 // Someone to tell the player's own story, which has a sentence on each line.
 pub fn stand_in(story: Str) -> Visitor {
-  lines = story.lines().filter(line => not line.is_blank()).map(with_plain_spaces)
-  var sentences = List<Text>(), run_on = Set<(Int, Int)>()
-  for i, line in lines {
-    var words = List<Text>()
-    for written in line.words() {
-      for j, word in split_at_cues(written) {
-        if j > 0 { _ = run_on.add((i, words.size - 1)) }
-        words.push(word)
-      }
-    }
+  sentences = story.lines().filter(line => not line.is_blank()).map(words_in)
+  looks = Looks { hair: :curls, skin: 2, hair_color: 1, coat: 0, has_glasses: true }
+  Visitor { name: "Your stand-in", looks, script: Script.of_words(sentences) }
+}
 
-    sentences.push(words.join(" "))
+fn words_in(line: Str) -> List<Written> {
+  var words = List<Written>()
+  plain = with_plain_spaces(line)
+  for between_spaces in plain.words() {
+    pieces = split_at_cues(between_spaces)
+    for i, text in pieces {
+      words.push(Written { text, has_space_after: i == pieces.size - 1 })
+    }
   }
 
-  looks = Looks { hair: :curls, skin: 2, hair_color: 1, coat: 0, has_glasses: true }
-  Visitor { name: "Your stand-in", looks, script: Script(sentences), run_on }
+  words
 }
 
 // Pasted text often has other kinds of space, which would join a cue to the word beside it.

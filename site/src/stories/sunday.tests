@@ -1,7 +1,8 @@
+import ../helpers/stories { punctuation_marks, words_of }
 import ../rules/cue { Cue }
 
 test "a stand-in says every word of any story, in order" (story: Text) {
-  said = stand_in(story).script.lines.flat_map(line => line.words.map(word => word.text))
+  said = stand_in(story).script.lines.flat_map(line => words_of(line))
   var written: List<Text> = [""]
   for char in story.chars {
     if "{char}".is_blank() { written.push("") } else { written[written.size - 1].push_char(char) }
@@ -25,7 +26,9 @@ test "a stand-in says every word of any story, in order" (story: Text) {
 
 test "any kind of space separates words, and a line of nothing else isn't a sentence" {
   lines = stand_in("I\u{a0}won\n\u{85}").script.lines
-  expect lines.size == 1 and lines[0].text() == "I won" and lines[0].words[1].cue == :good_news
+  expect lines.size == 1
+    and words_of(lines[0]) == ["I", "won"]
+    and lines[0].words[1].cue == :good_news
 }
 
 test "a stand-in tells all of the longest story that the notebook takes" {
@@ -54,8 +57,7 @@ fn heard_beside(between: Str, other: Str) -> List<Cue> {
 }
 
 test "any punctuation ends a word, apart from a single hyphen or apostrophe" {
-  marks = `-'’.,;:!?/&*_()[]"“”«»–—…🙁`.chars.list().map(mark => "{mark}")
-  between = each(marks) + each(marks + [""])
+  between = each(punctuation_marks) + each(punctuation_marks + [""])
   twice_each = [Cue.good_news, :loss, :warning, :joke, :complaint].flat_map(cue => [cue, cue])
   expect heard_beside(between, "so") == if between is "-" | "'" | "’" { [] } else { twice_each }
 }
@@ -68,5 +70,8 @@ test "an accent, a digit or a soft hyphen is part of a word" {
 
 test "only a cue is set apart from its neighbors" {
   story = "At 3.5 m.p.h.—or so—we “won”—but,no."
-  expect stand_in(story).script.lines[0].text() == "At 3.5 m.p.h.—or so—we “won”— but, no."
+  line = stand_in(story).script.lines[0]
+  expect words_of(line) == ["At", "3.5", "m.p.h.—or", "so—we", "“won”—", "but,", "no."]
+  expect line.words.filter(word => not word.has_space_after).map(word => word.text)
+    == ["“won”—", "but,"]
 }

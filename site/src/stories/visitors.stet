@@ -9,10 +9,7 @@ pub type Hair = bun | curls | bob | tufts | cap | quiff
 // `skin`, `hair_color` and `coat` each pick one of `shades` colors in the style sheet.
 pub data Looks { hair: Hair, skin: Int, hair_color: Int, coat: Int, has_glasses: Bool }
 
-// `run_on` has the line and the place of each word that was written with no space after it.
-pub data Visitor { name: Text, looks: Looks, script: Script, run_on: Set<(Int, Int)> = Set() }
-
-pub fn Visitor.has_space_after(self, line: Int, word: Int) -> Bool { not @run_on.has((line, word)) }
+pub data Visitor { name: Text, looks: Looks, script: Script }
 
 // Everyone meets the same visitors first, and this seed opens with a funeral.
 pub const first_seed: u32 = 2

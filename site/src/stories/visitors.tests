@@ -1,3 +1,5 @@
+import ../helpers/stories { words_of }
+
 test "a seed always brings the same three visitors, each with their own name and story" (
   seed: u32,
 ) {
@@ -5,7 +7,7 @@ test "a seed always brings the same three visitors, each with their own name and
   visitors = visitors_on(day, seed)
   expect visitors == visitors_on(day, seed)
   expect Set.of(visitors.map(visitor => visitor.name)).size == 3
-  expect Set.of(visitors.map(visitor => visitor.script.lines[1].text())).size == 3
+  expect Set.of(visitors.map(visitor => words_of(visitor.script.lines[1]))).size == 3
 }
 
 test "another seed brings other visitors" {

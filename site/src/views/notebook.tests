@@ -1,5 +1,6 @@
 import test_tabs { BrowserTab, css, open_tab, wait }
 import ../helpers/screen { open_day, story_field, teach_sorrow }
+import ../helpers/stories { punctuation_marks }
 
 with test_tabs
 
@@ -93,8 +94,7 @@ test "a dash that has no space after it gets none, and the cue before it is hear
 
 test "whatever comes between two words, cues or not, the stage and the replay show it as written" {
   set_time_limit(120s)
-  marks = `-'’.,;:!?/&*_()[]"“”«»–—…🙁`.chars.list().map(mark => "{mark}")
-  sentences = (marks + ["...", "?!", "”—“", ", ", " — ", " ("])
+  sentences = (punctuation_marks + ["...", "?!", "”—“", ", ", " — ", " ("])
     .map(mark => ["died", "so", "it", "won", "but"].join(mark) + " {mark}ha{mark} 3{mark}5")
     .map(sentence => sentence.words().list().join(" "))
   tab = open_sunday()

@@ -45,8 +45,8 @@ pub view Stage() {
       <span class="waiting">"There's nothing to tell yet."</span>
     } else if theater.tick == theater.last_tick {
       <Farewell/>
-    } else if @line is some(current) and theater.line_index is some(index) {
-      <Caption line={current} index={index}/>
+    } else if @line is some(current) {
+      <Caption line={current}/>
     } else {
       <span class="waiting">"{theater.visitor.name} has something to tell the robot."</span>
     }
@@ -69,13 +69,13 @@ view Robot() {
 }
 
 // Words that are still to come take up their room, so that the others don't move as they appear.
-view Caption(line: Line, index: Size) {
+view Caption(line: Line) {
   <span>
     for i, word in line.words key i {
       <span class="word" class.unsaid={theater.tick < word.ends}>
         <MarkedWord word={word}/>
       </span>
-      if theater.visitor.has_space_after(index, i) { " " }
+      if word.has_space_after { " " }
     }
   </span>
 }

@@ -75,9 +75,7 @@ view Row(index: Size) {
     </button>
     <div>
       <p class="sentence">
-        for i, word in line.words key i {
-          <SpokenWord word={word} has_space={theater.visitor.has_space_after(index, i)}/>
-        }
+        for i, word in line.words key i { <SpokenWord word={word}/> }
       </p>
       <p class="reading">
         "{theater.visitor.name} was {glance.feeling.label}, and the robot looked " <b>{seen}</b>"."
@@ -102,13 +100,14 @@ view PinnedGlance(glance: Glance) {
   </p>
 }
 
-view SpokenWord(word: Word, has_space: Bool) {
+// The space after a word is underlined with it, so that the line is unbroken.
+view SpokenWord(word: Word) {
   frame = theater.visit.frames.get(word.ends) else return
   reading = read_face(frame.face)
 
   <span class="spoken" class.faint={reading.is_faint()} data-tone={reading.expression}>
     <MarkedWord word={word}/>
-    if has_space { " " }
+    if word.has_space_after { " " }
   </span>
 }
 
