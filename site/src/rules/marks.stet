@@ -8,15 +8,15 @@ import ./visit { Visit }
 
 // A story that has been heard. `pinned` has the pinned robot's verdicts, if there is one, so that
 // they needn't be worked out again at each step of a drag.
-pub type Story { day: Day, turn: Int, script: Script, pinned: List<Verdict>? }
+pub type Story { day: Day, visitor_index: Int, script: Script, pinned: List<Verdict>? }
   claim if @pinned is some(verdicts) { verdicts.size == @script.lines.size }
 
-pub fn Story.new(day: Day, turn: Int, script: Script, pin: Design?) -> Story {
-  Story { day, turn, script, pinned: pin.map(robot => Visit(robot, script).verdicts()) }
+pub fn Story.new(day: Day, visitor_index: Int, script: Script, pin: Design?) -> Story {
+  Story { day, visitor_index, script, pinned: pin.map(robot => Visit(robot, script).verdicts()) }
 }
 
 // Which glance of the week is meant.
-pub data Position { day: Day, turn: Int, line: Size }
+pub data Position { day: Day, visitor_index: Int, line: Size }
 
 // If the replay blames late brows, `late_from` is the mood that they were coming from.
 pub data Mark {
@@ -45,7 +45,7 @@ pub fn Mark.flag(self) -> Flag? {
 spec fn is_true_to_replay(mark: Mark, design: Design, story: Story) -> Bool {
   visit = Visit(design, story.script)
   glance = visit.glances.get(mark.at.line) else return false
-  (mark.at.day, mark.at.turn) == (story.day, story.turn)
+  (mark.at.day, mark.at.visitor_index) == (story.day, story.visitor_index)
     and mark.verdict == glance.verdict
     and mark.mood == glance.robot.mood
     and match fault_at(design, visit, mark.at.line) {
@@ -62,7 +62,7 @@ fn marks_for(design: Design, story: Story) -> List<Mark> {
 
   visit = Visit(design, story.script)
   List.filled_by(visit.glances.size, line => Mark {
-    at: Position { day: story.day, turn: story.turn, line },
+    at: Position { day: story.day, visitor_index: story.visitor_index, line },
     verdict: visit.glances[line].verdict,
     mood: visit.glances[line].robot.mood,
     late_from: if fault_at(design, visit, line) is some(:late(_, from)) { from } else { none },
@@ -90,11 +90,11 @@ pub proof fn a_mark_has_both_verdicts(
   design: Design,
   pin: Design?,
   day: Day,
-  turn: Int,
+  visitor_index: Int,
   script: Script,
 ) {
-  claim every line, mark in marks_for(design, Story(day, turn, script, pin)) {
-    mark.at == Position { day, turn, line }
+  claim every line, mark in marks_for(design, Story(day, visitor_index, script, pin)) {
+    mark.at == Position { day, visitor_index, line }
       and mark.verdict == Visit(design, script).glances[line].verdict
       and mark.pinned == pin.map(robot => Visit(robot, script).glances[line].verdict)
   }

@@ -98,7 +98,7 @@ pub fn judged_by(visit: Visit, now: Size) -> Size {
 }
 
 // The last change of mood in the `within` ticks up to `now`, as the moods before and after it.
-pub fn latest_move(visit: Visit, now: Size, within: Size) -> (MoodId, MoodId)? {
+pub fn latest_turn(visit: Visit, now: Size, within: Size) -> (MoodId, MoodId)? {
   require now < visit.frames.size
   spec first = max(0, now - within)
   claim (result is none)

@@ -1,4 +1,5 @@
-// Which changes of mood the brows are too slow for, and what each one costs.
+// A turn is a change of mood. This finds those that the brows are too slow for, and what each
+// costs.
 import ./design { MoodId }
 import ./feeling { Verdict }
 import ./marks { Mark }

@@ -1,7 +1,7 @@
 import ./marks { Position }
 
 fn mark(verdict: Verdict, late_from: MoodId?, mood: MoodId) -> Mark {
-  Mark { at: Position { day: :monday, turn: 0, line: 0 }, verdict, mood, late_from }
+  Mark { at: Position { day: :monday, visitor_index: 0, line: 0 }, verdict, mood, late_from }
 }
 
 test "turns are told apart by both moods and their direction, and a tie goes to the earlier" {

@@ -13,13 +13,14 @@ import ../stories/week { Day, workdays }
 import ./notebook
 import ./workshop
 
-// A crowd is known by its seed. `kept` is the last one that was sent away after being heard out.
+// A crowd is known by its seed, and each visitor by their index in it. `kept` is the last crowd
+// that was sent away after being heard out.
 data Shift is Json { seed: u32 = first_seed, heard: Set<Int> = Set(), kept: u32? = none }
 data Diary is Json { shifts: Map<Day, Shift> = Map() }
 
 fn Shift.seed_if_heard_out(self, day: Day) -> u32? {
-  for turn in 0..day.plots().size {
-    if not @heard.has(turn) { return none }
+  for index in 0..day.plots().size {
+    if not @heard.has(index) { return none }
   }
 
   @seed
@@ -44,13 +45,13 @@ pub fn report(day: Day) -> Report? {
 }
 
 // The player's own story holds no surprises, so it counts as heard.
-pub fn has_heard(day: Day, turn: Int) -> Bool {
-  day == :sunday or (@store.value.shifts.get(day)?.heard.has(turn) else false)
+pub fn has_heard(day: Day, visitor_index: Int) -> Bool {
+  day == :sunday or (@store.value.shifts.get(day)?.heard.has(visitor_index) else false)
 }
 
 // The first of a day's visitors who is still waiting.
 pub fn first_waiting(day: Day) -> Int? {
-  List.filled_by(crowd(day).size, turn => turn).first_where(turn => not has_heard(day, turn))
+  List.filled_by(crowd(day).size, index => index).first_where(index => not has_heard(day, index))
 }
 
 pub fn verdicts_of(visitor: Visitor) -> List<Verdict> {
@@ -71,9 +72,11 @@ fn stars_in(rated: [Report?]) -> Int { rated.sum(report => report?.stars else 0)
 // What any robot would earn on the days that are rated.
 pub fn stars_for(robot: Design) -> Int { stars_in(reports_for(robot)) }
 
-pub fn mark_heard(day: Day, turn: Int) {
-  if has_heard(day, turn) { return }
-  @store.change(it => { _ = it.shifts.get_or_insert(day, Shift {}).heard.add(turn) })
+pub fn mark_heard(day: Day, visitor_index: Int) {
+  if has_heard(day, visitor_index) { return }
+  @store.change(it => {
+    _ = it.shifts.get_or_insert(day, Shift {}).heard.add(visitor_index)
+  })
 }
 
 pub fn invite_others(day: Day) {
@@ -87,7 +90,7 @@ pub fn invite_others(day: Day) {
 pub fn keeps_a_crowd(day: Day) -> Bool { @store.value.shifts.get(day)?.kept is not none }
 
 pub fn invite_back(day: Day) {
-  heard = Set.of(List.filled_by(day.plots().size, turn => Int(turn)))
+  heard = Set.of(List.filled_by(day.plots().size, index => Int(index)))
   @store.change(it => {
     if edit it.shifts.get(day) is some(shift) and shift.kept is some(seed) {
       shift = Shift { seed, heard, kept: shift.seed_if_heard_out(day) }

@@ -94,9 +94,9 @@ test "each day keeps its own visitors, and is rated on just those" {
 test "a day isn't rated while any one visitor is waiting" {
   skipped = each(0..3)
   tab = open_tab("/")
-  for turn in 0..3 {
-    choose_visitor(tab, turn)
-    if turn != skipped { tab.click("Skip to the end") }
+  for index in 0..3 {
+    choose_visitor(tab, index)
+    if index != skipped { tab.click("Skip to the end") }
   }
 
   expect stars_on(tab, :monday) == "not rated yet"
@@ -106,8 +106,8 @@ test "a day isn't rated while any one visitor is waiting" {
 fn crowd_shown(tab: BrowserTab) -> List<Text> { tab.texts(css(".who, .standing, .report b")) }
 
 fn stories_told(tab: BrowserTab) -> List<Text> {
-  [0, 1, 2].flat_map(turn => {
-    choose_visitor(tab, turn)
+  [0, 1, 2].flat_map(index => {
+    choose_visitor(tab, index)
     tab.texts(css(".sentence"))
   })
 }
@@ -194,10 +194,10 @@ test "whatever is done in either tab, the last rated crowd that left a day is on
         returns += 1
       }
       5 => tab.reload()
-      else => for turn in 0..3 {
+      else => for index in 0..3 {
         if rng.chance(0.2) { continue }
-        choose_visitor(tab, turn)
-        if model.heard.add(turn) { tab.click("Skip to the end") }
+        choose_visitor(tab, index)
+        if model.heard.add(index) { tab.click("Skip to the end") }
       }
     }
 
@@ -205,7 +205,7 @@ test "whatever is done in either tab, the last rated crowd that left a day is on
       open_day(shown, days[which])
       expect shown.texts(css(".who")) == model.present
       expect shown.texts(css(".standing")).map(it => it != "waiting")
-        == [0, 1, 2].map(turn => model.heard.has(turn))
+        == [0, 1, 2].map(index => model.heard.has(index))
       expect (rating_shown(shown)[0] != "Not rated yet") == (model.heard.size == 3)
       expect shown.is_visible("Previous visitors") == (model.kept is not none)
     }

@@ -16,8 +16,10 @@ pub live pinned_stars = pin.robot.map(robot => diary.stars_for(robot))
 fn heard_stories() -> List<Story> {
   var heard = List<Story>()
   for day in workdays {
-    for turn, visitor in diary.crowd(day) {
-      if diary.has_heard(day, turn) { heard.push(Story(day, turn, visitor.script, pin.robot)) }
+    for visitor_index, visitor in diary.crowd(day) {
+      if diary.has_heard(day, visitor_index) {
+        heard.push(Story(day, visitor_index, visitor.script, pin.robot))
+      }
     }
   }
 

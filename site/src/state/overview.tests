@@ -34,8 +34,8 @@ fn hear_some(tab: BrowserTab, edit rng: Rng) {
   var crowds = List<(Day, Crowd)>()
   for day in workdays {
     var heard = List<Int>()
-    for turn in 0..3 {
-      if rng.chance(0.7) { heard.push(turn) }
+    for index in 0..3 {
+      if rng.chance(0.7) { heard.push(index) }
     }
 
     crowds.push((day, Crowd { seed: u32(rng.below(1000)), heard }))
@@ -51,8 +51,8 @@ fn read_replays(tab: BrowserTab) -> List<Replay> {
   var replays = List<Replay>()
   for day in workdays {
     open_day(tab, day)
-    for turn, name in tab.texts(css(".who")) {
-      choose_visitor(tab, turn)
+    for index, name in tab.texts(css(".who")) {
+      choose_visitor(tab, index)
       replays.push(Replay {
         name,
         verdicts: tab.texts(css(".verdict")),
@@ -92,7 +92,7 @@ fn slow_turns_from(replays: [Replay]) -> List<Text> {
 
 fn stars_shown(tab: BrowserTab) -> Int { tab.count(css(".days .earned")) }
 
-test "every mark, flag, count and slow turn agrees with the two robots' replays" {
+test "every mark, flag, count and slow index agrees with the two robots' replays" {
   set_time_limit(120s)
   var rng = random.new(u64(each(0..3)))
   tab = open_tab("/")

@@ -13,7 +13,7 @@ import ./workshop
 
 // Someone who comes back picks up where they left off.
 pub var day = Day.all.first_where(it => diary.first_waiting(it) is not none) else Day.monday
-pub var turn = diary.first_waiting(@day) else 0
+pub var visitor_index = diary.first_waiting(@day) else 0
 pub var is_playing = false
 var playhead = 0
 var furthest = 0
@@ -23,7 +23,7 @@ var rewound_for: List<Visitor> = []
 var played: Scene? = none
 
 pub live visitors = diary.crowd(@day)
-pub live visitor = @visitors[@turn]
+pub live visitor = @visitors[@visitor_index]
 pub live visit = Visit(workshop.design, @visitor.script)
 pub live pinned_glances = pin.robot.map(robot => Visit(robot, @visitor.script).glances)
 pub live last_tick = @visit.frames.size - 1
@@ -32,17 +32,19 @@ pub live mood = @visit.frames[@tick].mood
 pub live scene = @played else scene_at(@visit, @tick)
 
 // The replay gives nothing away beyond this tick.
-pub live heard_until = if diary.has_heard(@day, @turn) {
+pub live heard_until = if diary.has_heard(@day, @visitor_index) {
   @last_tick
 } else {
   min(@furthest, @last_tick)
 }
 
 pub live line_index = replay.line_at(@visit, @tick)
-pub live position = @line_index.map(line => Position { day: @day, turn: @turn, line })
+
+pub live position =
+  @line_index.map(line => Position { day: @day, visitor_index: @visitor_index, line })
 
 // The moods that the robot went from and to, if it has changed its mood in the last second.
-pub live latest_move = replay.latest_move(@visit, @tick, ticks_per_second)
+pub live latest_turn = replay.latest_turn(@visit, @tick, ticks_per_second)
 
 // A late timer slows the story down and never skips a tick, so the brows can't seem to jump.
 task run_clock {
@@ -87,7 +89,7 @@ fn rewind() {
 fn move_to(wanted: Int) {
   @playhead = wanted.clamp(0, @last_tick)
   @furthest = max(@furthest, @playhead)
-  if @playhead == @last_tick { diary.mark_heard(@day, @turn) }
+  if @playhead == @last_tick { diary.mark_heard(@day, @visitor_index) }
 }
 
 pub fn play_or_pause() {
@@ -104,30 +106,30 @@ pub fn seek(wanted: Int) {
 }
 
 pub fn call_visitor(wanted: Int) {
-  if wanted == @turn { return }
-  @turn = wanted
+  if wanted == @visitor_index { return }
+  @visitor_index = wanted
   rewind()
 }
 
 pub fn go_to_day(wanted: Day) {
   if wanted == @day { return }
-  (@day, @turn) = (wanted, diary.first_waiting(wanted) else 0)
+  (@day, @visitor_index) = (wanted, diary.first_waiting(wanted) else 0)
   rewind()
 }
 
 pub fn go_to_glance(at: Position) {
   go_to_day(at.day)
-  call_visitor(at.turn)
+  call_visitor(at.visitor_index)
   seek(@visit.script.lines[at.line].glance)
 }
 
 pub fn invite_others() {
   diary.invite_others(@day)
-  @turn = 0
+  @visitor_index = 0
 }
 
 pub fn invite_back() {
   diary.invite_back(@day)
-  @turn = 0
+  @visitor_index = 0
   rewind()
 }

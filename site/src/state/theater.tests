@@ -122,7 +122,7 @@ fn any_step(edit rng: Rng) -> Step {
 }
 
 // What the stage should be showing.
-data Model { turn: Int = 0, tick: Int = 0, is_playing: Bool = true, heights: List<Int> }
+data Model { visitor_index: Int = 0, tick: Int = 0, is_playing: Bool = true, heights: List<Int> }
 
 // Each end goes a step toward the replay's. A glance, or the end, comes only once they're all
 // there.
@@ -145,7 +145,7 @@ test "whatever the player does, the stage shows the proved visit or catches up, 
   tab.click("Play")
   for _ in 0..120 {
     (before, design_before, heights_before) = (copy model, saved_design(tab), heights_shown(tab))
-    end = scripts[model.turn].sounds.size - 1
+    end = scripts[model.visitor_index].sounds.size - 1
     step = any_step(edit rng)
     var ticks_passed = 0
     match step {
@@ -158,7 +158,7 @@ test "whatever the player does, the stage shows the proved visit or catches up, 
         leave_editor(tab)
         wait(40ms * ticks)
         ticks_passed = ticks
-        replayed = Visit(design_before, scripts[model.turn])
+        replayed = Visit(design_before, scripts[model.visitor_index])
         for _ in 0..ticks {
           if model.is_playing { model.play_a_tick(replayed) }
         }
@@ -170,8 +170,14 @@ test "whatever the player does, the stage shows the proved visit or catches up, 
         model = Model { ..model, tick: wanted, is_playing: false }
       }
       :next_visitor => {
-        model = Model { ..model, turn: (model.turn + 1) % 3, tick: 0, is_playing: false }
-        choose_visitor(tab, model.turn)
+        model = Model {
+          ..model,
+          visitor_index: (model.visitor_index + 1) % 3,
+          tick: 0,
+          is_playing: false,
+        }
+
+        choose_visitor(tab, model.visitor_index)
       }
       :change(change) => make(tab, change)
       :change_elsewhere(change) => make(other, change)
@@ -182,7 +188,7 @@ test "whatever the player does, the stage shows the proved visit or catches up, 
 
     expect (tick_shown(tab), tab.is_visible("Pause")) == (model.tick, model.is_playing)
 
-    robot = Visit(design, scripts[model.turn]).frames[model.tick]
+    robot = Visit(design, scripts[model.visitor_index]).frames[model.tick]
     has_jumped = step is :seek(_) | :next_visitor
       or (step == :play_or_pause and before.tick == end)
       or (design != design_before and not model.is_playing)

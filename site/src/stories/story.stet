@@ -34,7 +34,7 @@ fn shuffled<T: Copy>(edit rng: Rng, cards: [T]) -> Pile<T> {
 
 fn Pile.current(self) -> read T { @cards[@top] }
 
-fn Pile.turn(edit self) { @top = (@top + 1) % @cards.size }
+fn Pile.next_card(edit self) { @top = (@top + 1) % @cards.size }
 
 pub fn Deck.new(take rng: Rng) -> Deck {
   joys = shuffled(edit rng, topics.joys)
@@ -47,13 +47,13 @@ pub fn Deck.tell(edit self, plot: [Part]) -> List<Text> {
   var sentences = List<Text>(), name = ""
   for part in plot {
     match part {
-      :small_talk => @openers.turn()
+      :small_talk => @openers.next_card()
       :news => {
-        @joys.turn()
+        @joys.next_card()
         name = pick(edit @rng, @joys.current().names)
       }
       :complaint => {
-        @nuisances.turn()
+        @nuisances.next_card()
         name = pick(edit @rng, @nuisances.current().names)
       }
       else => {}

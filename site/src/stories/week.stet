@@ -1,4 +1,4 @@
-// The robot's working week. Each day brings a new turn that stories can take.
+// The robot's working week. Each day brings a new twist that stories can take.
 import json { Json }
 import ./story { Part }
 

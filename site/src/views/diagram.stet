@@ -58,7 +58,7 @@ pub view Diagram() {
       for link in @drawn key (link.from, link.to) {
         <g
           class="link"
-          class.taken={theater.latest_move == (link.from, link.to)}
+          class.taken={theater.latest_turn == (link.from, link.to)}
           class.outgoing={link.from == workshop.selected}
         >
           <Arrow curve={link.curve}/>

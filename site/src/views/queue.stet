@@ -13,17 +13,17 @@ pub view Queue() {
     id="visitors"
     class="queue"
     aria-label="Visitors"
-    items={List.filled_by(theater.visitors.size, turn => Int(turn))}
-    selected={theater.turn}
+    items={List.filled_by(theater.visitors.size, index => Int(index))}
+    selected={theater.visitor_index}
     on.select={theater.call_visitor(value)}
   >
-    view label(turn) { <Portrait turn={turn}/> }
+    view label(index) { <Portrait index={index}/> }
   </tabs.Tabs>
 }
 
-view Portrait(turn: Int) {
-  visitor = theater.visitors.get(turn) else return
-  verdicts = if diary.has_heard(theater.day, turn) {
+view Portrait(index: Int) {
+  visitor = theater.visitors.get(index) else return
+  verdicts = if diary.has_heard(theater.day, index) {
     some(diary.verdicts_of(visitor))
   } else {
     none
@@ -63,14 +63,14 @@ table farewell(parting: Verdict) -> Str {
 pub view Farewell() {
   <span class="farewell">
     <i>"{theater.visitor.name} {farewell(parting_of(theater.visit.verdicts()))}"</i>
-    if diary.first_waiting(theater.day) is some(turn) {
+    if diary.first_waiting(theater.day) is some(index) {
       <button
         on.click={
-          theater.call_visitor(turn)
+          theater.call_visitor(index)
           theater.play_or_pause()
         }
       >
-        "Next: {theater.visitors[turn].name}"<Icon name={icons.arrow_right}/>
+        "Next: {theater.visitors[index].name}"<Icon name={icons.arrow_right}/>
       </button>
     } else if Day.all.get(Int(theater.day) + 1) is some(tomorrow) {
       <button on.click={theater.go_to_day(tomorrow)}>

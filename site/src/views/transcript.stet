@@ -45,7 +45,7 @@ pub view Transcript() {
         "the eyebrows happen to be doing."
       </p>
     }
-    <ol id="replay-rows" key={(theater.day, theater.turn)}>
+    <ol id="replay-rows" key={(theater.day, theater.visitor_index)}>
       for index in 0..@judged { <Row index={index}/> }
     </ol>
   </section>

@@ -19,8 +19,8 @@ pub view Week() {
       for day in workdays {
         <div class="workday" role="group" aria-label={day.label}>
           <h3>{day.label[..3]}</h3>
-          for turn, visitor in diary.crowd(day) key turn {
-            <Caller day={day} turn={turn} name={visitor.name}/>
+          for visitor_index, visitor in diary.crowd(day) key visitor_index {
+            <Caller day={day} visitor_index={visitor_index} name={visitor.name}/>
           }
         </div>
       }
@@ -52,10 +52,11 @@ view Key() {
   </ul>
 }
 
-view Caller(day: Day, turn: Int, name: Str) {
-  live marks = overview.marks.filter(mark => (mark.at.day, mark.at.turn) == (day, turn))
+view Caller(day: Day, visitor_index: Int, name: Str) {
+  live marks =
+    overview.marks.filter(mark => (mark.at.day, mark.at.visitor_index) == (day, visitor_index))
 
-  <div class="caller" class.on-stage={(theater.day, theater.turn) == (day, turn)}>
+  <div class="caller" class.on-stage={(theater.day, theater.visitor_index) == (day, visitor_index)}>
     <span class="caller-name">{name}</span>
     if @marks.is_empty() {
       <small>"waiting"</small>
@@ -65,7 +66,7 @@ view Caller(day: Day, turn: Int, name: Str) {
   </div>
 }
 
-fn id_of(at: Position) -> HtmlName { "mark-{at.day.name}-{at.turn}-{at.line}" }
+fn id_of(at: Position) -> HtmlName { "mark-{at.day.name}-{at.visitor_index}-{at.line}" }
 
 fn verdicts_of(mark: Mark) -> Text {
   (some(flag), some(pinned)) = (mark.flag(), mark.pinned) else return mark.verdict.label
