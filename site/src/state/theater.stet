@@ -11,25 +11,41 @@ import ./history
 import ./pin
 import ./workshop
 
+// Play and Pause go between `playing` and `paused`. Whatever else stops a story parks it.
+type Playhead =
+  // The story is stopped, and the stage is just as the replay has it at this tick.
+  | parked(tick: Int)
+  // The story is going on. After an edit, this scene is behind the replay until it catches up.
+  | playing(Scene)
+  // The story is stopped with the brows where they had got to, so that going on makes no jump.
+  | paused(Scene)
+
 // Someone who comes back picks up where they left off.
 pub var day = Day.all.first_where(it => diary.first_waiting(it) is not none) else Day.monday
 pub var visitor_index = diary.first_waiting(@day) else 0
-pub var is_playing = false
-var playhead = 0
-var furthest = 0
-var rewound_for: List<Visitor> = []
+var playhead = Playhead.parked(0)
 
-// Where playing has left the stage, which after an edit may be behind the replay.
-var played: Scene? = none
+// The latest tick that has been reached since this story was put on.
+var furthest = 0
+
+// The day's visitors, as they were when this story was put on.
+var visitors_at_start: List<Visitor> = []
 
 pub live visitors = diary.crowd(@day)
 pub live visitor = @visitors[@visitor_index]
 pub live visit = Visit(workshop.design, @visitor.script)
 pub live pinned_glances = pin.robot.map(robot => Visit(robot, @visitor.script).glances)
 pub live last_tick = @visit.frames.size - 1
-pub live tick = min(@playhead, @last_tick)
+pub live is_playing = @playhead is :playing(_)
+
+// A story may change for a shorter one a moment before it's put on afresh.
+pub live tick = min(@playhead.tick(), @last_tick)
 pub live mood = @visit.frames[@tick].mood
-pub live scene = @played else scene_at(@visit, @tick)
+
+pub live scene = match @playhead {
+  :parked(_) => scene_at(@visit, @tick)
+  :playing(reached) | :paused(reached) => reached
+}
 
 // The replay gives nothing away beyond this tick.
 pub live heard_until = if diary.has_heard(@day, @visitor_index) {
@@ -46,75 +62,75 @@ pub live position =
 // The moods that the robot went from and to, if it has changed its mood in the last second.
 pub live latest_turn = replay.latest_turn(@visit, @tick, ticks_per_second)
 
+fn Playhead.tick(self) -> Int {
+  match self {
+    :parked(at) => at
+    :playing(reached) | :paused(reached) => reached.tick
+  }
+}
+
 // A late timer slows the story down and never skips a tick, so the brows can't seem to jump.
 task run_clock {
   run while @is_playing
 
   while @tick < @last_tick {
     await sleep(1s / ticks_per_second)
-    next = next_scene(@visit, @scene)
-    move_to(next.tick)
-    @played = next
+    move_playhead(:playing(next_scene(@visit, @scene)))
   }
 
-  @is_playing = false
+  park()
 }
 
 task stop_for_replacements {
   restart on workshop.replacements, history.outside_changes
 
-  (@is_playing, @played) = (false, none)
+  park()
 }
 
 // A story that isn't playing shows what would have happened by now.
 task show_edits_while_paused {
   restart on workshop.design
 
-  if not @is_playing { @played = none }
+  if not @is_playing { park() }
 }
 
-// Other visitors may be invited in from another tab, too. A change of day has rewound already, and
-// may have gone on to a glance.
-task rewind_for_new_visitors {
+// The visitors also change when Sunday's story is rewritten, or another tab invites some. A change
+// that's made here has put its story on already, and may have gone on to a glance.
+task follow_new_visitors {
   restart on @visitors
 
-  if @visitors != @rewound_for { rewind() }
+  if @visitors != @visitors_at_start { put_on(@day, @visitor_index) }
 }
 
-fn rewind() {
-  (@playhead, @furthest, @is_playing, @played) = (0, 0, false, none)
-  @rewound_for = @visitors
+fn park() { @playhead = :parked(@tick) }
+
+// Puts a visitor's story on the stage, parked at its start.
+fn put_on(on_day: Day, index: Int) {
+  (@day, @visitor_index, @playhead, @furthest) = (on_day, index, :parked(0), 0)
+  @visitors_at_start = @visitors
 }
 
-fn move_to(wanted: Int) {
-  @playhead = wanted.clamp(0, @last_tick)
-  @furthest = max(@furthest, @playhead)
-  if @playhead == @last_tick { diary.mark_heard(@day, @visitor_index) }
+// However a tick is reached, the story has been heard up to there.
+fn move_playhead(to: Playhead) {
+  @playhead = to
+  @furthest = max(@furthest, @tick)
+  if @tick == @last_tick { diary.mark_heard(@day, @visitor_index) }
 }
 
+// At the end of a story, this plays it again.
 pub fn play_or_pause() {
-  if @tick == @last_tick { (@playhead, @played) = (0, none) }
-
-  // An edit may come before the first tick does.
-  @played = @scene
-  @is_playing = not @is_playing
+  from = if @tick == @last_tick { scene_at(@visit, 0) } else { copy @scene }
+  @playhead = if @is_playing { :paused(from) } else { :playing(from) }
 }
 
-pub fn seek(wanted: Int) {
-  (@is_playing, @played) = (false, none)
-  move_to(wanted)
-}
+pub fn seek(wanted: Int) { move_playhead(:parked(wanted.clamp(0, @last_tick))) }
 
 pub fn call_visitor(wanted: Int) {
-  if wanted == @visitor_index { return }
-  @visitor_index = wanted
-  rewind()
+  if wanted != @visitor_index { put_on(@day, wanted) }
 }
 
 pub fn go_to_day(wanted: Day) {
-  if wanted == @day { return }
-  (@day, @visitor_index) = (wanted, diary.first_waiting(wanted) else 0)
-  rewind()
+  if wanted != @day { put_on(wanted, diary.first_waiting(wanted) else 0) }
 }
 
 pub fn go_to_glance(at: Position) {
@@ -125,11 +141,10 @@ pub fn go_to_glance(at: Position) {
 
 pub fn invite_others() {
   diary.invite_others(@day)
-  @visitor_index = 0
+  put_on(@day, 0)
 }
 
 pub fn invite_back() {
   diary.invite_back(@day)
-  @visitor_index = 0
-  rewind()
+  put_on(@day, 0)
 }
