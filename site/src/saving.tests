@@ -11,13 +11,6 @@ test "the design outlasts a reload" {
   expect mood_names(tab) == ["Listening", "Delighted", "Sorry"] and tab.count(css(".link")) == 2
 }
 
-test "a damaged save gives way to the starter" {
-  tab = open_tab("/")
-  tab.store(:local, "design", `{"moods":[],"arrows":[],"start":3}`)
-  tab.reload()
-  expect mood_names(tab) == ["Listening", "Delighted"]
-}
-
 const unreadable_robot = "Your saved robot couldn't be read, so this is the starter."
 
 test "the page says when the saved robot can't be read, and only then" {
@@ -28,7 +21,10 @@ test "the page says when the saved robot can't be read, and only then" {
   expect not tab.is_visible(unreadable_robot)
 
   saved = tab.stored(:local, "design") else panic("nothing was saved")
-  tab.store(:local, "design", saved.first_bytes(saved.size / 2), is_heard: false)
+
+  // One is cut short, and the other is whole but breaks the diagram's rules.
+  damaged = each<Text>(saved.first_bytes(saved.size / 2), `{"moods":[],"arrows":[],"start":3}`)
+  tab.store(:local, "design", damaged, is_heard: false)
   tab.reload()
   expect tab.is_visible(unreadable_robot) and mood_names(tab) == ["Listening", "Delighted"]
 

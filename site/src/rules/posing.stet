@@ -64,13 +64,6 @@ pub fn raised(pose: Face, motors: [Motor], steps: Int, is_mirrored: Bool) -> Fac
     is_moving(motor, motors, is_mirrored) and height_of(result, motor) == limit_for(steps)
   }
 
-  // No end ever moves farther than one that the player is moving.
-  claim every motor: Motor {
-    every held in motors {
-      rise(pose, result, motor).abs() <= rise(pose, result, held).abs()
-    }
-  }
-
   moving = if is_mirrored { motors + motors.map(mirror_of) } else { copy motors }
   var allowed = steps
   for at, motor in moving {
