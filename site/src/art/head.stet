@@ -40,6 +40,9 @@ pub view Head(shown: Face, gaze: Int = 0) {
   </g>
 }
 
+// The `viewBox` of a picture that holds just a Badge.
+pub const badge_box = "-165 -130 330 268"
+
 // A small head, in the color of the expression that people would see on it.
 pub view Badge(shown: Face) {
   <g class="badge-head" data-tone={read_face(shown).expression}>

@@ -2,7 +2,7 @@
 import icons { Icon }
 import widgets/dialog
 import widgets/shortcuts
-import ../art/head { Badge }
+import ../art/head { Badge, badge_box }
 import ../rules/expression { Expression, convincing }
 import ../rules/face { motor_speed, reach, ticks_per_second }
 import ../rules/feeling { Verdict }
@@ -93,9 +93,7 @@ pub view Help(on.close) {
 
 view Example(expression: Expression) {
   <li>
-    <svg viewBox="-165 -130 330 268" aria-hidden="true">
-      <Badge shown={expression.stock_pose()}/>
-    </svg>
+    <svg viewBox={badge_box} aria-hidden="true"><Badge shown={expression.stock_pose()}/></svg>
     <span><b>{expression.title()}</b><small>{expression.how}</small></span>
   </li>
 }

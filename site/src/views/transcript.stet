@@ -1,5 +1,5 @@
 // The replay: each sentence beside the face that the visitor saw when they looked up.
-import ../art/head { Badge }
+import ../art/head { Badge, badge_box }
 import ../rules/expression { Expression, read_face }
 import ../rules/face { ticks_per_second }
 import ../rules/replay { Fault, fault_at, judged_by }
@@ -70,7 +70,7 @@ view Row(index: Size) {
         workshop.select(glance.robot.mood)
       }
     >
-      <svg viewBox="-165 -130 330 268" aria-hidden="true"><Badge shown={glance.robot.face}/></svg>
+      <svg viewBox={badge_box} aria-hidden="true"><Badge shown={glance.robot.face}/></svg>
       <span class="verdict">{glance.verdict.label}</span>
     </button>
     <div>
@@ -92,7 +92,7 @@ view Row(index: Size) {
 
 view PinnedGlance(glance: Glance) {
   <p class="pinned">
-    <svg viewBox="-165 -130 330 268" aria-hidden="true"><Badge shown={glance.robot.face}/></svg>
+    <svg viewBox={badge_box} aria-hidden="true"><Badge shown={glance.robot.face}/></svg>
     <span>
       "The pinned robot looked {read_face(glance.robot.face).label()}: "
       <b>{glance.verdict.label}</b>
