@@ -1,6 +1,10 @@
 // What outlasts a reload, and what the page says when a save can't be read.
+import codec
 import test_tabs { css, open_tab }
-import ./helpers/screen { mood_names, open_day, reset, story_field, teach_sorrow }
+import ./helpers/saves { saved_design }
+import ./helpers/screen {
+  earlier_shown, mood_names, open_day, reset, story_field, summary_shown, teach_sorrow, week_shown,
+}
 
 with test_tabs
 
@@ -63,4 +67,37 @@ test "whichever of the page's saves is damaged, and however, the page says which
       expect tab.texts(css(".alert")).join(" ") == if saved == sound { "" } else { notice_for(key) }
     }
   }
+}
+
+// The taught robot, just as the page has saved and shared it.
+const saved_robot = [
+  `{"moods":[`,
+  `[0,{"name":"Listening","pose":{"left":{"left":0,"right":0},`,
+  `"middle":{"left":0,"right":0},"right":{"left":0,"right":0}},`,
+  `"spot":{"x":130,"y":210}}],`,
+  `[1,{"name":"Delighted","pose":{"left":{"left":80,"right":100},`,
+  `"middle":{"left":100,"right":100},"right":{"left":100,"right":80}},`,
+  `"spot":{"x":390,"y":120}}],`,
+  `[2,{"name":"Sorry","pose":{"left":{"left":-100,"right":60},`,
+  `"middle":{"left":20,"right":20},"right":{"left":60,"right":-100}},`,
+  `"spot":{"x":660,"y":210}}]],`,
+  `"arrows":[[{"from":0,"cue":"good_news"},1],[{"from":1,"cue":"loss"},2]],"start":0}`,
+].join("")
+
+test "the saves and links that players already have still open" {
+  tab = open_tab("/")
+  for key in ["design", "pin"] { tab.store(:local, key, saved_robot, is_heard: false) }
+  tab.store(:local, "shelf", `{"robots":[` + saved_robot + "]}", is_heard: false)
+  tab.store(:local, "diary", `{"shifts":[["monday",{"seed":2,"heard":[0]}]]}`, is_heard: false)
+  tab.store(:local, "story", `"Granny died—it was sudden."`, is_heard: false)
+  tab.reload()
+  open_day(tab, :sunday)
+  expect tab.count(css(".alert")) == 0 and week_shown(tab)[..2] == ["Noor T T N T", "Bea waiting"]
+  expect summary_shown(tab) == "0 better, 0 worse. Stars: 0 pinned, 0 now."
+  expect earlier_shown(tab) == ["Listening, Delighted, Sorry · 2 arrows · 0 stars"]
+  expect tab.texts(css(".sentence")) == ["Granny died—it was sudden."]
+
+  friend = open_tab("/#robot={codec.base64_url(saved_robot)}", browser: "friend")
+  friend.click("Try it")
+  expect saved_design(friend) == saved_design(tab)
 }
