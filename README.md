@@ -1,242 +1,239 @@
 # Three Eyebrows of Sympathy
 
-A puzzle about a listening robot with three slow eyebrows. You draw its moods, pose its brows and
-connect them with arrows. Then it sits through stories whose good news keeps turning bad, and the
-replay shows the delighted look that lingered into the funeral.
+This is a puzzle about a listening robot with three slow eyebrows. It recognizes only a few *cues*,
+such as good news, a loss or a joke. You draw its moods, pose its brows for each, and join the moods
+with arrows for the cues. Visitors then tell it stories whose good news keeps turning bad. The aim is
+to build one robot that earns three stars on every day from Monday to Saturday.
 
-It's written in Stet, whose pages are experimental. It has been tried only in Chromium.
+To start it, run this command and open http://127.0.0.1:8080. It needs Stet, and Node 22.15 or later.
 
-    stet run --watch    # serves it at http://127.0.0.1:8080, and needs Node 22.15 or later
-    stet test           # runs the tests
-    stet test --scripts # also tries the browser's zoom and high contrast, and needs Python 3
-    stet prove          # proves the claims
-    stet release        # writes the site to site/dist
+    stet run --watch
 
-## How to play
+## A first game
 
-1. Press **Play**. After each sentence the visitor looks up, and judges the face.
-2. Read **the replay**. It has each sentence beside the face that it met, and says what went wrong.
-3. Drag a cue from under a mood to another mood, or to a free space for a new one. To remove an
-   arrow, drag its cue back. The menus under the diagram do the same from a keyboard.
-4. Pose each mood by dragging its brows. The stock poses are overacted, and slow to get out of.
-5. Look over **the week**. It has a mark for each verdict in the stories that you've heard to the end,
-   and lists the **slow turns** between moods that cost the most. Choose either to go to its glance.
-6. Press **Pin this robot** before an edit, to see which verdicts get better and which get worse.
-7. Get one robot through Monday to Saturday. On Sunday, write a story of your own.
+1. Press **Play**, and listen to Noor. After each sentence she looks up and judges the robot's face.
+   That moment is called a *glance*. The starter robot knows only delight, so it beams through her
+   granny's funeral. Her verdicts are Touched, Touched, Hurt and Hurt.
+2. Read **The replay**, which has each sentence beside the face that it met. The third row says "It
+   should look sorry, but “Delighted” has no arrow for a loss."
+3. Press **Pin this robot**, to keep a copy to compare with.
+4. Teach the robot. Press **Add a mood**, and then **Sorry** under **Stock poses**. Click Delighted's
+   card, and under **When it hears…** choose Sorry for a loss.
+5. See what has changed. The verdicts are now Touched, Touched, Nearly and Touched, Noor is at 87%,
+   and the summary says "2 better, 0 worse". The third row says that the brows were 1.2 seconds late,
+   because the stock poses are overacted and take a long time to get out of.
+6. Click Sorry's card. In the picture of its pose, click the right end of the left brow, and press
+   Page Up twice. All four verdicts are now Touched, and Noor leaves feeling understood.
+7. Press **Next: Bea** to go on. A day earns its stars once you've heard all three of its visitors.
 
-You can edit while you listen, and the story plays on with the robot as it now is.
+You can also drag the brows, and draw an arrow by dragging a cue from under a mood to another mood, or
+to a free space for a new one. To remove an arrow, drag its cue back. On Sunday, you write the story
+yourself. **How to play** lists the cue words, the looks, the scores and the keys.
 
-Your work is saved in the browser, and **Share** copies a link that holds your robot. When a link or
-a reset replaces your robot, or one stops being pinned, it's kept under **Earlier robots**. You can
-bring it back from there until you remove it.
+## The rules
 
-## The rules that it keeps
+Each rule is marked as proved or tested. A proved rule holds for every robot and every story. The
+proofs begin with a robot and the words of a story, and end with the values that the page is given to
+draw. So all that the page draws and does is only tested, and so are the game's numbers. A *tick* is
+1/25 of a second.
 
-### Proved
+### The brief's four rules
 
-These hold for every design and every story. The claims are in site/src/rules. A tick is 1/25 of a
-second, and a glance is when a visitor looks up. A loss, a joke or a complaint counts only if it's
-told with one of the cue words, which the page's **How to play** lists.
+All four are **proved**.
 
-The replay is always the story as the present robot would have heard it from the start. So an edit can
-change the robot's mood without a cue, and change verdicts that were already given.
+1. **The robot is always in exactly one mood,** which is one that the diagram has. No edit can remove
+   the starting mood, or leave an arrow with a loose end.
+2. **Each cue follows one arrow at most.** A mood can't hold two arrows for one cue. A cue follows its
+   arrow if it has one, and stops there. Nothing else in a story changes the mood.
+3. **Eyebrows never exceed their motor speed.** While a story plays, no end of a brow moves more than
+   one step in a tick. In the replay, each moves toward the mood's pose at that speed, and doesn't
+   overshoot. The clock that plays those ticks on the screen is only tested.
+4. **Visitors judge the face that's visible, against what they have said so far.** A verdict comes
+   from the face at the glance, and from every word up to then. It stays on the stage until they speak
+   again or the story ends, even if you edit as it plays.
 
-- **The robot is always in exactly one mood.** At every tick it's in one that the diagram has. No
-  edit can remove the starting mood, or leave an arrow with a loose end.
-- **Each cue follows one arrow at most.** A mood can't hold two arrows for one cue. A cue follows its
-  arrow if it has one, and stops there. Nothing else in a story changes the mood.
-- **Eyebrows never exceed their motor speed.** While a story plays, no end of a brow moves more than
-  one step in a tick. In the replay, each moves toward the mood's pose at that speed, and doesn't
-  overshoot. The brows do jump if you scrub, replace the robot, or edit while the story is paused.
-- **Visitors judge the face that's visible, against what they have said so far.** A verdict comes from
-  the face at the glance, and from every word that they've said by then, and no later ones. It's on
-  the stage from then until they speak again.
-- **If you edit while a story plays, the stage catches up with the replay without a jump.** No moment
-  of the story is skipped or repeated. A visitor looks up only once the stage has the replay's face,
-  and then gives the replay's verdict. The story ends on the face and the verdict that the edited
-  robot would have had all along.
-- The story waits for the brows only at a glance or at its end, and only after an edit. Each wait
-  lasts eight seconds at most, unless you edit again.
-- Every word of a sentence is said, in order. The robot hears each cue once, as its word ends, and
-  hears nothing else.
-- Once a visitor mentions a loss, a face that reads as delighted or amused hurts them at every glance
-  until they pause. After a grave loss (see below), that holds whatever was said before. After any
-  other, the one exception is a visitor who was cross at the time, and only a complaint makes anyone
-  cross.
-- Such a face also hurts someone who is cross, until they mention a loss or make a joke. A pause
-  never changes the face that anyone hopes for, and an attentive face never hurts.
-- Visitors see the strongest expression in a face, or an attentive one if none is noticeable.
-- A day's sympathy is its share of the points from every glance in its stories. A day on which anyone
-  is hurt gets one star at most.
-- The replay's "Showing" band has the look of every tick. There's advice for just those glances that
-  didn't touch the visitor.
+### Words and cues
+
+**Proved.** Every word of a sentence is said, in order. The robot hears each cue once, as its word
+ends, and hears nothing else. It meets each visitor in its starting mood, with that pose on its face.
+
+**Tested.** There are six cues, and each is heard only in the words on its list. Five losses are
+*grave*: died, dead, funeral, buried and sad. The robot hears those as it does any other loss. In
+Sunday's story, each line is a sentence, and any punctuation ends a word, apart from a single hyphen or
+apostrophe. No space is shown after punctuation unless one was written.
+
+### Feelings, verdicts and stars
+
+**Proved.**
+
+- Visitors see the strongest expression in a face, or an attentive one if none is noticeable. An
+  attentive face never hurts.
+- A loss makes a visitor grieve until they pause, whatever else they say. The one exception is a loss
+  that isn't grave, told by someone who is cross, for whom it's a relief.
+- A complaint makes a visitor cross, unless they're grieving, and nothing else does. Only a loss or a
+  joke ends the anger.
+- A delighted or amused face hurts anyone who is grieving or cross, at every glance. A pause never
+  changes the face that anyone hopes for.
+- A day's sympathy is its share of the points from every glance in the stories that it's rated on. A
+  day on which anyone is hurt gets one star at most.
+
+**Tested.**
+
+- There are six expressions. The tests check how strong each is in a face, and whether a miss is Nearly
+  or Puzzled. They also check the kinds of grief and anger, such as that good news galls someone cross.
+- A full sweep of a brow takes eight seconds, and a glance comes 0.6 seconds after each sentence. A
+  visitor's own face shows how they feel from the sentence's first word.
+- A day is rated on its present three visitors. Stars aren't saved, so an edit can lose them.
+- A day keeps the last crowd that you heard out and sent away, even across a reload. **Previous
+  visitors** brings it back, already heard, at the start of its first story. The crowd that leaves then
+  is kept if it was heard out, and otherwise the day keeps none.
+- One robot can earn all eighteen stars from the first visitors, and it hurts nobody in the other
+  crowds that the tests try.
+
+### The replay
+
+**Proved.**
+
+- The "Showing" band has the look of every tick, and there's advice for just those glances that didn't
+  touch the visitor.
 - Advice blames late brows only if the mood's finished pose would have touched the visitor, and it
   names the mood that the robot had last left. It calls a pose faint only if it is.
 - Advice names a missing arrow only for a cue that the mood ignored in that sentence, and that can call
   for the wanted look. It always does if that cue is behind the visitor's feeling, and the mood is
   posed for another look. The arrow may still be wrong for another story.
+
+**Tested.** The replay is always the story as the present robot would have heard it from the start, so
+an edit can change the robot's mood, and verdicts that were already given. It gives no verdict away
+during a first hearing. After that, and on Sunday, it shows them all at once. On a wide screen its rows
+scroll by themselves, and follow a first hearing.
+
+### Editing while a story plays
+
+**Proved.** The stage catches up with the replay without a jump, and no moment is skipped or repeated.
+If the brows haven't caught up by a glance or the end, the story waits for them, for eight seconds at
+most unless you edit again. It waits at no other time. The visitor then gives the replay's verdict, and
+the story ends as it would have with the edited robot all along.
+
+**Tested.**
+
+- A story plays on through any edit in its own tab, and through Undo, Redo, Pin and Unpin. The mood,
+  the replay, the week and the summary follow at once, and the stage says when it's waiting.
+- Replacing the whole robot pauses the story, unless that's refused or changes nothing. So does
+  changing the robot in another tab. An edit never starts a story.
+- Pause leaves the brows where they've got to. They jump to the replay's face if you scrub, replace
+  the robot, or edit while the story is paused.
+- A story never changes the selected mood, a half-typed name or a drag.
+
+### The week and the pin
+
+**Proved.**
+
 - Each story that the week is given has one mark for each sentence, and there are no other marks. A
-  mark has the replay's verdict and mood, and counts as late just when the replay says so. Its pinned
-  verdict is the pinned robot's, for the same sentence of the same story.
-- A mark is flagged just when those two verdicts differ, as better if it scores more and as worse if
-  it scores less. The summary counts each kind by itself, so no gain can hide a loss.
-- Every late mark is in one slow turn, which has the number of its marks, the points that they lost
-  and the first of them. The costliest turn comes first, and then the one whose first mark does.
+  mark has the replay's verdict and mood, and counts as late just when the replay says so.
+- A mark is flagged just when the pinned robot's verdict on the same sentence differs, as better if it
+  scores more and as worse if it scores less. The summary counts them apart, so no gain hides a loss.
+- A *slow turn* gathers the late marks for one mood that the robot was in and one that it had last
+  left, whatever their names. It has their number, the points that they lost and the first of them. The
+  costliest turn comes first, and then the one whose first mark does.
+
+**Tested.**
+
+- The week is given the stories that were heard to the end, in the present crowds from Monday to
+  Saturday. Of a visitor who is waiting, it shows just the name. The stars of a pinned or earlier robot
+  come only from days that are rated.
+- Choosing a mark or a slow turn goes to its glance, and scrolls to its row.
+- The replay shows the pinned robot in any row where the verdicts differ, even on Sunday or partway
+  through a first hearing.
+- A reload, a reset, a link, Undo and removing an earlier robot all leave the pin alone.
+
+### The editor
+
+**Proved.**
+
 - With **Mirror** on, when you move an end of a brow, the opposite end moves the same way by the same
-  amount. No other end moves. They go as far as you ask, unless one reaches its limit, which stops
+  amount, and no other end moves. They go as far as you ask, unless one reaches its limit, which stops
   them all.
 - The place that's chosen for **Add a mood** overlaps no other card, if a card could be dragged to any
   such place. If not, it covers at most half of any other.
 
-### Where the proofs stop
+**Tested.**
 
-They begin with a design and a list of sentences, and end with the values that the page is given to
-draw. They count in ticks and steps. So these are only tested.
+- A robot has at most eight moods, and adding one moves no other. A name that's too wide for its card
+  takes two lines. As soon as a name's field is blank, the mood gets back the name that it had when
+  the field was entered, and the field shows that once it's left.
+- No cue is hidden, even with 48 arrows, and selecting a mood moves none. One that has no room on its
+  arrow goes beside it, on a dotted tether.
+- Dragging a brow changes the robot at every step. Carrying a cue changes nothing until it's let go.
+- A drag, a renaming or a run of arrow keys is one step of Undo, and entering a name's field begins a
+  new step. One that ends with the robot as it was leaves Undo and Redo as they were. Changing the
+  robot in another tab clears them.
 
-- Which words are cues, which losses are grave, and how Sunday's text is split into sentences and
-  words, and shown again with its spaces where they were written.
-- How strong each expression is in a face, and the game's numbers: 25 ticks a second, eight seconds
-  for a sweep, the delay before a glance, and the marks for a convincing face and for stars.
-- Which kind of grief or anger a visitor feels, and whether a face that neither touches nor hurts
-  is "Nearly" or "Puzzled". A table has every feeling with every cue.
-- The clock, which changes pause a story, and that the stage is carried over from one tick to the
-  next. The speed of the brows on the screen rests on those. Random sessions in two tabs compare the
-  stage with a model. Others edit all through a story, read back each word and brow, and compare its
-  verdicts, marks and stars with those from the same edits made before Play.
-- That a story leaves the selected mood, a half-typed name and a drag alone, and that the editor stays
-  still through a story and through each kind of edit, on phones, tablets and tall screens.
-- That forced colors, light or dark, hide no text, star, flag, meter or underline. They're emulated.
-- That the page goes on responding at the browser's zooms from 25% to 500%, in five windows.
-- All that the page draws and does: the stage, which is read back at every tick of one story, the
-  poser's brows, the "Hoped for" band, the replay's rows and how late they say the brows were, which
-  visitors a day is rated on, dragging, how many steps a drag or a key asks of a brow, naming,
-  undo, saving, sharing and keeping earlier robots. Random sessions compare Undo and Redo with a list
-  of robots, through each kind of change that comes to nothing.
-- Which stories the week is given, and their order, and so that it gives away nothing of one that
-  hasn't been heard out. Also which days count toward the stars of a pinned or earlier robot, and
-  where a mark or a slow turn leads. For random robots and crowds, the tests compare every mark, flag,
-  count and slow turn on the page with both robots' replays.
-- That a pinned robot can be brought back until you remove it. Random sessions in two tabs try this,
-  with storage that's sometimes full. A browser has no lock on its storage, so two tabs that pin
-  within milliseconds of each other could still lose one.
-- That a new card is drawn at the place that was chosen, at the size that was allowed for, and that no
-  other moves.
-- What's in view together at 1280 by 800 and on a phone, and that no cue is hidden, with up to 48
-  arrows.
-- That the last rated crowd that you sent away from a day is one click away, until you bring it back.
-  Random sessions in two tabs compare the page with a model.
-- That the replay gives no verdict away the first time that a story is heard. After that, and on
-  Sunday, it shows them all at once.
-- That one design earns all eighteen stars from the first visitors, and that it hurts nobody in the
-  other crowds that the tests try. Some crowds may be too hard for three stars.
+### Saving and sharing
 
-### Checked as it runs
+**Tested.** Your work is saved in the browser, and **Share** copies a link that holds your robot but
+not the pin. A robot that's replaced, or stops being pinned, is kept under **Earlier robots** until you
+remove it. It's kept only once, and not if it's the starter, which **Reset the robot** brings back. If
+there's no room to keep it, or to save a new pin, nothing changes and the page says why.
 
-- A saved or shared design is checked against the diagram's rules as it's read, and is refused if it
-  breaks one. A link then says that it's damaged. A save gives way to the starter, and the page says
-  so until the robot is changed. It does the same for the visitors, the pin, the earlier robots and
-  Sunday's story. These notices aren't toasts, since each should last just as long as it's true.
-- An index or a precondition that the compiler couldn't prove is checked at each use. The page isn't
-  proved never to panic.
+**Checked on every read.** A saved or shared robot that breaks the diagram's rules is refused. A link
+then says that it's damaged. A save gives way to the starter, and the page says so until the robot is
+changed. It does the same for the visitors, the pin, the earlier robots and Sunday's story.
 
-## Choices that the brief left open
+### The screen
 
-- There are six cues, six expressions and at most eight moods. A full sweep of a brow takes eight
-  seconds. A cue is a word from a short list, and is heard as the word ends. Any punctuation ends a
-  word, apart from a single hyphen or apostrophe. No space is shown after it unless one was written.
-- The robot meets each visitor in its starting mood, with that pose already on its face.
-- A visitor looks up 0.6 seconds after each sentence, and goes by every cue so far. Good news and
-  jokes don't lift grief until there has been a pause. After a complaint, good news galls and a loss
-  is a relief, unless it's grave. Only a loss or a joke ends the anger. A complaint doesn't
-  interrupt grief.
-- Five losses are grave: *died, dead, funeral, buried* and *sad*. They always leave a visitor
-  grieving, even one who was cross, though the robot hears each as just a loss. The page can't know
-  who a loss is about, so "He cheated" and then "Granny is gone" is still a relief.
-- A visitor's own face shows how they feel about a sentence from its first word. Their verdict waits
-  for the glance.
-- The speed limit is on a story that's playing. Scrubbing jumps to another moment. A change to the
-  design that pauses the story, or is made while it's paused, shows what would have happened by then.
-- Stars aren't saved. They're worked out from the present design, so an edit can lose them.
-- When a crowd is sent away after all three were heard, its day keeps it, in place of any that it kept
-  before, even across a reload. One that wasn't heard out is dropped, and displaces nothing.
-  **Previous visitors** brings the kept crowd back, already heard, at the start of its first story.
-  The crowd that it sends away is kept if it was heard out, and otherwise the day keeps none.
-- A cue keeps clear of every mood's tray, so selecting a mood moves none. One that has no room on its
-  arrow goes beside it, on a dotted tether. A name that's too wide for its card takes two lines.
-- In high contrast, a star that isn't earned is hollow, and faint if the day isn't rated. The drawings
-  and the replay's underlines keep their own colors.
-- As soon as a name's field is blank, or has only spaces, the mood gets back the name that it had when
-  the field was entered. The field shows that name once it's left.
-- A drag, a renaming or a run of arrow keys is one step of Undo. One that ends with the robot as it
-  was, because it's called off or put back, leaves Undo and Redo as they were.
+These are all **tested**.
 
-## Editing while a story plays
-
-- A story plays on through any edit in its own tab, and through Undo and Redo, even of a reset. The
-  robot's mood, the replay, the week and the summary are at once those of the robot as it now is. An
-  edit never starts a story.
-- Replacing the whole robot pauses the story, and so does a change from another tab. A replacement
-  that's refused, or that changes nothing, doesn't.
-- **The brows on the stage don't jump to where the replay now has them,** since they never exceed their
-  motor speed. They catch up as the story goes on. Pause leaves them where they've got to.
-- **If they haven't caught up by a glance, the visitor waits for them,** since a visitor judges only the
-  face that's visible. The story's end waits in the same way. The stage says so, and the story goes on
-  by itself. No edit that leaves the present face as it was causes a wait.
-- A visitor who has already looked up keeps that reaction on the stage until they speak again, or the
-  story ends, though the replay's row follows the edit.
-- The story never changes the selected mood, a half-typed name or a drag. While the editor is in view,
-  and was the last thing to be pressed or focused, the page scrolls to keep it still as the replay
-  grows or shrinks. It does so for an edit or a pin too, whether or not a story is playing. Where the
-  page can scroll no further, it leaves some blank space until another story is chosen.
-
-## The week and the pin
-
-- The week counts only stories that were heard to the end, in the present crowds from Monday to
-  Saturday. Of a visitor who is waiting, it shows just the name. A story is marked and flagged as soon
-  as it's heard, but stars come only from days on which all three were.
-- A slow turn is the glances that the replay blames on late brows, for one mood that the robot was in
-  and one that it had last left, even in an earlier sentence. Moods that share a name stay separate.
-  The costliest comes first, and then the one whose first glance is earliest.
-- A mark is better or worse if its verdict scores more or less than the pinned robot's. The two are
-  counted apart. The replay shows the pinned robot in any row where the verdicts differ, even on
-  Sunday or partway through a first hearing.
-- The pin is saved by itself, so a reload, a reset, a link and Undo leave it alone, and Share leaves
-  it out. Pinning and unpinning don't stop the story.
-- A robot that's unpinned or displaced is kept as a reset would keep it: only once, and not if it's
-  the starter, which **Reset the robot** brings back. If there's no room to keep it, or to save the
-  new pin, the old pin stays and the page says why. Removing an earlier robot never touches the pin.
-- The summary and the pin's buttons are just above the brows, and stay in view with them. The week and
-  the earlier robots are below. On a wide screen the replay's rows scroll by themselves, and follow a
-  story that's playing for the first time. Choosing a mark or a slow turn scrolls to its row.
-- Dragging a brow changes the design at every step, so the week follows it. A cue that's being carried
-  changes nothing until it's let go.
+- The summary and the pin's buttons stay in view with the brows, on a phone too. At 1280 by 800, the
+  week and the replay's row are in view as well.
+- While the editor is in view, and was the last thing to be pressed or focused, the page scrolls to
+  keep it still through a story, an edit or a pin. Where it can scroll no further, it leaves some blank
+  space until another story is chosen.
+- The page goes on responding at the browser's zooms from 25% to 500%.
+- High contrast hides no text, star, flag, meter or underline. A star that isn't earned is hollow, and
+  faint if the day isn't rated. The drawings and the replay's underlines keep their own colors.
 
 ## Limits
 
 - A cue word with *'s* on it isn't a cue. Only ' and ’ are apostrophes, and ". . ." and "...." aren't
   pauses.
+- The page can't know who a loss is about, so "He cheated" and then "Granny is gone" is a relief.
 - Sunday's story holds 1,500 characters, and the rest is cut off.
+- Some crowds may be too hard for three stars.
 - Cards that you put very close together can hide the arrow between them, or catch a cue that you're
   putting back. Moving them apart cures it.
 - Keeping the editor still can take the stage off the screen. A phone's board doesn't scroll to a new
-  mood.
+  mood. Pin and Unpin can shift the brows by a line.
 - Earlier robots that differ only in a pose can have rows that read alike. Pinning doesn't end a step
   of Undo.
-- Reset and Pin need the browser's storage.
+- Reset and Pin need the browser's storage. That has no lock, so two tabs that pin within milliseconds
+  of each other could lose a robot.
+- The page isn't proved never to panic. An index or a precondition that the compiler couldn't prove is
+  checked at each use.
+- Stet's pages are experimental. This one has been tried only in Chromium, with touch and high contrast
+  emulated.
 
-## The code
+## For programmers
 
-| In site/src | |
+    stet test           # runs the tests
+    stet test --scripts # also tries the browser's zoom and high contrast, and needs Python 3
+    stet prove          # proves the claims
+    stet release        # writes the site to site/dist
+
+| Folder in site/src | What it holds |
 |-|-|
-| rules/ | The face, the diagram, the robot, the judging, playback and the week's marks, as plain functions with their claims |
-| stories/ | The topics, the plots for each day, and the visitors that are made from them |
-| state/ | What the page remembers, and the only code that changes it |
-| views/, art/ | The panels, and the drawings in them |
+| rules/ | The game's rules are plain functions here, with the claims that are proved. |
+| stories/ | This makes up the visitors and their stories, and splits Sunday's story into words. |
+| state/ | This is what the page remembers, and the only code that changes it. |
+| views/, art/ | These are the panels, and the drawings in them. |
+| helpers/ | The tests share these, to build robots, write saves, make edits and read the screen. |
 
-The scripts in site/test drive the built site in Chromium, for what a page test can't set.
+Each module's tests are beside it. Those that span several are in app.tests, editing.tests and
+saving.tests. Besides single cases, they run random sessions, often in two tabs, and compare the stage,
+the week, Undo, the crowds and the earlier robots with plain models. The scripts in site/test drive the
+built site in Chromium, for what a page test can't set.
 
-It uses Stet's look, icons, tabs, dialog, toasts, tooltips, shortcuts, list_keys and extra/undo. It
-leaves out extra/data_table, since the replay, the week, its slow turns and the earlier robots are
-lists in a fixed order, with no columns to sort or filter; extra/zoomable, since the board is a fixed
-size and a drag on it moves a mood; and extra/panes and the menus, since the panels stack on a phone
-and a plain `<select>` is enough.
+The page uses Stet's look, icons, tabs, dialog, toasts, tooltips, shortcuts, list_keys and extra/undo.
+It leaves out extra/data_table, since its lists have a fixed order and no columns to sort or filter. It
+leaves out extra/zoomable, since the board has a fixed size and a drag on it moves a mood. It needs
+neither extra/panes nor the menus, since the panels stack on a phone and a plain `<select>` is enough.
+The notices of damaged saves aren't toasts, since each should last just as long as it's true.

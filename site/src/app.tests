@@ -1,6 +1,6 @@
 import test_tabs { css, open_blank_tab, open_tab, role, wait }
 import ./helpers/saves { Crowd, install_crowds, install_stock_week }
-import ./helpers/screen { is_in_view, is_row_showing, open_day, summary_shown }
+import ./helpers/screen { is_in_view, is_row_showing, open_day, summary_shown, teach_sorrow }
 
 with test_tabs
 
@@ -19,6 +19,32 @@ test "a story plays, and the starter's delight lasts into the funeral" {
   expect tab.texts(css(".caption")) == ["The funeral was well attended. We sang all her favorites."]
   expect tab.texts(css(".remark")) == ["Why do you look so pleased?"]
   expect tab.is_visible(role(:img, "The robot looks delighted"))
+}
+
+test "README.md's first game runs as it's shown" {
+  set_time_limit(120s)
+  advice = css(".moment:nth-child(3) .advice")
+  tab = open_tab("/")
+  tab.click("Play")
+  wait(23s)
+  expect tab.texts(css(".verdict")) == ["Touched", "Touched", "Hurt", "Hurt"]
+  expect tab.texts(advice) == ["It should look sorry, but “Delighted” has no arrow for a loss."]
+
+  tab.click("Pin this robot")
+  teach_sorrow(tab)
+  expect tab.texts(css(".verdict")) == ["Touched", "Touched", "Nearly", "Touched"]
+  expect tab.texts(css(".standing"))[0] == "87%"
+  expect summary_shown(tab).starts_with("2 better, 0 worse.")
+  expect tab.has_text(advice, "the brows were 1.2 seconds late")
+
+  tab.click("Mood Sorry")
+  tab.click("The left brow's right end")
+  for _ in 0..2 { tab.press("pageup") }
+  expect tab.texts(css(".verdict")) == ["Touched", "Touched", "Touched", "Touched"]
+  expect tab.is_visible("Noor leaves feeling understood.")
+
+  tab.click("Next: Bea")
+  expect tab.is_visible("Pause")
 }
 
 test "the page fits a phone, on the longest day and on Sunday" {
