@@ -1,6 +1,8 @@
-import test_tabs { css, open_blank_tab, open_tab, role, wait }
+import test_tabs { css, open_tab, role, wait }
 import ./helpers/saves { Crowd, install_crowds, install_stock_week }
-import ./helpers/screen { is_in_view, is_row_showing, open_day, summary_shown, teach_sorrow }
+import ./helpers/screen {
+  is_in_view, is_row_showing, open_day, open_touch_screen, summary_shown, teach_sorrow,
+}
 
 with test_tabs
 
@@ -94,10 +96,7 @@ test "at 1280 by 800, a drag is seen with the summary, the week and any of Satur
 
 test "on a phone, the week fits, a mark shows its row, and the summary is seen during a drag" {
   set_time_limit(120s)
-  tab = open_blank_tab()
-  tab.add_touch_screen()
-  tab.resize(360, 640)
-  tab.visit("/")
+  tab = open_touch_screen(360, 640)
   install_stock_week(tab, is_pinned: true)
   tab.tap(css("#mark-saturday-2-9"))
   expect is_in_view(tab, ".moment.current", 640.0)

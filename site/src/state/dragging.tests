@@ -1,5 +1,5 @@
-import test_tabs { BrowserTab, css, open_blank_tab, open_tab }
-import ../helpers/screen { mood_names, name_field }
+import test_tabs { BrowserTab, css, open_tab }
+import ../helpers/screen { mood_names, name_field, open_touch_screen }
 
 with test_tabs
 
@@ -83,9 +83,7 @@ test "undoing the mood whose cue is being carried ends the drag" {
 }
 
 test "a finger can draw an arrow, and an interrupted touch draws nothing" {
-  tab = open_blank_tab()
-  tab.add_touch_screen()
-  tab.visit("/")
+  tab = open_touch_screen(1280, 800)
   for is_interrupted in [true, false] {
     tab.finger_down(css(".board"), 348.0, 185.0)
     tab.finger_move(css(".board"), 130.0, 210.0)

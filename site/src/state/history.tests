@@ -108,7 +108,7 @@ type Detour =
   | name_erased
   | name_retyped
 
-const brow_end = "The middle brow's left end"
+const middle_brow_end = "The middle brow's left end"
 
 // Presses at a point of a picture, drags away, and then calls that off or comes back.
 fn drag_away(tab: BrowserTab, picture: Str, x: F64, y: F64, is_called_off: Bool) {
@@ -131,7 +131,7 @@ fn take_detour(tab: BrowserTab, detour: Detour) {
       drag_away(tab, ".board", 130.0, 210.0, detour == :card_called_off)
     :cue_called_off | :cue_put_back =>
       drag_away(tab, ".board", 144.0, 275.0, detour == :cue_called_off)
-    :brow_keyed_back => for key in ["down", "up"] { tab.press_in(brow_end, key) }
+    :brow_keyed_back => for key in ["down", "up"] { tab.press_in(middle_brow_end, key) }
     :card_keyed_back => for key in ["down", "up"] { tab.press_in("Mood {name}", key) }
     :name_erased => {
       erase_name(tab)
@@ -197,21 +197,21 @@ test "Undo and Redo go along the robots that edits have made, whatever else was 
 test "pinning doesn't end a run of arrow keys" {
   tab = open_tab("/")
   for _ in 0..3 {
-    tab.press_in(brow_end, "down")
+    tab.press_in(middle_brow_end, "down")
     tab.click("Pin this robot")
   }
 
-  expect tab.attribute(brow_end, "aria-valuenow") == "85"
+  expect tab.attribute(middle_brow_end, "aria-valuenow") == "85"
   tab.click("Undo")
-  expect tab.attribute(brow_end, "aria-valuenow") == "100" and tab.is_disabled("Undo")
+  expect tab.attribute(middle_brow_end, "aria-valuenow") == "100" and tab.is_disabled("Undo")
   tab.click("Back to pinned")
-  expect tab.attribute(brow_end, "aria-valuenow") == "85"
+  expect tab.attribute(middle_brow_end, "aria-valuenow") == "85"
 }
 
 type Interruption = waiting | selecting | playing | nothing_to_redo | name_field | held_brow
 
 test "a run of arrow keys ends at a gesture, and outlasts what leaves the robot alone" {
-  (interruption, control) = (each(Interruption.all), each(brow_end, "Mood Delighted"))
+  (interruption, control) = (each(Interruption.all), each(middle_brow_end, "Mood Delighted"))
   tab = open_tab("/")
   tab.press_in(control, "down")
   after_one_key = saved_design(tab)
@@ -221,7 +221,7 @@ test "a run of arrow keys ends at a gesture, and outlasts what leaves the robot 
     :playing => for button in ["Play", "Pause"] { tab.click(button) }
     :nothing_to_redo => tab.press("ctrl+shift+z")
     :name_field => tab.focus(name_field)
-    :held_brow => tab.click(brow_end)
+    :held_brow => tab.click(middle_brow_end)
   }
 
   tab.press_in(control, "down")

@@ -92,7 +92,7 @@ fn slow_turns_from(replays: [Replay]) -> List<Text> {
 
 fn stars_shown(tab: BrowserTab) -> Int { tab.count(css(".days .earned")) }
 
-test "every mark, flag, count and slow index agrees with the two robots' replays" {
+test "every mark, flag, count and slow turn agrees with the two robots' replays" {
   set_time_limit(120s)
   var rng = random.new(u64(each(0..3)))
   tab = open_tab("/")

@@ -69,6 +69,7 @@ view Robot() {
 }
 
 // Words that are still to come take up their room, so that the others don't move as they appear.
+// A word's space is outside its box, which would otherwise drop it.
 view Caption(line: Line) {
   <span>
     for i, word in line.words key i {
